@@ -1,0 +1,71 @@
+// A price as a grower quotes it, and what that comes to for a kilogram in the roaster's currency.
+import ./money { Amount, Currency, Exchange, billionths_per_cent }
+
+// Masses are in micrograms, in which a pound is a whole number.
+const kilogram = 1_000_000_000
+const pound = 453_592_370
+
+// A quintal and an arroba weigh different amounts in different countries, so each says its weight.
+pub table Unit   | label: Str       | micrograms: Int {
+  kg             | "kg"             | kilogram
+  lb             | "lb"             | pound
+  arroba_25_lb   | "25 lb arroba"   | 25 * pound
+  arroba_12_5_kg | "12.5 kg arroba" | 25 * kilogram / 2
+  quintal_100_lb | "100 lb quintal" | 100 * pound
+  quintal_46_kg  | "46 kg quintal"  | 46 * kilogram
+  sack_60_kg     | "60 kg sack"     | 60 * kilogram
+  sack_69_kg     | "69 kg sack"     | 69 * kilogram
+  sack_70_kg     | "70 kg sack"     | 70 * kilogram
+  carga_125_kg   | "125 kg carga"   | 125 * kilogram
+}
+
+// How far the coffee has been milled when it's weighed and paid for.
+pub type Stage = cherry | parchment | green
+
+pub data Terms { currency: Currency, unit: Unit, stage: Stage }
+pub data Price { amount: Amount, terms: Terms }
+
+// In billionths of the home currency. There's only one division, so nothing is rounded on the way
+// that could depend on the unit or the currency.
+pub fn Price.per_kg(self, exchange: Exchange) -> i128 {
+  claim 0 <= result <= 3_000_000_000_000_000_000_000_000
+
+  home_rate = i128(exchange.per_dollar(exchange.home).units)
+  own_rate = i128(exchange.per_dollar(@terms.currency).units)
+  @amount.units * (home_rate * billionths_per_cent * kilogram) / (own_rate * @terms.unit.micrograms)
+}
+
+// Two prices are the same offer if they ask exactly as many dollars for a gram of the same thing.
+pub spec fn is_same_offer(a: Price, b: Price, exchange: Exchange) -> Bool {
+  a.terms.stage == b.terms.stage
+    and a.amount.units * (exchange.per_dollar(b.terms.currency).units * b.terms.unit.micrograms)
+      == b.amount.units * (exchange.per_dollar(a.terms.currency).units * a.terms.unit.micrograms)
+}
+
+pub proof fn same_offer_same_per_kg(a: Price, b: Price, exchange: Exchange) {
+  require is_same_offer(a, b, exchange)
+  claim a.per_kg(exchange) == b.per_kg(exchange)
+
+  equal_fractions_round_alike(
+    a.amount.units,
+    exchange.per_dollar(a.terms.currency).units * a.terms.unit.micrograms,
+    b.amount.units,
+    exchange.per_dollar(b.terms.currency).units * b.terms.unit.micrograms,
+    exchange.per_dollar(exchange.home).units * billionths_per_cent * kilogram,
+  )
+}
+
+proof fn equal_fractions_round_alike(a: Int, under_a: Int, b: Int, under_b: Int, scale: Int) {
+  require a >= 0 and b >= 0 and under_a > 0 and under_b > 0 and scale >= 0
+  require a * under_b == b * under_a
+  claim a * scale / under_a == b * scale / under_b
+
+  quotient = a * scale / under_a
+  prove quotient * under_a * under_b <= a * scale * under_b < (quotient + 1) * under_a * under_b
+  prove quotient * under_b <= b * scale < (quotient + 1) * under_b
+}
+
+pub proof fn more_is_more_per_kg(low: Price, high: Price, exchange: Exchange) {
+  require low.terms == high.terms and low.amount <= high.amount
+  claim low.per_kg(exchange) <= high.per_kg(exchange)
+}
