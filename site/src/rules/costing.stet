@@ -1,0 +1,73 @@
+// Carries a lot's price through milling, freight and roasting to the cost of one bag.
+import ./lot { Lot, Percent, Yield }
+import ./money { Cost, Exchange, billionths }
+import ./price
+
+pub type RoastLoss = Percent where 0 <= it <= 50, "Enter a loss from 0 to 50%."
+pub type BagGrams = Int where 50 <= it <= 5000, "Enter a weight from 50 to 5,000 g."
+
+// The roaster's own estimates. A yield is the share of the weight that's left as green coffee.
+// Milling and freight are for a kilogram of green coffee, and `bagging` is for roasting and packing
+// one bag.
+pub data Estimates {
+  exchange: Exchange = Exchange.sample(),
+  cherry_yield: Yield = 17,
+  parchment_yield: Yield = 78,
+  cherry_milling: Cost = 1.10,
+  parchment_milling: Cost = 0.45,
+  freight: Cost = 1.40,
+  roast_loss: RoastLoss = 15,
+  bag_grams: BagGrams = 340,
+  bagging: Cost = 1.60,
+}
+
+// What a kilogram has cost by each step, and then a bag, in billionths of the home currency.
+pub data Journey { bought: i128, milled: i128, landed: i128, roasted: i128, bag: i128 }
+
+const tenths_in_a_whole = 1000
+const grams_in_a_kg = 1000
+
+pub fn Estimates.yield_of(self, lot: Lot) -> Yield {
+  match lot.asking.terms.stage {
+    :cherry => lot.milling_yield else @cherry_yield
+    :parchment => lot.milling_yield else @parchment_yield
+    :green => 100
+  }
+}
+
+fn Estimates.milling_of(self, lot: Lot) -> Cost {
+  match lot.asking.terms.stage {
+    :cherry => @cherry_milling
+    :parchment => @parchment_milling
+    :green => 0
+  }
+}
+
+pub fn Estimates.journey(self, lot: Lot) -> Journey {
+  // No step ever makes the coffee cheaper.
+  claim 0 <= result.bought <= result.milled <= result.landed <= result.roasted
+  claim 0 <= result.bag <= 1_000_000_000_000_000_000_000_000_000
+
+  bought = lot.asking.per_kg(@exchange)
+  milled = bought * tenths_in_a_whole / @yield_of(lot).units + billionths(@milling_of(lot))
+  landed = milled + billionths(lot.freight else @freight)
+  roasted = landed * tenths_in_a_whole / (tenths_in_a_whole - @roast_loss.units)
+  bag = roasted * @bag_grams / grams_in_a_kg + billionths(@bagging)
+  Journey { bought, milled, landed, roasted, bag }
+}
+
+pub proof fn more_is_more_per_bag(
+  estimates: Estimates,
+  lot: Lot,
+  low: money.Amount,
+  high: money.Amount,
+) {
+  require low <= high
+  claim estimates.journey(lot.priced_at(low)).bag <= estimates.journey(lot.priced_at(high)).bag
+
+  price.more_is_more_per_kg(
+    lot.priced_at(low).asking,
+    lot.priced_at(high).asking,
+    estimates.exchange,
+  )
+}
