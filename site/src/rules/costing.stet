@@ -1,6 +1,6 @@
 // Carries a lot's price through milling, freight and roasting to the cost of one bag.
 import ./lot { Lot, Percent, Yield }
-import ./money { Cost, Exchange, billionths }
+import ./money { Amount, Billionths, Cost, Exchange, billionths }
 import ./price
 
 pub type RoastLoss = Percent where 0 <= it <= 50, "Enter a loss from 0 to 50%."
@@ -22,7 +22,13 @@ pub data Estimates {
 }
 
 // What a kilogram has cost by each step, and then a bag, in billionths of the home currency.
-pub data Journey { bought: i128, milled: i128, landed: i128, roasted: i128, bag: i128 }
+pub data Journey {
+  bought: Billionths,
+  milled: Billionths,
+  landed: Billionths,
+  roasted: Billionths,
+  bag: Billionths,
+}
 
 const tenths_in_a_whole = 1000
 const grams_in_a_kg = 1000
@@ -45,8 +51,7 @@ fn Estimates.milling_of(self, lot: Lot) -> Cost {
 
 pub fn Estimates.journey(self, lot: Lot) -> Journey {
   // No step ever makes the coffee cheaper.
-  claim 0 <= result.bought <= result.milled <= result.landed <= result.roasted
-  claim 0 <= result.bag <= 1_000_000_000_000_000_000_000_000_000
+  claim result.bought <= result.milled <= result.landed <= result.roasted
 
   bought = lot.asking.per_kg(@exchange)
   milled = bought * tenths_in_a_whole / @yield_of(lot).units + billionths(@milling_of(lot))
@@ -56,12 +61,7 @@ pub fn Estimates.journey(self, lot: Lot) -> Journey {
   Journey { bought, milled, landed, roasted, bag }
 }
 
-pub proof fn more_is_more_per_bag(
-  estimates: Estimates,
-  lot: Lot,
-  low: money.Amount,
-  high: money.Amount,
-) {
+pub proof fn more_is_more_per_bag(estimates: Estimates, lot: Lot, low: Amount, high: Amount) {
   require low <= high
   claim estimates.journey(lot.priced_at(low)).bag <= estimates.journey(lot.priced_at(high)).bag
 

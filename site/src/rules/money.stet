@@ -15,7 +15,10 @@ pub type Rate = Ratio where 0.01 <= it <= 100_000, "Enter a rate from 0.01 to 10
 // on a whole carga still counts by the time that it reaches one bag.
 pub const billionths_per_cent = 10_000_000
 
-pub fn billionths(cost: Cost) -> i128 { i128(cost.units) * billionths_per_cent }
+// The limit is above what the largest amount, rate and bag can come to together.
+pub type Billionths = i128 where 0 <= it <= 1_000_000_000_000_000_000_000_000_000
+
+pub fn billionths(cost: Cost) -> Billionths { i128(cost.units) * billionths_per_cent }
 
 // Each sample rate is how much of the currency one US dollar buys.
 pub table Currency | code: Str | sign: Str | label: Str             | sample_rate: Rate {

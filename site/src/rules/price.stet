@@ -1,5 +1,5 @@
 // A price as a grower quotes it, and what that comes to for a kilogram in the roaster's currency.
-import ./money { Amount, Currency, Exchange, billionths_per_cent }
+import ./money { Amount, Billionths, Currency, Exchange, billionths_per_cent }
 
 // Masses are in micrograms, in which a pound is a whole number.
 const kilogram = 1_000_000_000
@@ -27,9 +27,7 @@ pub data Price { amount: Amount, terms: Terms }
 
 // In billionths of the home currency. There's only one division, so nothing is rounded on the way
 // that could depend on the unit or the currency.
-pub fn Price.per_kg(self, exchange: Exchange) -> i128 {
-  claim 0 <= result <= 3_000_000_000_000_000_000_000_000
-
+pub fn Price.per_kg(self, exchange: Exchange) -> Billionths {
   home_rate = i128(exchange.per_dollar(exchange.home).units)
   own_rate = i128(exchange.per_dollar(@terms.currency).units)
   @amount.units * (home_rate * billionths_per_cent * kilogram) / (own_rate * @terms.unit.micrograms)

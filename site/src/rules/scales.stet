@@ -1,0 +1,66 @@
+// The scales that turn a measurement into points. The roaster sets their ends, and no lot has a say
+// in them. That's why adding or removing a lot can't change another's score.
+import time { Date }
+import ./lot { Cup, Fit, Moisture }
+import ./money { Billionths, Cost, billionths }
+
+// This is shown as 100. It's so fine that the smallest change of price still moves a score.
+pub const full_marks = 1_000_000_000
+
+pub type Points = Int where 0 <= it <= full_marks
+pub type Patience = Int where 1 <= it <= 365, "Enter from 1 to 365 days."
+
+// A lot gets nothing for its arrival once it's `days_late` days after `needed_by`.
+pub data Scales {
+  poor_cup: Cup = 80,
+  great_cup: Cup = 90,
+  cheap_bag: Cost = 5,
+  dear_bag: Cost = 9,
+  needed_by: Date,
+  days_late: Patience = 50,
+}
+  where poor_cup < great_cup, "A great cup has to score more than a poor one.",
+    cheap_bag < dear_bag, "A cheap bag has to cost less than a dear one."
+
+// Green coffee keeps best between these. Drier beans fade, and wetter ones can grow mold.
+pub const driest_ideal: Moisture = 10
+pub const wettest_ideal: Moisture = 11
+
+// This many tenths of a percent outside the ideal, a lot gets nothing for its moisture.
+pub const moisture_margin = 20
+
+// Rises in a straight line from nothing at 0 to full marks at `span`, and is level beyond them.
+pub fn ramp(distance: Int, span: Int) -> Points {
+  require 0 < span <= 10_000
+
+  distance.clamp(0, span) * full_marks / span
+}
+
+pub fn Scales.taste_points(self, cup: Cup) -> Points {
+  ramp(cup.units - @poor_cup.units, @great_cup.units - @poor_cup.units)
+}
+
+pub fn moisture_points(moisture: Moisture) -> Points {
+  outside = max(driest_ideal.units - moisture.units, moisture.units - wettest_ideal.units)
+  ramp(moisture_margin - outside, moisture_margin)
+}
+
+pub fn Scales.arrival_points(self, arrival: Date) -> Points {
+  ramp(@days_late - (arrival.day_number() - @needed_by.day_number()), @days_late)
+}
+
+pub fn fit_points(fit: Fit) -> Points { ramp(Int(fit), Int(Fit.ideal)) }
+
+// This scale runs on past both of its ends. If it stopped at nothing, a lot that was good enough
+// in other ways would come first at any price, and the page would tell her to pay it.
+pub fn Scales.cost_points(self, bag: Billionths) -> i128 {
+  claim -100 * bag - 1 <= result <= 100_000_000 * full_marks
+
+  dear = billionths(@dear_bag)
+  ((dear - bag) * full_marks).floor_div(dear - billionths(@cheap_bag))
+}
+
+pub proof fn dearer_gets_no_more(scales: Scales, low: Billionths, high: Billionths) {
+  require low <= high
+  claim scales.cost_points(high) <= scales.cost_points(low)
+}

@@ -1,0 +1,138 @@
+// Weighs one lot by the roaster's priorities. Nothing here can see any other lot.
+import ./costing { Estimates }
+import ./lot { Lot, Readings }
+import ./money { Amount }
+import ./price { Price }
+import ./scales { Points, Scales, fit_points, full_marks, moisture_points }
+
+pub table Criterion | label: Str {
+  taste             | "Taste"
+  cost              | "Cost"
+  moisture          | "Moisture"
+  arrival           | "Arrival"
+  fit               | "Blend fit"
+}
+
+pub const max_weight = 5
+
+pub type Weight = Int where 0 <= it <= max_weight
+
+pub data Weights {
+  taste: Weight = 4,
+  cost: Weight = 4,
+  moisture: Weight = 1,
+  arrival: Weight = 1,
+  fit: Weight = 2,
+} where taste + cost + moisture + arrival + fit > 0
+
+pub fn Weights.total(self) -> Int { @taste + @cost + @moisture + @arrival + @fit }
+
+pub fn Weights.get(self, criterion: Criterion) -> Weight {
+  match criterion {
+    :taste => @taste
+    :cost => @cost
+    :moisture => @moisture
+    :arrival => @arrival
+    :fit => @fit
+  }
+}
+
+// What to assume of whatever hasn't been measured. Lots are ranked by the middle outlook, and the
+// other two are the ends of a score's range.
+pub table Outlook | assumed: Points {
+  worst           | 0
+  middle          | full_marks / 2
+  best            | full_marks
+}
+
+// All that a lot is judged by.
+pub data Yardstick {
+  estimates: Estimates = Estimates {},
+  scales: Scales,
+  weights: Weights = Weights {},
+}
+
+// This is none if the lot hasn't been measured for the criterion.
+pub fn Yardstick.points(self, lot: Lot, criterion: Criterion) -> i128? {
+  match criterion {
+    :taste => i128(@scales.taste_points(try lot.readings.cup))
+    :cost => @scales.cost_points(@estimates.journey(lot).bag)
+    :moisture => i128(moisture_points(try lot.readings.moisture))
+    :arrival => i128(@scales.arrival_points(try lot.readings.arrival))
+    :fit => i128(fit_points(try lot.readings.fit))
+  }
+}
+
+fn Yardstick.weighed(self, lot: Lot, criterion: Criterion, outlook: Outlook) -> i128 {
+  (@points(lot, criterion) else outlook.assumed) * @weights.get(criterion)
+}
+
+// The weighted sum of the lot's points. It's only divided by the total weight to be shown.
+pub fn Yardstick.score(self, lot: Lot, outlook: Outlook) -> i128 {
+  claim never panics
+
+  @weighed(lot, :taste, outlook)
+    + @weighed(lot, :cost, outlook)
+    + @weighed(lot, :moisture, outlook)
+    + @weighed(lot, :arrival, outlook)
+    + @weighed(lot, :fit, outlook)
+}
+
+pub proof fn same_offer_scores_the_same(
+  yardstick: Yardstick,
+  lot: Lot,
+  restated: Price,
+  outlook: Outlook,
+) {
+  require price.is_same_offer(lot.asking, restated, yardstick.estimates.exchange)
+  claim yardstick.estimates.journey(Lot { ..lot, asking: restated })
+    == yardstick.estimates.journey(lot)
+  claim yardstick.score(Lot { ..lot, asking: restated }, outlook) == yardstick.score(lot, outlook)
+
+  price.same_offer_same_per_kg(lot.asking, restated, yardstick.estimates.exchange)
+}
+
+pub proof fn asking_more_never_helps(
+  yardstick: Yardstick,
+  lot: Lot,
+  low: Amount,
+  high: Amount,
+  outlook: Outlook,
+) {
+  require low <= high
+  claim yardstick.score(lot.priced_at(high), outlook)
+    <= yardstick.score(lot.priced_at(low), outlook)
+
+  costing.more_is_more_per_bag(yardstick.estimates, lot, low, high)
+  cheaper = yardstick.estimates.journey(lot.priced_at(low)).bag
+  dearer = yardstick.estimates.journey(lot.priced_at(high)).bag
+  scales.dearer_gets_no_more(yardstick.scales, cheaper, dearer)
+}
+
+// Whether `later` has all of the readings that `earlier` has, and perhaps more.
+pub spec fn fills_in(later: Readings, earlier: Readings) -> Bool {
+  (earlier.cup is none or later.cup == earlier.cup)
+    and (earlier.moisture is none or later.moisture == earlier.moisture)
+    and (earlier.arrival is none or later.arrival == earlier.arrival)
+    and (earlier.fit is none or later.fit == earlier.fit)
+}
+
+pub proof fn measuring_stays_in_range(
+  yardstick: Yardstick,
+  lot: Lot,
+  readings: Readings,
+  outlook: Outlook,
+) {
+  require fills_in(readings, lot.readings)
+  claim yardstick.score(lot, :worst)
+    <= yardstick.score(Lot { ..lot, readings }, outlook)
+    <= yardstick.score(lot, :best)
+}
+
+pub proof fn only_the_unmeasured_widens(yardstick: Yardstick, lot: Lot) {
+  spec unmeasured_weight = (if lot.readings.cup is none { yardstick.weights.taste } else { 0 })
+    + (if lot.readings.moisture is none { yardstick.weights.moisture } else { 0 })
+    + (if lot.readings.arrival is none { yardstick.weights.arrival } else { 0 })
+    + (if lot.readings.fit is none { yardstick.weights.fit } else { 0 })
+  claim yardstick.score(lot, :best) - yardstick.score(lot, :worst) == unmeasured_weight * full_marks
+}
