@@ -39,10 +39,10 @@ pub fn Weights.get(self, criterion: Criterion) -> Weight {
 
 // What to assume of whatever hasn't been measured. Lots are ranked by the middle outlook, and the
 // other two are the ends of a score's range.
-pub table Outlook | assumed: Points {
-  worst           | 0
-  middle          | full_marks / 2
-  best            | full_marks
+pub table Outlook | assumed: Points | opposite: Outlook {
+  worst           | 0               | :best
+  middle          | full_marks / 2  | :middle
+  best            | full_marks      | :worst
 }
 
 // All that a lot is judged by.

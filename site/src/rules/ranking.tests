@@ -1,0 +1,19 @@
+import ./fixtures { lot_of, plain }
+
+fn order(lots: [Lot]) -> List<Int> { ranked(plain, lots).map(lot => lot.id) }
+
+expect order([]) == []
+
+test "an unmeasured lot stands at the middle of its range" {
+  expect order([lot_of(1, 10, 84.75), lot_of(2, 10, none), lot_of(3, 10, 85.25)]) == [3, 2, 1]
+}
+
+test "a tie goes to the lot that was added first, wherever it's listed" {
+  expect order([lot_of(7, 12, 86), lot_of(3, 10, 85)]) == [3, 7]
+}
+
+test "an absurd lot, which would stretch a relative scale, leaves the others in order" {
+  (cheap, tasty) = (lot_of(1, 6, 84), lot_of(2, 12, 86))
+  expect order([tasty, cheap]) == [1, 2]
+  expect order([tasty, lot_of(3, 90_000, 85), cheap]) == [1, 2, 3]
+}
