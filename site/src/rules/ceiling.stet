@@ -1,0 +1,82 @@
+// The most that the roaster could pay for a lot before another wins.
+import ./lot { Lot }
+import ./money { Amount, Money, max_amount }
+import ./ranking { comes_first, score_to_win }
+import ./scoring { Outlook, Yardstick }
+
+// A lot wins at any price if it has no rival, or if it's ahead and cost has no weight.
+pub type Ceiling = up_to(Amount) | any_price | no_price
+
+pub fn Ceiling.allows(self, amount: Amount) -> Bool {
+  match self {
+    :up_to(most) => amount <= most
+    :any_price => true
+    :no_price => false
+  }
+}
+
+// The answer is in the lot's own terms. It's found by trying prices on the real score, and not by
+// working the costs backward, so rounding can't put it a cent away from what the ranking does.
+pub fn ceiling_of(yardstick: Yardstick, lots: [Lot], lot: Lot, outlook: Outlook) -> Ceiling {
+  claim every amount: Amount {
+    result.allows(amount) == comes_first(yardstick, lots, lot.priced_at(amount), outlook)
+  }
+
+  needed = score_to_win(yardstick, lots, lot.id, outlook.opposite)
+  highest_price_scoring(yardstick, lot, outlook, needed)
+}
+
+fn highest_price_scoring(
+  yardstick: Yardstick,
+  lot: Lot,
+  outlook: Outlook,
+  needed: i128,
+) -> Ceiling {
+  claim every amount: Amount {
+    result.allows(amount) == (yardstick.score(lot.priced_at(amount), outlook) >= needed)
+  }
+
+  // These are in hundredths, and start just outside the prices that can be asked.
+  var enough = 0, too_dear = max_amount.units + 1
+  while too_dear - enough > 1 {
+    invariant 0 <= enough < too_dear <= max_amount.units + 1
+    invariant every amount: Amount {
+      if amount.units <= enough { yardstick.score(lot.priced_at(amount), outlook) >= needed }
+    }
+
+    invariant every amount: Amount {
+      if amount.units >= too_dear { yardstick.score(lot.priced_at(amount), outlook) < needed }
+    }
+
+    tried: Amount = Money.units((enough + too_dear) / 2)
+    proof prices_fall_on_either_side(yardstick, lot, tried, outlook)
+    if yardstick.score(lot.priced_at(tried), outlook) >= needed {
+      enough = tried.units
+    } else {
+      too_dear = tried.units
+    }
+  }
+
+  if enough == 0 { return :no_price }
+  if enough == max_amount.units { :any_price } else { :up_to(Money.units(enough)) }
+}
+
+proof fn prices_fall_on_either_side(
+  yardstick: Yardstick,
+  lot: Lot,
+  tried: Amount,
+  outlook: Outlook,
+) {
+  spec score = yardstick.score(lot.priced_at(tried), outlook)
+  claim every amount: Amount {
+    if amount <= tried { yardstick.score(lot.priced_at(amount), outlook) >= score }
+  } by {
+    scoring.asking_more_never_helps(yardstick, lot, amount, tried, outlook)
+  }
+
+  claim every amount: Amount {
+    if amount >= tried { yardstick.score(lot.priced_at(amount), outlook) <= score }
+  } by {
+    scoring.asking_more_never_helps(yardstick, lot, tried, amount, outlook)
+  }
+}
