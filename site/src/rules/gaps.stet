@@ -1,0 +1,144 @@
+// Which missing measurements could change the roaster's choice.
+import ./lot { Lot, Readings }
+import ./ranking { comes_first, score_to_win }
+import ./scales { Points, full_marks }
+import ./scoring { Outlook, Yardstick, fills_in }
+import ./target { Measurement, Target, is_met, target_for }
+
+// What could become of a lot, once everything about every lot has been measured.
+pub type Prospect = sure_to_win | in_the_running | out_of_the_running
+
+pub fn prospect_of(yardstick: Yardstick, lots: [Lot], lot: Lot) -> Prospect {
+  claim (result == :sure_to_win) == comes_first(yardstick, lots, lot, :worst)
+  claim if result != :sure_to_win {
+    (result == :in_the_running) == comes_first(yardstick, lots, lot, :best)
+  }
+
+  if yardstick.score(lot, :worst) >= score_to_win(yardstick, lots, lot.id, :best) {
+    :sure_to_win
+  } else if yardstick.score(lot, :best) >= score_to_win(yardstick, lots, lot.id, :worst) {
+    :in_the_running
+  } else {
+    :out_of_the_running
+  }
+}
+
+// A missing measurement that could change the choice by itself. The lot comes first if the reading
+// meets `target`, and not otherwise. `upset` is how much of the scale would change the choice.
+pub data Gap { lot: Lot, measurement: Measurement, target: Target, upset: Points }
+
+pub fn deciding_gap(yardstick: Yardstick, lots: [Lot], lot: Lot, measurement: Measurement) -> Gap? {
+  if yardstick.points(lot, measurement.criterion) is not none { return none }
+  needed = try points_to_win(yardstick, lots, lot, measurement)
+  target = target_for(yardstick.scales, measurement, needed)
+  Gap { lot, measurement, target, upset: min(needed, full_marks - needed) }
+}
+
+fn points_to_win(yardstick: Yardstick, lots: [Lot], lot: Lot, measurement: Measurement) -> Points? {
+  goal = score_to_win(yardstick, lots, lot.id, :middle)
+  weight = yardstick.weights.get(measurement.criterion)
+  points_to_reach(goal, score_without(yardstick, lot, measurement), weight)
+}
+
+// The lot's score if a missing measurement earned nothing.
+fn score_without(yardstick: Yardstick, lot: Lot, measurement: Measurement) -> i128 {
+  yardstick.score(lot, :middle)
+    - yardstick.weights.get(measurement.criterion) * Outlook.middle.assumed
+}
+
+// This is none if the goal is reached with no points at all, or is missed even with full marks.
+fn points_to_reach(goal: i128, without: i128, weight: scoring.Weight) -> Points? {
+  claim (result is none) == (goal <= without or goal > without + weight * full_marks)
+  claim if result is some(needed) {
+    needed > 0
+      and every points: Points { (points >= needed) == (without + weight * points >= goal) }
+  }
+
+  if goal <= without or goal > without + weight * full_marks { return none }
+  Int(goal - without).ceil_div(weight)
+}
+
+// The gap with the most room for an upset comes first.
+pub fn deciding_gaps(yardstick: Yardstick, lots: [Lot]) -> List<Gap> {
+  gaps =
+    lots.flat_map(lot => Measurement.all.filter_map(it => deciding_gap(yardstick, lots, lot, it)))
+  gaps.sorted_by(gap => -gap.upset)
+}
+
+// Whether `after` is `before` with one missing measurement taken, and nothing else changed.
+spec fn takes(measurement: Measurement, before: Readings, after: Readings) -> Bool {
+  after != before
+    and before == match measurement {
+      :cup => Readings { ..after, cup: none }
+      :moisture => Readings { ..after, moisture: none }
+      :arrival => Readings { ..after, arrival: none }
+      :fit => Readings { ..after, fit: none }
+    }
+}
+
+// A gap's target is exact, and a measurement that isn't pointed out changes nothing by itself.
+pub proof fn advice_comes_true(
+  yardstick: Yardstick,
+  lots: [Lot],
+  lot: Lot,
+  measurement: Measurement,
+  readings: Readings,
+) {
+  require takes(measurement, lot.readings, readings)
+  claim comes_first(yardstick, lots, Lot { ..lot, readings }, :middle)
+    == match deciding_gap(yardstick, lots, lot, measurement) {
+      some(gap) => is_met(gap.target, readings, yardstick.scales)
+      none => comes_first(yardstick, lots, lot, :middle)
+    }
+
+  measured = Lot { ..lot, readings }
+  goal = score_to_win(yardstick, lots, lot.id, :middle)
+  prove comes_first(yardstick, lots, lot, :middle) == (yardstick.score(lot, :middle) >= goal)
+  prove comes_first(yardstick, lots, measured, :middle)
+    == (yardstick.score(measured, :middle) >= goal)
+  a_reading_replaces_the_assumption(yardstick, lot, measurement, readings)
+  if points_to_win(yardstick, lots, lot, measurement) is some(needed) {
+    target.targets_are_exact(yardstick, measured, measurement, needed)
+  }
+}
+
+proof fn a_reading_replaces_the_assumption(
+  yardstick: Yardstick,
+  lot: Lot,
+  measurement: Measurement,
+  readings: Readings,
+) {
+  require takes(measurement, lot.readings, readings)
+
+  spec measured = Lot { ..lot, readings }
+  claim yardstick.points(lot, measurement.criterion) is none
+  claim yardstick.points(measured, measurement.criterion) is some(points)
+      and 0 <= points <= full_marks
+      and yardstick.score(measured, :middle)
+        == score_without(yardstick, lot, measurement)
+          + yardstick.weights.get(measurement.criterion) * points by {
+    cases measurement
+  }
+}
+
+spec fn is_measured_further(later: Lot, lot: Lot) -> Bool {
+  later == Lot { ..lot, readings: later.readings } and fills_in(later.readings, lot.readings)
+}
+
+// However many measurements are taken, a sure lot wins, and one that's out of the running doesn't.
+pub proof fn prospects_come_true(yardstick: Yardstick, lots: [Lot], later: [Lot], at: Size) {
+  require at < lots.size == later.size
+  require every i in 0..lots.size { is_measured_further(later[i], lots[i]) }
+
+  spec wins = comes_first(yardstick, later, later[at], :middle)
+  claim if prospect_of(yardstick, lots, lots[at]) == :sure_to_win { wins }
+  claim if prospect_of(yardstick, lots, lots[at]) == :out_of_the_running { not wins }
+
+  prove every i in 0..lots.size {
+    yardstick.score(lots[i], :worst)
+      <= yardstick.score(later[i], :middle)
+      <= yardstick.score(lots[i], :best)
+  } by {
+    scoring.measuring_stays_in_range(yardstick, lots[i], later[i].readings, :middle)
+  }
+}

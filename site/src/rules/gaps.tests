@@ -1,0 +1,42 @@
+import ./fixtures { lot_of, plain }
+import ./scoring { Weights }
+
+fn advice(lots: [Lot], yardstick: Yardstick = plain) -> List<(Int, Target)> {
+  deciding_gaps(yardstick, lots).map(gap => (gap.lot.id, gap.target))
+}
+
+fn prospects(lots: [Lot]) -> List<Prospect> { lots.map(lot => prospect_of(plain, lots, lot)) }
+
+fn only_cupped(lot: Lot) -> Lot { Lot { ..lot, readings: Readings { cup: lot.readings.cup } } }
+
+test "a challenger has to pass the leader, and an earlier lot only has to draw level" {
+  expect advice([lot_of(1, 10, 87), lot_of(2, 10, none)]) == [(2, :cup_at_least(87.01))]
+  expect advice([lot_of(1, 10, none), lot_of(2, 10, 87)]) == [(1, :cup_at_least(87))]
+}
+
+test "the leader's own gaps count, and the likeliest upset is listed first" {
+  // The first lot leads by 70 to 68.
+  lots = [only_cupped(lot_of(1, 10, 90)), lot_of(2, 10, 84.50)]
+  expect advice(lots)
+    == [(1, :fit_at_least(:fair)), (1, :moisture_between(8.6, 12.4)), (1, :days_late_at_most(35))]
+}
+
+test "gaps that only matter together leave the choice open, with nothing singled out" {
+  // The second lot is 12 behind, and could gain 10 for fit and 5 for each of the other two.
+  lots = [lot_of(1, 10, 88), only_cupped(lot_of(2, 10, 90))]
+  expect advice(lots) == []
+  expect prospects(lots) == [:in_the_running, :in_the_running]
+}
+
+test "a lot that can't catch up isn't worth measuring" {
+  lots = [lot_of(1, 10, 89), lot_of(2, 13, none)]
+  expect advice(lots) == []
+  expect prospects(lots) == [:sure_to_win, :out_of_the_running]
+}
+
+test "what has no weight isn't worth measuring" {
+  yardstick = Yardstick { ..plain, weights: Weights { taste: 0 } }
+  expect advice([lot_of(1, 10, 87), lot_of(2, 10, none)], yardstick: yardstick) == []
+}
+
+expect advice([lot_of(1, 10, none)]) == []
