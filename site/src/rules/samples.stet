@@ -1,0 +1,67 @@
+// Made-up lots from where Guatemala, Honduras and El Salvador meet, for a first visit.
+import time { Date }
+import ./lot { Lot, Readings }
+import ./price { Price, Terms }
+import ./scales { Scales }
+import ./scoring { Yardstick }
+import ./trip { Trip }
+
+const days_until_needed = 90
+
+pub fn sample_trip(today: Date) -> Trip {
+  needed_by = today.plus_days(days_until_needed) else today
+  var sample = Trip(Yardstick { scales: Scales { needed_by } })
+  add_samples(edit sample)
+  sample
+}
+
+pub fn add_samples(edit to: Trip) {
+  for sample in sample_lots(to.yardstick.scales.needed_by) { to.add(sample) }
+}
+
+fn sample_lots(needed_by: Date) -> List<Lot> {
+  [
+    Lot {
+      farm: "La Esperanza",
+      grower: "Marta Xol",
+      coffee: "Washed Bourbon",
+      asking: Price {
+        amount: 520,
+        terms: Terms { currency: :gtq, unit: :quintal_100_lb, stage: :cherry },
+      },
+      readings: Readings { cup: 86.50, arrival: needed_by.plus_days(10), fit: :good },
+    },
+    Lot {
+      farm: "Los Pinos",
+      grower: "Wilmer Díaz",
+      coffee: "Honey Pacas",
+      asking: Price {
+        amount: 8400,
+        terms: Terms { currency: :hnl, unit: :quintal_46_kg, stage: :parchment },
+      },
+      readings: Readings { moisture: 11.4, arrival: needed_by.plus_days(-7), fit: :fair },
+    },
+    Lot {
+      farm: "El Mirador",
+      grower: "Ana Portillo",
+      coffee: "Natural Pacamara",
+      asking: Price { amount: 6.25, terms: Terms { currency: :usd, unit: :lb, stage: :green } },
+      readings: Readings {
+        cup: 88.25,
+        moisture: 10.6,
+        arrival: needed_by.plus_days(-21),
+        fit: :good,
+      },
+    },
+    Lot {
+      farm: "Las Nubes",
+      grower: "Tomás Guerra",
+      coffee: "Washed Catuaí",
+      asking: Price {
+        amount: 5200,
+        terms: Terms { currency: :gtq, unit: :sack_69_kg, stage: :green },
+      },
+      readings: Readings { cup: 83, moisture: 12.4, arrival: needed_by.plus_days(20) },
+    },
+  ]
+}
