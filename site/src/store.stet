@@ -1,0 +1,16 @@
+// The page's state, which is saved in the browser and is the same in every tab.
+import locale
+import storage
+import time
+import ./rules/ranking
+import ./rules/samples
+
+var opened_on = locale.local_date(Clock.now()) else time.date(Clock.now())
+
+// This area outlasts a browser that's killed, as it is when a tablet overheats or runs flat.
+live trip = storage.slot("coffee-lots", samples.sample_trip(@opened_on), area: :unsent)
+
+pub live yardstick = @trip.value.yardstick
+
+// The best lot comes first.
+pub live lots = ranking.ranked(@yardstick, @trip.value.lots)

@@ -1,0 +1,35 @@
+main {
+  display: grid;
+  grid-template-columns: minmax(0, 1fr);
+  gap: 1.25rem;
+  max-width: 90rem;
+  margin-inline: auto;
+  padding: 0.75rem var(--margin) 0;
+}
+
+header {
+  display: flex;
+  flex-wrap: wrap;
+  align-items: center;
+  gap: 0.5rem;
+}
+
+h1 {
+  margin-inline-end: auto;
+  color: var(--cherry);
+  font-size: 1.35rem;
+}
+
+/* The cards share these rows, so that each figure lines up with its neighbors. */
+.lots {
+  display: grid;
+  grid-auto-flow: column;
+  grid-auto-columns: minmax(14.5rem, 22rem);
+  grid-template-rows: repeat(4, auto);
+  column-gap: 0.65rem;
+  margin: 0 calc(-1 * var(--margin));
+  padding: 0 var(--margin) 0.5rem;
+  overflow-x: auto;
+  list-style: none;
+  outline: none;
+}

@@ -1,0 +1,47 @@
+.lot {
+  position: relative;
+  display: grid;
+  grid-row: 1 / -1;
+  grid-template: subgrid / minmax(0, 1fr);
+  overflow: hidden;
+  border: 2px solid var(--ink);
+  border-radius: var(--radius);
+  background: white;
+  overflow-wrap: anywhere;
+}
+
+header {
+  display: grid;
+  grid-template-columns: auto minmax(0, 1fr);
+  align-content: start;
+  align-items: baseline;
+  column-gap: 0.5rem;
+  padding: 0.6rem 0.8rem;
+  border-bottom: 1px solid var(--rule);
+}
+
+.place, h2 {
+  font: 700 1.4rem/1.2 var(--font-heading);
+}
+
+.place { color: var(--cherry) }
+.about { grid-column: 1 / -1; font-size: 0.9rem }
+
+.first { border-color: var(--leaf) }
+.first header { background: var(--leaf); color: white }
+.first :is(.place, h2) { color: inherit }
+
+.ceiling {
+  container-type: inline-size;
+  padding: 0.6rem 0.8rem;
+}
+
+.most b {
+  display: block;
+  font: 700 2.2rem/1.15 var(--font-heading);
+}
+
+.asking { margin-top: 0.5rem }
+.asking, .sure, .terms { font-size: 0.9rem }
+.asking strong { display: inline-block; color: var(--cherry) }
+.first :is(.asking strong, .most b) { color: var(--leaf) }

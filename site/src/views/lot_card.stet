@@ -1,0 +1,45 @@
+// One lot's column: who offers it, the most that it's worth, and what's known about it.
+import ../rules/ceiling { ceiling_of }
+import ../rules/lot { Lot }
+import ../rules/money { Amount }
+import ../store
+import ../words
+
+pub view LotCard(lot: Lot, place: Int) {
+  <li class="lot" class.first={place == 1}>
+    <header>
+      <span class="place">"{place}"</span>
+      <h2>{lot.farm}</h2>
+      <p class="about">{[lot.grower, lot.coffee].filter(it => not it.is_blank()).join(" · ")}</p>
+    </header>
+    <CeilingFigure lot={lot}/>
+  </li>
+}
+
+view CeilingFigure(lot: Lot) {
+  live likely = ceiling_of(store.yardstick, store.lots, lot, :middle)
+  live sure = ceiling_of(store.yardstick, store.lots, lot, :worst)
+
+  currency = lot.asking.terms.currency
+
+  <div class="ceiling">
+    match @likely {
+      :up_to(most) => <p class="most">"Comes first up to " <b>{words.amount(most, currency)}</b></p>
+      :any_price => <p class="most">"Comes first at " <b>"any price"</b></p>
+      :no_price => <p class="most">"Comes first at " <b>"no price"</b></p>
+    }
+    <p class="terms">{words.terms(lot.asking.terms)}</p>
+    <p class="asking">
+      "Asks {words.amount(lot.asking.amount, currency)}"
+      if @likely is :up_to(most) { " · " <strong>{room(lot, most)}</strong> }
+    </p>
+    if @sure is :up_to(safe) and @sure != @likely {
+      <p class="sure">"Sure to win up to {words.amount(safe, currency)}"</p>
+    }
+  </div>
+}
+
+fn room(lot: Lot, most: Amount) -> Text {
+  difference = words.amount((most - lot.asking.amount).abs(), lot.asking.terms.currency)
+  if most < lot.asking.amount { "{difference} over" } else { "{difference} to spare" }
+}
