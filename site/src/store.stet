@@ -4,6 +4,7 @@ import storage
 import time
 import ./rules/ranking
 import ./rules/samples
+import ./rules/scoring { Criterion }
 
 var opened_on = locale.local_date(Clock.now()) else time.date(Clock.now())
 
@@ -14,3 +15,11 @@ pub live yardstick = @trip.value.yardstick
 
 // The best lot comes first.
 pub live lots = ranking.ranked(@yardstick, @trip.value.lots)
+
+pub fn step_weight(criterion: Criterion, step: Int) {
+  @trip.change(it => {
+    if it.yardstick.weights.stepped(criterion, step) is some(weights) {
+      it.yardstick.weights = weights
+    }
+  })
+}

@@ -37,6 +37,19 @@ pub fn Weights.get(self, criterion: Criterion) -> Weight {
   }
 }
 
+// This is none if the weight would go out of range, or if nothing would have any weight left.
+pub fn Weights.stepped(self, criterion: Criterion, step: Int) -> Weights? {
+  weight = try Weight.of(@get(criterion) + step)
+  if @total() + step == 0 { return none }
+  match criterion {
+    :taste => Weights { ..self, taste: weight }
+    :cost => Weights { ..self, cost: weight }
+    :moisture => Weights { ..self, moisture: weight }
+    :arrival => Weights { ..self, arrival: weight }
+    :fit => Weights { ..self, fit: weight }
+  }
+}
+
 // What to assume of whatever hasn't been measured. Lots are ranked by the middle outlook, and the
 // other two are the ends of a score's range.
 pub table Outlook | assumed: Points | opposite: Outlook {

@@ -4,7 +4,7 @@ main {
   gap: 1.25rem;
   max-width: 90rem;
   margin-inline: auto;
-  padding: 0.75rem var(--margin) 0;
+  padding: 0.75rem var(--margin) 8rem;
 }
 
 header {
