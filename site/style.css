@@ -39,3 +39,9 @@ button:not(.plain, .ghost), input, select {
   border: 2px solid var(--ink);
   box-shadow: none;
 }
+
+/* Hatching always means that something hasn't been measured. */
+.hatched {
+  background: repeating-linear-gradient(-45deg, currentColor 0 2px, white 2px 6px);
+  box-shadow: inset 0 0 0 1px currentColor;
+}

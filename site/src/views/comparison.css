@@ -20,6 +20,13 @@ h1 {
   font-size: 1.35rem;
 }
 
+.summary {
+  display: grid;
+  grid-template-columns: repeat(auto-fit, minmax(min(26rem, 100%), 1fr));
+  gap: 1rem 2rem;
+  overflow-wrap: anywhere;
+}
+
 /* The cards share these rows, so that each figure lines up with its neighbors. */
 .lots {
   display: grid;

@@ -2,12 +2,20 @@
 import ../store
 import ./lot_card { LotCard }
 import ./priorities { Priorities }
+import ./score_chart { ScoreChart }
+import ./verdict { Verdict }
 
 pub view Comparison() {
   <main>
     <header>
       <h1>"Coffee lots at the farm"</h1>
     </header>
+    if store.lots.first() is some(first) {
+      <div class="summary">
+        <Verdict first={first} second={store.lots.get(1)}/>
+        <ScoreChart/>
+      </div>
+    }
     <Priorities/>
     <ol class="lots" aria-label="Lots, best first" tabindex="-1">
       for index, lot in store.lots { <LotCard lot={lot} place={index + 1}/> }

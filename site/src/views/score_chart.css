@@ -1,0 +1,47 @@
+figure {
+  display: grid;
+  grid-template-columns: fit-content(28%) minmax(3rem, 1fr) auto auto;
+  align-content: start;
+  gap: 0.45rem 0.6rem;
+  margin: 0;
+}
+
+.score-line {
+  display: grid;
+  grid-column: 1 / -1;
+  grid-template-columns: subgrid;
+  align-items: center;
+}
+
+.farm { overflow: hidden; text-overflow: ellipsis; white-space: nowrap }
+.score { font-size: 1.2rem; text-align: end }
+.ends, figcaption { color: var(--ink); font-size: 0.9rem }
+
+.track {
+  position: relative;
+  height: 22px;
+  border-inline: 2px solid var(--rule);
+  background: linear-gradient(var(--rule) 0 0) center / 100% 2px no-repeat;
+}
+
+.range { position: absolute; inset-block: 3px; border-radius: 3px }
+
+.dot {
+  position: absolute;
+  width: 22px;
+  height: 22px;
+  border-radius: 50%;
+  background: currentColor;
+  box-shadow: 0 0 0 2px white;
+  translate: -50%;
+}
+
+.score-line:first-child { color: var(--leaf); font-weight: 700 }
+.ends { font-weight: 400 }
+
+figcaption { display: flex; grid-column: 2; justify-content: space-between }
+figcaption i { display: inline-block; width: 1.4rem; height: 0.7rem }
+
+@media (max-width: 559px) {
+  figcaption span:not(.limit) { display: none }
+}

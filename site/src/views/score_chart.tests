@@ -1,0 +1,25 @@
+import test_tabs { css, open_tab }
+import ../pages { open_with }
+import ../rules/fixtures { lot_of }
+
+with test_tabs
+
+test "only a lot with something unmeasured has a range" {
+  tab = open_tab("/")
+  expect tab.texts(css(".farm")) == ["La Esperanza", "El Mirador", "Los Pinos", "Las Nubes"]
+  expect tab.texts(css(".score")) == ["69.1", "67.7", "65.5", "50.2"]
+  expect tab.texts(css(".ends")) == ["65.0 to 73.3", "48.8 to 82.2", "41.9 to 58.5"]
+}
+
+test "dots and ranges are drawn where their scores fall" {
+  // One lot scores 75, and the other 60, in a range from 40 to 80.
+  tab = open_with([lot_of(1, 9.50, 86), lot_of(2, 15, none)])
+  expect tab.texts(css(".limit")) == ["30", "90"]
+  track = tab.bounding_box(css(".score-line:first-child .track"))
+  dot = tab.bounding_box(css(".score-line:first-child .dot"))
+  range = tab.bounding_box(css(".range"))
+  middle = tab.bounding_box(css(".range + .dot"))
+  drawn = [dot.x + dot.width / 2.0, range.x, middle.x + middle.width / 2.0, range.x + range.width]
+  expect drawn.map(x => (30.0 + (x - track.x) / track.width * 60.0).round())
+    == [75.0, 40.0, 60.0, 80.0]
+}

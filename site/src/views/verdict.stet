@@ -1,0 +1,29 @@
+// Says which lot comes first, and by how much.
+import ../rules/lot { Lot }
+import ../store
+import ../words
+
+pub view Verdict(first: Lot, second: Lot?) {
+  estimates = store.yardstick.estimates
+  bag = words.cost(estimates.journey(first).bag, estimates.exchange.home)
+
+  <div class="verdict" role="status">
+    <h2>"{first.farm} comes first"</h2>
+    if second is some(rival) {
+      <p>"{bag} a bag, and {lead(first, rival)}."</p>
+    } else {
+      <p>"{bag} a bag. Add another lot to find its ceiling."</p>
+    }
+  </div>
+}
+
+fn lead(first: Lot, second: Lot) -> Text {
+  margin = store.yardstick.score(first, :middle) - store.yardstick.score(second, :middle)
+  if margin == 0 { return "level with {second.farm}, which was added later" }
+  points = words.score(margin, store.yardstick.weights)
+  if points == "0.0" {
+    "a hair ahead of {second.farm}"
+  } else {
+    "{points} points ahead of {second.farm}"
+  }
+}
