@@ -45,3 +45,11 @@ button:not(.plain, .ghost), input, select {
   background: repeating-linear-gradient(-45deg, currentColor 0 2px, white 2px 6px);
   box-shadow: inset 0 0 0 1px currentColor;
 }
+
+:root:has(:modal) { overflow: hidden }
+
+dialog { border: 2px solid var(--ink); overflow-wrap: anywhere }
+dialog h2 { margin-bottom: 0.8rem; font-size: 1.6rem; font-weight: 700 }
+dialog footer button { min-width: 6rem }
+label { align-content: start; font-size: 1rem }
+.field-error, .form-error { color: var(--cherry); font-size: 0.9rem; font-weight: 700 }

@@ -2,6 +2,7 @@
 import locale
 import storage
 import time
+import ./rules/lot { Lot }
 import ./rules/ranking
 import ./rules/samples
 import ./rules/scoring { Criterion }
@@ -15,6 +16,10 @@ pub live yardstick = @trip.value.yardstick
 
 // The best lot comes first.
 pub live lots = ranking.ranked(@yardstick, @trip.value.lots)
+
+pub fn find_lot(id: Int) -> Lot? { @trip.value.find(id) }
+
+pub fn update_lot(lot: Lot) { @trip.change(it => it.update(lot)) }
 
 pub fn step_weight(criterion: Criterion, step: Int) {
   @trip.change(it => {

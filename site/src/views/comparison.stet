@@ -1,5 +1,6 @@
 // The roaster's own screen.
 import ../store
+import ./editors { OpenEditor }
 import ./lot_card { LotCard }
 import ./priorities { Priorities }
 import ./score_chart { ScoreChart }
@@ -20,5 +21,6 @@ pub view Comparison() {
     <ol class="lots" aria-label="Lots, best first" tabindex="-1">
       for index, lot in store.lots { <LotCard lot={lot} place={index + 1}/> }
     </ol>
+    <OpenEditor/>
   </main>
 }

@@ -4,6 +4,7 @@ import ../rules/lot { Lot }
 import ../rules/money { Amount }
 import ../store
 import ../words
+import ./facts { Facts }
 
 pub view LotCard(lot: Lot, place: Int) {
   <li class="lot" class.first={place == 1}>
@@ -13,6 +14,7 @@ pub view LotCard(lot: Lot, place: Int) {
       <p class="about">{[lot.grower, lot.coffee].filter(it => not it.is_blank()).join(" · ")}</p>
     </header>
     <CeilingFigure lot={lot}/>
+    <Facts lot={lot}/>
   </li>
 }
 

@@ -1,0 +1,22 @@
+// The dialog that's open, if there is one.
+import ../rules/target { Measurement }
+import ../store
+import ./reading_form { ReadingForm }
+
+// An editor holds just a lot's id, so it follows the lot if another tab changes or removes it.
+pub type Editor = | reading(id: Int, measurement: Measurement)
+
+var current: Editor? = none
+
+pub fn open(editor: Editor) { @current = editor }
+pub fn close() { @current = none }
+
+pub view OpenEditor() {
+  editor = @current else return
+
+  match editor {
+    :reading(id, measurement) => if store.find_lot(id) is some(lot) {
+      <ReadingForm lot={lot} measurement={measurement}/>
+    }
+  }
+}

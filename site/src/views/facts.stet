@@ -1,0 +1,54 @@
+// What's known about a lot, with a row for each criterion. A tap on a row takes its measurement.
+import locale
+import ../rules/lot { Lot, Readings }
+import ../rules/scales { full_marks }
+import ../rules/scoring { Criterion }
+import ../rules/target { Measurement }
+import ../store
+import ../words
+import ./editors
+
+pub view Facts(lot: Lot) {
+  estimates = store.yardstick.estimates
+
+  <div class="facts">
+    <div class="fact">
+      <span>"Roasted bag"</span>
+      <b>{words.cost(estimates.journey(lot).bag, estimates.exchange.home)}</b>
+      <PointsBar lot={lot} criterion={:cost}/>
+    </div>
+    for measurement in Measurement.all { <Reading lot={lot} measurement={measurement}/> }
+  </div>
+}
+
+view Reading(lot: Lot, measurement: Measurement) {
+  label = measurement.criterion.label
+  reading = written(lot.readings, measurement) else "Unknown"
+
+  <button
+    class="fact plain"
+    aria-label="{label} of {lot.farm}: {reading}"
+    on.click={editors.open(:reading(lot.id, measurement))}
+  >
+    <span>{label}</span>
+    <b>{reading}</b>
+    <PointsBar lot={lot} criterion={measurement.criterion}/>
+  </button>
+}
+
+fn written(readings: Readings, measurement: Measurement) -> Text? {
+  match measurement {
+    :cup => "{try readings.cup}"
+    :moisture => "{try readings.moisture}%"
+    :arrival => locale.date(try readings.arrival, :month_and_day)
+    :fit => Text((try readings.fit).label)
+  }
+}
+
+view PointsBar(lot: Lot, criterion: Criterion) {
+  if store.yardstick.points(lot, criterion) is some(points) {
+    <i class="bar"><i style.width="{points.clamp(0, full_marks) * 100 / full_marks}%"></i></i>
+  } else {
+    <i class="bar hatched"></i>
+  }
+}

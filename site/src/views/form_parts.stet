@@ -1,0 +1,16 @@
+// What all of the forms have in common.
+import widgets/dialog
+import ./editors
+
+// A tap outside doesn't close it, since the hand that holds a tablet keeps brushing its edge.
+pub view FormDialog(title: Str, children: view()) {
+  <dialog.AlertDialog aria-label={title} on.close={editors.close()}>
+    <h2>{title}</h2>
+    children()
+  </dialog.AlertDialog>
+}
+
+pub view CancelAndSave() {
+  <button type="button" on.click={editors.close()}>"Cancel"</button>
+  <button class="primary">"Save"</button>
+}

@@ -1,0 +1,43 @@
+// Takes one measurement of a lot.
+import editing { Draft }
+import ../rules/lot { Fit, Lot, Readings }
+import ../rules/target { Measurement }
+import ../store
+import ./editors
+import ./form_parts { CancelAndSave, FormDialog }
+
+pub view ReadingForm(lot: Lot, measurement: Measurement) {
+  var draft = Draft.of(lot)
+
+  fn save(measured: Lot) {
+    store.update_lot(measured)
+    editors.close()
+  }
+
+  <FormDialog title="{measurement.criterion.label} of {lot.farm}">
+    <form edits={edit @draft} key={lot.id} on.submit={save(form)}>
+      <ReadingField readings={edit @draft.readings} measurement={measurement}/>
+      <p>"Leave it blank if you don't know yet."</p>
+      <footer><CancelAndSave/></footer>
+    </form>
+  </FormDialog>
+}
+
+pub view ReadingField(edit readings: Draft<Readings>, measurement: Measurement) {
+  match measurement {
+    :cup => <label>"Cupping score" <input inputmode="decimal" value={edit @readings.cup}/></label>
+    :moisture => <label>
+      "Moisture when dried, %" <input inputmode="decimal" value={edit @readings.moisture}/>
+    </label>
+    :arrival => <label>
+      "Reaches your roastery" <input type="date" value={edit @readings.arrival}/>
+    </label>
+    :fit => <label>
+      "Fit with your blend"
+      <select value={edit @readings.fit}>
+        <option value=""></option>
+        for fit in reverse Fit.all { <option value={fit.name}>{fit.label}</option> }
+      </select>
+    </label>
+  }
+}
