@@ -1,5 +1,6 @@
 // The roaster's own screen.
 import ../store
+import ./advice { Advice }
 import ./editors { OpenEditor }
 import ./lot_card { LotCard }
 import ./priorities { Priorities }
@@ -13,7 +14,10 @@ pub view Comparison() {
     </header>
     if store.lots.first() is some(first) {
       <div class="summary">
-        <Verdict first={first} second={store.lots.get(1)}/>
+        <div>
+          <Verdict first={first} second={store.lots.get(1)}/>
+          if store.lots.size > 1 { <Advice first={first}/> }
+        </div>
         <ScoreChart/>
       </div>
     }

@@ -13,6 +13,8 @@
   text-align: start;
 }
 
+.deciding { background: var(--straw) }
+
 b { text-align: end }
 
 .bar { grid-column: 1 / -1; height: 7px }

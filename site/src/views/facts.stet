@@ -1,5 +1,6 @@
 // What's known about a lot, with a row for each criterion. A tap on a row takes its measurement.
 import locale
+import ../rules/gaps { deciding_gap }
 import ../rules/lot { Lot, Readings }
 import ../rules/scales { full_marks }
 import ../rules/scoring { Criterion }
@@ -22,11 +23,15 @@ pub view Facts(lot: Lot) {
 }
 
 view Reading(lot: Lot, measurement: Measurement) {
+  live could_decide = deciding_gap(store.yardstick, store.lots, lot, measurement) is not none
+
   label = measurement.criterion.label
-  reading = written(lot.readings, measurement) else "Unknown"
+  reading = written(lot.readings, measurement)
+    else if @could_decide { "Could decide" } else { "Unknown" }
 
   <button
     class="fact plain"
+    class.deciding={@could_decide}
     aria-label="{label} of {lot.farm}: {reading}"
     on.click={editors.open(:reading(lot.id, measurement))}
   >

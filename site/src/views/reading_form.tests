@@ -4,7 +4,7 @@ with test_tabs
 
 test "a measurement closes a lot's range, and clearing it opens the range again" {
   tab = open_tab("/")
-  tab.click("Taste of Los Pinos: Unknown")
+  tab.click("Taste of Los Pinos: Could decide")
   tab.type("Cupping score", "88")
   tab.click("Save")
   expect tab.is_visible("Los Pinos comes first")
@@ -19,19 +19,19 @@ test "a measurement closes a lot's range, and clearing it opens the range again"
 
 test "a slip of the thumb is refused, and Cancel keeps nothing" {
   tab = open_tab("/")
-  tab.click("Taste of Los Pinos: Unknown")
+  tab.click("Taste of Los Pinos: Could decide")
   tab.type("Cupping score", "865")
   tab.click("Save")
   expect tab.is_visible("Enter a cupping score from 60 to 100.")
   tab.type("Cupping score", "86.5")
   tab.click("Cancel")
-  tab.click("Taste of Los Pinos: Unknown")
+  tab.click("Taste of Los Pinos: Could decide")
   expect tab.value("Cupping score") == ""
 }
 
 test "two tabs can measure the same lot at once" {
   (cupping, blending) = (open_tab("/"), open_tab("/"))
-  cupping.click("Taste of Los Pinos: Unknown")
+  cupping.click("Taste of Los Pinos: Could decide")
   cupping.type("Cupping score", "84")
   blending.click("Blend fit of Los Pinos: Fair")
   blending.type("Fit with your blend", "Ideal")

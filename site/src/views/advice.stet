@@ -1,0 +1,69 @@
+// Points out the missing measurements that could change the choice.
+import icons { Icon }
+import locale
+import ../rules/gaps { Gap, deciding_gaps, prospect_of }
+import ../rules/lot { Lot }
+import ../rules/target { Target }
+import ../store
+import ./editors
+
+// The rest are marked on their lots, so a long list can't push the lots off the screen.
+const most_listed = 2
+
+pub view Advice(first: Lot) {
+  live gaps = deciding_gaps(store.yardstick, store.lots)
+
+  <div class="advice" tabindex="-1">
+    if @gaps.is_empty() {
+      <p>{outlook(first)}</p>
+    } else {
+      <h3>"{@gaps.size.with_noun("measurement", "measurements")} could change that"</h3>
+      for gap in @gaps[0..min(@gaps.size, most_listed)] key (gap.lot.id, gap.measurement) {
+        <Errand gap={gap} is_first={gap.lot.id == first.id}/>
+      }
+      if @gaps.size > most_listed { <p>"All of them are marked on the lots below."</p> }
+    }
+  </div>
+}
+
+view Errand(gap: Gap, is_first: Bool) {
+  outcome = if is_first { "It stays first only" } else { "It takes first place" }
+
+  <button class="errand plain" on.click={editors.open(:reading(gap.lot.id, gap.measurement))}>
+    <span><b>"{errand(gap)}."</b>" {outcome} {condition(gap.target)}."</span>
+    <Icon name={icons.chevron_right}/>
+  </button>
+}
+
+fn errand(gap: Gap) -> Text {
+  match gap.measurement {
+    :cup => "Cup {gap.lot.farm}"
+    :moisture => "Test the moisture of {gap.lot.farm}"
+    :arrival => "Ask when {gap.lot.farm} can ship"
+    :fit => "Try {gap.lot.farm} in your blend"
+  }
+}
+
+fn condition(target: Target) -> Text {
+  match target {
+    :cup_at_least(least) => "at {least} or more"
+    :moisture_between(low, high) => "from {low}% to {high}%"
+    :days_late_at_most(days) => {
+      needed_by = store.yardstick.scales.needed_by
+      "if it arrives by {locale.date(needed_by.plus_days(days) else needed_by, :month_and_day)}"
+    }
+    :fit_at_least(:ideal) => "if the fit is ideal"
+    :fit_at_least(least) => "if the fit is {least.name} or better"
+  }
+}
+
+// What there is to say when no one measurement decides.
+fn outlook(first: Lot) -> Text {
+  threats = store.lots.filter(
+    lot => lot.id != first.id
+      and prospect_of(store.yardstick, store.lots, lot) != :out_of_the_running
+  )
+  if threats.is_empty() { return "No missing measurement could change that." }
+  farms = threats.map(lot => lot.farm).join(" or ")
+  "No one measurement could change that, but several together could put {farms} first."
+}

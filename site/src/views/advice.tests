@@ -1,0 +1,60 @@
+import test_tabs { css, open_tab }
+import ../pages { open_with }
+import ../rules/fixtures { lot_of }
+import ../rules/lot { Readings }
+
+with test_tabs
+
+fn only_cupped() -> Lot {
+  Lot { ..lot_of(1, 10, none), readings: Readings { cup: 90 } }
+}
+
+test "two of the samples' three gaps could decide" {
+  tab = open_tab("/")
+  expect tab.texts(css(".errand")) == [
+    "Cup Los Pinos. It takes first place at 86.10 or more.",
+    "Test the moisture of La Esperanza. It stays first only from 8.7% to 12.3%.",
+  ]
+  expect tab.texts(css(".deciding span")) == ["Moisture", "Taste"]
+  expect tab.is_visible("Blend fit of Las Nubes: Unknown")
+}
+
+test "the advice comes true on each side of its line" {
+  for (nth, field, reading, winner) in [
+    (1, "Cupping score", "86.09", "La Esperanza"),
+    (1, "Cupping score", "86.10", "Los Pinos"),
+    (2, "Moisture when dried, %", "12.3", "La Esperanza"),
+    (2, "Moisture when dried, %", "12.4", "El Mirador"),
+  ] {
+    tab = open_tab("/", browser: reading)
+    tab.click(css(".errand:nth-of-type({nth})"))
+    tab.type(field, reading)
+    tab.click("Save")
+    expect tab.is_visible("{winner} comes first")
+  }
+}
+
+test "only two gaps are listed, but every one is marked" {
+  tab = open_with([only_cupped(), lot_of(2, 10, 84.50)])
+  expect tab.is_visible("3 measurements could change that")
+  expect tab.texts(css(".errand")) == [
+    "Try Farm 1 in your blend. It stays first only if the fit is fair or better.",
+    "Test the moisture of Farm 1. It stays first only from 8.6% to 12.4%.",
+  ]
+  expect tab.texts(css(".deciding span")) == ["Moisture", "Arrival", "Blend fit"]
+}
+
+test "an arrival is given as a date" {
+  // Its lead of a dollar is worth ten days.
+  var undated = lot_of(1, 9, 85)
+  undated.readings.arrival = none
+  expect open_with([undated, lot_of(2, 10, 85)]).texts(css(".errand"))
+    == ["Ask when Farm 1 can ship. It takes first place if it arrives by Apr 11."]
+}
+
+test "the choice is only called settled if no mix of measurements could change it" {
+  expect open_with([only_cupped(), lot_of(2, 10, 88), lot_of(3, 10, 80)]).texts(css(".advice"))
+    == ["No one measurement could change that, but several together could put Farm 1 first."]
+  expect open_with([only_cupped(), lot_of(2, 5, 88)]).texts(css(".advice"))
+    == ["No missing measurement could change that."]
+}
