@@ -53,3 +53,21 @@ dialog h2 { margin-bottom: 0.8rem; font-size: 1.6rem; font-weight: 700 }
 dialog footer button { min-width: 6rem }
 label { align-content: start; font-size: 1rem }
 .field-error, .form-error { color: var(--cherry); font-size: 0.9rem; font-weight: 700 }
+
+dialog:has(.fields) { width: min(56rem, 100vw - 1rem); max-width: none }
+dialog footer .aside { margin-inline-end: auto }
+
+.fields {
+  display: grid;
+  grid-template-columns: repeat(auto-fill, minmax(12rem, 1fr));
+  gap: 0.6rem 0.8rem;
+  margin: 0;
+  padding: 0;
+  border: 0;
+}
+
+.fields legend { color: var(--cherry); font: 700 1.15rem var(--font-heading) }
+
+/* Toasts stay clear of the weights along the bottom. */
+.toasts { --toasts-inset: auto 1rem 7rem auto }
+.toast { border: 2px solid var(--ink); font-size: 1rem }

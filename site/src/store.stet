@@ -2,6 +2,7 @@
 import locale
 import storage
 import time
+import widgets/toasts
 import ./rules/lot { Lot }
 import ./rules/ranking
 import ./rules/samples
@@ -19,7 +20,22 @@ pub live lots = ranking.ranked(@yardstick, @trip.value.lots)
 
 pub fn find_lot(id: Int) -> Lot? { @trip.value.find(id) }
 
+pub fn add_lot(lot: Lot) { @trip.change(it => it.add(lot)) }
 pub fn update_lot(lot: Lot) { @trip.change(it => it.update(lot)) }
+
+pub action remove_lots(unwanted: List<Lot>, notice: Text) {
+  overlap if running
+
+  @trip.change(it => {
+    for lot in unwanted { it.remove(lot.id) }
+  })
+
+  if await toasts.show_with_button(notice, "Undo") {
+    @trip.change(it => {
+      for lot in unwanted { it.restore(lot) }
+    })
+  }
+}
 
 pub fn step_weight(criterion: Criterion, step: Int) {
   @trip.change(it => {

@@ -1,4 +1,6 @@
 // The roaster's own screen.
+import icons { Icon }
+import widgets/toasts
 import ../store
 import ./advice { Advice }
 import ./editors { OpenEditor }
@@ -11,6 +13,9 @@ pub view Comparison() {
   <main>
     <header>
       <h1>"Coffee lots at the farm"</h1>
+      <button class="primary" on.click={editors.open(:new_lot)}>
+        <Icon name={icons.plus}/>"Add a lot"
+      </button>
     </header>
     if store.lots.first() is some(first) {
       <div class="summary">
@@ -26,5 +31,6 @@ pub view Comparison() {
       for index, lot in store.lots { <LotCard lot={lot} place={index + 1}/> }
     </ol>
     <OpenEditor/>
+    <toasts.ToastList/>
   </main>
 }

@@ -1,10 +1,11 @@
 // The dialog that's open, if there is one.
 import ../rules/target { Measurement }
 import ../store
+import ./lot_form { LotForm }
 import ./reading_form { ReadingForm }
 
 // An editor holds just a lot's id, so it follows the lot if another tab changes or removes it.
-pub type Editor = | reading(id: Int, measurement: Measurement)
+pub type Editor = new_lot | lot(id: Int) | reading(id: Int, measurement: Measurement)
 
 var current: Editor? = none
 
@@ -15,6 +16,8 @@ pub view OpenEditor() {
   editor = @current else return
 
   match editor {
+    :new_lot => <LotForm lot={none}/>
+    :lot(id) => if store.find_lot(id) is some(lot) { <LotForm lot={lot}/> }
     :reading(id, measurement) => if store.find_lot(id) is some(lot) {
       <ReadingForm lot={lot} measurement={measurement}/>
     }

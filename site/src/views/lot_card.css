@@ -24,6 +24,19 @@ header {
   font: 700 1.4rem/1.2 var(--font-heading);
 }
 
+h2 { padding-inline-end: 1.6rem }
+
+header button {
+  position: absolute;
+  inset: 0 0 auto auto;
+  display: grid;
+  place-content: center;
+  width: var(--thumb);
+  color: inherit;
+  outline-color: currentColor;
+  outline-offset: -5px;
+}
+
 .place { color: var(--cherry) }
 .about { grid-column: 1 / -1; font-size: 0.9rem }
 

@@ -1,9 +1,11 @@
 // One lot's column: who offers it, the most that it's worth, and what's known about it.
+import icons { Icon }
 import ../rules/ceiling { ceiling_of }
 import ../rules/lot { Lot }
 import ../rules/money { Amount }
 import ../store
 import ../words
+import ./editors
 import ./facts { Facts }
 
 pub view LotCard(lot: Lot, place: Int) {
@@ -11,6 +13,9 @@ pub view LotCard(lot: Lot, place: Int) {
     <header>
       <span class="place">"{place}"</span>
       <h2>{lot.farm}</h2>
+      <button class="plain" aria-label="Edit {lot.farm}" on.click={editors.open(:lot(lot.id))}>
+        <Icon name={icons.pencil}/>
+      </button>
       <p class="about">{[lot.grower, lot.coffee].filter(it => not it.is_blank()).join(" · ")}</p>
     </header>
     <CeilingFigure lot={lot}/>

@@ -1,0 +1,91 @@
+// Adds a lot, or changes one.
+import editing { Draft }
+import ../rules/lot { Lot }
+import ../rules/money { Currency }
+import ../rules/price { Price, Stage, Unit }
+import ../rules/target { Measurement }
+import ../store
+import ./editors
+import ./form_parts { CancelAndSave, FormDialog }
+import ./reading_form { ReadingField }
+
+pub view LotForm(lot: Lot?) {
+  var draft = Draft.of(lot)
+
+  fn save(entered: Lot) {
+    if lot is none { store.add_lot(entered) } else { store.update_lot(entered) }
+    editors.close()
+  }
+
+  fn remove(unwanted: Lot) {
+    store.remove_lots([unwanted], "Removed {unwanted.farm}.")
+    editors.close()
+  }
+
+  estimates = store.yardstick.estimates
+
+  <FormDialog title={lot?.farm else "A new lot"}>
+    <form edits={edit @draft} key={lot?.id} on.submit={save(form)}>
+      <div class="fields">
+        <label>"Farm" <input value={edit @draft.farm} autocomplete="off"/></label>
+        <label>"Grower" <input value={edit @draft.grower} autocomplete="off"/></label>
+        <label>"Process and variety" <input value={edit @draft.coffee}/></label>
+      </div>
+      // A yield from cherry would be far too low for parchment, so a new stage clears it.
+      <PriceFields price={edit @draft.asking} on.stage={@draft.milling_yield.set(none)}/>
+      <fieldset class="fields">
+        <legend>"What you know so far"</legend>
+        for measurement in Measurement.all {
+          <ReadingField readings={edit @draft.readings} measurement={measurement}/>
+        }
+      </fieldset>
+      <fieldset class="fields">
+        <legend>"If it differs from your usual estimates"</legend>
+        if @draft.asking.terms.stage.value() != :green {
+          <label>
+            "Yield as green, %" <input inputmode="decimal" value={edit @draft.milling_yield}/>
+          </label>
+        }
+        <label>
+          "Freight, {estimates.exchange.home.code} per kg"
+          <input inputmode="decimal" value={edit @draft.freight}/>
+        </label>
+      </fieldset>
+      <footer>
+        if lot is some(saved) {
+          <button type="button" class="aside" on.click={remove(saved)}>"Remove"</button>
+        }
+        <CancelAndSave/>
+      </footer>
+    </form>
+  </FormDialog>
+}
+
+// The terms start blank, since a wrong default would be easy to miss and would spoil every figure.
+view PriceFields(edit price: Draft<Price>, on.stage) {
+  <fieldset class="fields">
+    <legend>"What they ask"</legend>
+    <label>"Price" <input inputmode="decimal" value={edit @price.amount}/></label>
+    <label>
+      "In"
+      <select value={edit @price.terms.currency}>
+        <option value=""></option>
+        for currency in Currency.all { <option value={currency.name}>{currency.label}</option> }
+      </select>
+    </label>
+    <label>
+      "Per"
+      <select value={edit @price.terms.unit}>
+        <option value=""></option>
+        for unit in Unit.all { <option value={unit.name}>{unit.label}</option> }
+      </select>
+    </label>
+    <label>
+      "Of"
+      <select value={edit @price.terms.stage} on.change={on.stage()}>
+        <option value=""></option>
+        for stage in Stage.all { <option value={stage.name}>{stage.name}</option> }
+      </select>
+    </label>
+  </fieldset>
+}

@@ -1,0 +1,85 @@
+import test_tabs { BrowserTab, css, open_tab }
+
+with test_tabs
+
+const samples: List<Text> = ["La Esperanza", "El Mirador", "Los Pinos", "Las Nubes"]
+
+fn quote(tab: BrowserTab, price: Str, currency: Str, unit: Str, stage: Str) {
+  tab.type("Price", price)
+  tab.type("In", currency)
+  tab.type("Per", unit)
+  tab.type("Of", stage)
+}
+
+test "a new lot takes its place once, and the others keep their order and their scores" {
+  tab = open_tab("/")
+  tab.click("Add a lot")
+  tab.type("Farm", "El Roble")
+  quote(tab, "2925000", "Colombian pesos", "125 kg carga", "parchment")
+  tab.type("Cupping score", "85")
+  tab.double_click("Save")
+  tab.reload()
+  expect tab.texts(css(".lot h2"))
+    == ["La Esperanza", "El Mirador", "Los Pinos", "El Roble", "Las Nubes"]
+
+  // A kilogram is $5.85 as parchment, $9.35 landed and $11 roasted.
+  expect tab.texts(css(".fact:first-child b"))[3] == "$5.34"
+  expect tab.texts(css(".score")) == ["69.1", "67.7", "65.5", "63.8", "50.2"]
+}
+
+test "the same offer scores the same in another unit and currency" {
+  tab = open_tab("/")
+  tab.click("Edit El Mirador")
+  quote(tab, "4812.50", "Guatemalan quetzales", "100 lb quintal", "green")
+  tab.click("Save")
+  expect tab.texts(css(".lot .terms"))[1] == "per 100 lb quintal of green"
+  expect tab.texts(css(".score")) == ["69.1", "67.7", "65.5", "50.2"]
+}
+
+test "a half-filled form says what it lacks, and is forgotten once it's closed" {
+  tab = open_tab("/")
+  tab.click("Add a lot")
+  tab.type("Farm", " ")
+  tab.type("Price", "0")
+  tab.click("Save")
+  expect tab.is_visible("Enter the farm's name.")
+  expect tab.is_visible("Enter a price from 0.01 to 100,000,000.")
+  expect tab.count(css(".field-error")) == 5
+  tab.press("escape")
+  expect tab.texts(css(".lot h2")) == samples
+  tab.click("Add a lot")
+  expect tab.value("Price") == ""
+}
+
+test "a lot can have its own yield and freight, and a new stage clears the yield" {
+  tab = open_tab("/")
+  tab.click("Edit La Esperanza")
+  quote(tab, "1.50", "US dollars", "kg", "cherry")
+  tab.type("Yield as green, %", "25")
+  tab.type("Freight, USD per kg", "9.90")
+  tab.click("Save")
+  expect tab.is_visible("$8.40")
+  tab.click("Edit La Esperanza")
+  expect tab.value("Yield as green, %") == "25.0"
+  tab.type("Of", "parchment")
+  expect tab.value("Yield as green, %") == ""
+}
+
+test "removing the winner moves the others' ceilings but not their order, and can be undone" {
+  tab = open_tab("/")
+  tab.click("Edit La Esperanza")
+  tab.click("Remove")
+  expect tab.texts(css(".lot h2")) == samples[1..]
+  expect tab.texts(css(".most b"))[0] == "$6.55"
+  tab.click("Undo")
+  expect tab.texts(css(".lot h2")) == samples
+}
+
+test "a form closes if another tab removes its lot" {
+  (editing_tab, removing_tab) = (open_tab("/"), open_tab("/"))
+  editing_tab.click("Edit Las Nubes")
+  removing_tab.click("Edit Las Nubes")
+  removing_tab.click("Remove")
+  expect editing_tab.count(css("dialog")) == 0
+  expect editing_tab.texts(css(".lot h2")) == samples[..3]
+}
