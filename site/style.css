@@ -28,6 +28,7 @@ body {
 }
 
 h1, h2, h3, p { margin: 0 }
+h2 { font-family: var(--font-heading); font-weight: 700 }
 
 button, input, select {
   min-height: var(--thumb);

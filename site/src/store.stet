@@ -21,6 +21,7 @@ pub live lots = ranking.ranked(@yardstick, @trip.value.lots)
 pub fn find_lot(id: Int) -> Lot? { @trip.value.find(id) }
 
 pub fn add_lot(lot: Lot) { @trip.change(it => it.add(lot)) }
+pub fn add_samples() { @trip.change(it => samples.add_samples(edit it)) }
 pub fn update_lot(lot: Lot) { @trip.change(it => it.update(lot)) }
 
 pub action remove_lots(unwanted: List<Lot>, notice: Text) {

@@ -42,6 +42,7 @@ pub data Lot {
   milling_yield: Yield? = none,
   freight: Cost? = none,
   offer: Amount? = none,
+  is_sample: Bool = false,
 }
 
 // The same lot, if its grower asked `amount` for it.

@@ -16,7 +16,10 @@ pub fn sample_trip(today: Date) -> Trip {
 }
 
 pub fn add_samples(edit to: Trip) {
-  for sample in sample_lots(to.yardstick.scales.needed_by) { to.add(sample) }
+  if to.lots.any(lot => lot.is_sample) { return }
+  for sample in sample_lots(to.yardstick.scales.needed_by) {
+    to.add(Lot { ..sample, is_sample: true })
+  }
 }
 
 fn sample_lots(needed_by: Date) -> List<Lot> {

@@ -44,9 +44,10 @@ pub fn Trip.restore(edit self, lot: Lot) {
 }
 
 // An offer is just an amount, and would mean something else in other terms. So it's withdrawn if
-// the currency, the unit or the stage changes.
+// the currency, the unit or the stage changes. A sample that's renamed becomes her own lot.
 pub fn Trip.update(edit self, lot: Lot) {
   at = @lots.find_where(other => other.id == lot.id) else return
   has_same_terms = lot.asking.terms == @lots[at].asking.terms
-  @lots[at] = Lot { ..lot, offer: if has_same_terms { lot.offer } else { none } }
+  is_sample = @lots[at].is_sample and lot.farm == @lots[at].farm
+  @lots[at] = Lot { ..lot, is_sample, offer: if has_same_terms { lot.offer } else { none } }
 }

@@ -4,6 +4,7 @@ main {
   gap: 1.25rem;
   max-width: 90rem;
   margin-inline: auto;
+  outline: none;
   padding: 0.75rem var(--margin) 8rem;
 }
 
@@ -40,3 +41,14 @@ h1 {
   list-style: none;
   outline: none;
 }
+
+.no-lots {
+  display: grid;
+  justify-items: center;
+  gap: 1rem;
+  max-width: 32rem;
+  margin: 18vh auto 0;
+  text-align: center;
+}
+
+.no-lots h2 { font-size: 2rem }

@@ -1,6 +1,7 @@
 // The roaster's own screen.
 import icons { Icon }
 import widgets/toasts
+import ../rules/lot { Lot }
 import ../store
 import ./advice { Advice }
 import ./editors { OpenEditor }
@@ -10,27 +11,51 @@ import ./score_chart { ScoreChart }
 import ./verdict { Verdict }
 
 pub view Comparison() {
-  <main>
-    <header>
-      <h1>"Coffee lots at the farm"</h1>
-      <button class="primary" on.click={editors.open(:new_lot)}>
-        <Icon name={icons.plus}/>"Add a lot"
-      </button>
-    </header>
-    if store.lots.first() is some(first) {
-      <div class="summary">
-        <div>
-          <Verdict first={first} second={store.lots.get(1)}/>
-          if store.lots.size > 1 { <Advice first={first}/> }
-        </div>
-        <ScoreChart/>
-      </div>
-    }
-    <Priorities/>
-    <ol class="lots" aria-label="Lots, best first" tabindex="-1">
-      for index, lot in store.lots { <LotCard lot={lot} place={index + 1}/> }
-    </ol>
+  <main tabindex="-1">
+    <Toolbar/>
+    if store.lots.first() is some(first) { <Lots first={first}/> } else { <NoLots/> }
     <OpenEditor/>
     <toasts.ToastList/>
   </main>
+}
+
+view Toolbar() {
+  samples = store.lots.filter(lot => lot.is_sample)
+
+  <header>
+    <h1>"Coffee lots at the farm"</h1>
+    if not samples.is_empty() {
+      <button on.click={store.remove_lots(samples, "Removed the sample lots.")}>
+        "Clear samples"
+      </button>
+    }
+    <button class="primary" on.click={editors.open(:new_lot)}>
+      <Icon name={icons.plus}/>"Add a lot"
+    </button>
+  </header>
+}
+
+view Lots(first: Lot) {
+  <div class="summary">
+    <div>
+      <Verdict first={first} second={store.lots.get(1)}/>
+      if store.lots.size > 1 { <Advice first={first}/> }
+    </div>
+    <ScoreChart/>
+  </div>
+  <Priorities/>
+  <ol class="lots" aria-label="Lots, best first" tabindex="-1">
+    for index, lot in store.lots { <LotCard lot={lot} place={index + 1}/> }
+  </ol>
+}
+
+view NoLots() {
+  <section class="no-lots">
+    <h2>"What have you been offered?"</h2>
+    <p>
+      "Add each lot just as its grower prices it: as cherry, parchment or green, in their own unit "
+      "and currency. With two or more, you'll see the most that you could pay for each."
+    </p>
+    <button on.click={store.add_samples()}>"Try four sample lots"</button>
+  </section>
 }
