@@ -1,4 +1,6 @@
 // How prices, costs and scores are written.
+import ./rules/costing { Estimates }
+import ./rules/lot { Lot }
 import ./rules/money { Billionths, Currency, Money, billionths_per_cent }
 import ./rules/price { Terms }
 import ./rules/scales { full_marks }
@@ -12,6 +14,10 @@ pub fn amount(value: Money, currency: Currency) -> Text {
 
 pub fn cost(value: Billionths, currency: Currency) -> Text {
   cents((value + billionths_per_cent / 2) / billionths_per_cent, currency)
+}
+
+pub fn bag(lot: Lot, estimates: Estimates) -> Text {
+  cost(estimates.journey(lot).bag, estimates.exchange.home)
 }
 
 fn cents(count: i128, currency: Currency) -> Text {

@@ -2,10 +2,15 @@
 import ../rules/target { Measurement }
 import ../store
 import ./lot_form { LotForm }
+import ./offer_form { OfferForm }
 import ./reading_form { ReadingForm }
 
 // An editor holds just a lot's id, so it follows the lot if another tab changes or removes it.
-pub type Editor = new_lot | lot(id: Int) | reading(id: Int, measurement: Measurement)
+pub type Editor =
+  | new_lot
+  | lot(id: Int)
+  | offer(id: Int)
+  | reading(id: Int, measurement: Measurement)
 
 var current: Editor? = none
 
@@ -18,6 +23,7 @@ pub view OpenEditor() {
   match editor {
     :new_lot => <LotForm lot={none}/>
     :lot(id) => if store.find_lot(id) is some(lot) { <LotForm lot={lot}/> }
+    :offer(id) => if store.find_lot(id) is some(lot) { <OfferForm lot={lot}/> }
     :reading(id, measurement) => if store.find_lot(id) is some(lot) {
       <ReadingForm lot={lot} measurement={measurement}/>
     }

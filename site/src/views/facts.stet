@@ -10,12 +10,10 @@ import ../words
 import ./editors
 
 pub view Facts(lot: Lot) {
-  estimates = store.yardstick.estimates
-
   <div class="facts">
     <div class="fact">
       <span>"Roasted bag"</span>
-      <b>{words.cost(estimates.journey(lot).bag, estimates.exchange.home)}</b>
+      <b>{words.bag(lot, store.yardstick.estimates)}</b>
       <PointsBar lot={lot} criterion={:cost}/>
     </div>
     for measurement in Measurement.all { <Reading lot={lot} measurement={measurement}/> }

@@ -58,3 +58,17 @@ header button {
 .asking, .sure, .terms { font-size: 0.9rem }
 .asking strong { display: inline-block; color: var(--cherry) }
 .first :is(.asking strong, .most b) { color: var(--leaf) }
+
+.bargaining { display: flex; gap: 0.4rem; padding: 0 0.8rem 0.6rem }
+
+.bargaining button {
+  flex: 1;
+  flex-direction: column;
+  gap: 0;
+  height: auto;
+  padding: 0.1rem 0.9rem;
+  font-size: 0.9rem;
+  line-height: 1.15;
+  overflow-wrap: normal;
+  white-space: normal;
+}

@@ -19,6 +19,7 @@ pub view LotCard(lot: Lot, place: Int) {
       <p class="about">{[lot.grower, lot.coffee].filter(it => not it.is_blank()).join(" · ")}</p>
     </header>
     <CeilingFigure lot={lot}/>
+    <Bargaining lot={lot}/>
     <Facts lot={lot}/>
   </li>
 }
@@ -49,4 +50,21 @@ view CeilingFigure(lot: Lot) {
 fn room(lot: Lot, most: Amount) -> Text {
   difference = words.amount((most - lot.asking.amount).abs(), lot.asking.terms.currency)
   if most < lot.asking.amount { "{difference} over" } else { "{difference} to spare" }
+}
+
+view Bargaining(lot: Lot) {
+  offer = lot.offer.map(amount => words.amount(amount, lot.asking.terms.currency))
+
+  <div class="bargaining">
+    <button
+      aria-label="Offer to {lot.farm}: {offer else "none"}"
+      on.click={editors.open(:offer(lot.id))}
+    >
+      if offer is some(written) {
+        "Your offer " <b class="offer">{written}</b>
+      } else {
+        "Make an offer"
+      }
+    </button>
+  </div>
 }

@@ -4,8 +4,7 @@ import ../store
 import ../words
 
 pub view Verdict(first: Lot, second: Lot?) {
-  estimates = store.yardstick.estimates
-  bag = words.cost(estimates.journey(first).bag, estimates.exchange.home)
+  bag = words.bag(first, store.yardstick.estimates)
 
   <div class="verdict" role="status">
     <h2>"{first.farm} comes first"</h2>

@@ -1,0 +1,53 @@
+// Sets the roaster's offer for a lot. It never starts from her ceiling, which the grower would
+// then be shown.
+import editing { Draft }
+import ../rules/ceiling { ceiling_of }
+import ../rules/lot { Lot }
+import ../rules/money { Amount }
+import ../store
+import ../words
+import ./editors
+import ./form_parts { CancelAndSave, FormDialog }
+
+pub view OfferForm(lot: Lot) {
+  var draft = Draft.of(lot)
+  var is_agreed = false
+
+  fn save(offered: Lot) {
+    store.update_lot(
+      if @is_agreed and offered.offer is some(amount) { offered.priced_at(amount) } else { offered }
+    )
+    editors.close()
+  }
+
+  terms = lot.asking.terms
+
+  <FormDialog title="Your offer to {lot.farm}">
+    <form edits={edit @draft} key={lot.id} on.submit={save(form)}>
+      <p>"They ask {words.amount(lot.asking.amount, terms.currency)} {words.terms(terms)}."</p>
+      <label>
+        "Your offer, {terms.currency.code}" <input inputmode="decimal" value={edit @draft.offer}/>
+      </label>
+      <p class="preview" role="status">
+        if @draft.offer.value() is some(amount) { {preview(lot, amount)} }
+      </p>
+      <label class="agreed">
+        <input type="checkbox" checked={edit @is_agreed} disabled={@draft.offer.value() is none}/>
+        "They've agreed, so make this their price"
+      </label>
+      <footer><CancelAndSave/></footer>
+    </form>
+  </FormDialog>
+}
+
+fn preview(lot: Lot, amount: Amount) -> Text {
+  most = ceiling_of(store.yardstick, store.lots, lot, :middle)
+  bag = words.bag(lot.priced_at(amount), store.yardstick.estimates)
+  if most == :up_to(amount) {
+    "That's {bag} a bag. It's exactly your ceiling, so showing it would give that away."
+  } else if most.allows(amount) {
+    "That's {bag} a bag, and the lot would come first."
+  } else {
+    "That's {bag} a bag, and another lot would win."
+  }
+}

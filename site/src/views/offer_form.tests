@@ -1,0 +1,44 @@
+import test_tabs { css, open_tab }
+
+with test_tabs
+
+test "an offer starts blank, and she's told which side of her ceiling it falls" {
+  tab = open_tab("/")
+  tab.click("Offer to El Mirador: none")
+  expect tab.value("Your offer, USD") == ""
+  for (offer, told) in [
+    ("6.04", "That's $7.49 a bag, and the lot would come first."),
+    ("6.05", "That's $7.50 a bag. It's exactly your ceiling, so showing it would give that away."),
+    ("6.06", "That's $7.50 a bag, and another lot would win."),
+  ] {
+    tab.type("Your offer, USD", offer)
+    expect tab.texts(css(".preview")) == [told]
+  }
+}
+
+test "an offer changes no score until the grower agrees to it" {
+  tab = open_tab("/")
+  tab.click("Offer to El Mirador: none")
+  tab.type("Your offer, USD", "6.05")
+  tab.click("Save")
+  expect tab.texts(css(".offer")) == ["$6.05"]
+  expect tab.texts(css(".score")) == ["69.1", "67.7", "65.5", "50.2"]
+
+  tab.click("Offer to El Mirador: $6.05")
+  tab.click("They've agreed, so make this their price")
+  tab.click("Save")
+  expect tab.is_visible("El Mirador comes first")
+  expect tab.texts(css(".asking"))[0] == "Asks $6.05 · $0 to spare"
+}
+
+test "clearing an offer withdraws it, even with the box ticked" {
+  tab = open_tab("/")
+  tab.click("Offer to El Mirador: none")
+  tab.type("Your offer, USD", "5")
+  tab.click("Save")
+  tab.click("Offer to El Mirador: $5")
+  tab.click("They've agreed, so make this their price")
+  tab.type("Your offer, USD", "")
+  tab.click("Save")
+  expect tab.is_visible("Offer to El Mirador: none") and tab.is_visible("La Esperanza comes first")
+}
