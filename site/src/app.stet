@@ -1,7 +1,16 @@
 // Coffee lots at the farm: a roaster's comparison of the lots that she has been offered.
+import ./grower/grower_view { GrowerView }
+import ./store
 import ./views/comparison { Comparison }
 
 view Page() {
   // Dark mode can't be read in the sun, so the page stays light.
-  <div class="light"><Comparison/></div>
+  <div class="light">
+    // While a grower is looking, the comparison isn't just covered. It isn't drawn at all.
+    if store.shown is some(slip) {
+      <GrowerView slip={slip} on.leave={store.stop_showing()}/>
+    } else {
+      <Comparison/>
+    }
+  </div>
 }

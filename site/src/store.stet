@@ -14,6 +14,7 @@ var opened_on = locale.local_date(Clock.now()) else time.date(Clock.now())
 live trip = storage.slot("coffee-lots", samples.sample_trip(@opened_on), area: :unsent)
 
 pub live yardstick = @trip.value.yardstick
+pub live shown = @trip.value.shown
 
 // The best lot comes first.
 pub live lots = ranking.ranked(@yardstick, @trip.value.lots)
@@ -45,3 +46,6 @@ pub fn step_weight(criterion: Criterion, step: Int) {
     }
   })
 }
+
+pub fn show_grower(id: Int) { @trip.change(it => it.shown = it.slip_for(id)) }
+pub fn stop_showing() { @trip.change(it => it.shown = none) }

@@ -26,6 +26,8 @@ fn cents(count: i128, currency: Currency) -> Text {
 
 pub fn terms(of: Terms) -> Text { "per {of.unit.label} of {of.stage.name}" }
 
+pub fn details(parts: [Text]) -> Text { parts.filter(part => not part.is_blank()).join(" · ") }
+
 pub fn out_of_100(weighted_sum: i128, weights: Weights) -> F64 {
   F64(weighted_sum) * 100.0 / F64(weights.total() * full_marks)
 }

@@ -3,9 +3,16 @@ import json { Json }
 import ./lot { Lot }
 import ./ranking { have_distinct_ids }
 import ./scoring { Yardstick }
+import ./slip { Slip }
 
 // An id is never used twice, so a lot that's removed and put back still wins the ties that it did.
-pub type Trip { pub yardstick: Yardstick, pub readonly lots: List<Lot> = [], next_id: Int = 1 }
+// The slip that's being shown is saved too, so that a reload or a new tab can't get behind it.
+pub type Trip {
+  pub yardstick: Yardstick,
+  pub readonly lots: List<Lot> = [],
+  next_id: Int = 1,
+  pub shown: Slip? = none,
+}
   // allow(slow-guard): A trip has a few dozen lots at most.
   claim have_distinct_ids(@lots)
   claim every lot in @lots { lot.id < @next_id }
@@ -50,4 +57,26 @@ pub fn Trip.update(edit self, lot: Lot) {
   has_same_terms = lot.asking.terms == @lots[at].asking.terms
   is_sample = @lots[at].is_sample and lot.farm == @lots[at].farm
   @lots[at] = Lot { ..lot, is_sample, offer: if has_same_terms { lot.offer } else { none } }
+}
+
+pub fn Trip.slip_for(self, id: Int) -> Slip? {
+  claim every lot in @lots {
+    if lot.id == id {
+      result is some(own)
+        and own.farm == lot.farm
+        and own.asking == lot.asking
+        and own.offer == lot.offer
+    }
+  }
+
+  Slip.of_lot(try @find(id))
+}
+
+// Take two trips that have nothing in common but what one grower has said and been offered. The
+// grower gets the same slip from both, so it can't tell them of a rival, a weight or a ceiling.
+pub proof fn a_slip_reveals_nothing_else(one: Trip, lot: Lot, other: Trip, twin: Lot) {
+  require one.lots.has(lot) and other.lots.has(twin)
+  require lot.farm == twin.farm and lot.grower == twin.grower and lot.coffee == twin.coffee
+  require lot.asking == twin.asking and lot.offer == twin.offer
+  claim one.slip_for(lot.id) == other.slip_for(twin.id)
 }

@@ -66,7 +66,7 @@ header button {
   flex-direction: column;
   gap: 0;
   height: auto;
-  padding: 0.1rem 0.9rem;
+  padding: 0.1rem 0.3rem;
   font-size: 0.9rem;
   line-height: 1.15;
   overflow-wrap: normal;

@@ -16,7 +16,7 @@ pub view LotCard(lot: Lot, place: Int) {
       <button class="plain" aria-label="Edit {lot.farm}" on.click={editors.open(:lot(lot.id))}>
         <Icon name={icons.pencil}/>
       </button>
-      <p class="about">{[lot.grower, lot.coffee].filter(it => not it.is_blank()).join(" · ")}</p>
+      <p class="about">{words.details([lot.grower, lot.coffee])}</p>
     </header>
     <CeilingFigure lot={lot}/>
     <Bargaining lot={lot}/>
@@ -65,6 +65,13 @@ view Bargaining(lot: Lot) {
       } else {
         "Make an offer"
       }
+    </button>
+    <button
+      class="primary"
+      aria-label="Show grower at {lot.farm}"
+      on.click={store.show_grower(lot.id)}
+    >
+      "Show grower"
     </button>
   </div>
 }

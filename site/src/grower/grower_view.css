@@ -1,0 +1,37 @@
+main {
+  display: grid;
+  grid-template: 1fr auto / minmax(0, 1fr);
+  gap: 1rem;
+  min-height: 100dvh;
+  padding: var(--margin);
+  outline: none;
+}
+
+article {
+  display: grid;
+  place-content: center;
+  justify-items: center;
+  font-size: clamp(1.15rem, 3vw, 1.7rem);
+  overflow-wrap: anywhere;
+  text-align: center;
+}
+
+.leaf { fill: var(--leaf) }
+circle { fill: var(--cherry); stroke: white; stroke-width: 2 }
+
+h1 { font-size: 2em; font-weight: 700; line-height: 1.2 }
+
+dl {
+  display: block;
+  width: min(46rem, 90vw);
+  margin-block: 1em;
+  padding-block: 1em;
+  border-block: 3px solid var(--ink);
+}
+
+dt, dd { margin: 0; color: inherit; font-size: inherit }
+
+.amount { color: var(--leaf); font: 700 clamp(2.4rem, 10vw, 6.5rem)/1.1 var(--font-heading) }
+.undecided { font: 700 2em var(--font-heading) }
+
+footer { display: flex; flex-wrap: wrap; justify-content: space-between; gap: 0.6rem }

@@ -1,0 +1,47 @@
+// The screen that a grower sees. Nothing in this folder imports the store, so all that it can draw
+// is the slip that it's handed.
+import ../rules/slip { Slip }
+import ../words
+import ./hold_button { HoldButton }
+
+pub view GrowerView(slip: Slip, on.leave) {
+  terms = slip.asking.terms
+
+  <main tabindex="-1" autofocus>
+    <article>
+      <Sprig/>
+      <h1>{slip.farm}</h1>
+      <p>{words.details([slip.grower, slip.coffee])}</p>
+      <dl>
+        <dt>"Our offer"</dt>
+        if slip.offer is some(amount) {
+          <dd class="amount">{words.amount(amount, terms.currency)}</dd>
+          <dd>{words.terms(terms)}</dd>
+        } else {
+          <dd class="undecided">"To be agreed"</dd>
+        }
+      </dl>
+      <p>
+        "Your price: "
+        <b>{words.amount(slip.asking.amount, terms.currency)}</b>
+        " {words.terms(terms)}"
+      </p>
+    </article>
+    <footer>
+      <HoldButton on.held={on.leave()}>"Hold to go back"</HoldButton>
+    </footer>
+  </main>
+}
+
+// Two coffee leaves over three ripe cherries.
+view Sprig() {
+  <svg viewBox="0 0 120 60" width="144" aria-hidden="true">
+    <path
+      class="leaf"
+      d="M58 28C48 4 22 2 2 10c12 20 36 28 56 18zM62 28C72 4 98 2 118 10c-12 20-36 28-56 18z"
+    />
+    <circle cx="49" cy="35" r="10"/>
+    <circle cx="71" cy="35" r="10"/>
+    <circle cx="60" cy="48" r="10"/>
+  </svg>
+}

@@ -1,0 +1,84 @@
+import test_tabs { BrowserTab, css, open_tab, wait }
+
+with test_tabs
+
+const back = "Hold to go back"
+
+fn showing_an_offer() -> BrowserTab {
+  tab = open_tab("/")
+  tab.click("Offer to Los Pinos: none")
+  tab.type("Your offer, HNL", "7000")
+  tab.click("Save")
+  tab.click("Show grower at Los Pinos")
+  tab
+}
+
+fn expect_only_the_offer(tab: BrowserTab) {
+  expect tab.screen().lines() == [
+    "at /",
+    "Los Pinos Wilmer Díaz · Honey Pacas Our offer L7,000 per 46 kg quintal of parchment "
+      + "Your price: L8,400 per 46 kg quintal of parchment",
+    "[Hold to go back]",
+  ]
+  expect tab.count(css(".lot, .toast, dialog")) == 0
+}
+
+test "a grower sees their lot and her offer, and nothing else at all" {
+  expect_only_the_offer(showing_an_offer())
+}
+
+test "with no offer yet, no figure stands in for one" {
+  tab = open_tab("/")
+  tab.click("Show grower at La Esperanza")
+  expect tab.texts(css("dd")) == ["To be agreed"]
+}
+
+test "a reload or a new tab doesn't get behind the slip" {
+  tab = showing_an_offer()
+  tab.reload()
+  expect_only_the_offer(tab)
+  expect_only_the_offer(open_tab("/"))
+}
+
+test "a toast or a half-filled form about a rival is put away in every tab" {
+  other = open_tab("/")
+  other.click("Edit Las Nubes")
+  other.click("Remove")
+  other.click("Edit El Mirador")
+  other.type("Price", "6.2x")
+  expect other.is_visible("Removed Las Nubes.")
+  _ = showing_an_offer()
+  expect_only_the_offer(other)
+}
+
+test "a tap, Escape or an interrupted hold doesn't go back" {
+  tab = showing_an_offer()
+  tab.double_click(back)
+  tab.press("escape")
+  for interruption in ["pointerup", "pointerleave", "pointercancel", "blur"] {
+    tab.fire_event(back, "pointerdown")
+    wait(1400ms)
+    expect tab.count(css(".down")) == 1
+    tab.fire_event(back, interruption)
+    wait(5s)
+    expect_only_the_offer(tab)
+  }
+}
+
+test "holding the button goes back, by pointer or by key" {
+  tab = showing_an_offer()
+  tab.point_at(back, 10.0, 10.0)
+  tab.pointer_down()
+  wait(1600ms)
+  tab.pointer_up()
+  expect tab.is_visible("La Esperanza comes first")
+  expect tab.texts(css(".beans")) == ["4 of 5", "4 of 5", "1 of 5", "1 of 5", "2 of 5"]
+
+  tab.click("Show grower at Los Pinos")
+  tab.press_in(back, "enter")
+  wait(5s)
+  expect_only_the_offer(tab)
+  tab.key_down("space")
+  wait(1600ms)
+  expect tab.is_visible("La Esperanza comes first")
+}
