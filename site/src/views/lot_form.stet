@@ -1,5 +1,7 @@
 // Adds a lot, or changes one.
+import calls { Edit }
 import editing { Draft }
+import form_state
 import ../rules/lot { Lot }
 import ../rules/money { Currency }
 import ../rules/price { Price, Stage, Unit }
@@ -12,8 +14,13 @@ import ./reading_form { ReadingField }
 pub view LotForm(lot: Lot?) {
   var draft = Draft.of(lot)
 
-  fn save(entered: Lot) {
-    if lot is none { store.add_lot(entered) } else { store.update_lot(entered) }
+  fn add(entered: Lot) {
+    store.add_lot(entered)
+    editors.close()
+  }
+
+  fn save(change: Edit<Lot>) {
+    store.update_lot(form_state.typed(change))
     editors.close()
   }
 
@@ -25,7 +32,11 @@ pub view LotForm(lot: Lot?) {
   estimates = store.yardstick.estimates
 
   <FormDialog title={lot?.farm else "A new lot"}>
-    <form edits={edit @draft} key={lot?.id} on.submit={save(form)}>
+    <form
+      edits={edit @draft}
+      key={lot?.id}
+      on.submit={if lot is none { add(form) } else { save(form) }}
+    >
       <div class="fields">
         <label>"Farm" <input value={edit @draft.farm} autocomplete="off"/></label>
         <label>"Grower" <input value={edit @draft.grower} autocomplete="off"/></label>

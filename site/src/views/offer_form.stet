@@ -1,6 +1,8 @@
 // Sets the roaster's offer for a lot. It never starts from her ceiling, which the grower would
 // then be shown.
+import calls { Edit }
 import editing { Draft }
+import form_state
 import ../rules/ceiling { ceiling_of }
 import ../rules/lot { Lot }
 import ../rules/money { Amount }
@@ -13,7 +15,8 @@ pub view OfferForm(lot: Lot) {
   var draft = Draft.of(lot)
   var is_agreed = false
 
-  fn save(offered: Lot) {
+  fn save(change: Edit<Lot>) {
+    offered = form_state.typed(change)
     store.update_lot(
       if @is_agreed and offered.offer is some(amount) { offered.priced_at(amount) } else { offered }
     )

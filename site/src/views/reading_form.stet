@@ -1,5 +1,7 @@
 // Takes one measurement of a lot.
+import calls { Edit }
 import editing { Draft }
+import form_state
 import ../rules/lot { Fit, Lot, Readings }
 import ../rules/target { Measurement }
 import ../store
@@ -9,8 +11,8 @@ import ./form_parts { CancelAndSave, FormDialog }
 pub view ReadingForm(lot: Lot, measurement: Measurement) {
   var draft = Draft.of(lot)
 
-  fn save(measured: Lot) {
-    store.update_lot(measured)
+  fn save(change: Edit<Lot>) {
+    store.update_lot(form_state.typed(change))
     editors.close()
   }
 

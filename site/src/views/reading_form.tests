@@ -1,4 +1,4 @@
-import test_tabs { css, open_tab }
+import test_tabs { css, open_tab, wait }
 
 with test_tabs
 
@@ -36,7 +36,24 @@ test "two tabs can measure the same lot at once" {
   blending.click("Blend fit of Los Pinos: Fair")
   blending.type("Fit with your blend", "Ideal")
   blending.click("Save")
+
+  // The first press only tells her that the lot has changed.
+  cupping.click("Save")
+  expect cupping.count(css("dialog")) == 1
+  wait(2s)
   cupping.click("Save")
   expect blending.is_visible("Taste of Los Pinos: 84.00")
   expect blending.is_visible("Blend fit of Los Pinos: Ideal")
+}
+
+test "she's asked before she saves over the same reading from another tab" {
+  (slow, quick) = (open_tab("/"), open_tab("/"))
+  for (tab, cup) in [(slow, "84"), (quick, "87")] {
+    tab.click("Taste of Los Pinos: Could decide")
+    tab.type("Cupping score", cup)
+  }
+
+  quick.click("Save")
+  slow.click("Save")
+  expect slow.count(css("dialog")) == 1 and quick.is_visible("Taste of Los Pinos: 87.00")
 }
