@@ -35,3 +35,6 @@ dt, dd { margin: 0; color: inherit; font-size: inherit }
 .undecided { font: 700 2em var(--font-heading) }
 
 footer { display: flex; flex-wrap: wrap; justify-content: space-between; gap: 0.6rem }
+
+.languages { display: flex; flex-wrap: wrap; gap: 0.4rem }
+[aria-pressed="true"] { background: var(--ink); color: white }

@@ -1,33 +1,49 @@
 // The screen that a grower sees. Nothing in this folder imports the store, so all that it can draw
 // is the slip that it's handed.
+import storage
 import ../rules/slip { Slip }
 import ../words
 import ./hold_button { HoldButton }
+import ./language { Language }
 
 pub view GrowerView(slip: Slip, on.leave) {
+  live chosen = storage.slot("coffee-lots-language", Language.en)
+
+  language = @chosen.value
   terms = slip.asking.terms
 
   <main tabindex="-1" autofocus>
-    <article>
+    <article lang={language.name}>
       <Sprig/>
       <h1>{slip.farm}</h1>
       <p>{words.details([slip.grower, slip.coffee])}</p>
       <dl>
-        <dt>"Our offer"</dt>
+        <dt>{language.our_offer}</dt>
         if slip.offer is some(amount) {
-          <dd class="amount">{words.amount(amount, terms.currency)}</dd>
-          <dd>{words.terms(terms)}</dd>
+          <dd class="amount">{language.amount(amount, terms.currency)}</dd>
+          <dd>{language.terms(terms)}</dd>
         } else {
-          <dd class="undecided">"To be agreed"</dd>
+          <dd class="undecided">{language.to_be_agreed}</dd>
         }
       </dl>
       <p>
-        "Your price: "
-        <b>{words.amount(slip.asking.amount, terms.currency)}</b>
-        " {words.terms(terms)}"
+        "{language.your_price} "
+        <b>{language.amount(slip.asking.amount, terms.currency)}</b>
+        " {language.terms(terms)}"
       </p>
     </article>
     <footer>
+      <div class="languages" role="group" aria-label="Language">
+        for choice in Language.all {
+          <button
+            lang={choice.name}
+            aria-pressed={choice == language}
+            on.click={@chosen.set(choice)}
+          >
+            {choice.label}
+          </button>
+        }
+      </div>
       <HoldButton on.held={on.leave()}>"Hold to go back"</HoldButton>
     </footer>
   </main>

@@ -18,6 +18,7 @@ fn expect_only_the_offer(tab: BrowserTab) {
     "at /",
     "Los Pinos Wilmer Díaz · Honey Pacas Our offer L7,000 per 46 kg quintal of parchment "
       + "Your price: L8,400 per 46 kg quintal of parchment",
+    "[English, on] [Español] [Português] [Français]",
     "[Hold to go back]",
   ]
   expect tab.count(css(".lot, .toast, dialog")) == 0
@@ -31,6 +32,14 @@ test "with no offer yet, no figure stands in for one" {
   tab = open_tab("/")
   tab.click("Show grower at La Esperanza")
   expect tab.texts(css("dd")) == ["To be agreed"]
+}
+
+test "a grower can read it in their language, which is kept for the next grower" {
+  tab = showing_an_offer()
+  tab.click("Español")
+  tab.reload()
+  expect tab.texts(css("dt, dd"))
+    == ["Nuestra oferta", "L7 000", "por quintal de 46 kg de café pergamino"]
 }
 
 test "a reload or a new tab doesn't get behind the slip" {

@@ -1,0 +1,76 @@
+// The few words on a grower's slip, in four languages.
+import json { Json }
+import ../rules/money { Amount, Currency }
+import ../rules/price { Stage, Terms, Unit }
+import ../words
+
+// Each case's name is its language tag.
+pub table Language | label: Str  | our_offer: Str   | to_be_agreed: Str | your_price: Str {
+  en               | "English"   | "Our offer"      | "To be agreed"    | "Your price:"
+  es               | "Español"   | "Nuestra oferta" | "Por acordar"     | "Su precio:"
+  pt               | "Português" | "Nossa oferta"   | "A combinar"      | "Seu preço:"
+  fr               | "Français"  | "Notre offre"    | "À convenir"      | "Votre prix :"
+}
+
+pub Language is Json
+
+type Word = per | pound | sack | coffee(Stage)
+
+table translations(word: Word) -> [Str; 4] {
+  :per                => ["per", "por", "por", "par"]
+  :pound              => ["lb", "libra", "libra", "livre"]
+  :sack               => ["sack", "saco", "saca", "sac"]
+  :coffee(:cherry)    => ["cherry", "café cereza", "café cereja", "cerises de café"]
+  :coffee(:parchment) => ["parchment", "café pergamino", "café em pergaminho", "café parche"]
+  :coffee(:green)     => ["green", "café verde", "café verde", "café vert"]
+}
+
+fn Language.say(self, word: Word) -> Text { translations(word)[Int(self)] }
+
+pub fn Language.terms(self, terms: Terms) -> Text {
+  if self == :en { return words.terms(terms) }
+  "{@say(:per)} {@unit(terms.unit)} de {@say(:coffee(terms.stage))}"
+}
+
+// All three of the other languages put the weight after the unit.
+fn Language.unit(self, unit: Unit) -> Text {
+  match unit {
+    :kg => "kg"
+    :lb => @say(:pound)
+    :arroba_25_lb => "arroba de 25 lb"
+    :arroba_12_5_kg => "arroba de {@with_own_marks("12.5")} kg"
+    :quintal_100_lb => "quintal de 100 lb"
+    :quintal_46_kg => "quintal de 46 kg"
+    :sack_60_kg => "{@say(:sack)} de 60 kg"
+    :sack_69_kg => "{@say(:sack)} de 69 kg"
+    :sack_70_kg => "{@say(:sack)} de 70 kg"
+    :carga_125_kg => "carga de 125 kg"
+  }
+}
+
+pub fn Language.amount(self, amount: Amount, currency: Currency) -> Text {
+  @with_own_marks(words.amount(amount, currency))
+}
+
+// Many growers would read 7,000 as seven. Spanish has both decimal marks, depending on the country,
+// so thousands are set apart by a space, which is read the same way everywhere.
+fn Language.with_own_marks(self, number: Str) -> Text {
+  spaced = number.replace(",", "\u{a0}")
+  match self {
+    :en => number
+    :es => spaced
+    :pt | :fr => spaced.replace(".", ",")
+  }
+}
+
+expect Language.es.amount(7000.50, :hnl) == "L7\u{a0}000.50"
+expect Language.pt.amount(2150.50, :brl) == "R$2\u{a0}150,50"
+
+expect Language.pt.terms(Terms { currency: :brl, unit: :sack_60_kg, stage: :green })
+  == "por saca de 60 kg de café verde"
+
+test "a unit keeps its weight in translation" {
+  unit = each(Unit.all)
+  (weight, name) = unit.label.cut_last(' ')
+  if name is not none { expect Language.es.unit(unit).ends_with(" de {weight}") }
+}
