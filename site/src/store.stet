@@ -6,7 +6,7 @@ import widgets/toasts
 import ./rules/lot { Lot }
 import ./rules/ranking
 import ./rules/samples
-import ./rules/scoring { Criterion }
+import ./rules/scoring { Criterion, Yardstick }
 
 var opened_on = locale.local_date(Clock.now()) else time.date(Clock.now())
 
@@ -38,6 +38,8 @@ pub action remove_lots(unwanted: List<Lot>, notice: Text) {
     })
   }
 }
+
+pub fn set_yardstick(changed: Yardstick) { @trip.change(it => it.yardstick = copy changed) }
 
 pub fn step_weight(criterion: Criterion, step: Int) {
   @trip.change(it => {

@@ -29,6 +29,7 @@ view Toolbar() {
         "Clear samples"
       </button>
     }
+    <button on.click={editors.open(:estimates)}>"Estimates"</button>
     <button class="primary" on.click={editors.open(:new_lot)}>
       <Icon name={icons.plus}/>"Add a lot"
     </button>

@@ -1,12 +1,14 @@
 // The dialog that's open, if there is one.
 import ../rules/target { Measurement }
 import ../store
+import ./estimates_form { EstimatesForm }
 import ./lot_form { LotForm }
 import ./offer_form { OfferForm }
 import ./reading_form { ReadingForm }
 
 // An editor holds just a lot's id, so it follows the lot if another tab changes or removes it.
 pub type Editor =
+  | estimates
   | new_lot
   | lot(id: Int)
   | offer(id: Int)
@@ -21,6 +23,7 @@ pub view OpenEditor() {
   editor = @current else return
 
   match editor {
+    :estimates => <EstimatesForm/>
     :new_lot => <LotForm lot={none}/>
     :lot(id) => if store.find_lot(id) is some(lot) { <LotForm lot={lot}/> }
     :offer(id) => if store.find_lot(id) is some(lot) { <OfferForm lot={lot}/> }

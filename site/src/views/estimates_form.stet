@@ -1,0 +1,80 @@
+// The roaster's estimates of her costs, and the ends of her scales.
+import calls { Edit }
+import editing { Draft }
+import form_state
+import ../rules/costing { Estimates }
+import ../rules/scales { Scales }
+import ../rules/scoring { Yardstick }
+import ../store
+import ./editors
+import ./form_parts { CancelAndSave, FormDialog }
+
+pub view EstimatesForm() {
+  var draft = Draft.of(store.yardstick)
+
+  fn save(change: Edit<Yardstick>) {
+    store.set_yardstick(form_state.typed(change))
+    editors.close()
+  }
+
+  home = store.yardstick.estimates.exchange.home.code
+
+  <FormDialog title="Your estimates">
+    <form edits={edit @draft} key="estimates" on.submit={save(form)}>
+      <CostFields estimates={edit @draft.estimates} home={home}/>
+      <ScaleFields scales={edit @draft.scales} home={home}/>
+      <p>
+        "Cost keeps counting beyond a cheap or a dear bag. Moisture gets full marks from 10 to 11%, "
+        "and none at 8 or 13%. Whatever isn't measured counts as half marks."
+      </p>
+      <footer><CancelAndSave/></footer>
+    </form>
+  </FormDialog>
+}
+
+view CostFields(edit estimates: Draft<Estimates>, home: Str) {
+  <fieldset class="fields">
+    <legend>"Milling, for each kilogram of green"</legend>
+    <label>
+      "Cherry yield, %" <input inputmode="decimal" value={edit @estimates.cherry_yield}/>
+    </label>
+    <label>
+      "Milling cherry, {home}" <input inputmode="decimal" value={edit @estimates.cherry_milling}/>
+    </label>
+    <label>
+      "Parchment yield, %" <input inputmode="decimal" value={edit @estimates.parchment_yield}/>
+    </label>
+    <label>
+      "Milling parchment, {home}"
+      <input inputmode="decimal" value={edit @estimates.parchment_milling}/>
+    </label>
+  </fieldset>
+  <fieldset class="fields">
+    <legend>"Freight and roasting"</legend>
+    <label>
+      "Freight, {home} per kg" <input inputmode="decimal" value={edit @estimates.freight}/>
+    </label>
+    <label>
+      "Roasting loss, %" <input inputmode="decimal" value={edit @estimates.roast_loss}/>
+    </label>
+    <label>"Bag size, g" <input inputmode="numeric" value={edit @estimates.bag_grams}/></label>
+    <label>
+      "Other costs, {home} a bag" <input inputmode="decimal" value={edit @estimates.bagging}/>
+    </label>
+  </fieldset>
+}
+
+view ScaleFields(edit scales: Draft<Scales>, home: Str) {
+  <fieldset class="fields">
+    <legend>"Full marks for"</legend>
+    <label>"A great cup" <input inputmode="decimal" value={edit @scales.great_cup}/></label>
+    <label>"A cheap bag, {home}" <input inputmode="decimal" value={edit @scales.cheap_bag}/></label>
+    <label>"Arriving by" <input type="date" value={edit @scales.needed_by}/></label>
+  </fieldset>
+  <fieldset class="fields">
+    <legend>"No marks for"</legend>
+    <label>"A poor cup" <input inputmode="decimal" value={edit @scales.poor_cup}/></label>
+    <label>"A dear bag, {home}" <input inputmode="decimal" value={edit @scales.dear_bag}/></label>
+    <label>"Days late" <input inputmode="numeric" value={edit @scales.days_late}/></label>
+  </fieldset>
+}
