@@ -3,7 +3,9 @@ import locale
 import storage
 import time
 import widgets/toasts
+import ./rules/converting
 import ./rules/lot { Lot }
+import ./rules/money { Exchange }
 import ./rules/ranking
 import ./rules/samples
 import ./rules/scoring { Criterion, Yardstick }
@@ -40,6 +42,10 @@ pub action remove_lots(unwanted: List<Lot>, notice: Text) {
 }
 
 pub fn set_yardstick(changed: Yardstick) { @trip.change(it => it.yardstick = copy changed) }
+
+pub fn set_exchange(exchange: Exchange) {
+  @trip.change(it => it = converting.with_exchange(it, exchange))
+}
 
 pub fn step_weight(criterion: Criterion, step: Int) {
   @trip.change(it => {

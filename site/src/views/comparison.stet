@@ -30,6 +30,7 @@ view Toolbar() {
       </button>
     }
     <button on.click={editors.open(:estimates)}>"Estimates"</button>
+    <button on.click={editors.open(:rates)}>"Rates"</button>
     <button class="primary" on.click={editors.open(:new_lot)}>
       <Icon name={icons.plus}/>"Add a lot"
     </button>
