@@ -5,6 +5,7 @@ import ../rules/lot { Lot }
 import ../store
 import ./advice { Advice }
 import ./editors { OpenEditor }
+import ./journeys { Journeys }
 import ./lot_card { LotCard }
 import ./priorities { Priorities }
 import ./score_chart { ScoreChart }
@@ -49,6 +50,7 @@ view Lots(first: Lot) {
   <ol class="lots" aria-label="Lots, best first" tabindex="-1">
     for index, lot in store.lots { <LotCard lot={lot} place={index + 1}/> }
   </ol>
+  <Journeys/>
 }
 
 view NoLots() {
