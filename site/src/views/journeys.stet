@@ -50,7 +50,7 @@ pub view Journeys() {
     data_table.column("roasted", "Roasted", numeric: true),
     data_table.column("bag", "{store.yardstick.estimates.bag_grams} g bag", numeric: true),
   ]
-  live table = data_table.table(@rows, row => "{row.id}", @columns, is_paged: false)
+  live table = data_table.table(@rows, row => "{row.id}", @columns)
 
   home = store.yardstick.estimates.exchange.home
 
@@ -70,5 +70,6 @@ pub view Journeys() {
         }
       }
     </data_table.Table>
+    if @table.page_count > 1 { <data_table.Footer table={@table}/> }
   </section>
 }
