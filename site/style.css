@@ -5,10 +5,10 @@
 /* Glare washes out grays and thin lines, so text is near black and edges are drawn in ink. */
 :root {
   --ink: #17110c;
-  --paper: #fffdf7;
   --cherry: #9c1420;
   --leaf: #14532d;
   --rule: #a89f92;
+  --parchment: #ebe4d6;
   --straw: #ffeeb8;
   --thumb: 48px;
   --margin: clamp(0.75rem, 2vw, 1.5rem);
@@ -18,10 +18,10 @@
   --font-heading: Charter, "Bitstream Charter", "Sitka Text", Cambria, "Noto Serif", serif;
 
   font-size: 112.5%;
+  scroll-padding-bottom: 8rem;
 }
 
 body {
-  background: var(--paper);
   color: var(--ink);
   font-variant-numeric: lining-nums tabular-nums;
   line-height: 1.35;
@@ -36,10 +36,12 @@ button, input, select {
   touch-action: manipulation;
 }
 
-button:not(.plain, .ghost), input, select {
+button:where(:not(.plain, .ghost, th *)), input, select {
   border: 2px solid var(--ink);
   box-shadow: none;
 }
+
+button:where(:not(.plain, .ghost, .primary, th *, :hover, :active)) { background-color: white }
 
 /* Hatching always means that something hasn't been measured. */
 .hatched {
@@ -55,12 +57,12 @@ dialog footer button { min-width: 6rem }
 label { align-content: start; font-size: 1rem }
 .field-error, .form-error { color: var(--cherry); font-size: 0.9rem; font-weight: 700 }
 
-dialog:has(.fields) { width: min(56rem, 100vw - 1rem); max-width: none }
+dialog:has(.fields) { width: min(62rem, 100vw - 1rem); max-width: none }
 dialog footer .aside { margin-inline-end: auto }
 
 .fields {
   display: grid;
-  grid-template-columns: repeat(auto-fill, minmax(12rem, 1fr));
+  grid-template-columns: repeat(auto-fill, minmax(12.5rem, 1fr));
   gap: 0.6rem 0.8rem;
   margin: 0;
   padding: 0;

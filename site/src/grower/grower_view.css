@@ -16,9 +16,6 @@ article {
   text-align: center;
 }
 
-.leaf { fill: var(--leaf) }
-circle { fill: var(--cherry); stroke: white; stroke-width: 2 }
-
 h1 { font-size: 2em; font-weight: 700; line-height: 1.2 }
 
 dl {
@@ -38,3 +35,8 @@ footer { display: flex; flex-wrap: wrap; justify-content: space-between; gap: 0.
 
 .languages { display: flex; flex-wrap: wrap; gap: 0.4rem }
 [aria-pressed="true"] { background: var(--ink); color: white }
+
+@media (max-width: 559px) {
+  footer { flex-direction: column }
+  .languages button { flex: 1 40% }
+}

@@ -14,7 +14,7 @@ pub view GrowerView(slip: Slip, on.leave) {
 
   <main tabindex="-1" autofocus>
     <article lang={language.name}>
-      <Sprig/>
+      <img src="branch.svg" alt="" width="200" height="100"/>
       <h1>{slip.farm}</h1>
       <p>{words.details([slip.grower, slip.coffee])}</p>
       <dl>
@@ -47,17 +47,4 @@ pub view GrowerView(slip: Slip, on.leave) {
       <HoldButton on.held={on.leave()}>"Hold to go back"</HoldButton>
     </footer>
   </main>
-}
-
-// Two coffee leaves over three ripe cherries.
-view Sprig() {
-  <svg viewBox="0 0 120 60" width="144" aria-hidden="true">
-    <path
-      class="leaf"
-      d="M58 28C48 4 22 2 2 10c12 20 36 28 56 18zM62 28C72 4 98 2 118 10c-12 20-36 28-56 18z"
-    />
-    <circle cx="49" cy="35" r="10"/>
-    <circle cx="71" cy="35" r="10"/>
-    <circle cx="60" cy="48" r="10"/>
-  </svg>
 }

@@ -15,3 +15,5 @@ h3 { font: 700 1rem var(--font-sans) }
   line-height: 1.25;
   text-align: start;
 }
+
+.errand b { display: block; font-size: 1rem }

@@ -2,7 +2,7 @@ main {
   display: grid;
   grid-template-columns: minmax(0, 1fr);
   gap: 1.25rem;
-  max-width: 90rem;
+  max-width: 70rem;
   margin-inline: auto;
   outline: none;
   padding: 0.75rem var(--margin) 8rem;
@@ -28,19 +28,17 @@ h1 {
   overflow-wrap: anywhere;
 }
 
-/* The cards share these rows, so that each figure lines up with its neighbors. */
 .lots {
   display: grid;
-  grid-auto-flow: column;
-  grid-auto-columns: minmax(14.5rem, 22rem);
-  grid-template-rows: repeat(4, auto);
-  column-gap: 0.65rem;
-  margin: 0 calc(-1 * var(--margin));
-  padding: 0 var(--margin) 0.5rem;
-  overflow-x: auto;
+  grid-template-columns: repeat(auto-fill, minmax(13rem, 1fr));
+  gap: 0 0.65rem;
+  margin: 0;
+  padding: 0;
   list-style: none;
   outline: none;
 }
+
+.key { margin-top: -1.25rem; font-size: 0.9rem }
 
 .no-lots {
   display: grid;
@@ -52,3 +50,18 @@ h1 {
 }
 
 .no-lots h2 { font-size: 2rem }
+
+/* A phone has room for just one lot, so they stand in a row that she swipes along. */
+@media (max-width: 559px) {
+  h1 { width: 100% }
+  header button { flex: 1 0 auto; padding-inline: 0.5rem }
+
+  .lots {
+    grid-auto-flow: column;
+    grid-auto-columns: 78%;
+    grid-template-columns: none;
+    margin-inline: calc(-1 * var(--margin));
+    padding-inline: var(--margin);
+    overflow-x: auto;
+  }
+}

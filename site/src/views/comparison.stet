@@ -50,6 +50,10 @@ view Lots(first: Lot) {
   <ol class="lots" aria-label="Lots, best first" tabindex="-1">
     for index, lot in store.lots { <LotCard lot={lot} place={index + 1}/> }
   </ol>
+  <p class="key">
+    "To rank the lots, whatever isn't measured gets half marks. A lot that's “sure to win” comes "
+    "first however the measurements turn out."
+  </p>
   <Journeys/>
 }
 

@@ -18,5 +18,5 @@
 b { text-align: end }
 
 .bar { grid-column: 1 / -1; height: 7px }
-.bar:not(.hatched) { background: #ddd5c8 }
+.bar:not(.hatched) { background: var(--parchment) }
 .bar i { display: block; height: 100%; background: var(--ink) }

@@ -1,8 +1,9 @@
 .lot {
   position: relative;
   display: grid;
-  grid-row: 1 / -1;
+  grid-row: span 4;
   grid-template: subgrid / minmax(0, 1fr);
+  margin-bottom: 0.65rem;
   overflow: hidden;
   border: 2px solid var(--ink);
   border-radius: var(--radius);
@@ -49,9 +50,10 @@ header button {
   padding: 0.6rem 0.8rem;
 }
 
+/* A price in pesos can run to millions, so a long one shrinks to stay on one line. */
 .most b {
   display: block;
-  font: 700 2.2rem/1.15 var(--font-heading);
+  font: 700 min(2.2rem, 165cqi / var(--characters, 9)) / 2.5rem var(--font-heading);
 }
 
 .asking { margin-top: 0.5rem }
@@ -72,3 +74,5 @@ header button {
   overflow-wrap: normal;
   white-space: normal;
 }
+
+.first .show { border-color: var(--leaf); background: var(--leaf); color: white }

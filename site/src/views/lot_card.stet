@@ -32,7 +32,12 @@ view CeilingFigure(lot: Lot) {
 
   <div class="ceiling">
     match @likely {
-      :up_to(most) => <p class="most">"Comes first up to " <b>{words.amount(most, currency)}</b></p>
+      :up_to(most) => {
+        written = words.amount(most, currency)
+        <p class="most">
+          "Comes first up to " <b style.--characters={written.char_count()}>{written}</b>
+        </p>
+      }
       :any_price => <p class="most">"Comes first at " <b>"any price"</b></p>
       :no_price => <p class="most">"Comes first at " <b>"no price"</b></p>
     }
@@ -67,7 +72,7 @@ view Bargaining(lot: Lot) {
       }
     </button>
     <button
-      class="primary"
+      class="show"
       aria-label="Show grower at {lot.farm}"
       on.click={store.show_grower(lot.id)}
     >

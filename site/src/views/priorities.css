@@ -1,21 +1,34 @@
 .priorities {
   display: grid;
-  grid-template-columns: repeat(auto-fill, minmax(9.5rem, 1fr));
-  gap: 0.5rem 1.2rem;
+  grid-template-columns: repeat(auto-fill, minmax(11.5rem, 1fr));
+  gap: 0.4rem 0.65rem;
 }
+
+h2 { grid-column: 1 / -1; font-size: 1.5rem }
 
 .stepper {
   display: grid;
-  grid-template-columns: auto 1fr auto;
-  align-items: center;
+  grid-template: "less name more" "less beans more" / auto 1fr auto;
+  border: 2px solid var(--ink);
+  border-radius: var(--radius);
+  background: white;
   text-align: center;
 }
 
-.name { grid-column: 1 / -1; font-weight: 700 }
+.name { grid-area: name; align-self: end; font-weight: 700 }
+.beans { display: flex; grid-area: beans; justify-content: center; gap: 4px }
 
-button { width: var(--thumb); padding: 0; font-size: 1.25rem }
+.stepper button {
+  grid-area: more;
+  min-width: var(--thumb);
+  height: 52px;
+  padding: 0;
+  border: 0;
+  background: var(--parchment);
+  font-size: 1.25rem;
+}
 
-.beans { display: flex; justify-content: center; gap: 2px }
+.stepper button:first-of-type { grid-area: less }
 
 /* A bean is an oval, and a full one has a crease down its middle. */
 i {
@@ -31,28 +44,21 @@ i.full {
 }
 
 /* On a tablet, the weights stay under her thumbs while she watches the lots change places. */
-@media screen and (min-width: 760px) and (min-height: 600px) {
+@media screen and (min-width: 700px) and (min-height: 600px) {
   .priorities {
     position: fixed;
     inset: auto 0 0;
-    z-index: 2;
-    grid-template-columns: repeat(5, minmax(0, 12rem));
+    z-index: 5;
+    grid-template-columns: repeat(5, minmax(0, 13rem));
     justify-content: center;
-    column-gap: 2.4vw;
-    padding: 0.5rem var(--margin);
+    padding: 0.25rem var(--margin) 0.5rem;
     border-top: 2px solid var(--ink);
-    background: white;
+    background: var(--background);
   }
+
+  h2 { margin-bottom: -0.25rem; font-size: 1rem }
 
   @media (max-width: 1099px) {
-    .stepper { grid-template-columns: 1fr 1fr; gap: 0.25rem }
-    .beans { grid-area: 2 / 1 / auto / -1 }
-    button { width: auto }
-  }
-
-  @media (min-width: 1100px) {
-    .name { grid-area: 1 / 2 }
-    .beans { grid-area: 2 / 2 }
-    button { grid-row: 1 / 3 }
+    .stepper { grid-template: "name name" "beans beans" "less more" / 1fr 1fr; gap: 3px }
   }
 }

@@ -4,7 +4,8 @@ import ../rules/scoring { Criterion, max_weight }
 import ../store
 
 pub view Priorities() {
-  <section class="priorities" aria-label="What matters to you">
+  <section class="priorities">
+    <h2>"What matters to you"</h2>
     for criterion in Criterion.all { <Stepper criterion={criterion}/> }
   </section>
 }

@@ -2,7 +2,7 @@ figure {
   display: grid;
   grid-template-columns: fit-content(28%) minmax(3rem, 1fr) auto auto;
   align-content: start;
-  gap: 0.45rem 0.6rem;
+  gap: 0.7rem 0.6rem;
   margin: 0;
 }
 
@@ -11,6 +11,7 @@ figure {
   grid-column: 1 / -1;
   grid-template-columns: subgrid;
   align-items: center;
+  row-gap: 0;
 }
 
 .farm { overflow: hidden; text-overflow: ellipsis; white-space: nowrap }
@@ -19,18 +20,18 @@ figure {
 
 .track {
   position: relative;
-  height: 22px;
+  height: 26px;
   border-inline: 2px solid var(--rule);
   background: linear-gradient(var(--rule) 0 0) center / 100% 2px no-repeat;
 }
 
-.range { position: absolute; inset-block: 3px; border-radius: 3px }
+.range { position: absolute; inset-block: 5px; border-radius: 3px }
 
 .dot {
   position: absolute;
-  width: 22px;
-  height: 22px;
-  border-radius: 50%;
+  width: 10px;
+  height: 100%;
+  border-radius: 5px;
   background: currentColor;
   box-shadow: 0 0 0 2px white;
   translate: -50%;
@@ -43,5 +44,7 @@ figcaption { display: flex; grid-column: 2; justify-content: space-between }
 figcaption i { display: inline-block; width: 1.4rem; height: 0.7rem }
 
 @media (max-width: 559px) {
-  figcaption span:not(.limit) { display: none }
+  figure { grid-template-columns: minmax(0, 1fr) auto auto }
+  .track { grid-area: 2 / 1 / auto / -1 }
+  figcaption { grid-column: 1 / -1 }
 }
