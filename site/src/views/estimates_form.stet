@@ -7,7 +7,7 @@ import ../rules/scales { Scales }
 import ../rules/scoring { Yardstick }
 import ../store
 import ./editors
-import ./form_parts { CancelAndSave, FormDialog }
+import ./form_parts { CancelAndSave, Field, FormDialog }
 
 pub view EstimatesForm() {
   var draft = Draft.of(store.yardstick)
@@ -35,46 +35,51 @@ pub view EstimatesForm() {
 view CostFields(edit estimates: Draft<Estimates>, home: Str) {
   <fieldset class="fields">
     <legend>"Milling, for each kilogram of green"</legend>
-    <label>
-      "Cherry yield, %" <input inputmode="decimal" value={edit @estimates.cherry_yield}/>
-    </label>
-    <label>
-      "Milling cherry, {home}" <input inputmode="decimal" value={edit @estimates.cherry_milling}/>
-    </label>
-    <label>
-      "Parchment yield, %" <input inputmode="decimal" value={edit @estimates.parchment_yield}/>
-    </label>
-    <label>
-      "Milling parchment, {home}"
+    <Field label="Cherry yield, %">
+      <input inputmode="decimal" value={edit @estimates.cherry_yield}/>
+    </Field>
+    <Field label="Milling cherry, {home}">
+      <input inputmode="decimal" value={edit @estimates.cherry_milling}/>
+    </Field>
+    <Field label="Parchment yield, %">
+      <input inputmode="decimal" value={edit @estimates.parchment_yield}/>
+    </Field>
+    <Field label="Milling parchment, {home}">
       <input inputmode="decimal" value={edit @estimates.parchment_milling}/>
-    </label>
+    </Field>
   </fieldset>
   <fieldset class="fields">
     <legend>"Freight and roasting"</legend>
-    <label>
-      "Freight, {home} per kg" <input inputmode="decimal" value={edit @estimates.freight}/>
-    </label>
-    <label>
-      "Roasting loss, %" <input inputmode="decimal" value={edit @estimates.roast_loss}/>
-    </label>
-    <label>"Bag size, g" <input inputmode="numeric" value={edit @estimates.bag_grams}/></label>
-    <label>
-      "Other costs, {home} a bag" <input inputmode="decimal" value={edit @estimates.bagging}/>
-    </label>
+    <Field label="Freight, {home} per kg">
+      <input inputmode="decimal" value={edit @estimates.freight}/>
+    </Field>
+    <Field label="Roasting loss, %">
+      <input inputmode="decimal" value={edit @estimates.roast_loss}/>
+    </Field>
+    <Field label="Bag size, g">
+      <input inputmode="numeric" value={edit @estimates.bag_grams}/>
+    </Field>
+    <Field label="Other costs, {home} a bag">
+      <input inputmode="decimal" value={edit @estimates.bagging}/>
+    </Field>
   </fieldset>
 }
 
 view ScaleFields(edit scales: Draft<Scales>, home: Str) {
   <fieldset class="fields">
     <legend>"Full marks for"</legend>
-    <label>"A great cup" <input inputmode="decimal" value={edit @scales.great_cup}/></label>
-    <label>"A cheap bag, {home}" <input inputmode="decimal" value={edit @scales.cheap_bag}/></label>
-    <label>"Arriving by" <input type="date" value={edit @scales.needed_by}/></label>
+    <Field label="A great cup"><input inputmode="decimal" value={edit @scales.great_cup}/></Field>
+    <Field label="A cheap bag, {home}">
+      <input inputmode="decimal" value={edit @scales.cheap_bag}/>
+    </Field>
+    <Field label="Arriving by"><input type="date" value={edit @scales.needed_by}/></Field>
   </fieldset>
   <fieldset class="fields">
     <legend>"No marks for"</legend>
-    <label>"A poor cup" <input inputmode="decimal" value={edit @scales.poor_cup}/></label>
-    <label>"A dear bag, {home}" <input inputmode="decimal" value={edit @scales.dear_bag}/></label>
-    <label>"Days late" <input inputmode="numeric" value={edit @scales.days_late}/></label>
+    <Field label="A poor cup"><input inputmode="decimal" value={edit @scales.poor_cup}/></Field>
+    <Field label="A dear bag, {home}">
+      <input inputmode="decimal" value={edit @scales.dear_bag}/>
+    </Field>
+    <Field label="Days late"><input inputmode="numeric" value={edit @scales.days_late}/></Field>
   </fieldset>
 }

@@ -10,6 +10,11 @@ pub view FormDialog(title: Str, children: view()) {
   </dialog.AlertDialog>
 }
 
+// A field's message is put after its label, so the div keeps the two in one cell of a grid.
+pub view Field(label: Str, children: view()) {
+  <div><label>{label} children()</label></div>
+}
+
 pub view CancelAndSave() {
   <button type="button" on.click={editors.close()}>"Cancel"</button>
   <button class="primary">"Save"</button>

@@ -8,7 +8,7 @@ import ../rules/price { Price, Stage, Unit }
 import ../rules/target { Measurement }
 import ../store
 import ./editors
-import ./form_parts { CancelAndSave, FormDialog }
+import ./form_parts { CancelAndSave, Field, FormDialog }
 import ./reading_form { ReadingField }
 
 pub view LotForm(lot: Lot?) {
@@ -38,9 +38,9 @@ pub view LotForm(lot: Lot?) {
       on.submit={if lot is none { add(form) } else { save(form) }}
     >
       <div class="fields">
-        <label>"Farm" <input value={edit @draft.farm} autocomplete="off"/></label>
-        <label>"Grower" <input value={edit @draft.grower} autocomplete="off"/></label>
-        <label>"Process and variety" <input value={edit @draft.coffee}/></label>
+        <Field label="Farm"><input value={edit @draft.farm} autocomplete="off"/></Field>
+        <Field label="Grower"><input value={edit @draft.grower} autocomplete="off"/></Field>
+        <Field label="Process and variety"><input value={edit @draft.coffee}/></Field>
       </div>
       // A yield from cherry would be far too low for parchment, so a new stage clears it.
       <PriceFields price={edit @draft.asking} on.stage={@draft.milling_yield.set(none)}/>
@@ -53,14 +53,13 @@ pub view LotForm(lot: Lot?) {
       <fieldset class="fields">
         <legend>"If it differs from your usual estimates"</legend>
         if @draft.asking.terms.stage.value() != :green {
-          <label>
-            "Yield as green, %" <input inputmode="decimal" value={edit @draft.milling_yield}/>
-          </label>
+          <Field label="Yield as green, %">
+            <input inputmode="decimal" value={edit @draft.milling_yield}/>
+          </Field>
         }
-        <label>
-          "Freight, {estimates.exchange.home.code} per kg"
+        <Field label="Freight, {estimates.exchange.home.code} per kg">
           <input inputmode="decimal" value={edit @draft.freight}/>
-        </label>
+        </Field>
       </fieldset>
       <footer>
         if lot is some(saved) {
@@ -76,27 +75,24 @@ pub view LotForm(lot: Lot?) {
 view PriceFields(edit price: Draft<Price>, on.stage) {
   <fieldset class="fields">
     <legend>"What they ask"</legend>
-    <label>"Price" <input inputmode="decimal" value={edit @price.amount}/></label>
-    <label>
-      "In"
+    <Field label="Price"><input inputmode="decimal" value={edit @price.amount}/></Field>
+    <Field label="In">
       <select value={edit @price.terms.currency}>
         <option value=""></option>
         for currency in Currency.all { <option value={currency.name}>{currency.label}</option> }
       </select>
-    </label>
-    <label>
-      "Per"
+    </Field>
+    <Field label="Per">
       <select value={edit @price.terms.unit}>
         <option value=""></option>
         for unit in Unit.all { <option value={unit.name}>{unit.label}</option> }
       </select>
-    </label>
-    <label>
-      "Of"
+    </Field>
+    <Field label="Of">
       <select value={edit @price.terms.stage} on.change={on.stage()}>
         <option value=""></option>
         for stage in Stage.all { <option value={stage.name}>{stage.name}</option> }
       </select>
-    </label>
+    </Field>
   </fieldset>
 }

@@ -9,7 +9,7 @@ import ../rules/money { Amount }
 import ../store
 import ../words
 import ./editors
-import ./form_parts { CancelAndSave, FormDialog }
+import ./form_parts { CancelAndSave, Field, FormDialog }
 
 pub view OfferForm(lot: Lot) {
   var draft = Draft.of(lot)
@@ -28,9 +28,9 @@ pub view OfferForm(lot: Lot) {
   <FormDialog title="Your offer to {lot.farm}">
     <form edits={edit @draft} key={lot.id} on.submit={save(form)}>
       <p>"They ask {words.amount(lot.asking.amount, terms.currency)} {words.terms(terms)}."</p>
-      <label>
-        "Your offer, {terms.currency.code}" <input inputmode="decimal" value={edit @draft.offer}/>
-      </label>
+      <Field label="Your offer, {terms.currency.code}">
+        <input inputmode="decimal" value={edit @draft.offer}/>
+      </Field>
       <p class="preview" role="status">
         if @draft.offer.value() is some(amount) { {preview(lot, amount)} }
       </p>

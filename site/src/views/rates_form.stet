@@ -5,7 +5,7 @@ import form_state
 import ../rules/money { Currency, Exchange }
 import ../store
 import ./editors
-import ./form_parts { CancelAndSave, FormDialog }
+import ./form_parts { CancelAndSave, Field, FormDialog }
 
 pub view RatesForm() {
   var draft = Draft.of(store.yardstick.estimates.exchange)
@@ -20,22 +20,20 @@ pub view RatesForm() {
 
   <FormDialog title="Exchange rates">
     <form edits={edit @draft} key="rates" on.submit={save(form)}>
-      <label>
-        "Your own currency"
+      <Field label="Your own currency">
         <select value={edit @draft.home}>
           for currency in Currency.all { <option value={currency.name}>{currency.label}</option> }
         </select>
-      </label>
+      </Field>
       <p>
         "The rates start as rough samples, and never update themselves. Enter the ones that you get."
       </p>
       <fieldset class="fields">
         <legend>"One US dollar buys"</legend>
         for index, rate in @draft.rates {
-          <label>
-            {rate.currency.value()?.label else ""}
+          <Field label={rate.currency.value()?.label else ""}>
             <input inputmode="decimal" value={edit @draft.rates[index].per_dollar}/>
-          </label>
+          </Field>
         }
       </fieldset>
       <footer><CancelAndSave/></footer>

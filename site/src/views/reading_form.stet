@@ -6,7 +6,7 @@ import ../rules/lot { Fit, Lot, Readings }
 import ../rules/target { Measurement }
 import ../store
 import ./editors
-import ./form_parts { CancelAndSave, FormDialog }
+import ./form_parts { CancelAndSave, Field, FormDialog }
 
 pub view ReadingForm(lot: Lot, measurement: Measurement) {
   var draft = Draft.of(lot)
@@ -27,19 +27,20 @@ pub view ReadingForm(lot: Lot, measurement: Measurement) {
 
 pub view ReadingField(edit readings: Draft<Readings>, measurement: Measurement) {
   match measurement {
-    :cup => <label>"Cupping score" <input inputmode="decimal" value={edit @readings.cup}/></label>
-    :moisture => <label>
-      "Moisture when dried, %" <input inputmode="decimal" value={edit @readings.moisture}/>
-    </label>
-    :arrival => <label>
-      "Reaches your roastery" <input type="date" value={edit @readings.arrival}/>
-    </label>
-    :fit => <label>
-      "Fit with your blend"
+    :cup => <Field label="Cupping score">
+      <input inputmode="decimal" value={edit @readings.cup}/>
+    </Field>
+    :moisture => <Field label="Moisture when dried, %">
+      <input inputmode="decimal" value={edit @readings.moisture}/>
+    </Field>
+    :arrival => <Field label="Reaches your roastery">
+      <input type="date" value={edit @readings.arrival}/>
+    </Field>
+    :fit => <Field label="Fit with your blend">
       <select value={edit @readings.fit}>
         <option value=""></option>
         for fit in reverse Fit.all { <option value={fit.name}>{fit.label}</option> }
       </select>
-    </label>
+    </Field>
   }
 }
