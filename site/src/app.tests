@@ -1,4 +1,11 @@
 import test_tabs { css, open_tab }
+import ./pages { open_with }
+import ./rules/costing { Estimates }
+import ./rules/fixtures { lot_of, plain }
+import ./rules/lot { Lot }
+import ./rules/money { Exchange, ExchangeRate, max_amount }
+import ./rules/price { Terms }
+import ./rules/scoring { Yardstick }
 
 with test_tabs
 
@@ -23,5 +30,50 @@ test "both screens fit a phone and a tablet, and the controls are as big as a th
 
 test "random taps and typing never make the page panic" {
   set_time_limit(120s)
-  simulate(only: [], () => open_tab("/").run_random_steps(40))
+  open_tab("/").run_random_steps(120)
+}
+
+test "any lots at all can be drawn, by any yardstick" (one: Lot, other: Lot, yardstick: Yardstick) {
+  tab = open_with([one, other], yardstick: yardstick)
+  expect tab.count(css(".most")) == 2 and tab.count(css(".score")) == 2
+}
+
+test "the dearest lot that can be entered is still drawn" {
+  var yardstick = plain
+  yardstick.estimates = Estimates {
+    exchange: Exchange {
+      home: :idr,
+      rates: [
+        ExchangeRate { currency: :idr, per_dollar: 100_000 },
+        ExchangeRate { currency: :gbp, per_dollar: 0.01 },
+      ],
+    },
+    cherry_yield: 5,
+    roast_loss: 50,
+    bag_grams: 5000,
+    cherry_milling: 0,
+    freight: 0,
+    bagging: 0,
+  }
+
+  yardstick.scales.dear_bag = 5.01
+  var dearest = lot_of(1, max_amount, none)
+  dearest.asking.terms = Terms { currency: :gbp, unit: :lb, stage: :cherry }
+  tab = open_with([dearest], yardstick: yardstick)
+  expect tab.has_text(css(".verdict"), "Rp 440,924,524,369,755,161.45 a bag")
+  expect tab.count(css(".dot")) == 1
+}
+
+test "the page says so if it can't read what was saved" {
+  tab = open_tab("/")
+  expect tab.count(css(".alert")) == 0
+  tab.store(:unsent, "coffee-lots", "not a trip")
+  expect tab.has_text(css(".alert"), "couldn't be read")
+}
+
+test "a full disk doesn't stop the rivals from being hidden" {
+  tab = open_tab("/")
+  tab.set_storage_full(true)
+  tab.click("Show grower at Los Pinos")
+  expect tab.is_visible("To be agreed") and tab.count(css(".lot")) == 0
 }

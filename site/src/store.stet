@@ -15,6 +15,7 @@ var opened_on = locale.local_date(Clock.now()) else time.date(Clock.now())
 // This area outlasts a browser that's killed, as it is when a tablet overheats or runs flat.
 live trip = storage.slot("coffee-lots", samples.sample_trip(@opened_on), area: :unsent)
 
+pub live is_unreadable = @trip.is_unreadable
 pub live yardstick = @trip.value.yardstick
 pub live shown = @trip.value.shown
 

@@ -10,7 +10,7 @@ pub type Unconvertible {}
 
 pub fn with_exchange(before: Trip, exchange: Exchange) -> Trip {
   from = before.yardstick.estimates.exchange.home
-  var after = before
+  var after = copy before
 
   edit estimates = after.yardstick.estimates
   estimates.exchange = exchange

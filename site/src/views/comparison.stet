@@ -14,6 +14,9 @@ import ./verdict { Verdict }
 pub view Comparison() {
   <main tabindex="-1">
     <Toolbar/>
+    if store.is_unreadable {
+      <p class="alert warning" role="alert">"Your saved lots couldn't be read, so these are the samples."</p>
+    }
     if store.lots.first() is some(first) { <Lots first={first}/> } else { <NoLots/> }
     <OpenEditor/>
     <toasts.ToastList/>
