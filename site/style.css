@@ -31,6 +31,7 @@ h1, h2, h3, p { margin: 0 }
 h2 { font-family: var(--font-heading); font-weight: 700 }
 
 button, input, select {
+  min-width: var(--thumb);
   min-height: var(--thumb);
   font-size: 1rem;
   touch-action: manipulation;
@@ -53,6 +54,10 @@ button:where(:not(.plain, .ghost, .primary, th *, :hover, :active)) { background
 
 dialog { border: 2px solid var(--ink); overflow-wrap: anywhere }
 dialog h2 { margin-bottom: 0.8rem; font-size: 1.6rem; font-weight: 700 }
+
+/* Save stays in sight while a long form scrolls. */
+dialog:has(footer) { padding-bottom: 0; scroll-padding-bottom: 6rem }
+dialog footer { position: sticky; bottom: 0; padding-block: 0.8rem; background: white }
 dialog footer button { min-width: 6rem }
 label { align-content: start; font-size: 1rem }
 .field-error, .form-error { color: var(--cherry); font-size: 0.9rem; font-weight: 700 }

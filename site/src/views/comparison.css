@@ -45,7 +45,7 @@ h1 {
   justify-items: center;
   gap: 1rem;
   max-width: 32rem;
-  margin: 18vh auto 0;
+  margin: 12vh auto 0;
   text-align: center;
 }
 

@@ -15,7 +15,9 @@ pub view Comparison() {
   <main tabindex="-1">
     <Toolbar/>
     if store.is_unreadable {
-      <p class="alert warning" role="alert">"Your saved lots couldn't be read, so these are the samples."</p>
+      <p class="alert warning" role="alert">
+        "Your saved lots couldn't be read, so these are the samples."
+      </p>
     }
     if store.lots.first() is some(first) { <Lots first={first}/> } else { <NoLots/> }
     <OpenEditor/>
@@ -62,6 +64,7 @@ view Lots(first: Lot) {
 
 view NoLots() {
   <section class="no-lots">
+    <img src="branch.svg" alt="" width="200" height="100"/>
     <h2>"What have you been offered?"</h2>
     <p>
       "Add each lot just as its grower prices it: as cherry, parchment or green, in their own unit "

@@ -29,7 +29,7 @@ fn row_for(lot: Lot) -> Row {
     sold_as: if stage == :green {
       "green"
     } else {
-      "{stage.name}, yielding {estimates.yield_of(lot)}%"
+      "{stage.name}, {estimates.yield_of(lot)}%\u{a0}yield"
     },
     bought: journey.bought,
     milled: journey.milled,

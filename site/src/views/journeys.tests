@@ -4,9 +4,9 @@ with test_tabs
 
 test "each sample is carried from its farm to a bag" {
   expect open_tab("/").texts(css("tbody td")).chunks(7).map(cells => cells.join(" | ")) == [
-    "La Esperanza | cherry, yielding 17.0% | $1.49 | $9.86 | $11.26 | $13.24 | $6.10",
+    "La Esperanza | cherry, 17.0% yield | $1.49 | $9.86 | $11.26 | $13.24 | $6.10",
     "El Mirador | green | $13.78 | $13.78 | $15.18 | $17.86 | $7.67",
-    "Los Pinos | parchment, yielding 78.0% | $7.02 | $9.45 | $10.85 | $12.77 | $5.94",
+    "Los Pinos | parchment, 78.0% yield | $7.02 | $9.45 | $10.85 | $12.77 | $5.94",
     "Las Nubes | green | $9.79 | $9.79 | $11.19 | $13.16 | $6.07",
   ]
 }
