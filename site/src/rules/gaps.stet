@@ -60,6 +60,12 @@ fn points_to_reach(goal: i128, without: i128, weight: scoring.Weight) -> Points?
 
 // The gap with the most room for an upset comes first.
 pub fn deciding_gaps(yardstick: Yardstick, lots: [Lot]) -> List<Gap> {
+  claim every lot in lots {
+    every measurement: Measurement {
+      if deciding_gap(yardstick, lots, lot, measurement) is some(gap) { result.has(gap) }
+    }
+  }
+
   gaps =
     lots.flat_map(lot => Measurement.all.filter_map(it => deciding_gap(yardstick, lots, lot, it)))
   gaps.sorted_by(gap => -gap.upset)
