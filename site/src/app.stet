@@ -1,7 +1,14 @@
 // Coffee lots at the farm: a roaster's comparison of the lots that she has been offered.
+import site
 import ./grower/grower_view { GrowerView }
 import ./store
 import ./views/comparison { Comparison }
+
+// There's seldom a signal among the drying beds.
+const config = site.Config {
+  base: "./",
+  offline: site.Offline { files: ["branch.svg", "icon.svg"] },
+}
 
 view Page() {
   // Dark mode can't be read in the sun, so the page stays light.
