@@ -119,12 +119,10 @@ proof fn a_reading_replaces_the_assumption(
   spec measured = Lot { ..lot, readings }
   claim yardstick.points(lot, measurement.criterion) is none
   claim yardstick.points(measured, measurement.criterion) is some(points)
-      and 0 <= points <= full_marks
-      and yardstick.score(measured, :middle)
-        == score_without(yardstick, lot, measurement)
-          + yardstick.weights.get(measurement.criterion) * points by {
-    cases measurement
-  }
+    and 0 <= points <= full_marks
+    and yardstick.score(measured, :middle)
+      == score_without(yardstick, lot, measurement)
+        + yardstick.weights.get(measurement.criterion) * points
 }
 
 spec fn is_measured_further(later: Lot, lot: Lot) -> Bool {

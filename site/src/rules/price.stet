@@ -60,6 +60,8 @@ proof fn equal_fractions_round_alike(a: Int, under_a: Int, b: Int, under_b: Int,
 
   quotient = a * scale / under_a
   prove quotient * under_a * under_b <= a * scale * under_b < (quotient + 1) * under_a * under_b
+
+  // Dividing through by under_a shows that the second fraction has the same quotient.
   prove quotient * under_b <= b * scale < (quotient + 1) * under_b
 }
 

@@ -116,6 +116,7 @@ pub proof fn asking_more_never_helps(
   claim yardstick.score(lot.priced_at(high), outlook)
     <= yardstick.score(lot.priced_at(low), outlook)
 
+  // A higher price makes a dearer bag, and a dearer bag gets no more points.
   costing.more_is_more_per_bag(yardstick.estimates, lot, low, high)
   cheaper = yardstick.estimates.journey(lot.priced_at(low)).bag
   dearer = yardstick.estimates.journey(lot.priced_at(high)).bag
