@@ -14,3 +14,7 @@ pub fn open_with(lots: [Lot], yardstick: Yardstick = plain) -> BrowserTab {
   tab.store(:unsent, "coffee-lots", json.encode(chosen))
   tab
 }
+
+pub fn saved_trip(tab: BrowserTab) -> Trip {
+  json.decode<Trip>(tab.stored(:unsent, "coffee-lots") else panic("nothing is saved"))
+}

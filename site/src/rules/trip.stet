@@ -53,6 +53,32 @@ pub fn Trip.restore(edit self, lot: Lot) {
 // An offer is just an amount, and would mean something else in other terms. So it's withdrawn if
 // the currency, the unit or the stage changes. A sample that's renamed becomes her own lot.
 pub fn Trip.update(edit self, lot: Lot) {
+  // The estimates and the other lots stay as they were, and no lot comes or goes.
+  claim identical(self, Trip { ..old self, lots: @lots })
+  claim @lots.size == old @lots.size
+  claim every i, was in old @lots {
+    if was.id != lot.id { @lots[i] == was }
+  }
+
+  // The lot itself is saved just as it was entered, apart from those two rules.
+  claim every i, was in old @lots {
+    if was.id == lot.id {
+      @lots[i] == Lot {
+        ..lot,
+        offer: if lot.asking.terms == was.asking.terms { lot.offer } else { none },
+        is_sample: was.is_sample and lot.farm == was.farm,
+      }
+    }
+  }
+
+  // No grower is left with an offer in a currency, a unit or a stage that it wasn't made in.
+  claim every i, was in old @lots {
+    @lots[i].offer is none
+      or (@lots[i].asking.terms.currency == was.asking.terms.currency
+        and @lots[i].asking.terms.unit == was.asking.terms.unit
+        and @lots[i].asking.terms.stage == was.asking.terms.stage)
+  }
+
   at = @lots.find_where(other => other.id == lot.id) else return
   has_same_terms = lot.asking.terms == @lots[at].asking.terms
   is_sample = @lots[at].is_sample and lot.farm == @lots[at].farm

@@ -1,4 +1,6 @@
 import test_tabs { css, open_tab }
+import ../pages { open_with, saved_trip }
+import ../rules/fixtures { lot_of, plain }
 
 with test_tabs
 
@@ -41,4 +43,35 @@ test "clearing an offer withdraws it, even with the box ticked" {
   tab.type("Your offer, USD", "")
   tab.click("Save")
   expect tab.is_visible("Offer to El Mirador: none") and tab.is_visible("La Esperanza comes first")
+}
+
+test "a new currency, unit or stage withdraws the offer before the grower can see it" {
+  (field, choice) = each(("In", "Euros"), ("Per", "kg"), ("Of", "parchment"))
+  tab = open_tab("/")
+  tab.click("Offer to El Mirador: none")
+  tab.type("Your offer, USD", "5")
+  tab.click("Save")
+  expect tab.is_visible("Offer to El Mirador: $5")
+
+  tab.click("Edit El Mirador")
+  tab.type(field, choice)
+  tab.click("Save")
+  expect tab.is_visible("Offer to El Mirador: none")
+  tab.click("Show grower at El Mirador")
+  expect tab.texts(css("dd")) == ["To be agreed"]
+}
+
+test "an agreed price changes that lot's price and offer, and nothing else that's saved" {
+  own = Lot { ..lot_of(1, 10, 85), grower: "Ana", milling_yield: 20, freight: 2 }
+  rival = Lot { ..lot_of(2, 11, none), offer: 8 }
+  tab = open_with([own, rival])
+  tab.click("Offer to Farm 1: none")
+  tab.type("Your offer, USD", "9")
+  tab.click("They've agreed, so make this their price")
+  tab.click("Save")
+
+  var agreed = Lot { ..own, offer: 9 }
+  agreed.asking.amount = 9
+  expect saved_trip(tab).lots == [agreed, rival]
+  expect saved_trip(tab).yardstick == plain
 }
