@@ -29,25 +29,51 @@ pub fn Trip.add(edit self, lot: Lot) {
   claim @yardstick == old @yardstick
   claim @lots == old @lots + [Lot { ..lot, id: old @next_id }]
 
+  // A new lot never stops a removed one from being put back.
+  claim every gone: Int {
+    if (old self).has_removed(gone) { @has_removed(gone) }
+  }
+
   id = @next_id
   @next_id += 1
   @lots.push(Lot { ..lot, id })
 }
 
 pub fn Trip.remove(edit self, id: Int) {
-  claim @yardstick == old @yardstick
+  claim identical(self, Trip { ..old self, lots: @lots })
   claim every lot: Lot { @lots.has(lot) == ((old @lots).has(lot) and lot.id != id) }
 
   at = @lots.find_where(lot => lot.id == id) else return
   _ = @lots.remove(at)
 }
 
+// Whether this id has been given out, and its lot is no longer here.
+pub spec fn Trip.has_removed(self, id: Int) -> Bool {
+  id < @next_id and every lot in @lots { lot.id != id }
+}
+
 // Puts back a lot that was removed.
 pub fn Trip.restore(edit self, lot: Lot) {
-  claim @yardstick == old @yardstick
-  claim @lots == old @lots or @lots == old @lots + [lot]
+  claim identical(self, Trip { ..old self, lots: @lots })
+  claim if (old self).has_removed(lot.id) { @lots == old @lots + [lot] } else { @lots == old @lots }
 
   if lot.id < @next_id and @find(lot.id) is none { @lots.push(lot) }
+}
+
+// Undo loses nothing. The lots keep their ids, so by `ranking.others_never_reorder` they also stand
+// in their old order.
+pub proof fn restoring_undoes_removing(before: Trip, lot: Lot) {
+  require before.lots.has(lot)
+
+  spec after = removed_and_restored(before, lot)
+  claim after.yardstick == before.yardstick
+  claim every other: Lot { after.lots.has(other) == before.lots.has(other) }
+}
+
+fn removed_and_restored(take trip: Trip, lot: Lot) -> Trip {
+  trip.remove(lot.id)
+  trip.restore(lot)
+  trip
 }
 
 // An offer is just an amount, and would mean something else in other terms. So it's withdrawn if
