@@ -5,7 +5,7 @@ import time
 import widgets/toasts
 import ./rules/converting
 import ./rules/lot { Lot }
-import ./rules/money { Exchange }
+import ./rules/money { Currency, Exchange }
 import ./rules/ranking
 import ./rules/samples
 import ./rules/scoring { Criterion, Yardstick }
@@ -31,14 +31,20 @@ pub fn update_lot(lot: Lot) { @trip.change(it => it.update(lot)) }
 pub action remove_lots(unwanted: List<Lot>, notice: Text) {
   overlap if running
 
+  home = @yardstick.estimates.exchange.home
   @trip.change(it => {
     for lot in unwanted { it.remove(lot.id) }
   })
 
   if await toasts.show_with_button(notice, "Undo") {
-    @trip.change(it => {
-      for lot in unwanted { it.restore(lot) }
-    })
+    for lot in unwanted { put_back(lot, home) }
+  }
+}
+
+fn put_back(lot: Lot, counted_in: Currency) {
+  if not @trip.change(it => converting.put_back(edit it, lot, counted_in)) {
+    warning = "The freight for {lot.farm} couldn't be converted, so it has your usual freight."
+    toasts.show(warning, kind: :warning, duration: 0s)
   }
 }
 

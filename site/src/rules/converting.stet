@@ -9,6 +9,12 @@ import ./trip { Trip }
 pub type Unconvertible {}
 
 pub fn with_exchange(before: Trip, exchange: Exchange) -> Trip {
+  // Her own freight is all that changes in a lot. Prices and offers are in the grower's currency.
+  claim if succeeds {
+    result.lots.size == before.lots.size
+      and every i, lot in before.lots { lot == Lot { ..result.lots[i], freight: lot.freight } }
+  }
+
   from = before.yardstick.estimates.exchange.home
   var after = copy before
 
@@ -31,6 +37,26 @@ pub fn with_exchange(before: Trip, exchange: Exchange) -> Trip {
   }
 
   after
+}
+
+// Puts back a lot that was removed while she counted in `from`, and so has missed any change of
+// currency since. If its own freight can't be converted, it comes back without it, and this returns
+// false.
+pub fn put_back(edit to: Trip, lot: Lot, from: Currency) -> Bool {
+  spec exchange = old to.yardstick.estimates.exchange
+  spec freight = converted_freight(lot, from, exchange)
+  claim to.yardstick == old to.yardstick
+  claim if (old to).has_removed(lot.id) { to.lots == old to.lots + [Lot { ..lot, freight }] }
+  claim if from == exchange.home { freight == lot.freight }
+  claim result == (lot.freight is none or freight is not none)
+
+  own = converted_freight(lot, from, to.yardstick.estimates.exchange)
+  to.restore(Lot { ..lot, freight: own })
+  lot.freight is none or own is not none
+}
+
+fn converted_freight(lot: Lot, from: Currency, exchange: Exchange) -> Cost? {
+  converted(try lot.freight, from, exchange) catch Unconvertible(_) { return none }
 }
 
 fn converted(cost: Cost, from: Currency, exchange: Exchange) -> Cost {

@@ -1,4 +1,4 @@
-import test_tabs { css, open_tab }
+import test_tabs { BrowserTab, css, open_tab }
 
 with test_tabs
 
@@ -31,4 +31,32 @@ test "nothing is saved if her costs can't be converted" {
   expect tab.is_visible("Your costs can't be converted at that rate. Check it, and try again.")
   tab.click("Cancel")
   expect tab.texts(css(".fact:first-child b")).has("$6.10")
+}
+
+fn put_back_after_changing_currency(dollars_of_freight: Str, currency: Str) -> BrowserTab {
+  tab = open_tab("/")
+  tab.click("Edit El Mirador")
+  tab.type("Freight, USD per kg", dollars_of_freight)
+  tab.click("Save")
+  tab.click("Edit El Mirador")
+  tab.click("Remove")
+  tab.click("Rates")
+  tab.type("Your own currency", currency)
+  tab.click("Save")
+  tab.click("Undo")
+  tab
+}
+
+test "a lot that's put back has its freight in the currency that she counts in now" {
+  tab = put_back_after_changing_currency("2", "Japanese yen")
+  expect tab.is_visible("La Esperanza comes first") and tab.count(css(".toast")) == 0
+  tab.click("Edit El Mirador")
+  expect tab.value("Freight, JPY per kg") == "300.00"
+}
+
+test "if that freight can't be converted, the lot still comes back, and she's told" {
+  tab = put_back_after_changing_currency("100", "Indonesian rupiah")
+  expect tab.has_text(css(".toast"), "The freight for El Mirador couldn't be converted")
+  tab.click("Edit El Mirador")
+  expect tab.value("Freight, IDR per kg") == ""
 }
