@@ -1,6 +1,6 @@
 // Which missing measurements could change the roaster's choice.
 import ./lot { Lot, Readings }
-import ./ranking { comes_first, score_to_win }
+import ./ranking { comes_first, have_distinct_ids, score_to_win }
 import ./scales { Points, full_marks }
 import ./scoring { Outlook, Yardstick, fills_in }
 import ./target { Measurement, Target, is_met, target_for }
@@ -28,6 +28,10 @@ pub fn prospect_of(yardstick: Yardstick, lots: [Lot], lot: Lot) -> Prospect {
 pub data Gap { lot: Lot, measurement: Measurement, target: Target, upset: Points }
 
 pub fn deciding_gap(yardstick: Yardstick, lots: [Lot], lot: Lot, measurement: Measurement) -> Gap? {
+  claim if result is some(gap) {
+    gap.lot == lot and gap.measurement == measurement and is_missing(measurement, lot.readings)
+  }
+
   if yardstick.points(lot, measurement.criterion) is not none { return none }
   needed = try points_to_win(yardstick, lots, lot, measurement)
   target = target_for(yardstick.scales, measurement, needed)
@@ -66,9 +70,47 @@ pub fn deciding_gaps(yardstick: Yardstick, lots: [Lot]) -> List<Gap> {
     }
   }
 
-  gaps =
-    lots.flat_map(lot => Measurement.all.filter_map(it => deciding_gap(yardstick, lots, lot, it)))
+  // All that's listed is missing from one of these lots, and is listed once.
+  claim every gap in result {
+    lots.has(gap.lot)
+      and is_missing(gap.measurement, gap.lot.readings)
+      and deciding_gap(yardstick, lots, gap.lot, gap.measurement) == gap
+  }
+
+  claim if have_distinct_ids(lots) { result.all_distinct(gap => (gap.lot.id, gap.measurement)) }
+
+  var gaps = List<Gap>()
+  for at, lot in lots {
+    invariant every gap in gaps { lots[..at].has(gap.lot) }
+    invariant if have_distinct_ids(lots) { gaps.all_distinct(gap => (gap.lot.id, gap.measurement)) }
+
+    gaps.append(gaps_of(yardstick, lots, lot))
+  }
+
   gaps.sorted_by(gap => -gap.upset)
+}
+
+fn gaps_of(yardstick: Yardstick, lots: [Lot], lot: Lot) -> List<Gap> {
+  claim every measurement: Measurement {
+    if deciding_gap(yardstick, lots, lot, measurement) is some(gap) { result.has(gap) }
+  }
+
+  claim every gap in result {
+    gap.lot == lot and deciding_gap(yardstick, lots, lot, gap.measurement) == gap
+  }
+
+  claim result.all_distinct(gap => gap.measurement)
+
+  Measurement.all.filter_map(it => deciding_gap(yardstick, lots, lot, it))
+}
+
+spec fn is_missing(measurement: Measurement, readings: Readings) -> Bool {
+  match measurement {
+    :cup => readings.cup is none
+    :moisture => readings.moisture is none
+    :arrival => readings.arrival is none
+    :fit => readings.fit is none
+  }
 }
 
 // Whether `after` is `before` with one missing measurement taken, and nothing else changed.
