@@ -1,7 +1,7 @@
 // Which missing measurements could change the roaster's choice.
 import ./lot { Lot, Readings }
 import ./ranking { comes_first, have_distinct_ids, score_to_win }
-import ./scales { Points, full_marks }
+import ./scales { Points, Scales, full_marks, last_day }
 import ./scoring { Outlook, Yardstick, fills_in }
 import ./target { Measurement, Target, is_met, target_for }
 
@@ -78,6 +78,11 @@ pub fn deciding_gaps(yardstick: Yardstick, lots: [Lot]) -> List<Gap> {
   }
 
   claim if have_distinct_ids(lots) { result.all_distinct(gap => (gap.lot.id, gap.measurement)) }
+  claim every gap in result {
+    if yardstick.scales.ends_on_the_calendar() { could_go_either_way(yardstick, lots, gap) }
+  } by {
+    no_errand_is_wasted(yardstick, lots, gap)
+  }
 
   var gaps = List<Gap>()
   for at, lot in lots {
@@ -165,6 +170,55 @@ proof fn a_reading_replaces_the_assumption(
     and yardstick.score(measured, :middle)
       == score_without(yardstick, lot, measurement)
         + yardstick.weights.get(measurement.criterion) * points
+}
+
+// Whether one reading would put the lot first, and another wouldn't.
+spec fn could_go_either_way(yardstick: Yardstick, lots: [Lot], gap: Gap) -> Bool {
+  could_turn_out(yardstick, lots, gap, true) and could_turn_out(yardstick, lots, gap, false)
+}
+
+spec fn could_turn_out(yardstick: Yardstick, lots: [Lot], gap: Gap, is_first: Bool) -> Bool {
+  any readings: Readings {
+    takes(gap.measurement, gap.lot.readings, readings)
+      and comes_first(yardstick, lots, Lot { ..gap.lot, readings }, :middle) == is_first
+  }
+}
+
+// She's never sent to take a measurement whose outcome is already decided.
+pub proof fn no_errand_is_wasted(yardstick: Yardstick, lots: [Lot], gap: Gap) {
+  require yardstick.scales.ends_on_the_calendar()
+  require deciding_gap(yardstick, lots, gap.lot, gap.measurement) == gap
+  claim could_go_either_way(yardstick, lots, gap)
+
+  (lot, measurement) = (gap.lot, gap.measurement)
+  good = taken(measurement, lot.readings, best_readings(yardstick.scales))
+  bad = taken(measurement, lot.readings, worst_readings(yardstick.scales))
+  a_reading_replaces_the_assumption(yardstick, lot, measurement, good)
+  a_reading_replaces_the_assumption(yardstick, lot, measurement, bad)
+  prove yardstick.points(Lot { ..lot, readings: good }, measurement.criterion) == full_marks
+  prove yardstick.points(Lot { ..lot, readings: bad }, measurement.criterion) == 0
+  goal = score_to_win(yardstick, lots, lot.id, :middle)
+  prove yardstick.score(Lot { ..lot, readings: good }, :middle) >= goal
+  prove yardstick.score(Lot { ..lot, readings: bad }, :middle) < goal
+  prove comes_first(yardstick, lots, Lot { ..lot, readings: good }, :middle)
+  prove not comes_first(yardstick, lots, Lot { ..lot, readings: bad }, :middle)
+}
+
+spec fn best_readings(scales: Scales) -> Readings {
+  Readings { cup: scales.great_cup, moisture: 10.5, arrival: scales.needed_by, fit: :ideal }
+}
+
+spec fn worst_readings(scales: Scales) -> Readings {
+  Readings { cup: scales.poor_cup, moisture: 20, arrival: last_day, fit: :clashing }
+}
+
+spec fn taken(measurement: Measurement, before: Readings, from: Readings) -> Readings {
+  match measurement {
+    :cup => Readings { ..before, cup: from.cup }
+    :moisture => Readings { ..before, moisture: from.moisture }
+    :arrival => Readings { ..before, arrival: from.arrival }
+    :fit => Readings { ..before, fit: from.fit }
+  }
 }
 
 spec fn is_measured_further(later: Lot, lot: Lot) -> Bool {

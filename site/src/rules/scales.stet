@@ -49,6 +49,15 @@ pub fn Scales.arrival_points(self, arrival: Date) -> Points {
   ramp(@days_late - (arrival.day_number() - @needed_by.day_number()), @days_late)
 }
 
+pub const last_day = Date { year: 9999, month: 12, day: 31 }
+
+// If it doesn't, no date is late enough to get no marks, and the advice could warn of one that is.
+pub fn Scales.ends_on_the_calendar(self) -> Bool {
+  claim result == (@arrival_points(last_day) == 0)
+
+  @needed_by.day_number() + @days_late <= last_day.day_number()
+}
+
 pub fn fit_points(fit: Fit) -> Points { ramp(Int(fit), Int(Fit.ideal)) }
 
 // This scale runs on past both of its ends. If it stopped at nothing, a lot that was good enough

@@ -13,7 +13,12 @@ pub view EstimatesForm() {
   var draft = Draft.of(store.yardstick)
 
   fn save(change: Edit<Yardstick>) {
-    store.set_yardstick(form_state.typed(change))
+    entered = form_state.typed(change)
+    if not entered.scales.ends_on_the_calendar() {
+      fail calls.invalid("Enter an earlier date to arrive by. No lot could be that late.")
+    }
+
+    store.set_yardstick(entered)
     editors.close()
   }
 

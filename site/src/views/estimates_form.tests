@@ -52,3 +52,16 @@ test "a yield of nothing and a scale that runs backward are both refused" {
   tab.click("Cancel")
   expect tab.texts(css(".score")) == ["69.1", "67.7", "65.5", "50.2"]
 }
+
+test "a date to arrive by is refused if her days late would run off the calendar" {
+  tab = open_tab("/")
+  tab.click("Estimates")
+  tab.type("Arriving by", "9999-11-12")
+  tab.click("Save")
+  expect tab.has_text(css("dialog"), "Enter an earlier date to arrive by.")
+
+  // Fifty days after this is the last day of 9999.
+  tab.type("Arriving by", "9999-11-11")
+  tab.click("Save")
+  expect tab.count(css("dialog")) == 0
+}
