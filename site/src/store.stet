@@ -4,6 +4,7 @@ import storage
 import time
 import widgets/toasts
 import ./rules/converting
+import ./rules/doubt { doubt_about }
 import ./rules/lot { Lot }
 import ./rules/money { Currency, Exchange }
 import ./rules/ranking
@@ -21,6 +22,7 @@ pub live shown = @trip.value.shown
 
 // The best lot comes first.
 pub live lots = ranking.ranked(@yardstick, @trip.value.lots)
+pub live doubt = doubt_about(@trip.value)
 
 pub fn find_lot(id: Int) -> Lot? { @trip.value.find(id) }
 

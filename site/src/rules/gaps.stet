@@ -28,6 +28,7 @@ pub fn prospect_of(yardstick: Yardstick, lots: [Lot], lot: Lot) -> Prospect {
 pub data Gap { lot: Lot, measurement: Measurement, target: Target, upset: Points }
 
 pub fn deciding_gap(yardstick: Yardstick, lots: [Lot], lot: Lot, measurement: Measurement) -> Gap? {
+  claim never panics
   claim if result is some(gap) {
     gap.lot == lot and gap.measurement == measurement and is_missing(measurement, lot.readings)
   }
@@ -62,7 +63,7 @@ fn points_to_reach(goal: i128, without: i128, weight: scoring.Weight) -> Points?
   Int(goal - without).ceil_div(weight)
 }
 
-// The gap with the most room for an upset comes first.
+// The gap with the most room for an upset comes first, and in a tie, that of the better lot.
 pub fn deciding_gaps(yardstick: Yardstick, lots: [Lot]) -> List<Gap> {
   claim every lot in lots {
     every measurement: Measurement {
@@ -92,7 +93,7 @@ pub fn deciding_gaps(yardstick: Yardstick, lots: [Lot]) -> List<Gap> {
     gaps.append(gaps_of(yardstick, lots, lot))
   }
 
-  gaps.sorted_by(gap => -gap.upset)
+  gaps.sorted_by(gap => (-gap.upset, -yardstick.score(gap.lot, :middle), gap.lot.id))
 }
 
 fn gaps_of(yardstick: Yardstick, lots: [Lot], lot: Lot) -> List<Gap> {
@@ -119,7 +120,7 @@ spec fn is_missing(measurement: Measurement, readings: Readings) -> Bool {
 }
 
 // Whether `after` is `before` with one missing measurement taken, and nothing else changed.
-spec fn takes(measurement: Measurement, before: Readings, after: Readings) -> Bool {
+pub spec fn takes(measurement: Measurement, before: Readings, after: Readings) -> Bool {
   after != before
     and before == match measurement {
       :cup => Readings { ..after, cup: none }
@@ -204,11 +205,11 @@ pub proof fn no_errand_is_wasted(yardstick: Yardstick, lots: [Lot], gap: Gap) {
   prove not comes_first(yardstick, lots, Lot { ..lot, readings: bad }, :middle)
 }
 
-spec fn best_readings(scales: Scales) -> Readings {
+pub spec fn best_readings(scales: Scales) -> Readings {
   Readings { cup: scales.great_cup, moisture: 10.5, arrival: scales.needed_by, fit: :ideal }
 }
 
-spec fn worst_readings(scales: Scales) -> Readings {
+pub spec fn worst_readings(scales: Scales) -> Readings {
   Readings { cup: scales.poor_cup, moisture: 20, arrival: last_day, fit: :clashing }
 }
 
@@ -221,7 +222,7 @@ spec fn taken(measurement: Measurement, before: Readings, from: Readings) -> Rea
   }
 }
 
-spec fn is_measured_further(later: Lot, lot: Lot) -> Bool {
+pub spec fn is_measured_further(later: Lot, lot: Lot) -> Bool {
   later == Lot { ..lot, readings: later.readings } and fills_in(later.readings, lot.readings)
 }
 

@@ -1,7 +1,7 @@
 // Points out the missing measurements that could change the choice.
 import icons { Icon }
 import locale
-import ../rules/gaps { Gap, deciding_gaps, prospect_of }
+import ../rules/gaps { Gap }
 import ../rules/lot { Lot }
 import ../rules/target { Target }
 import ../store
@@ -11,17 +11,20 @@ import ./editors
 const most_listed = 2
 
 pub view Advice(first: Lot) {
-  live gaps = deciding_gaps(store.yardstick, store.lots)
-
   <div class="advice" tabindex="-1">
-    if @gaps.is_empty() {
-      <p>{outlook(first)}</p>
-    } else {
-      <h3>"{@gaps.size.with_noun("measurement", "measurements")} could change that"</h3>
-      for gap in @gaps[0..min(@gaps.size, most_listed)] key (gap.lot.id, gap.measurement) {
-        <Errand gap={gap} is_first={gap.lot.id == first.id}/>
+    match store.doubt {
+      :settled => <p>"No missing measurement could change that."</p>
+      :only_together(rivals) => {
+        farms = rivals.map(lot => lot.farm).join(" or ")
+        <p>"No one measurement could change that, but several together could put {farms} first."</p>
       }
-      if @gaps.size > most_listed { <p>"All of them are marked on the lots below."</p> }
+      :any_one_of(gaps) => {
+        <h3>"{gaps.size.with_noun("measurement", "measurements")} could change that"</h3>
+        for gap in gaps[0..min(gaps.size, most_listed)] key (gap.lot.id, gap.measurement) {
+          <Errand gap={gap} is_first={gap.lot.id == first.id}/>
+        }
+        if gaps.size > most_listed { <p>"All of them are marked on the lots below."</p> }
+      }
     }
   </div>
 }
@@ -55,15 +58,4 @@ fn condition(target: Target) -> Text {
     :fit_at_least(:ideal) => "if the fit is ideal"
     :fit_at_least(least) => "if the fit is {least.name} or better"
   }
-}
-
-// What there is to say when no one measurement decides.
-fn outlook(first: Lot) -> Text {
-  threats = store.lots.filter(
-    lot => lot.id != first.id
-      and prospect_of(store.yardstick, store.lots, lot) != :out_of_the_running
-  )
-  if threats.is_empty() { return "No missing measurement could change that." }
-  farms = threats.map(lot => lot.farm).join(" or ")
-  "No one measurement could change that, but several together could put {farms} first."
 }

@@ -58,3 +58,22 @@ test "the choice is only called settled if no mix of measurements could change i
   expect open_with([only_cupped(), lot_of(2, 5, 88)]).texts(css(".advice"))
     == ["No missing measurement could change that."]
 }
+
+test "a settled choice is opened again as soon as a reading is cleared" {
+  tab = open_with([lot_of(1, 10, 88), lot_of(2, 10, 84)])
+  expect tab.texts(css(".advice")) == ["No missing measurement could change that."]
+  tab.click("Taste of Farm 2: 84.00")
+  tab.type("Cupping score", "")
+  tab.click("Save")
+  expect tab.texts(css(".advice > *"))
+    == ["1 measurement could change that", "Cup Farm 2. It takes first place at 88.01 or more."]
+}
+
+test "of two gaps that are as likely to upset, the better lot's is listed first" {
+  // The second lot leads by a point of cupping, and would lose a tie.
+  tab = open_with([lot_of(1, 12, none), lot_of(2, 10, none)])
+  expect tab.texts(css(".errand")) == [
+    "Cup Farm 2. It stays first only at 84.01 or more.",
+    "Cup Farm 1. It takes first place at 86.00 or more.",
+  ]
+}
