@@ -1,6 +1,8 @@
 // Whether anything that isn't measured yet could change which lot comes first.
+import ./ceiling { ceiling_of }
 import ./gaps { Gap, deciding_gaps, is_measured_further, prospect_of, takes }
 import ./lot { Lot, Readings }
+import ./money { Amount }
 import ./ranking { comes_first, have_distinct_ids, ranked }
 import ./scoring { Yardstick }
 import ./target { Measurement }
@@ -163,4 +165,25 @@ spec fn filled_in(lot: Lot, from: Readings) -> Lot {
   }
 
   Lot { ..lot, readings }
+}
+
+// A lot that's bought within its "Sure to win up to" price wins however the measurements turn out.
+pub proof fn a_sure_price_is_safe(trip: Trip, later: [Lot], at: Size, amount: Amount) {
+  require is_an_outcome(later, trip.lots) and at < later.size
+  require ceiling_of(trip.yardstick, trip.lots, trip.lots[at], :worst).allows(amount)
+  claim comes_first(trip.yardstick, later, later[at].priced_at(amount), :middle)
+
+  (yardstick, lots) = (trip.yardstick, trip.lots)
+  prove comes_first(yardstick, lots, lots[at].priced_at(amount), :worst)
+  scoring.measuring_stays_in_range(
+    yardstick,
+    lots[at].priced_at(amount),
+    later[at].readings,
+    :middle,
+  )
+  prove every i in 0..lots.size {
+    yardstick.score(later[i], :middle) <= yardstick.score(lots[i], :best)
+  } by {
+    scoring.measuring_stays_in_range(yardstick, lots[i], later[i].readings, :middle)
+  }
 }
