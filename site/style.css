@@ -13,6 +13,7 @@
   --thumb: 48px;
   --margin: clamp(0.75rem, 2vw, 1.5rem);
 
+  --muted-foreground: light-dark(#443c33, #d6cfc4);
   --radius: 10px;
   --font-size: 1rem;
   --font-heading: Charter, "Bitstream Charter", "Sitka Text", Cambria, "Noto Serif", serif;
@@ -20,6 +21,9 @@
   font-size: 112.5%;
   scroll-padding-bottom: 8rem;
 }
+
+/* Without "only", a browser that darkens pages by itself, as Chrome can on Android, still would. */
+:root, .light { color-scheme: only light }
 
 body {
   color: var(--ink);

@@ -49,6 +49,9 @@ def chromium(profile):
         "--disable-background-networking",
         "--disable-dev-shm-usage",
         f"--user-data-dir={profile}",
+        # A fading scrollbar or a half-repainted corner would make two pictures of a page differ.
+        "--hide-scrollbars",
+        "--disable-partial-raster",
     ]
     if os.environ.get("STET_NO_BROWSER_SANDBOX") == "1":
         flags.append("--no-sandbox")
@@ -120,18 +123,50 @@ class Tab:
     def expect(self, text):
         self.wait_for(f"document.body.innerText.includes({json.dumps(text)})")
 
+    def button(self, label):
+        """Waits for a button, and gives a script for it. A label can stop at its colon."""
+        script = f"""[...document.querySelectorAll('button')].find(it =>
+            `${{(it.ariaLabel ?? it.innerText).trim()}}:`.startsWith({json.dumps(label + ":")}))"""
+        self.wait_for(f"!!{script}")
+        return f"({script})"
+
+    def field(self, label):
+        script = f"""[...document.querySelectorAll('label')]
+            .find(it => it.innerText.split('\\n')[0].trim() == {json.dumps(label)})?.control"""
+        self.wait_for(f"!!{script}")
+        return f"({script})"
+
     def click(self, label):
-        button = f"""[...document.querySelectorAll('button')]
-            .find(it => (it.ariaLabel ?? it.innerText).trim() == {json.dumps(label)})"""
-        self.wait_for(f"!!{button}")
-        self.run(f"{button}.click()")
+        self.run(f"{self.button(label)}.click()")
+
+    def hold(self, label):
+        press = "new PointerEvent('pointerdown', { bubbles: true })"
+        self.run(f"{self.button(label)}.dispatchEvent({press})")
 
     def type(self, label, text):
-        field = f"""[...document.querySelectorAll('label')]
-            .find(it => it.innerText.trim() == {json.dumps(label)})?.control"""
-        self.wait_for(f"!!{field}")
+        field = self.field(label)
         self.run(f"{field}.focus(); {field}.select()")
         self.call("Input.insertText", text=text)
+
+    def choose(self, label, value):
+        field = self.field(label)
+        self.run(f"{field}.value = {json.dumps(value)}")
+        for event in ["input", "change"]:
+            self.run(f"{field}.dispatchEvent(new Event('{event}', {{ bubbles: true }}))")
+
+    def emulate_touch_screen(self, width, height):
+        size = {"width": width, "height": height, "deviceScaleFactor": 1}
+        self.call("Emulation.setDeviceMetricsOverride", **size, mobile=True)
+        self.call("Emulation.setTouchEmulationEnabled", enabled=True)
+
+    def stop_timers_longer_than(self, milliseconds):
+        source = f"""{{
+            const start = setTimeout;
+            setTimeout = (then, delay, ...rest) =>
+                start(delay > {milliseconds} ? () => {{}} : then, delay, ...rest);
+        }}"""
+        self.call("Page.enable")
+        self.call("Page.addScriptToEvaluateOnNewDocument", source=source)
 
     def picture(self):
         """The window, as a PNG."""

@@ -1,0 +1,155 @@
+#!/usr/bin/env python3
+"""Every screen and form can be read in the sun, and looks just the same in dark mode."""
+import pathlib
+import sys
+import tempfile
+
+from support.browser import SITE, chromium, serving
+
+# These are WCAG's strictest contrast for text, and its contrast for icons and edges.
+TEXT_CONTRAST = 7
+MARK_CONTRAST = 3
+
+# White is 1.
+PAPER_LUMINANCE = 0.85
+
+# These are in CSS pixels. A ceiling of millions is meant to shrink, so as to stay on one line.
+TEXT_SIZE = 16
+HEADLINE_SIZE = 24
+LONG_HEADLINE_SIZE = 20
+THUMB_SIZE = 48
+
+DEVICES = {"tablet": (1180, 820), "upright tablet": (820, 1180), "phone": (360, 800)}
+MEASURE = (pathlib.Path(__file__).parent / "support/legibility.js").read_text()
+
+
+def tour(tab):
+    """Goes through the page, and names each screen as it gets there."""
+    yield "the comparison"
+
+    for button, title in [
+        ("Estimates", "Your estimates"),
+        ("Rates", "Exchange rates"),
+        ("Edit Los Pinos", "What they ask"),
+        ("Arrival of El Mirador", "Reaches your roastery"),
+        ("Blend fit of El Mirador", "Fit with your blend"),
+    ]:
+        tab.click(button)
+        tab.expect(title)
+        yield button
+        tab.click("Cancel")
+
+    tab.click("Add a lot")
+    tab.click("Save")
+    tab.expect("Enter the farm's name.")
+    yield "a form with mistakes"
+    tab.click("Cancel")
+
+    tab.click("Offer to Los Pinos")
+    tab.expect("Your offer, HNL")
+    yield "a blank offer"
+    tab.type("Your offer, HNL", "7000")
+    tab.expect("would come first")
+    yield "an offer"
+    tab.click("Save")
+
+    for farm, offer in [("Los Pinos", "L7,000"), ("Las Nubes", "To be agreed")]:
+        tab.click(f"Show grower at {farm}")
+        tab.expect(f"Our offer\n{offer}")
+        yield f"the slip for {farm}"
+        tab.hold("Hold to go back")
+        tab.expect("comes first")
+
+    tab.click("Edit Los Pinos")
+    tab.type("Price", "2925000")
+    tab.choose("In", "cop")
+    tab.choose("Per", "carga_125_kg")
+    tab.click("Save")
+    tab.expect("Asks COP 2,925,000")
+    tab.click("Edit Las Nubes")
+    tab.click("Remove")
+    tab.expect("Removed Las Nubes.")
+    yield "a toast, and a ceiling of millions"
+
+    tab.click("Clear samples")
+    tab.expect("What have you been offered?")
+    yield "the empty page"
+
+
+def settle(tab):
+    tab.run("""(async () => {
+        document.getAnimations().forEach(it => it.finish());
+        await Promise.all([...document.images].map(it => it.decode()));
+        await new Promise(done => requestAnimationFrame(() => requestAnimationFrame(done)));
+    })()""")
+
+
+def set_mode(tab, scheme, is_forced=False):
+    features = [{"name": "prefers-color-scheme", "value": scheme}]
+    tab.call("Emulation.setEmulatedMedia", features=features)
+    tab.call("Emulation.setAutoDarkModeOverride", enabled=is_forced)
+    settle(tab)
+
+
+def least_size(text):
+    if not text["isHeadline"]:
+        return TEXT_SIZE
+    return LONG_HEADLINE_SIZE if text["name"].count(",") >= 2 else HEADLINE_SIZE
+
+
+def hard_to_read(tab):
+    found = tab.run(MEASURE)
+    assert found["texts"] and found["controls"], "Nothing was measured."
+    if found["paper"] < PAPER_LUMINANCE:
+        yield f"its background has a luminance of {found['paper']:.2f}"
+    for text in found["texts"]:
+        if text["contrast"] < TEXT_CONTRAST:
+            yield f"“{text['name']}” has a contrast of {text['contrast']:.1f}"
+        if text["size"] < least_size(text):
+            yield f"“{text['name']}” is in {text['size']:.1f}px type"
+    for mark in found["marks"]:
+        if mark["contrast"] < MARK_CONTRAST:
+            yield f"the shape of “{mark['name']}” has a contrast of {mark['contrast']:.1f}"
+    for control in found["controls"]:
+        if round(control["size"]) < THUMB_SIZE:
+            yield f"“{control['name']}” is {control['size']:.0f}px across"
+
+        # The tablet's own pickers aren't in a picture, and go by this.
+        if "light" not in control["scheme"] or "dark" in control["scheme"]:
+            yield f"“{control['name']}” has the color scheme {control['scheme']}"
+
+
+def faults(tab):
+    set_mode(tab, "light")
+    yield from hard_to_read(tab)
+    in_light = tab.picture()
+
+    set_mode(tab, "dark")
+    yield from hard_to_read(tab)
+    if tab.picture() != in_light:
+        yield "it changes in dark mode"
+
+    # Chrome on Android can darken a page that has no dark colors of its own.
+    set_mode(tab, "dark", is_forced=True)
+    if tab.picture() != in_light:
+        yield "it changes when the browser darkens pages"
+
+
+found = []
+with tempfile.TemporaryDirectory(ignore_cleanup_errors=True) as scratch, serving(SITE) as port:
+    for device, (width, height) in DEVICES.items():
+        with chromium(f"{scratch}/{device}") as tab:
+            tab.emulate_touch_screen(width, height)
+
+            # A toast that timed out would make two pictures differ.
+            tab.stop_timers_longer_than(5000)
+            tab.visit(f"http://127.0.0.1:{port}/")
+
+            # So would a blinking caret.
+            tab.run("document.documentElement.style.caretColor = 'transparent'")
+            for screen in tour(tab):
+                found += [f"{device}, {screen}: {fault}" for fault in dict.fromkeys(faults(tab))]
+
+if found:
+    sys.exit("\n".join(found))
+print("Every screen can be read in the sun.")
