@@ -112,6 +112,8 @@ pub fn Trip.update(edit self, lot: Lot) {
 }
 
 pub fn Trip.slip_for(self, id: Int) -> Slip? {
+  // If another tab has just removed the lot, no rival's slip is shown in its place.
+  claim (result is none) == every lot in @lots { lot.id != id }
   claim every lot in @lots {
     if lot.id == id {
       result is some(own)
