@@ -71,8 +71,9 @@ pub proof fn no_winner_comes_unannounced(trip: Trip, later: [Lot]) {
   if ranked(trip.yardstick, later).first() is some(first) {
     prove later.has(first)
     if later.find(first) is some(at) {
-      ranking.the_first_is_ranked_first(trip.yardstick, later, first)
       gaps.prospects_come_true(trip.yardstick, trip.lots, later, at)
+
+      // A lot that's out of the running can't have won, so this one was first or was named.
       prove then == now or rivals_in_the_running(trip.yardstick, trip.lots).has(trip.lots[at])
     }
   }
@@ -134,8 +135,6 @@ pub proof fn a_named_rival_could_win(trip: Trip, rival: Lot) {
   prove prospect_of(trip.yardstick, trip.lots, rival) != :out_of_the_running
   prove every lot in trip.lots {
     trip.yardstick.score(lot, :worst) <= trip.yardstick.score(lot, :best)
-  } by {
-    scoring.only_the_unmeasured_widens(trip.yardstick, lot)
   }
 
   prove comes_first(trip.yardstick, trip.lots, rival, :best)
@@ -143,8 +142,6 @@ pub proof fn a_named_rival_could_win(trip: Trip, rival: Lot) {
   prove every lot in trip.lots {
     trip.yardstick.score(filled_in(lot, gaps.worst_readings(scales)), :middle)
       == trip.yardstick.score(lot, :worst)
-  } by {
-    both_ends_can_be_reached(trip.yardstick, lot)
   }
 }
 
@@ -175,12 +172,6 @@ pub proof fn a_sure_price_is_safe(trip: Trip, later: [Lot], at: Size, amount: Am
 
   (yardstick, lots) = (trip.yardstick, trip.lots)
   prove comes_first(yardstick, lots, lots[at].priced_at(amount), :worst)
-  scoring.measuring_stays_in_range(
-    yardstick,
-    lots[at].priced_at(amount),
-    later[at].readings,
-    :middle,
-  )
   prove every i in 0..lots.size {
     yardstick.score(later[i], :middle) <= yardstick.score(lots[i], :best)
   } by {

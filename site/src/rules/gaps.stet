@@ -197,10 +197,14 @@ pub proof fn no_errand_is_wasted(yardstick: Yardstick, lots: [Lot], gap: Gap) {
   a_reading_replaces_the_assumption(yardstick, lot, measurement, good)
   a_reading_replaces_the_assumption(yardstick, lot, measurement, bad)
   prove yardstick.points(Lot { ..lot, readings: good }, measurement.criterion) == full_marks
+
+  // This is where the scale has to end on the calendar.
   prove yardstick.points(Lot { ..lot, readings: bad }, measurement.criterion) == 0
   goal = score_to_win(yardstick, lots, lot.id, :middle)
   prove yardstick.score(Lot { ..lot, readings: good }, :middle) >= goal
   prove yardstick.score(Lot { ..lot, readings: bad }, :middle) < goal
+
+  // So these are the two readings that the claim asks for.
   prove comes_first(yardstick, lots, Lot { ..lot, readings: good }, :middle)
   prove not comes_first(yardstick, lots, Lot { ..lot, readings: bad }, :middle)
 }

@@ -59,6 +59,8 @@ proof fn equal_fractions_round_alike(a: Int, under_a: Int, b: Int, under_b: Int,
   claim a * scale / under_a == b * scale / under_b
 
   quotient = a * scale / under_a
+
+  // These are the bounds that define the quotient, multiplied by under_b.
   prove quotient * under_a * under_b <= a * scale * under_b < (quotient + 1) * under_a * under_b
 
   // Dividing through by under_a shows that the second fraction has the same quotient.
