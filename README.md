@@ -23,15 +23,31 @@ These are proved for every input, in site/src/rules/.
 | The slip that a grower is shown depends only on their farm, name, coffee and price, and on her offer. So it holds no rival's name or price, and no ceiling. | trip.stet |
 | A ceiling is exact to the cent. The lot comes first at every price up to it, and at none above. | ceiling.stet |
 | A score has a range just when something that has weight is unmeasured, and no measurement can move it outside that range. | scoring.stet |
-| Every missing measurement that could by itself win or lose its lot first place is in the advice, and the lot comes first just when the reading meets the target that's given. | gaps.stet |
-| A lot that's sure to win does win, and one that's out of the running doesn't, however the measurements turn out. | gaps.stet |
+| Every missing measurement that could by itself win or lose its lot first place is in the advice, and the lot comes first just when the reading meets the target that's given. | gaps.stet, doubt.stet |
+| Each measurement in the advice is missing, belongs to a lot of this trip, and is listed once. One reading would put its lot first, and another wouldn't.† | gaps.stet, doubt.stet |
+| If "No missing measurement could change that", the same lot is first however any of them turn out. | doubt.stet |
+| If only "several together" could, no one reading changes the winner, and no rival can win but those that are named. Each of those really could.† | doubt.stet |
+| At any price up to "Sure to win", a lot comes first however the measurements turn out. | doubt.stet |
+| Changing a lot leaves the other lots, the estimates, the scales and the weights as they were. The lot is kept as it was entered, except that its offer is withdrawn just when its currency, unit or stage changes, and a renamed sample becomes her own. | trip.stet |
+| A removed lot is always put back when that's asked for, only once, and as it was. Only its own freight can differ, and only if her currency has changed since. | trip.stet, converting.stet |
+| New rates, or a new currency of her own, change nothing in a lot but its own freight. | converting.stet |
 
-These are only tested:
+† These two need her date to arrive by, plus her days late, to fall before the year 10000. The form's refusal of a later one is only tested, and a date that an earlier version saved isn't checked until she next saves her estimates.
 
-- The weight of each unit, the sums from farm to bag, the shape of each scale, and converting her costs to another currency. The proofs would hold with a wrong pound, so tests compare these with answers that were worked out separately.
-- All that's drawn, worded or saved, and the order of the advice. That includes the grower's screen having nothing on it but the slip and its buttons, even after a reload or in another tab.
+The proofs take her estimates, and the readings that she has already entered, to be right. Most say nothing of a call that panics. They stop at the rules' functions, so these are only tested:
 
-Opening without a signal was tried once by hand. No native speaker has checked the translations.
+- **The sums.** That's the weight of each unit, the steps from farm to bag, the shape of each scale, and converting her costs to another currency. The proofs would hold with a wrong pound, so tests compare these with answers that were worked out separately.
+- **What the forms and Undo hand to the rules,** such as an agreed offer becoming the asking price.
+- **All that's drawn, worded or saved,** and the order of the advice. That includes the grower's screen having nothing on it but the slip and its buttons, even after a reload or in another tab.
+- **Reading it in the sun.** test/sunlight.py measures both screens, each form, a toast and the empty page, at the sizes of a tablet either way up and a phone.
+  - Text has a contrast of at least 7 to 1, and icons, bars and the edges of fields 3 to 1, unless they're disabled.
+  - Type is at least 16px. The winner, the lots' names, the ceilings and a grower's offer are at least 24px, or 20px for a figure of millions. Controls are at least 48px across.
+  - In dark mode each is light, and not a pixel in the window changes, even if the browser darkens pages by itself. A browser that's made to darken them on a device in light mode still does.
+- **Opening without a signal.** test/offline.py visits once, stops the server and restarts the browser. It then finds her lots, opens the forms, makes an offer and shows it, both at the top of a site and in a folder. Moving to a newer release isn't tested.
+
+The limits on each number are checked at run time, as she saves a form and as her saved trip is read. So is that no two saved lots share an id.
+
+`stet prove --thorough` and `stet test --thorough --scripts` check all of this. The scripts need Python 3 and Chromium. Nobody has tried the page on a real tablet in real sun, and no native speaker has checked the translations.
 
 ## Where the brief was silent
 
@@ -40,6 +56,7 @@ Opening without a signal was tried once by hand. No native speaker has checked t
 - **What isn't measured gets half marks** for the ranking and the ceiling. Its range runs from no marks to full marks.
 - **A tie goes to the lot that was added first.**
 - **Lots are ranked by their asking prices.** An offer only counts once she ticks that it's agreed, and it's withdrawn if the lot's currency, unit or stage changes.
+- **Undo converts a lot's own freight** if she has changed her currency since removing it. If that would be over 1,000,000, the lot comes back with her usual freight, and she's told.
 - **An offer is never filled in for her.** If she types her exact ceiling she's warned, but she can still show it.
 - **A grower doesn't see her readings,** such as her cupping score.
 - **The grower's screen isn't a lock.** It stops a stray touch, but anyone who holds the button gets back to the comparison.
