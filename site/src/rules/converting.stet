@@ -47,6 +47,7 @@ pub fn put_back(edit to: Trip, lot: Lot, from: Currency) -> Bool {
   spec freight = converted_freight(lot, from, exchange)
   claim to.yardstick == old to.yardstick
   claim if (old to).has_removed(lot.id) { to.lots == old to.lots + [Lot { ..lot, freight }] }
+  claim if not (old to).has_removed(lot.id) { to.lots == old to.lots }
   claim if from == exchange.home { freight == lot.freight }
   claim result == (lot.freight is none or freight is not none)
 
