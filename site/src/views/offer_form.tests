@@ -75,3 +75,21 @@ test "an agreed price changes that lot's price and offer, and nothing else that'
   expect saved_trip(tab).lots == [agreed, rival]
   expect saved_trip(tab).yardstick == plain
 }
+
+test "an offer that has become her ceiling isn't shown until she changes it" {
+  tab = open_tab("/")
+  tab.click("Offer to El Mirador: none")
+  tab.type("Your offer, USD", "6.55")
+  tab.click("Save")
+  tab.click("Edit La Esperanza")
+  tab.click("Remove")
+  expect tab.texts(css(".most b"))[0] == "$6.55"
+
+  tab.click("Show grower at El Mirador")
+  expect tab.texts(css(".amount")) == []
+  expect tab.has_text(css(".preview"), "It's exactly your ceiling")
+  tab.type("Your offer, USD", "6.54")
+  tab.click("Save")
+  tab.click("Show grower at El Mirador")
+  expect tab.texts(css(".amount")) == ["$6.54"]
+}
