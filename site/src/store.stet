@@ -64,5 +64,5 @@ pub fn step_weight(criterion: Criterion, step: Int) {
   })
 }
 
-pub fn show_grower(id: Int) { @trip.change(it => it.shown = it.slip_for(id)) }
-pub fn stop_showing() { @trip.change(it => it.shown = none) }
+pub fn show_grower(id: Int) { _ = @trip.change(it => it.show(id)) }
+pub fn stop_showing() { @trip.change(it => it.stop_showing()) }

@@ -26,6 +26,13 @@ pub fn ceiling_of(yardstick: Yardstick, lots: [Lot], lot: Lot, outlook: Outlook)
   highest_price_scoring(yardstick, lot, outlook, needed)
 }
 
+// Whether the lot comes first at this price, and wouldn't at a cent more.
+pub spec fn is_her_ceiling(yardstick: Yardstick, lots: [Lot], lot: Lot, amount: Amount) -> Bool {
+  amount < max_amount
+    and comes_first(yardstick, lots, lot.priced_at(amount), :middle)
+    and not comes_first(yardstick, lots, lot.priced_at(amount + 0.01), :middle)
+}
+
 fn highest_price_scoring(
   yardstick: Yardstick,
   lot: Lot,

@@ -1,5 +1,6 @@
 // All that the roaster has entered on a buying trip. This is what the page saves.
 import json { Json }
+import ./ceiling { is_her_ceiling }
 import ./lot { Lot }
 import ./ranking { have_distinct_ids }
 import ./scoring { Yardstick }
@@ -11,7 +12,7 @@ pub type Trip {
   pub yardstick: Yardstick,
   pub readonly lots: List<Lot> = [],
   next_id: Int = 1,
-  pub shown: Slip? = none,
+  pub readonly shown: Slip? = none,
 }
   // allow(slow-guard): A trip has a few dozen lots at most.
   claim have_distinct_ids(@lots)
@@ -111,7 +112,28 @@ pub fn Trip.update(edit self, lot: Lot) {
   @lots[at] = Lot { ..lot, is_sample, offer: if has_same_terms { lot.offer } else { none } }
 }
 
-pub fn Trip.slip_for(self, id: Int) -> Slip? {
+// This is the only way to put a slip in front of a grower. It returns whether it did.
+pub fn Trip.show(edit self, id: Int) -> Bool {
+  claim identical(self, Trip { ..old self, shown: @shown })
+  claim @shown == if result { (old self).slip_for(id) } else { old @shown }
+
+  // A slip is held back just when its offer is her ceiling. The grower's own price is no secret.
+  claim every lot in @lots {
+    if lot.id == id {
+      result
+        != (lot.offer is some(offer)
+          and offer != lot.asking.amount
+          and is_her_ceiling(@yardstick, @lots, lot, offer))
+    }
+  }
+
+  @shown = @slip_for(id) else return false
+  true
+}
+
+pub fn Trip.stop_showing(edit self) { @shown = none }
+
+fn Trip.slip_for(self, id: Int) -> Slip? {
   // If another tab has just removed the lot, no rival's slip is shown in its place.
   claim (result is none) == every lot in @lots { lot.id != id }
   claim every lot in @lots {
