@@ -64,5 +64,6 @@ pub fn step_weight(criterion: Criterion, step: Int) {
   })
 }
 
-pub fn show_grower(id: Int) { _ = @trip.change(it => it.show(id)) }
+// Returns false if the slip is held back.
+pub fn show_grower(id: Int) -> Bool { @trip.change(it => it.show(id)) }
 pub fn stop_showing() { @trip.change(it => it.stop_showing()) }

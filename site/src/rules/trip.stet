@@ -1,6 +1,6 @@
 // All that the roaster has entered on a buying trip. This is what the page saves.
 import json { Json }
-import ./ceiling { is_her_ceiling }
+import ./ceiling { gives_ceiling_away, is_her_ceiling }
 import ./lot { Lot }
 import ./ranking { have_distinct_ids }
 import ./scoring { Yardstick }
@@ -127,7 +127,9 @@ pub fn Trip.show(edit self, id: Int) -> Bool {
     }
   }
 
-  @shown = @slip_for(id) else return false
+  own = @find(id) else return false
+  if own.offer is some(offer) and gives_ceiling_away(@yardstick, @lots, own, offer) { return false }
+  @shown = @slip_for(id)
   true
 }
 

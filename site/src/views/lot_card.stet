@@ -74,7 +74,7 @@ view Bargaining(lot: Lot) {
     <button
       class="show"
       aria-label="Show grower at {lot.farm}"
-      on.click={store.show_grower(lot.id)}
+      on.click={if not store.show_grower(lot.id) { editors.open(:offer(lot.id)) }}
     >
       "Show grower"
     </button>

@@ -3,7 +3,7 @@
 import calls { Edit }
 import editing { Draft }
 import form_state
-import ../rules/ceiling { ceiling_of }
+import ../rules/ceiling { ceiling_of, gives_ceiling_away }
 import ../rules/lot { Lot }
 import ../rules/money { Amount }
 import ../store
@@ -46,8 +46,8 @@ pub view OfferForm(lot: Lot) {
 fn preview(lot: Lot, amount: Amount) -> Text {
   most = ceiling_of(store.yardstick, store.lots, lot, :middle)
   bag = words.bag(lot.priced_at(amount), store.yardstick.estimates)
-  if most == :up_to(amount) {
-    "That's {bag} a bag. It's exactly your ceiling, so showing it would give that away."
+  if gives_ceiling_away(store.yardstick, store.lots, lot, amount) {
+    "That's {bag} a bag. It's exactly your ceiling, so change it to show the grower."
   } else if most.allows(amount) {
     "That's {bag} a bag, and the lot would come first."
   } else {

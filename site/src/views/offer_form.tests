@@ -10,7 +10,7 @@ test "an offer starts blank, and she's told which side of her ceiling it falls" 
   expect tab.value("Your offer, USD") == ""
   for (offer, told) in [
     ("6.04", "That's $7.49 a bag, and the lot would come first."),
-    ("6.05", "That's $7.50 a bag. It's exactly your ceiling, so showing it would give that away."),
+    ("6.05", "That's $7.50 a bag. It's exactly your ceiling, so change it to show the grower."),
     ("6.06", "That's $7.50 a bag, and another lot would win."),
   ] {
     tab.type("Your offer, USD", offer)
@@ -92,4 +92,15 @@ test "an offer that has become her ceiling isn't shown until she changes it" {
   tab.click("Save")
   tab.click("Show grower at El Mirador")
   expect tab.texts(css(".amount")) == ["$6.54"]
+}
+
+test "a price that the grower has agreed to is shown, even at her ceiling" {
+  tab = open_tab("/")
+  tab.click("Offer to El Mirador: none")
+  tab.type("Your offer, USD", "6.05")
+  tab.click("They've agreed, so make this their price")
+  tab.click("Save")
+  expect tab.texts(css(".most b"))[0] == "$6.05"
+  tab.click("Show grower at El Mirador")
+  expect tab.texts(css(".amount")) == ["$6.05"]
 }
