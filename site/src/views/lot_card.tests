@@ -2,6 +2,7 @@
 import test_tabs { css, open_tab }
 import ../pages { open_with }
 import ../rules/fixtures { lot_of }
+import ../rules/price { Terms }
 
 with test_tabs
 
@@ -35,4 +36,12 @@ test "a lot that's too far behind comes first at no price" {
   tab = open_with([lot_of(1, 10, 81), lot_of(2, 10, 89)])
   expect tab.texts(css(".most b")) == ["$25.99", "no price"]
   expect tab.count(css(".sure")) == 0
+}
+
+test "a ceiling that's above the highest price isn't called any price" {
+  // It's worth $60 a kilogram, which is Rp 123,750,000 a carga.
+  var prized = lot_of(1, 90_000_000, 90)
+  prized.asking.terms = Terms { currency: :idr, unit: :carga_125_kg, stage: :green }
+  expect open_with([prized, lot_of(2, 40, 80)]).texts(css(".most"))[0]
+    == "Comes first even at Rp 100,000,000"
 }
