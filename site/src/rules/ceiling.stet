@@ -22,6 +22,11 @@ pub fn ceiling_of(yardstick: Yardstick, lots: [Lot], lot: Lot, outlook: Outlook)
     result.allows(amount) == comes_first(yardstick, lots, lot.priced_at(amount), outlook)
   }
 
+  // She's only told that price is no object if it really can't lose the lot its place.
+  claim (result == :any_price)
+    == (comes_first(yardstick, lots, lot, outlook)
+      and (yardstick.weights.cost == 0 or every rival in lots { rival.id == lot.id }))
+
   needed = score_to_win(yardstick, lots, lot.id, outlook.opposite)
   highest_price_scoring(yardstick, lot, outlook, needed)
 }
