@@ -4,13 +4,14 @@ import ./money { Amount, Money, max_amount }
 import ./ranking { comes_first, score_to_win }
 import ./scoring { Outlook, Yardstick }
 
-// A lot wins at any price if it has no rival, or if it's ahead and cost has no weight.
-pub type Ceiling = up_to(Amount) | any_price | no_price
+// A lot wins at any price if it has no rival, or if it's ahead and cost has no weight. Otherwise
+// it has a ceiling, though that may be off the scale of the prices that can be entered.
+pub type Ceiling = up_to(Amount) | off_the_scale | any_price | no_price
 
 pub fn Ceiling.allows(self, amount: Amount) -> Bool {
   match self {
     :up_to(most) => amount <= most
-    :any_price => true
+    :off_the_scale | :any_price => true
     :no_price => false
   }
 }
@@ -27,6 +28,7 @@ pub fn ceiling_of(yardstick: Yardstick, lots: [Lot], lot: Lot, outlook: Outlook)
     == (comes_first(yardstick, lots, lot, outlook)
       and (yardstick.weights.cost == 0 or every rival in lots { rival.id == lot.id }))
 
+  if lots.all(rival => rival.id == lot.id) { return :any_price }
   needed = score_to_win(yardstick, lots, lot.id, outlook.opposite)
   highest_price_scoring(yardstick, lot, outlook, needed)
 }
@@ -51,6 +53,8 @@ fn highest_price_scoring(
   outlook: Outlook,
   needed: i128,
 ) -> Ceiling {
+  claim (result == :any_price)
+    == (yardstick.weights.cost == 0 and yardstick.score(lot, outlook) >= needed)
   claim every amount: Amount {
     result.allows(amount) == (yardstick.score(lot.priced_at(amount), outlook) >= needed)
   }
@@ -77,7 +81,8 @@ fn highest_price_scoring(
   }
 
   if enough == 0 { return :no_price }
-  if enough == max_amount.units { :any_price } else { :up_to(Money.units(enough)) }
+  if enough < max_amount.units { return :up_to(Money.units(enough)) }
+  if yardstick.weights.cost == 0 { :any_price } else { :off_the_scale }
 }
 
 proof fn prices_fall_on_either_side(

@@ -53,7 +53,7 @@ header button {
 /* A price in pesos can run to millions, so a long one shrinks to stay on one line. */
 .most b {
   display: block;
-  font: 700 min(2.2rem, 165cqi / var(--characters, 9)) / 2.5rem var(--font-heading);
+  font: 700 min(2.2rem, 165cqi / var(--characters)) / 2.5rem var(--font-heading);
 }
 
 .asking { margin-top: 0.5rem }

@@ -2,7 +2,7 @@
 import icons { Icon }
 import ../rules/ceiling { ceiling_of }
 import ../rules/lot { Lot }
-import ../rules/money { Amount }
+import ../rules/money { Amount, max_amount }
 import ../store
 import ../words
 import ./editors
@@ -32,14 +32,10 @@ view CeilingFigure(lot: Lot) {
 
   <div class="ceiling">
     match @likely {
-      :up_to(most) => {
-        written = words.amount(most, currency)
-        <p class="most">
-          "Comes first up to " <b style.--characters={written.char_count()}>{written}</b>
-        </p>
-      }
-      :any_price => <p class="most">"Comes first at " <b>"any price"</b></p>
-      :no_price => <p class="most">"Comes first at " <b>"no price"</b></p>
+      :up_to(most) => <ComesFirst how="up to" price={words.amount(most, currency)}/>
+      :off_the_scale => <ComesFirst how="even at" price={words.amount(max_amount, currency)}/>
+      :any_price => <ComesFirst how="at" price="any price"/>
+      :no_price => <ComesFirst how="at" price="no price"/>
     }
     <p class="terms">{words.terms(lot.asking.terms)}</p>
     <p class="asking">
@@ -50,6 +46,10 @@ view CeilingFigure(lot: Lot) {
       <p class="sure">"Sure to win up to {words.amount(safe, currency)}"</p>
     }
   </div>
+}
+
+view ComesFirst(how: Str, price: Str) {
+  <p class="most">"Comes first {how} " <b style.--characters={price.char_count()}>{price}</b></p>
 }
 
 fn room(lot: Lot, most: Amount) -> Text {
