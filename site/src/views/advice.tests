@@ -77,3 +77,13 @@ test "of two gaps that are as likely to upset, the better lot's is listed first"
     "Cup Farm 1. It takes first place at 86.00 or more.",
   ]
 }
+
+test "she's told which of a farm's two lots to measure" {
+  washed = Lot { ..lot_of(1, 10, 87), farm: "El Roble", coffee: "Washed" }
+  natural = Lot { ..lot_of(2, 10, none), farm: "El Roble", coffee: "Natural" }
+  tab = open_with([washed, natural])
+  expect tab.texts(css(".errand b")) == ["Cup El Roble (Natural)."]
+  expect tab.is_visible("El Roble (Washed) comes first")
+  tab.click(css(".errand"))
+  expect tab.texts(css("dialog h2")) == ["Taste of El Roble (Natural)"]
+}
