@@ -1,4 +1,7 @@
 import test_tabs { css, open_tab }
+import unicode
+import ../pages { open_with }
+import ../rules/fixtures { lot_of }
 
 with test_tabs
 
@@ -20,4 +23,36 @@ test "a sample that she has renamed isn't cleared with the rest" {
   expect tab.texts(css(".lot h2")) == ["El Roble"] and not tab.is_visible("Clear samples")
   tab.click("Undo")
   expect tab.count(css(".lot")) == 4
+}
+
+test "however alike two lots are, each has a name of its own wherever it's mentioned" {
+  first = Lot { ..lot_of(1, 10, none), farm: "El Roble", coffee: each("", "Washed") }
+  second = Lot {
+    ..lot_of(2, 11, none),
+    farm: each("El Roble", "el roble ", "El Pino"),
+    coffee: each("", "washed ", "Natural"),
+  }
+
+  tab = open_with([first, second])
+  [one, other] = tab.texts(css(".lot h2")) else panic("there should be two lots")
+  expect unicode.name_key(one) != unicode.name_key(other)
+  expect tab.texts(css(".farm")) == [one, other]
+  expect tab.texts(css("tbody td:first-child")) == [one, other]
+  expect tab.texts(css(".errand b")) == ["Cup {one}.", "Cup {other}."]
+  expect tab.texts(css(".verdict > *"))
+    == ["{one} comes first", "$10.00 a bag, and 2.0 points ahead of {other}."]
+  expect tab.is_visible("Show grower at {other}")
+  for (button, title) in [
+    ("Offer to {other}: none", "Your offer to {other}"),
+    ("Taste of {other}: Could decide", "Taste of {other}"),
+  ] {
+    tab.click(button)
+    expect tab.texts(css("dialog h2")) == [title]
+    tab.click("Cancel")
+  }
+
+  tab.click("Edit {other}")
+  expect tab.texts(css("dialog h2")) == [other]
+  tab.click("Remove")
+  expect tab.is_visible("Removed {other}.")
 }
