@@ -10,6 +10,7 @@ import ./rules/money { Currency, Exchange }
 import ./rules/ranking
 import ./rules/samples
 import ./rules/scoring { Criterion, Yardstick }
+import ./words
 
 var opened_on = locale.local_date(Clock.now()) else time.date(Clock.now())
 
@@ -25,6 +26,7 @@ pub live lots = ranking.ranked(@yardstick, @trip.value.lots)
 pub live doubt = doubt_about(@trip.value)
 
 pub fn find_lot(id: Int) -> Lot? { @trip.value.find(id) }
+pub fn name_of(lot: Lot) -> Text { words.name(lot, @lots) }
 
 pub fn add_lot(lot: Lot) { @trip.change(it => it.add(lot)) }
 pub fn add_samples() { @trip.change(it => samples.add_samples(edit it)) }
@@ -45,7 +47,8 @@ pub action remove_lots(unwanted: List<Lot>, notice: Text) {
 
 fn put_back(lot: Lot, counted_in: Currency) {
   if not @trip.change(it => converting.put_back(edit it, lot, counted_in)) {
-    warning = "The freight for {lot.farm} couldn't be converted, so it has your usual freight."
+    name = name_of(lot)
+    warning = "The freight for {name} couldn't be converted, so it has your usual freight."
     toasts.show(warning, kind: :warning, duration: 0s)
   }
 }

@@ -1,10 +1,24 @@
-// How prices, costs and scores are written.
+// How lots, prices, costs and scores are written.
+import unicode
 import ./rules/costing { Estimates }
 import ./rules/lot { Lot }
 import ./rules/money { Billionths, Currency, Money, billionths_per_cent }
 import ./rules/price { Terms }
 import ./rules/scales { full_marks }
 import ./rules/scoring { Weights }
+
+// A farm may offer several lots. They're told apart by their coffee, or failing that by their ids.
+pub fn name(lot: Lot, lots: [Lot]) -> Text {
+  same_farm = lots.filter(other => other.id != lot.id and read_alike(other.farm, lot.farm))
+  if same_farm.is_empty() { return lot.farm }
+  if lot.coffee.is_blank() or same_farm.any(other => read_alike(other.coffee, lot.coffee)) {
+    "{unicode.trim(lot.farm)} (lot {lot.id})"
+  } else {
+    "{unicode.trim(lot.farm)} ({unicode.trim(lot.coffee)})"
+  }
+}
+
+fn read_alike(a: Str, b: Str) -> Bool { unicode.name_key(a) == unicode.name_key(b) }
 
 // A whole amount is written without its cents, as a grower would say it.
 pub fn amount(value: Money, currency: Currency) -> Text {

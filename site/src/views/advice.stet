@@ -15,8 +15,8 @@ pub view Advice(first: Lot) {
     match store.doubt {
       :settled => <p>"No missing measurement could change that."</p>
       :only_together(rivals) => {
-        farms = rivals.map(lot => lot.farm).join(" or ")
-        <p>"No one measurement could change that, but several together could put {farms} first."</p>
+        names = rivals.map(lot => store.name_of(lot)).join(" or ")
+        <p>"No one measurement could change that, but several together could put {names} first."</p>
       }
       :any_one_of(gaps) => {
         <h3>"{gaps.size.with_noun("measurement", "measurements")} could change that"</h3>
@@ -39,11 +39,12 @@ view Errand(gap: Gap, is_first: Bool) {
 }
 
 fn errand(gap: Gap) -> Text {
+  name = store.name_of(gap.lot)
   match gap.measurement {
-    :cup => "Cup {gap.lot.farm}"
-    :moisture => "Test the moisture of {gap.lot.farm}"
-    :arrival => "Ask when {gap.lot.farm} can ship"
-    :fit => "Try {gap.lot.farm} in your blend"
+    :cup => "Cup {name}"
+    :moisture => "Test the moisture of {name}"
+    :arrival => "Ask when {name} can ship"
+    :fit => "Try {name} in your blend"
   }
 }
 

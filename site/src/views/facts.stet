@@ -30,7 +30,7 @@ view Reading(lot: Lot, measurement: Measurement) {
   <button
     class="fact plain"
     class.deciding={@could_decide}
-    aria-label="{label} of {lot.farm}: {reading}"
+    aria-label="{label} of {store.name_of(lot)}: {reading}"
     on.click={editors.open(:reading(lot.id, measurement))}
   >
     <span>{label}</span>

@@ -8,7 +8,7 @@ import ../words
 
 data Row {
   id: Int,
-  farm: Text,
+  name: Text,
   sold_as: Text,
   bought: Billionths,
   milled: Billionths,
@@ -25,7 +25,7 @@ fn row_for(lot: Lot) -> Row {
   journey = estimates.journey(lot)
   Row {
     id: lot.id,
-    farm: lot.farm,
+    name: store.name_of(lot),
     sold_as: if stage == :green {
       "green"
     } else {
@@ -42,7 +42,7 @@ fn row_for(lot: Lot) -> Row {
 pub view Journeys() {
   live rows = store.lots.map(lot => row_for(lot))
   live columns = [
-    data_table.column("farm", "Lot"),
+    data_table.column("name", "Lot"),
     data_table.column("sold_as", "Sold as"),
     data_table.column("bought", "Bought", numeric: true),
     data_table.column("milled", "Milled", numeric: true),
@@ -60,7 +60,7 @@ pub view Journeys() {
     <data_table.Table table={@table} label="From farm to bag">
       view cell(row, field) {
         match field {
-          "farm" => <b>{row.farm}</b>
+          "name" => <b>{row.name}</b>
           "sold_as" => "{row.sold_as}"
           "bought" => "{words.cost(row.bought, home)}"
           "milled" => "{words.cost(row.milled, home)}"

@@ -9,11 +9,13 @@ import ./editors
 import ./facts { Facts }
 
 pub view LotCard(lot: Lot, place: Int) {
+  name = store.name_of(lot)
+
   <li class="lot" class.first={place == 1}>
     <header>
       <span class="place">"{place}"</span>
-      <h2>{lot.farm}</h2>
-      <button class="plain" aria-label="Edit {lot.farm}" on.click={editors.open(:lot(lot.id))}>
+      <h2>{name}</h2>
+      <button class="plain" aria-label="Edit {name}" on.click={editors.open(:lot(lot.id))}>
         <Icon name={icons.pencil}/>
       </button>
       <p class="about">{words.details([lot.grower, lot.coffee])}</p>
@@ -58,11 +60,12 @@ fn room(lot: Lot, most: Amount) -> Text {
 }
 
 view Bargaining(lot: Lot) {
+  name = store.name_of(lot)
   offer = lot.offer.map(amount => words.amount(amount, lot.asking.terms.currency))
 
   <div class="bargaining">
     <button
-      aria-label="Offer to {lot.farm}: {offer else "none"}"
+      aria-label="Offer to {name}: {offer else "none"}"
       on.click={editors.open(:offer(lot.id))}
     >
       if offer is some(written) {
@@ -73,7 +76,7 @@ view Bargaining(lot: Lot) {
     </button>
     <button
       class="show"
-      aria-label="Show grower at {lot.farm}"
+      aria-label="Show grower at {name}"
       on.click={if not store.show_grower(lot.id) { editors.open(:offer(lot.id)) }}
     >
       "Show grower"

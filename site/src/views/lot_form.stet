@@ -25,13 +25,13 @@ pub view LotForm(lot: Lot?) {
   }
 
   fn remove(unwanted: Lot) {
-    store.remove_lots([unwanted], "Removed {unwanted.farm}.")
+    store.remove_lots([unwanted], "Removed {store.name_of(unwanted)}.")
     editors.close()
   }
 
   estimates = store.yardstick.estimates
 
-  <FormDialog title={lot?.farm else "A new lot"}>
+  <FormDialog title={lot.map(it => store.name_of(it)) else "A new lot"}>
     <form
       edits={edit @draft}
       key={lot?.id}

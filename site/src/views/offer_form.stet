@@ -25,7 +25,7 @@ pub view OfferForm(lot: Lot) {
 
   terms = lot.asking.terms
 
-  <FormDialog title="Your offer to {lot.farm}">
+  <FormDialog title="Your offer to {store.name_of(lot)}">
     <form edits={edit @draft} key={lot.id} on.submit={save(form)}>
       <p>"They ask {words.amount(lot.asking.amount, terms.currency)} {words.terms(terms)}."</p>
       <Field label="Your offer, {terms.currency.code}">

@@ -16,7 +16,7 @@ pub view ReadingForm(lot: Lot, measurement: Measurement) {
     editors.close()
   }
 
-  <FormDialog title="{measurement.criterion.label} of {lot.farm}">
+  <FormDialog title="{measurement.criterion.label} of {store.name_of(lot)}">
     <form edits={edit @draft} key={lot.id} on.submit={save(form)}>
       <ReadingField readings={edit @draft.readings} measurement={measurement}/>
       <p>"Leave it blank if you don't know yet."</p>

@@ -14,7 +14,7 @@ figure {
   row-gap: 0;
 }
 
-.farm { overflow: hidden; text-overflow: ellipsis; white-space: nowrap }
+.farm { line-height: 1.15 }
 .score { font-size: 1.2rem; text-align: end }
 .ends, figcaption { color: var(--ink); font-size: 0.9rem }
 

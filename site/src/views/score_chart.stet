@@ -42,7 +42,7 @@ view ScoreLine(lot: Lot, axis: Axis) {
   to = axis.percent(points_of(lot, :best))
 
   <div class="score-line">
-    <span class="farm">{lot.farm}</span>
+    <span class="farm">{store.name_of(lot)}</span>
     <span class="track">
       if from < to {
         <i class="range hatched" style.left="{from}%" style.width="{to - from}%"></i>

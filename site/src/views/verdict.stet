@@ -7,7 +7,7 @@ pub view Verdict(first: Lot, second: Lot?) {
   bag = words.bag(first, store.yardstick.estimates)
 
   <div class="verdict" role="status">
-    <h2>"{first.farm} comes first"</h2>
+    <h2>"{store.name_of(first)} comes first"</h2>
     if second is some(rival) {
       <p>"{bag} a bag, and {lead(first, rival)}."</p>
     } else {
@@ -17,12 +17,9 @@ pub view Verdict(first: Lot, second: Lot?) {
 }
 
 fn lead(first: Lot, second: Lot) -> Text {
+  rival = store.name_of(second)
   margin = store.yardstick.score(first, :middle) - store.yardstick.score(second, :middle)
-  if margin == 0 { return "level with {second.farm}, which was added later" }
+  if margin == 0 { return "level with {rival}, which was added later" }
   points = words.score(margin, store.yardstick.weights)
-  if points == "0.0" {
-    "a hair ahead of {second.farm}"
-  } else {
-    "{points} points ahead of {second.farm}"
-  }
+  if points == "0.0" { "a hair ahead of {rival}" } else { "{points} points ahead of {rival}" }
 }
