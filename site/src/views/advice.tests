@@ -49,7 +49,7 @@ test "an arrival is given as a date" {
   var undated = lot_of(1, 9, 85)
   undated.readings.arrival = none
   expect open_with([undated, lot_of(2, 10, 85)]).texts(css(".errand"))
-    == ["Ask when Farm 1 can ship. It takes first place if it arrives by Apr 11."]
+    == ["Ask when Farm 1 can ship. It takes first place if it arrives by Apr 11, 2027."]
 }
 
 test "the choice is only called settled if no mix of measurements could change it" {

@@ -18,3 +18,9 @@ test "the samples come to a bag each, and three of their readings are hatched" {
   expect tab.texts(css(".fact:first-child b")) == ["$6.10", "$7.67", "$5.94", "$6.07"]
   expect tab.count(css(".fact .hatched")) == 3
 }
+
+test "an arrival that's a year out can be seen to be" {
+  var late = lot_of(1, 10, 85)
+  late.readings.arrival = april_1.plus_days(366)
+  expect open_with([late]).is_visible("Arrival of Farm 1: Apr 1, 2028")
+}
