@@ -54,7 +54,7 @@ fn condition(target: Target) -> Text {
     :moisture_between(low, high) => "from {low}% to {high}%"
     :days_late_at_most(days) => {
       needed_by = store.yardstick.scales.needed_by
-      "if it arrives by {locale.date(needed_by.plus_days(days) else needed_by, :month_and_day)}"
+      "if it arrives by {locale.date(needed_by.plus_days(days) else needed_by)}"
     }
     :fit_at_least(:ideal) => "if the fit is ideal"
     :fit_at_least(least) => "if the fit is {least.name} or better"

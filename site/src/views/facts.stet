@@ -43,7 +43,7 @@ fn written(readings: Readings, measurement: Measurement) -> Text? {
   match measurement {
     :cup => "{try readings.cup}"
     :moisture => "{try readings.moisture}%"
-    :arrival => locale.date(try readings.arrival, :month_and_day)
+    :arrival => locale.date(try readings.arrival)
     :fit => Text((try readings.fit).label)
   }
 }
