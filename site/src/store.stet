@@ -10,6 +10,7 @@ import ./rules/money { Currency, Exchange }
 import ./rules/ranking
 import ./rules/samples
 import ./rules/scoring { Criterion, Yardstick }
+import ./rules/slip { Slip }
 import ./words
 
 var opened_on = locale.local_date(Clock.now()) else time.date(Clock.now())
@@ -17,9 +18,12 @@ var opened_on = locale.local_date(Clock.now()) else time.date(Clock.now())
 // This area outlasts a browser that's killed, as it is when a tablet overheats or runs flat.
 live trip = storage.slot("coffee-lots", samples.sample_trip(@opened_on), area: :unsent)
 
+// A slip that there was no room to save with the trip. Each tab has an allowance of its own.
+live unsaved_slip = storage.slot<Slip?>("coffee-lots-slip", none, area: :tab)
+
 pub live is_unreadable = @trip.is_unreadable
 pub live yardstick = @trip.value.yardstick
-pub live shown = @trip.value.shown
+pub live shown = @trip.value.shown else @unsaved_slip.value
 
 // The best lot comes first.
 pub live lots = ranking.ranked(@yardstick, @trip.value.lots)
@@ -68,5 +72,13 @@ pub fn step_weight(criterion: Criterion, step: Int) {
 }
 
 // Returns false if the slip is held back.
-pub fn show_grower(id: Int) -> Bool { @trip.change(it => it.show(id)) }
-pub fn stop_showing() { @trip.change(it => it.stop_showing()) }
+pub fn show_grower(id: Int) -> Bool {
+  is_shown = @trip.change(it => it.show(id))
+  if @trip.has_failed { @unsaved_slip.set(@trip.value.shown) }
+  is_shown
+}
+
+pub fn stop_showing() {
+  @trip.change(it => it.stop_showing())
+  @unsaved_slip.set(none)
+}
