@@ -56,3 +56,15 @@ test "however alike two lots are, each has a name of its own wherever it's menti
   tab.click("Remove")
   expect tab.is_visible("Removed {other}.")
 }
+
+test "undoing Clear samples after asking for them again leaves one set, as she had it" {
+  tab = open_tab("/")
+  tab.click("Taste of Los Pinos: Could decide")
+  tab.type("Cupping score", "84")
+  tab.click("Save")
+  tab.click("Clear samples")
+  tab.click("Try four sample lots")
+  tab.click("Undo")
+  expect tab.texts(css(".lot h2")) == ["La Esperanza", "El Mirador", "Los Pinos", "Las Nubes"]
+  expect tab.is_visible("Taste of Los Pinos: 84.00")
+}
