@@ -1,6 +1,6 @@
 import test_tabs { css, open_tab }
 import unicode
-import ../pages { open_with }
+import ../pages { open_with, saved_trip }
 import ../rules/fixtures { lot_of }
 
 with test_tabs
@@ -67,4 +67,19 @@ test "undoing Clear samples after asking for them again leaves one set, as she h
   tab.click("Undo")
   expect tab.texts(css(".lot h2")) == ["La Esperanza", "El Mirador", "Los Pinos", "Las Nubes"]
   expect tab.is_visible("Taste of Los Pinos: 84.00")
+}
+
+test "a sample that's put back replaces its twin, but never a lot that she has made her own" {
+  (renamed, farm) = (each("Los Pinos", "Las Nubes"), each("El Roble", "La Esperanza"))
+  tab = open_tab("/")
+  tab.click("Clear samples")
+  tab.click("Try four sample lots")
+  tab.click("Edit {renamed}")
+  tab.type("Farm", farm)
+  tab.click("Save")
+  tab.click("Undo")
+
+  lots = saved_trip(tab).lots
+  expect lots.filter(lot => not lot.is_sample).map(lot => lot.farm) == [farm]
+  expect lots.filter(lot => lot.is_sample).map(lot => lot.id).sorted() == [1, 2, 3, 4]
 }
