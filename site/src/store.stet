@@ -50,7 +50,12 @@ pub action remove_lots(unwanted: List<Lot>, notice: Text) {
 }
 
 fn put_back(lot: Lot, counted_in: Currency) {
-  if not @trip.change(it => converting.put_back(edit it, lot, counted_in)) {
+  is_whole = @trip.change(it => {
+    samples.remove_twin(edit it, lot)
+    converting.put_back(edit it, lot, counted_in)
+  })
+
+  if not is_whole {
     name = name_of(lot)
     warning = "The freight for {name} couldn't be converted, so it has your usual freight."
     toasts.show(warning, kind: :warning, duration: 0s)

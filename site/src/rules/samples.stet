@@ -22,6 +22,18 @@ pub fn add_samples(edit to: Trip) {
   }
 }
 
+// Before a sample is put back, removes the copy that she got by asking for the samples again.
+pub fn remove_twin(edit from: Trip, returning: Lot) {
+  claim from.yardstick == old from.yardstick
+  claim every lot in old from.lots {
+    if not lot.is_sample or not returning.is_sample { from.lots.has(lot) }
+  }
+
+  if not returning.is_sample { return }
+  twin = from.lots.first_where(lot => lot.is_sample and lot.farm == returning.farm)?.id else return
+  from.remove(twin)
+}
+
 fn sample_lots(needed_by: Date) -> List<Lot> {
   [
     Lot {
