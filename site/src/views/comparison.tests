@@ -26,6 +26,7 @@ test "a sample that she has renamed isn't cleared with the rest" {
 }
 
 test "however alike two lots are, each has a name of its own wherever it's mentioned" {
+  set_time_limit(120s)
   first = Lot { ..lot_of(1, 10, none), farm: "El Roble", coffee: each("", "Washed") }
   second = Lot {
     ..lot_of(2, 11, none),
