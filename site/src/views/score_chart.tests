@@ -23,3 +23,14 @@ test "dots and ranges are drawn where their scores fall" {
   expect drawn.map(x => (30.0 + (x - track.x) / track.width * 60.0).round())
     == [75.0, 40.0, 60.0, 80.0]
 }
+
+test "a long name doesn't break the figures at the chart's ends across two lines" {
+  dear = Lot { ..lot_of(2, 100, none), farm: "Cooperativa Agraria Cafetalera La Divisoria" }
+  tab = open_with([lot_of(1, 10, 86), dear])
+  tab.resize(each(360, 600, 1024, 1180), 820)
+  for end in ["first", "last"] {
+    expect tab.bounding_box(css(".limit:{end}-child")).width >= 17.0
+  }
+
+  expect not tab.overflows_horizontally(css("html"))
+}
