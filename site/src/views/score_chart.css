@@ -40,7 +40,8 @@ figure {
 .score-line:first-child { color: var(--leaf); font-weight: 700 }
 .ends { font-weight: 400 }
 
-figcaption { display: flex; grid-column: 2; justify-content: space-between }
+figcaption { display: flex; grid-column: 2; justify-content: space-between; gap: 0.4rem }
+.limit { white-space: nowrap }
 figcaption i { display: inline-block; width: 1.4rem; height: 0.7rem }
 
 @media (max-width: 559px) {
