@@ -55,3 +55,4 @@ expect amount(6.05, :usd) == "$6.05"
 expect cost(5_995_000_000, :eur) == "€6.00"
 expect cost(5_994_999_999, :eur) == "€5.99"
 expect score(-3 * full_marks, Weights {}) == "−25.0"
+expect score(-1, Weights {}) == "0.0"
