@@ -47,7 +47,8 @@ pub fn out_of_100(weighted_sum: i128, weights: Weights) -> F64 {
 }
 
 pub fn score(weighted_sum: i128, weights: Weights) -> Text {
-  out_of_100(weighted_sum, weights).to_fixed(1).replace("-", "−")
+  written = out_of_100(weighted_sum, weights).to_fixed(1)
+  if written == "-0.0" { "0.0" } else { written.replace("-", "−") }
 }
 
 expect amount(8400, :hnl) == "L8,400"
