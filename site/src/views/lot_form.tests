@@ -83,3 +83,15 @@ test "a form closes if another tab removes its lot" {
   expect editing_tab.count(css("dialog")) == 0
   expect editing_tab.texts(css(".lot h2")) == samples[..3]
 }
+
+test "a half-entered lot outlasts a reload" {
+  tab = open_tab("/")
+  tab.click("Add a lot")
+  tab.type("Farm", "El Roble")
+  quote(tab, "2925000", "Colombian pesos", "125 kg carga", "parchment")
+  tab.reload()
+  tab.click("Add a lot")
+  expect tab.value("Farm") == "El Roble"
+  tab.click("Save")
+  expect tab.texts(css(".lot h2")).has("El Roble") and tab.is_visible("$5.34")
+}
