@@ -80,6 +80,12 @@ dialog footer .aside { margin-inline-end: auto }
 
 .fields legend { color: var(--cherry); font: 700 1.15rem var(--font-heading) }
 
+/* What she has typed and not saved. */
+.draft:has(dl) { padding: 0.6rem 0.8rem; border: 2px dashed var(--ink); border-radius: var(--radius) }
+.draft dl { display: grid; grid-template-columns: fit-content(50%) 1fr; gap: 0 1rem; margin-block: 0.4rem }
+.draft :is(dt, dd) { margin: 0; font-size: 1rem; overflow-wrap: anywhere }
+.draft button { margin-inline-end: 0.5rem }
+
 /* Toasts stay clear of the weights along the bottom. */
 .toasts { --toasts-inset: auto 1rem 7rem auto }
 .toast { border: 2px solid var(--ink); font-size: 1rem }

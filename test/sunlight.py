@@ -43,6 +43,13 @@ def tour(tab):
     tab.click("Save")
     tab.expect("Enter the farm's name.")
     yield "a form with mistakes"
+    tab.type("Farm", "El Roble")
+    tab.visit(tab.run("location.href"))
+    tab.expect("El Roble")
+    yield "an unsaved draft"
+    tab.click("Add a lot")
+    tab.wait_for(f"{tab.field('Farm')}.value == 'El Roble'")
+    yield "a draft that has been brought back"
     tab.click("Cancel")
 
     tab.click("Offer to Los Pinos")

@@ -8,6 +8,7 @@ import ./views/comparison { Comparison }
 const config = site.Config {
   base: "./",
   offline: site.Offline { files: ["branch.svg", "icon.svg"] },
+  keep_visitors_drafts: true,
 }
 
 view Page() {

@@ -1,4 +1,5 @@
 // The roaster's own screen.
+import drafts
 import icons { Icon }
 import widgets/toasts
 import ../rules/lot { Lot }
@@ -19,6 +20,7 @@ pub view Comparison() {
         "Your saved lots couldn't be read, so these are the samples."
       </p>
     }
+    <drafts.UnsavedDrafts/>
     if store.lots.first() is some(first) { <Lots first={first}/> } else { <NoLots/> }
     <OpenEditor/>
     <toasts.ToastList/>

@@ -1,5 +1,6 @@
 // The roaster's estimates of her costs, and the ends of her scales.
 import calls { Edit }
+import drafts
 import editing { Draft }
 import form_state
 import ../rules/costing { Estimates }
@@ -19,13 +20,21 @@ pub view EstimatesForm() {
     }
 
     store.set_yardstick(entered)
-    editors.close()
   }
 
   home = store.yardstick.estimates.exchange.home.code
 
   <FormDialog title="Your estimates">
-    <form edits={edit @draft} key="estimates" on.submit={save(form)}>
+    <form
+      edits={edit @draft}
+      key="estimates"
+      on.submit={
+        save(form)
+        form.reset()
+      }
+      on.reset={editors.close()}
+    >
+      <drafts.Autosave name="estimates"/>
       <CostFields estimates={edit @draft.estimates} home={home}/>
       <ScaleFields scales={edit @draft.scales} home={home}/>
       <p>

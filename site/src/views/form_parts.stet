@@ -1,10 +1,10 @@
-// What all of the forms have in common.
+// What all of the forms have in common. Each keeps a draft on the device until it's reset, which
+// also closes it. So Save, Cancel and Escape all end in a reset.
 import widgets/dialog
-import ./editors
 
 // A tap outside doesn't close it, since the hand that holds a tablet keeps brushing its edge.
 pub view FormDialog(title: Str, children: view()) {
-  <dialog.AlertDialog aria-label={title} on.close={editors.close()}>
+  <dialog.AlertDialog aria-label={title} on.close={Window.click_match("#cancel", 0)}>
     <h2>{title}</h2>
     children()
   </dialog.AlertDialog>
@@ -16,6 +16,6 @@ pub view Field(label: Str, children: view()) {
 }
 
 pub view CancelAndSave() {
-  <button type="button" on.click={editors.close()}>"Cancel"</button>
+  <button type="button" id="cancel" on.click={form.reset()}>"Cancel"</button>
   <button class="primary">"Save"</button>
 }

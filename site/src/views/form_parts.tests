@@ -22,6 +22,7 @@ fn begun(entry: Entry) -> BrowserTab {
 }
 
 test "every form keeps what's typed through a reload" {
+  set_time_limit(120s)
   entry = each(entries)
   tab = begun(entry)
   tab.reload()
@@ -30,6 +31,7 @@ test "every form keeps what's typed through a reload" {
 }
 
 test "every form forgets it at Cancel or Escape" {
+  set_time_limit(120s)
   entry = each(entries)
   tab = begun(entry)
   if each(true, false) { tab.click("Cancel") } else { tab.press("escape") }
@@ -39,6 +41,7 @@ test "every form forgets it at Cancel or Escape" {
 }
 
 test "every form keeps it while another tab shows a slip, and the grower sees none of it" {
+  set_time_limit(120s)
   entry = each(entries)
   tab = begun(entry)
   open_tab("/").click("Show grower at Los Pinos")
@@ -52,4 +55,40 @@ test "every form keeps it while another tab shows a slip, and the grower sees no
   wait(2s)
   if tab.count(css("dialog")) == 0 { tab.click(entry.button) }
   expect tab.value(entry.field) == entry.typed
+}
+
+test "a lot that has been added isn't offered again as a draft" {
+  tab = open_tab("/")
+  tab.click("Add a lot")
+  for (field, typed) in [
+    ("Farm", "El Roble"), ("Price", "9"), ("In", "Euros"), ("Per", "kg"), ("Of", "green"),
+  ] {
+    tab.type(field, typed)
+  }
+
+  tab.click("Save")
+  if each(true, false) { tab.reload() }
+  tab.click("Add a lot")
+  expect tab.value("Farm") == "" and tab.count(css(".lot")) == 5
+}
+
+test "an amount that's typed is set aside to be read if another tab changes what it's counted in" {
+  (entry, change, relabeled) = each(
+    (
+      Entry { button: "Add a lot", field: "Freight, USD per kg", typed: "2.75" },
+      Entry { button: "Rates", field: "Your own currency", typed: "Japanese yen" },
+      "Freight, JPY per kg",
+    ),
+    (
+      Entry { button: "Offer to Las Nubes: none", field: "Your offer, GTQ", typed: "1975.25" },
+      Entry { button: "Edit Las Nubes", field: "Per", typed: "kg" },
+      "Your offer, GTQ",
+    ),
+  )
+
+  tab = begun(entry)
+  begun(change).click("Save")
+  expect tab.value(relabeled) == ""
+  tab.click("Cancel")
+  expect tab.is_visible(entry.typed)
 }

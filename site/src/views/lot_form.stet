@@ -1,5 +1,6 @@
 // Adds a lot, or changes one.
 import calls { Edit }
+import drafts
 import editing { Draft }
 import form_state
 import ../rules/lot { Lot }
@@ -14,19 +15,11 @@ import ./reading_form { ReadingField }
 pub view LotForm(lot: Lot?) {
   var draft = Draft.of(lot)
 
-  fn add(entered: Lot) {
-    store.add_lot(entered)
-    editors.close()
-  }
-
-  fn save(change: Edit<Lot>) {
-    store.update_lot(form_state.typed(change))
-    editors.close()
-  }
+  fn add(entered: Lot) { store.add_lot(entered) }
+  fn save(change: Edit<Lot>) { store.update_lot(form_state.typed(change)) }
 
   fn remove(unwanted: Lot) {
     store.remove_lots([unwanted], "Removed {store.name_of(unwanted)}.")
-    editors.close()
   }
 
   estimates = store.yardstick.estimates
@@ -35,8 +28,14 @@ pub view LotForm(lot: Lot?) {
     <form
       edits={edit @draft}
       key={lot?.id}
-      on.submit={if lot is none { add(form) } else { save(form) }}
+      on.submit={
+        if lot is none { add(form) } else { save(form) }
+        form.reset()
+      }
+      on.reset={editors.close()}
     >
+      // A draft's freight is in the currency that she counted in when she typed it.
+      <drafts.Autosave name="lot {lot?.id else 0} in {estimates.exchange.home.code}"/>
       <div class="fields">
         <Field label="Farm"><input value={edit @draft.farm} autocomplete="off"/></Field>
         <Field label="Grower"><input value={edit @draft.grower} autocomplete="off"/></Field>
@@ -63,7 +62,16 @@ pub view LotForm(lot: Lot?) {
       </fieldset>
       <footer>
         if lot is some(saved) {
-          <button type="button" class="aside" on.click={remove(saved)}>"Remove"</button>
+          <button
+            type="button"
+            class="aside"
+            on.click={
+              remove(saved)
+              form.reset()
+            }
+          >
+            "Remove"
+          </button>
         }
         <CancelAndSave/>
       </footer>

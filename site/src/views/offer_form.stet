@@ -1,6 +1,7 @@
 // Sets the roaster's offer for a lot. It never starts from her ceiling, which the grower would
 // then be shown.
 import calls { Edit }
+import drafts
 import editing { Draft }
 import form_state
 import ../rules/ceiling { ceiling_of, gives_ceiling_away }
@@ -20,13 +21,22 @@ pub view OfferForm(lot: Lot) {
     store.update_lot(
       if @is_agreed and offered.offer is some(amount) { offered.priced_at(amount) } else { offered }
     )
-    editors.close()
   }
 
   terms = lot.asking.terms
 
   <FormDialog title="Your offer to {store.name_of(lot)}">
-    <form edits={edit @draft} key={lot.id} on.submit={save(form)}>
+    <form
+      edits={edit @draft}
+      key={lot.id}
+      on.submit={
+        save(form)
+        form.reset()
+      }
+      on.reset={editors.close()}
+    >
+      // A draft in other terms isn't brought back, since its amount would mean something else.
+      <drafts.Autosave name="offer {lot.id} in {terms.currency.code} {words.terms(terms)}"/>
       <p>"They ask {words.amount(lot.asking.amount, terms.currency)} {words.terms(terms)}."</p>
       <Field label="Your offer, {terms.currency.code}">
         <input inputmode="decimal" value={edit @draft.offer}/>

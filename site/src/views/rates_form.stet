@@ -1,5 +1,6 @@
 // The exchange rates, and the currency that the roaster counts in.
 import calls { Edit }
+import drafts
 import editing { Draft }
 import form_state
 import ../rules/money { Currency, Exchange }
@@ -14,12 +15,19 @@ pub view RatesForm() {
     store.set_exchange(form_state.typed(change)) catch _ {
       fail calls.invalid("Your costs can't be converted at that rate. Check it, and try again.")
     }
-
-    editors.close()
   }
 
   <FormDialog title="Exchange rates">
-    <form edits={edit @draft} key="rates" on.submit={save(form)}>
+    <form
+      edits={edit @draft}
+      key="rates"
+      on.submit={
+        save(form)
+        form.reset()
+      }
+      on.reset={editors.close()}
+    >
+      <drafts.Autosave name="rates"/>
       <Field label="Your own currency">
         <select value={edit @draft.home}>
           for currency in Currency.all { <option value={currency.name}>{currency.label}</option> }

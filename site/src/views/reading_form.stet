@@ -1,5 +1,6 @@
 // Takes one measurement of a lot.
 import calls { Edit }
+import drafts
 import editing { Draft }
 import form_state
 import ../rules/lot { Fit, Lot, Readings }
@@ -11,13 +12,19 @@ import ./form_parts { CancelAndSave, Field, FormDialog }
 pub view ReadingForm(lot: Lot, measurement: Measurement) {
   var draft = Draft.of(lot)
 
-  fn save(change: Edit<Lot>) {
-    store.update_lot(form_state.typed(change))
-    editors.close()
-  }
+  fn save(change: Edit<Lot>) { store.update_lot(form_state.typed(change)) }
 
   <FormDialog title="{measurement.criterion.label} of {store.name_of(lot)}">
-    <form edits={edit @draft} key={lot.id} on.submit={save(form)}>
+    <form
+      edits={edit @draft}
+      key={lot.id}
+      on.submit={
+        save(form)
+        form.reset()
+      }
+      on.reset={editors.close()}
+    >
+      <drafts.Autosave name="{measurement.name} {lot.id}"/>
       <ReadingField readings={edit @draft.readings} measurement={measurement}/>
       <p>"Leave it blank if you don't know yet."</p>
       <footer><CancelAndSave/></footer>
