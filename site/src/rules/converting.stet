@@ -1,5 +1,6 @@
 // Changes the exchange rates. If the roaster's own currency changes too, her costs are converted
 // to it, so that $1.40 of freight doesn't become ¥1.40.
+import ./costing { Estimates }
 import ./lot { Lot }
 import ./money { Cost, Currency, Exchange, Money }
 import ./scales { Scales }
@@ -13,6 +14,19 @@ pub fn with_exchange(before: Trip, exchange: Exchange) -> Trip {
   claim if succeeds {
     result.lots.size == before.lots.size
       and every i, lot in before.lots { lot == Lot { ..result.lots[i], freight: lot.freight } }
+  }
+
+  // The new rates are the ones that are used, and her priorities stay as they were.
+  claim if succeeds {
+    result.yardstick.estimates.exchange == exchange
+      and result.yardstick.weights == before.yardstick.weights
+  }
+
+  // New rates alone are never refused, and leave her estimates and scales as they were.
+  claim if exchange.home == before.yardstick.estimates.exchange.home {
+    succeeds
+      and result.yardstick.estimates == Estimates { ..before.yardstick.estimates, exchange }
+      and result.yardstick.scales == before.yardstick.scales
   }
 
   from = before.yardstick.estimates.exchange.home
