@@ -4,6 +4,16 @@ A page for a small roaster who is standing among drying beds with a tablet. It c
 
 It's written in Stet, whose pages are experimental, and it has only been tried in Chromium. `stet run --watch` serves it, and `stet release` writes it to site/dist/.
 
+## Questions for the owner
+
+The brief doesn't settle these. Each says what the page does today.
+
+1. **May she show an offer that's exactly her ceiling?** The brief says that the grower sees her offer, and never her ceiling. Such a slip is held back until she changes the offer, by a cent or more. The alternative is to warn her and show it.
+2. **Should the samples count against her own lots?** They do until she clears them, and their cards aren't marked, so a made-up farm can set a real ceiling. They could go when she adds her first lot.
+3. **Is ten seconds of Undo enough?** After that a removed lot is gone, and so is a cleared sample that she had edited but not renamed. The page could ask first, or keep removed lots.
+4. **Does she need a backup?** There's no export. If her saved trip can't be read, the warning goes at her next change, and the old text is kept where only a programmer could get it.
+5. **Should the grower's screen have a PIN?** It stops a stray touch, but anyone who holds the button gets back to the comparison.
+
 ## Using it
 
 1. It opens on four made-up lots, which **Clear samples** removes. **Add a lot** just as it's quoted: as cherry, parchment or green, in any of 10 units and 18 currencies.
@@ -18,10 +28,11 @@ These are proved for every input, in site/src/rules/.
 
 | Rule | Where |
 |-|-|
-| The same offer costs and scores exactly the same in any unit or currency, going by the page's table of units and her rates. | scoring.stet |
+| The same offer costs and scores exactly the same whatever unit or currency it's quoted in, going by the page's table of units and her rates. | scoring.stet |
 | Adding or removing a lot never reorders the others. | ranking.stet, trip.stet |
-| The slip that a grower is shown depends only on their farm, name, coffee and price, and on her offer. So it holds no rival's name or price, and no ceiling. | trip.stet |
-| A ceiling is exact to the cent. The lot comes first at every price up to it, and at none above. | ceiling.stet |
+| The slip that a grower is shown depends only on their farm, name, coffee and price, and on her offer. So nothing about a rival can get onto it unless she types it there. | trip.stet |
+| A lot's slip is held back just when her offer is exactly her ceiling, and isn't the grower's own price. | trip.stet |
+| A ceiling is exact to the cent. The lot comes first at every price up to it, and at none above. It's only said to win at "any price" if it has no rival, or if it's first and cost has no weight. | ceiling.stet |
 | A score has a range just when something that has weight is unmeasured, and no measurement can move it outside that range. | scoring.stet |
 | Every missing measurement that could by itself win or lose its lot first place is in the advice, and the lot comes first just when the reading meets the target that's given. | gaps.stet, doubt.stet |
 | Each measurement in the advice is missing, belongs to a lot of this trip, and is listed once. One reading would put its lot first, and another wouldn't.† | gaps.stet, doubt.stet |
@@ -30,20 +41,20 @@ These are proved for every input, in site/src/rules/.
 | At any price up to "Sure to win", a lot comes first however the measurements turn out. | doubt.stet |
 | Changing a lot leaves the other lots, the estimates, the scales and the weights as they were. The lot is kept as it was entered, except that its offer is withdrawn just when its currency, unit or stage changes, and a renamed sample becomes her own. | trip.stet |
 | A removed lot is always put back when that's asked for, only once, and as it was. Only its own freight can differ, and only if her currency has changed since. | trip.stet, converting.stet |
-| New rates, or a new currency of her own, change nothing in a lot but its own freight. | converting.stet |
+| New rates, or a new currency of her own, change nothing in a lot but its own freight. New rates alone always take effect, and leave her estimates, scales and weights as they were. | converting.stet |
 
 † These two need her date to arrive by, plus her days late, to fall before the year 10000. The form's refusal of a later one is only tested, and a date that an earlier version saved isn't checked until she next saves her estimates.
 
 The proofs take her estimates, and the readings that she has already entered, to be right. Most say nothing of a call that panics. They stop at the rules' functions, so these are only tested:
 
 - **The sums.** That's the weight of each unit, the steps from farm to bag, the shape of each scale, and converting her costs to another currency. The proofs would hold with a wrong pound, so tests compare these with answers that were worked out separately.
-- **What the forms and Undo hand to the rules,** such as an agreed offer becoming the asking price.
-- **All that's drawn, worded or saved,** and the order of the advice. That includes the grower's screen having nothing on it but the slip and its buttons, even after a reload or in another tab.
-- **Reading it in the sun.** test/sunlight.py measures both screens, each form, a toast and the empty page, at the sizes of a tablet either way up and a phone.
+- **What the forms and Undo hand to the rules,** such as an agreed offer becoming the asking price, or a sample that's put back replacing its twin.
+- **All that's drawn, worded or saved,** and the order of the advice. That includes the grower's screen having nothing on it but the slip and its buttons, even after a reload or in another tab. If the site's storage is full, the screen also says that nothing could be saved. A reload still keeps the slip (test/full_storage.py), but other tabs show the comparison.
+- **Reading it in the sun.** test/sunlight.py measures both screens, each form, a draft, a toast and the empty page, at the sizes of a tablet either way up and a phone.
   - Text has a contrast of at least 7 to 1, and icons, bars and the edges of fields 3 to 1, unless they're disabled.
   - Type is at least 16px. The winner, the lots' names, the ceilings and a grower's offer are at least 24px, or 20px for a figure of millions. Controls are at least 48px across.
   - In dark mode each is light, and not a pixel in the window changes, even if the browser darkens pages by itself. A browser that's made to darken them on a device in light mode still does.
-- **Opening without a signal.** test/offline.py visits once, stops the server and restarts the browser. It then finds her lots, opens the forms, makes an offer and shows it, both at the top of a site and in a folder. Moving to a newer release isn't tested.
+- **Opening without a signal.** test/offline.py visits once, stops the server and restarts the browser. It then finds her lots, opens the forms, makes an offer and shows it, both at the top of a site and in a folder. Moving to a newer release has only been tried by hand.
 
 The limits on each number are checked at run time, as she saves a form and as her saved trip is read. So is that no two saved lots share an id.
 
@@ -57,14 +68,16 @@ The limits on each number are checked at run time, as she saves a form and as he
 - **A tie goes to the lot that was added first.**
 - **Lots are ranked by their asking prices.** An offer only counts once she ticks that it's agreed, and it's withdrawn if the lot's currency, unit or stage changes.
 - **Undo converts a lot's own freight** if she has changed her currency since removing it. If that would be over 1,000,000, the lot comes back with her usual freight, and she's told.
-- **An offer is never filled in for her.** If she types her exact ceiling she's warned, but she can still show it.
+- **An offer is never filled in for her.** If it's exactly her ceiling, or has become so, **Show grower** opens the offer for her to change.
+- **Lots from one farm** are named by their coffee too, or else by a number.
+- **A half-filled form is kept** through a reload, until she saves it or leaves by Cancel or Escape. If its currency or terms change meanwhile, it's only listed for her to read.
+- **A new currency of her own** converts her costs to the nearest cent. That can move a ceiling a little, or swap two lots that are nearly level.
 - **A grower doesn't see her readings,** such as her cupping score.
-- **The grower's screen isn't a lock.** It stops a stray touch, but anyone who holds the button gets back to the comparison.
-- **Prices go to the cent,** from 0.01 to 100,000,000. One that has been rounded into another unit is a slightly different offer.
+- **Prices go to the cent,** from 0.01 to 100,000,000. One that has been rounded into another unit is a slightly different offer. A lot whose ceiling is higher still "comes first even at" 100,000,000.
 
 ## Stet's parts
 
-It uses the starter's look, dialog, toasts, icons and extra/data_table. These might have fitted, and were left:
+It uses the starter's look, dialog, toasts, drafts, icons and extra/data_table. These might have fitted, and were left:
 
 - extra/data_table for the lots themselves, since each lot is a column and not a row. It draws "From farm to bag".
 - extra/sortable, since the order is worked out and never dragged.

@@ -4,7 +4,7 @@ import time { Date }
 import ./lot { Cup, Fit, Moisture }
 import ./money { Billionths, Cost, billionths }
 
-// This is shown as 100. It's so fine that the smallest change of price still moves a score.
+// This is shown as 100. It's this fine so that rounding a score hardly moves a ceiling.
 pub const full_marks = 1_000_000_000
 
 pub type Points = Int where 0 <= it <= full_marks
