@@ -4,16 +4,6 @@ A page for a small roaster who is standing among drying beds with a tablet. It c
 
 It's written in Stet, whose pages are experimental, and it has only been tried in Chromium. `stet run --watch` serves it, and `stet release` writes it to site/dist/.
 
-## Questions for the owner
-
-The brief doesn't settle these. Each says what the page does today.
-
-1. **May she show an offer that's exactly her ceiling?** The brief says that the grower sees her offer, and never her ceiling. Such a slip is held back until she changes the offer, by a cent or more. The alternative is to warn her and show it.
-2. **Should the samples count against her own lots?** They do until she clears them, and their cards aren't marked, so a made-up farm can set a real ceiling. They could go when she adds her first lot.
-3. **Is ten seconds of Undo enough?** After that a removed lot is gone, and so is a cleared sample that she had edited but not renamed. The page could ask first, or keep removed lots.
-4. **Does she need a backup?** There's no export. If her saved trip can't be read, the warning goes at her next change, and the old text is kept where only a programmer could get it.
-5. **Should the grower's screen have a PIN?** It stops a stray touch, but anyone who holds the button gets back to the comparison.
-
 ## Using it
 
 1. It opens on four made-up lots, which **Clear samples** removes. **Add a lot** just as it's quoted: as cherry, parchment or green, in any of 10 units and 18 currencies.
@@ -43,7 +33,7 @@ These are proved for every input, in site/src/rules/.
 | A removed lot is always put back when that's asked for, only once, and as it was. Only its own freight can differ, and only if her currency has changed since. | trip.stet, converting.stet |
 | New rates, or a new currency of her own, change nothing in a lot but its own freight. New rates alone always take effect, and leave her estimates, scales and weights as they were. | converting.stet |
 
-† These two need her date to arrive by, plus her days late, to fall before the year 10000. The form's refusal of a later one is only tested, and a date that an earlier version saved isn't checked until she next saves her estimates.
+† These two need her date to arrive by, plus her days late, to fall before the year 10000. The form's refusal of a later one is only tested, and a date that an earlier version saved isn't migrated, or checked until she next saves her estimates.
 
 The proofs take her estimates, and the readings that she has already entered, to be right. Most say nothing of a call that panics. They stop at the rules' functions, so these are only tested:
 
@@ -67,12 +57,15 @@ The limits on each number are checked at run time, as she saves a form and as he
 - **What isn't measured gets half marks** for the ranking and the ceiling. Its range runs from no marks to full marks.
 - **A tie goes to the lot that was added first.**
 - **Lots are ranked by their asking prices.** An offer only counts once she ticks that it's agreed, and it's withdrawn if the lot's currency, unit or stage changes.
+- **Undo lasts ten seconds.** After that a removed lot or sample is gone.
 - **Undo converts a lot's own freight** if she has changed her currency since removing it. If that would be over 1,000,000, the lot comes back with her usual freight, and she's told.
-- **An offer is never filled in for her.** If it's exactly her ceiling, or has become so, **Show grower** opens the offer for her to change.
+- **An offer is never filled in for her.** If it's exactly her ceiling, or has become so, it's held back, and **Show grower** opens the offer for her to change. One that's a cent away is shown.
 - **Lots from one farm** are named by their coffee too, or else by a number.
 - **A half-filled form is kept** through a reload, until she saves it or leaves by Cancel or Escape. If its currency or terms change meanwhile, it's only listed for her to read.
 - **A new currency of her own** converts her costs to the nearest cent. That can move a ceiling a little, or swap two lots that are nearly level.
 - **A grower doesn't see her readings,** such as her cupping score.
+- **There's no PIN.** The grower's screen stops a stray touch, but anyone who holds the button gets back to the comparison.
+- **There's no export.** If her saved trip can't be read, the warning goes at her next change, and the old text is kept where only a programmer could get it.
 - **Prices go to the cent,** from 0.01 to 100,000,000. One that has been rounded into another unit is a slightly different offer. A lot whose ceiling is higher still "comes first even at" 100,000,000.
 
 ## Stet's parts
