@@ -18,3 +18,17 @@ pub fn open_with(lots: [Lot], yardstick: Yardstick = plain) -> BrowserTab {
 pub fn saved_trip(tab: BrowserTab) -> Trip {
   json.decode<Trip>(tab.stored(:unsent, "coffee-lots") else panic("nothing is saved"))
 }
+
+// Enters a lot of her own, with 10.5% moisture, a good fit and no arrival date.
+pub fn add_green_lot(tab: BrowserTab, farm: Str, dollars_per_lb: Str, cup: Str) {
+  tab.click("Add a lot")
+  tab.type("Farm", farm)
+  tab.type("Price", dollars_per_lb)
+  tab.type("In", "US dollars")
+  tab.type("Per", "lb")
+  tab.type("Of", "green")
+  tab.type("Cupping score", cup)
+  tab.type("Moisture when dried, %", "10.5")
+  tab.type("Fit with your blend", "Good")
+  tab.click("Save")
+}
