@@ -32,7 +32,7 @@ pub live doubt = doubt_about(@trip.value)
 pub fn find_lot(id: Int) -> Lot? { @trip.value.find(id) }
 pub fn name_of(lot: Lot) -> Text { words.name(lot, @lots) }
 
-pub fn add_lot(lot: Lot) { @trip.change(it => it.add(lot)) }
+pub fn add_lot(lot: Lot) { _ = @trip.change(it => samples.add_own(edit it, lot)) }
 pub fn add_samples() { @trip.change(it => samples.add_samples(edit it)) }
 pub fn update_lot(lot: Lot) { @trip.change(it => it.update(lot)) }
 

@@ -22,6 +22,38 @@ pub fn add_samples(edit to: Trip) {
   }
 }
 
+// Adds a lot that she has entered, and returns the samples that made way for it.
+pub fn add_own(edit to: Trip, lot: Lot) -> List<Lot> {
+  require not lot.is_sample
+
+  spec is_her_first = every other in old to.lots { other.is_sample }
+  claim to.yardstick == old to.yardstick
+  claim to.lots.last() is some(added) and added == Lot { ..lot, id: added.id }
+  claim if is_her_first { result == old to.lots and to.lots.size == 1 }
+  claim if not is_her_first {
+    result.is_empty() and to.lots[..to.lots.size - 1] == old to.lots
+  }
+
+  claim every gone in result { to.has_removed(gone.id) }
+
+  // She loses no lot of her own, and no made-up lot starts to count against one.
+  claim every other in old to.lots { other.is_sample or to.lots.has(other) }
+  claim if are_mixed(to.lots) { are_mixed(old to.lots) }
+
+  to.add(lot)
+  []
+}
+
+// Whether samples and her own lots stand together.
+pub fn are_mixed(lots: [Lot]) -> Bool {
+  // Otherwise, all that her lots are ranked and priced against is real.
+  claim result != every own in lots {
+    own.is_sample or every rival in lots { not rival.is_sample }
+  }
+
+  lots.any(lot => lot.is_sample) and lots.any(lot => not lot.is_sample)
+}
+
 // Before a sample is put back, removes the copy that she got by asking for the samples again.
 pub fn remove_twin(edit from: Trip, returning: Lot) {
   claim from.yardstick == old from.yardstick
