@@ -20,7 +20,7 @@ pub fn saved_trip(tab: BrowserTab) -> Trip {
 }
 
 // Enters a lot of her own, with 10.5% moisture, a good fit and no arrival date.
-pub fn add_green_lot(tab: BrowserTab, farm: Str, dollars_per_lb: Str, cup: Str) {
+pub fn fill_in_green_lot(tab: BrowserTab, farm: Str, dollars_per_lb: Str, cup: Str) {
   tab.click("Add a lot")
   tab.type("Farm", farm)
   tab.type("Price", dollars_per_lb)
@@ -30,5 +30,9 @@ pub fn add_green_lot(tab: BrowserTab, farm: Str, dollars_per_lb: Str, cup: Str) 
   tab.type("Cupping score", cup)
   tab.type("Moisture when dried, %", "10.5")
   tab.type("Fit with your blend", "Good")
+}
+
+pub fn add_green_lot(tab: BrowserTab, farm: Str, dollars_per_lb: Str, cup: Str) {
+  fill_in_green_lot(tab, farm, dollars_per_lb, cup)
   tab.click("Save")
 }

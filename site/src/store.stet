@@ -13,6 +13,8 @@ import ./rules/scoring { Criterion, Yardstick }
 import ./rules/slip { Slip }
 import ./words
 
+const samples_removed = "Removed the sample lots."
+
 var opened_on = locale.local_date(Clock.now()) else time.date(Clock.now())
 
 // This area outlasts a browser that's killed, as it is when a tablet overheats or runs flat.
@@ -32,20 +34,30 @@ pub live doubt = doubt_about(@trip.value)
 pub fn find_lot(id: Int) -> Lot? { @trip.value.find(id) }
 pub fn name_of(lot: Lot) -> Text { words.name(lot, @lots) }
 
-pub fn add_lot(lot: Lot) { _ = @trip.change(it => samples.add_own(edit it, lot)) }
 pub fn add_samples() { @trip.change(it => samples.add_samples(edit it)) }
 pub fn update_lot(lot: Lot) { @trip.change(it => it.update(lot)) }
 
-pub action remove_lots(unwanted: List<Lot>, notice: Text) {
+pub fn add_lot(lot: Lot) {
+  offer_undo(@trip.change(it => samples.add_own(edit it, lot)), samples_removed)
+}
+
+pub fn clear_samples() {
+  offer_undo(@trip.change(it => it.remove_samples()), samples_removed)
+}
+
+pub fn remove_lot(lot: Lot) {
+  notice = "Removed {name_of(lot)}."
+  @trip.change(it => it.remove(lot.id))
+  offer_undo([lot], notice)
+}
+
+action offer_undo(removed: List<Lot>, notice: Text) {
   overlap if running
 
+  if removed.is_empty() { return }
   home = @yardstick.estimates.exchange.home
-  @trip.change(it => {
-    for lot in unwanted { it.remove(lot.id) }
-  })
-
   if await toasts.show_with_button(notice, "Undo") {
-    for lot in unwanted { put_back(lot, home) }
+    for lot in removed { put_back(lot, home) }
   }
 }
 

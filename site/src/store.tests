@@ -1,5 +1,5 @@
 import test_tabs { css, open_tab }
-import ./pages { add_green_lot }
+import ./pages { add_green_lot, fill_in_green_lot, saved_trip }
 
 with test_tabs
 
@@ -12,4 +12,47 @@ test "her first two lots set each other's ceilings" {
   tab.reload()
   expect tab.texts(css(".lot h2, .most b")) == ["El Roble", "$4.65", "Santa Rosa", "$4.04"]
   expect tab.texts(css(".score")) == ["65.6", "64.5"]
+}
+
+test "only a lot that's saved removes the samples, and Undo brings them back as they were" {
+  tab = open_tab("/")
+  tab.click("Taste of Los Pinos: Could decide")
+  tab.type("Cupping score", "87")
+  tab.click("Save")
+  expect tab.is_visible("Los Pinos comes first")
+  before = saved_trip(tab).lots
+
+  add_green_lot(tab, "El Roble", "0", "85")
+  tab.click("Cancel")
+  expect saved_trip(tab).lots == before and tab.count(css(".toast")) == 0
+
+  add_green_lot(tab, "El Roble", "4.50", "85")
+  expect tab.texts(css(".lot h2")) == ["El Roble"] and tab.is_visible("Removed the sample lots.")
+  tab.click("Undo")
+  expect saved_trip(tab).lots[1..] == before
+  expect tab.is_visible("Taste of Los Pinos: 87.00") and tab.is_visible("Edit El Roble")
+}
+
+test "once she has a lot of her own, adding another removes nothing" {
+  tab = open_tab("/")
+  add_green_lot(tab, "El Roble", "4.50", "85")
+  tab.click("Undo")
+  expect tab.texts(css(".lot h2"))
+    == ["La Esperanza", "El Mirador", "El Roble", "Los Pinos", "Las Nubes"]
+  expect tab.texts(css(".most b"))[2] == "$4.01"
+
+  add_green_lot(tab, "Santa Rosa", "4.20", "84")
+  expect tab.count(css(".lot")) == 6 and tab.count(css(".toast")) == 0
+  tab.click("Clear samples")
+  expect tab.texts(css(".most b")) == ["$4.65", "$4.04"]
+}
+
+test "a new lot removes nothing if another tab has made a sample her own meanwhile" {
+  (adding, renaming) = (open_tab("/"), open_tab("/"))
+  renaming.click("Edit Las Nubes")
+  renaming.type("Farm", "Santa Rosa")
+  fill_in_green_lot(adding, "El Roble", "4.50", "85")
+  renaming.click("Save")
+  adding.click("Save")
+  expect adding.count(css(".lot")) == 5 and renaming.count(css(".lot")) == 5
 }

@@ -40,8 +40,9 @@ pub fn add_own(edit to: Trip, lot: Lot) -> List<Lot> {
   claim every other in old to.lots { other.is_sample or to.lots.has(other) }
   claim if are_mixed(to.lots) { are_mixed(old to.lots) }
 
+  gone = if to.lots.all(other => other.is_sample) { to.remove_samples() } else { [] }
   to.add(lot)
-  []
+  gone
 }
 
 // Whether samples and her own lots stand together.

@@ -48,6 +48,18 @@ pub fn Trip.remove(edit self, id: Int) {
   _ = @lots.remove(at)
 }
 
+// Returns the lots that it removed, for Undo.
+pub fn Trip.remove_samples(edit self) -> List<Lot> {
+  claim identical(self, Trip { ..old self, lots: @lots })
+  claim @lots == (old @lots).filter(lot => not lot.is_sample)
+  claim result == (old @lots).filter(lot => lot.is_sample)
+  claim every gone in result { @has_removed(gone.id) }
+
+  samples = @lots.filter(lot => lot.is_sample)
+  @lots.retain(lot => not lot.is_sample)
+  samples
+}
+
 // Whether this id has been given out, and its lot is no longer here.
 pub spec fn Trip.has_removed(self, id: Int) -> Bool {
   id < @next_id and every lot in @lots { lot.id != id }

@@ -28,14 +28,10 @@ pub view Comparison() {
 }
 
 view Toolbar() {
-  samples = store.lots.filter(lot => lot.is_sample)
-
   <header>
     <h1>"Coffee lots at the farm"</h1>
-    if not samples.is_empty() {
-      <button on.click={store.remove_lots(samples, "Removed the sample lots.")}>
-        "Clear samples"
-      </button>
+    if store.lots.any(lot => lot.is_sample) {
+      <button on.click={store.clear_samples()}>"Clear samples"</button>
     }
     <button on.click={editors.open(:estimates)}>"Estimates"</button>
     <button on.click={editors.open(:rates)}>"Rates"</button>

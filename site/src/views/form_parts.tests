@@ -69,7 +69,7 @@ test "a lot that has been added isn't offered again as a draft" {
   tab.click("Save")
   if each(true, false) { tab.reload() }
   tab.click("Add a lot")
-  expect tab.value("Farm") == "" and tab.count(css(".lot")) == 5
+  expect tab.value("Farm") == "" and tab.texts(css(".lot h2")) == ["El Roble"]
 }
 
 test "an amount that's typed is set aside to be read if another tab changes what it's counted in" {

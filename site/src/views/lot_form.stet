@@ -18,10 +18,6 @@ pub view LotForm(lot: Lot?) {
   fn add(entered: Lot) { store.add_lot(entered) }
   fn save(change: Edit<Lot>) { store.update_lot(form_state.typed(change)) }
 
-  fn remove(unwanted: Lot) {
-    store.remove_lots([unwanted], "Removed {store.name_of(unwanted)}.")
-  }
-
   estimates = store.yardstick.estimates
 
   <FormDialog title={lot.map(it => store.name_of(it)) else "A new lot"}>
@@ -66,7 +62,7 @@ pub view LotForm(lot: Lot?) {
             type="button"
             class="aside"
             on.click={
-              remove(saved)
+              store.remove_lot(saved)
               form.reset()
             }
           >

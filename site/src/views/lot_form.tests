@@ -18,6 +18,7 @@ test "a new lot takes its place once, and the others keep their order and their 
   quote(tab, "2925000", "Colombian pesos", "125 kg carga", "parchment")
   tab.type("Cupping score", "85")
   tab.double_click("Save")
+  tab.click("Undo")
   tab.reload()
   expect tab.texts(css(".lot h2"))
     == ["La Esperanza", "El Mirador", "Los Pinos", "El Roble", "Las Nubes"]
