@@ -78,6 +78,14 @@ def tour(tab):
     tab.expect("Removed Las Nubes.")
     yield "a toast, and a ceiling of millions"
 
+    tab.click("Edit El Mirador")
+    tab.type("Farm", "El Roble")
+    tab.click("Save")
+    tab.expect("Made-up sample lots are counting against yours.")
+    yield "samples beside a lot of her own"
+    tab.click("Edit El Roble")
+    tab.click("Remove")
+
     tab.click("Clear samples")
     tab.expect("What have you been offered?")
     yield "the empty page"

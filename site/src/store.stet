@@ -29,6 +29,7 @@ pub live shown = @trip.value.shown else @unsaved_slip.value
 
 // The best lot comes first.
 pub live lots = ranking.ranked(@yardstick, @trip.value.lots)
+pub live is_mixed_with_samples = samples.are_mixed(@trip.value.lots)
 pub live doubt = doubt_about(@trip.value)
 
 pub fn find_lot(id: Int) -> Lot? { @trip.value.find(id) }

@@ -21,6 +21,8 @@ h1 {
   font-size: 1.35rem;
 }
 
+.alert { border: 2px solid var(--cherry); background: white; color: var(--cherry); font-weight: 700 }
+
 .summary {
   display: grid;
   grid-template-columns: repeat(auto-fit, minmax(min(26rem, 100%), 1fr));

@@ -42,6 +42,9 @@ view Toolbar() {
 }
 
 view Lots(first: Lot) {
+  if store.is_mixed_with_samples {
+    <p class="alert warning" role="alert">"Made-up sample lots are counting against yours."</p>
+  }
   <div class="summary">
     <div>
       <Verdict first={first} second={store.lots.get(1)}/>

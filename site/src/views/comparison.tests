@@ -1,9 +1,13 @@
-import test_tabs { css, open_tab }
+import test_tabs { BrowserTab, css, open_tab, wait }
 import unicode
-import ../pages { open_with, saved_trip }
+import ../pages { add_green_lot, open_with, saved_trip }
 import ../rules/fixtures { lot_of }
 
 with test_tabs
+
+const notice = "Made-up sample lots are counting against yours."
+
+fn marked(tab: BrowserTab) -> List<Text> { tab.texts(css(".lot:has(.sample) h2")) }
 
 test "cleared samples stay away until they're asked for" {
   tab = open_tab("/")
@@ -83,4 +87,37 @@ test "a sample that's put back replaces its twin, but never a lot that she has m
   lots = saved_trip(tab).lots
   expect lots.filter(lot => not lot.is_sample).map(lot => lot.farm) == [farm]
   expect lots.filter(lot => lot.is_sample).map(lot => lot.id).sorted() == [1, 2, 3, 4]
+}
+
+test "samples are marked, and the notice is up in every tab for as long as they stand beside hers" {
+  (tab, other) = (open_tab("/"), open_tab("/"))
+  expect tab.texts(css(".lot .sample")) == ["Sample", "Sample", "Sample", "Sample"]
+  expect not tab.is_visible(notice)
+  add_green_lot(tab, "El Roble", "4.50", "85")
+  expect marked(tab) == [] and not tab.is_visible(notice)
+
+  tab.click("Undo")
+  expect tab.is_visible(notice) and other.is_visible(notice)
+  tab.reload()
+  wait(1m)
+  expect marked(tab) == ["La Esperanza", "El Mirador", "Los Pinos", "Las Nubes"]
+  expect tab.texts(css(".alert, .verdict h2")) == [notice, "La Esperanza comes first"]
+
+  other.click("Clear samples")
+  expect not tab.is_visible(notice) and not other.is_visible(notice)
+}
+
+test "a grower sees neither the mark nor the notice" {
+  tab = open_with([lot_of(1, 10, 85), Lot { ..lot_of(2, 11, 85), is_sample: true }])
+  expect marked(tab) == ["Farm 2"] and tab.is_visible(notice)
+  tab.click("Show grower at Farm {each(1, 2)}")
+  expect tab.is_visible("To be agreed") and not tab.screen().lower_ascii().contains("sample")
+}
+
+test "whichever lots are samples, just those are marked, and any mix with hers has the notice" {
+  lots = [1, 2, 3].map(id => Lot { ..lot_of(id, 10, 85), is_sample: each(false, true) })
+  made_up = lots.filter(lot => lot.is_sample).map(lot => Text(lot.farm))
+  tab = open_with(lots)
+  expect marked(tab) == made_up
+  expect tab.is_visible(notice) == (0 < made_up.size < lots.size)
 }

@@ -41,6 +41,17 @@ header button {
 .place { color: var(--cherry) }
 .about { grid-column: 1 / -1; font-size: 0.9rem }
 
+.sample {
+  grid-column: 1 / -1;
+  justify-self: start;
+  margin-top: 0.3rem;
+  padding-inline: 0.5rem;
+  border: 2px solid;
+  border-radius: var(--radius);
+  font-size: 0.9rem;
+  font-weight: 700;
+}
+
 .first { border-color: var(--leaf) }
 .first header { background: var(--leaf); color: white }
 .first :is(.place, h2) { color: inherit }

@@ -19,6 +19,7 @@ pub view LotCard(lot: Lot, place: Int) {
         <Icon name={icons.pencil}/>
       </button>
       <p class="about">{words.details([lot.grower, lot.coffee])}</p>
+      if lot.is_sample { <p class="sample">"Sample"</p> }
     </header>
     <CeilingFigure lot={lot}/>
     <Bargaining lot={lot}/>
