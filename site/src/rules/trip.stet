@@ -90,7 +90,8 @@ fn removed_and_restored(take trip: Trip, lot: Lot) -> Trip {
 }
 
 // An offer is just an amount, and would mean something else in other terms. So it's withdrawn if
-// the currency, the unit or the stage changes. A sample that's renamed becomes her own lot.
+// the currency, the unit or the stage changes. A sample becomes her own lot if she changes its
+// farm or its grower.
 pub fn Trip.update(edit self, lot: Lot) {
   // The estimates and the other lots stay as they were, and no lot comes or goes.
   claim identical(self, Trip { ..old self, lots: @lots })
@@ -105,7 +106,7 @@ pub fn Trip.update(edit self, lot: Lot) {
       @lots[i] == Lot {
         ..lot,
         offer: if lot.asking.terms == was.asking.terms { lot.offer } else { none },
-        is_sample: was.is_sample and lot.farm == was.farm,
+        is_sample: was.is_sample and lot.farm == was.farm and lot.grower == was.grower,
       }
     }
   }
@@ -120,7 +121,7 @@ pub fn Trip.update(edit self, lot: Lot) {
 
   at = @lots.find_where(other => other.id == lot.id) else return
   has_same_terms = lot.asking.terms == @lots[at].asking.terms
-  is_sample = @lots[at].is_sample and lot.farm == @lots[at].farm
+  is_sample = @lots[at].is_sample and lot.farm == @lots[at].farm and lot.grower == @lots[at].grower
   @lots[at] = Lot { ..lot, is_sample, offer: if has_same_terms { lot.offer } else { none } }
 }
 

@@ -121,3 +121,32 @@ test "whichever lots are samples, just those are marked, and any mix with hers h
   expect marked(tab) == made_up
   expect tab.is_visible(notice) == (0 < made_up.size < lots.size)
 }
+
+test "a sample with a new grower is her own, through adding a lot and clearing the samples" {
+  tab = open_tab("/")
+  tab.click("Edit La Esperanza")
+  tab.type("Grower", "Rosa Tzoc")
+  tab.click("Save")
+  expect marked(tab) == ["El Mirador", "Los Pinos", "Las Nubes"] and tab.is_visible(notice)
+
+  add_green_lot(tab, "El Roble", "4.50", "85")
+  expect tab.count(css(".lot")) == 5
+  tab.click("Clear samples")
+  expect tab.texts(css(".lot h2, .most b")) == ["La Esperanza", "Q583.11", "El Roble", "$4.01"]
+  expect tab.texts(css(".score")) == ["69.1", "65.6"]
+}
+
+test "trying a price, a reading or an offer on a sample leaves it a sample" {
+  tab = open_tab("/")
+  for (button, field, typed) in [
+    ("Taste of Los Pinos: Could decide", "Cupping score", "87"),
+    ("Edit Los Pinos", "Price", "8000"),
+    ("Edit Los Pinos", "Process and variety", "Washed"),
+    ("Offer to Los Pinos: none", "Your offer, HNL", "7000"),
+  ] {
+    tab.click(button)
+    tab.type(field, typed)
+    tab.click("Save")
+    expect marked(tab) == ["Los Pinos", "La Esperanza", "El Mirador", "Las Nubes"]
+  }
+}
