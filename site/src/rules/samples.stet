@@ -1,4 +1,5 @@
 // Made-up lots from where Guatemala, Honduras and El Salvador meet, for a first visit.
+import json
 import time { Date }
 import ./lot { Lot, Readings }
 import ./price { Price, Terms }
@@ -43,6 +44,19 @@ pub fn add_own(edit to: Trip, lot: Lot) -> List<Lot> {
   gone = if to.lots.all(other => other.is_sample) { to.remove_samples() } else { [] }
   to.add(lot)
   gone
+}
+
+// An earlier version went on calling a lot a sample after she had changed its grower. It's hers.
+pub fn read_trip(saved: Str) -> Trip? {
+  found = try json.try_decode<Trip>(saved)
+  var opened = copy found
+  for sample in sample_lots(found.yardstick.scales.needed_by) {
+    for lot in found.lots {
+      if lot.farm == sample.farm and lot.grower != sample.grower { opened.make_own(lot.id) }
+    }
+  }
+
+  opened
 }
 
 // Whether samples and her own lots stand together.

@@ -125,6 +125,17 @@ pub fn Trip.update(edit self, lot: Lot) {
   @lots[at] = Lot { ..lot, is_sample, offer: if has_same_terms { lot.offer } else { none } }
 }
 
+pub fn Trip.make_own(edit self, id: Int) {
+  claim identical(self, Trip { ..old self, lots: @lots })
+  claim @lots.size == old @lots.size
+  claim every i, was in old @lots {
+    @lots[i] == Lot { ..was, is_sample: was.is_sample and was.id != id }
+  }
+
+  at = @lots.find_where(lot => lot.id == id) else return
+  @lots[at].is_sample = false
+}
+
 // This is the only way to put a slip in front of a grower. It returns whether it did.
 pub fn Trip.show(edit self, id: Int) -> Bool {
   claim identical(self, Trip { ..old self, shown: @shown })

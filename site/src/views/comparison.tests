@@ -7,6 +7,9 @@ with test_tabs
 
 const notice = "Made-up sample lots are counting against yours."
 
+// The version before samples were marked saved this, but for the rates that no lot here uses.
+const earlier_trip: Str = embed "earlier_trip.json"
+
 fn marked(tab: BrowserTab) -> List<Text> { tab.texts(css(".lot:has(.sample) h2")) }
 
 test "cleared samples stay away until they're asked for" {
@@ -149,4 +152,21 @@ test "trying a price, a reading or an offer on a sample leaves it a sample" {
     tab.click("Save")
     expect marked(tab) == ["Los Pinos", "La Esperanza", "El Mirador", "Las Nubes"]
   }
+}
+
+test "a trip that was saved earlier opens with all of its lots, their marks and the notice" {
+  tab = open_tab("/")
+  tab.store(:unsent, "coffee-lots", earlier_trip)
+  tab.reload()
+  expect tab.count(css(".lot")) == 5 and tab.is_visible(notice)
+  expect marked(tab) == ["La Esperanza", "El Mirador", "Los Pinos", "Las Nubes"]
+}
+
+test "a sample whose grower she changed in an earlier version is her own too" {
+  tab = open_tab("/")
+  tab.store(:unsent, "coffee-lots", earlier_trip.replace("Marta Xol", "Rosa Tzoc"))
+  tab.reload()
+  expect marked(tab) == ["El Mirador", "Los Pinos", "Las Nubes"]
+  tab.click("Clear samples")
+  expect tab.texts(css(".lot h2")) == ["La Esperanza", "El Roble"]
 }
