@@ -21,6 +21,8 @@ fn begun(entry: Entry) -> BrowserTab {
   tab
 }
 
+fn listed(tab: BrowserTab) -> List<Text> { tab.texts(css(".draft h2")).sorted() }
+
 test "every form keeps what's typed through a reload" {
   set_time_limit(120s)
   entry = each(entries)
@@ -91,4 +93,21 @@ test "an amount that's typed is set aside to be read if another tab changes what
   expect tab.value(relabeled) == ""
   tab.click("Cancel")
   expect tab.is_visible(entry.typed)
+}
+
+test "two half-filled forms each say whose they are, and one is finished without the other" {
+  tab = open_tab("/")
+  tab.click("Offer to El Mirador: none")
+  tab.type("Your offer, USD", "5.90")
+  tab.reload()
+  tab.click("Edit Los Pinos")
+  tab.type("Price", "8000")
+  tab.reload()
+  expect listed(tab) == ["Details of Los Pinos", "Your offer to El Mirador"]
+
+  tab.click("Continue: Your offer to El Mirador")
+  expect tab.value("Your offer, USD") == "5.90"
+  tab.click("Save")
+  expect tab.is_visible("Offer to El Mirador: $5.90") and listed(tab) == ["Details of Los Pinos"]
+  expect tab.texts(css(".asking"))[2] == "Asks L8,400 · L1,022.92 over"
 }
