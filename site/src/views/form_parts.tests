@@ -14,6 +14,16 @@ const entries = [
   Entry { button: "Taste of Las Nubes: 83.00", field: "Cupping score", typed: "84.25" },
 ]
 
+// What each of those is listed as.
+const titles = [
+  "A new lot",
+  "Details of Las Nubes",
+  "Your estimates",
+  "Your rates",
+  "Your offer to Las Nubes",
+  "Taste of Las Nubes",
+]
+
 fn begun(entry: Entry) -> BrowserTab {
   tab = open_tab("/")
   tab.click(entry.button)
@@ -110,4 +120,21 @@ test "two half-filled forms each say whose they are, and one is finished without
   tab.click("Save")
   expect tab.is_visible("Offer to El Mirador: $5.90") and listed(tab) == ["Details of Los Pinos"]
   expect tab.texts(css(".asking"))[2] == "Asks L8,400 · L1,022.92 over"
+}
+
+test "every form is listed by what it's for, and one tap brings it back, in this tab or another" {
+  set_time_limit(120s)
+  at = each(0..entries.size)
+  (entry, title) = (entries[at], titles[at])
+  var tab = begun(entry)
+  if each(true, false) { tab.reload() } else { tab = open_tab("/") }
+  expect tab.texts(css(".draft :is(h2, dt, dd)")) == [title, entry.field, entry.typed]
+  tab.click("Continue: {title}")
+  expect tab.value(entry.field) == entry.typed
+
+  tab.reload()
+  tab.click("Discard: {title}")
+  expect tab.count(css(".draft")) == 0
+  tab.click(entry.button)
+  expect tab.value(entry.field) != entry.typed
 }
