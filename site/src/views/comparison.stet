@@ -1,5 +1,4 @@
 // The roaster's own screen.
-import drafts
 import icons { Icon }
 import widgets/toasts
 import ../rules/lot { Lot }
@@ -10,6 +9,7 @@ import ./journeys { Journeys }
 import ./lot_card { LotCard }
 import ./priorities { Priorities }
 import ./score_chart { ScoreChart }
+import ./unsaved_forms { UnsavedForms }
 import ./verdict { Verdict }
 
 pub view Comparison() {
@@ -20,7 +20,7 @@ pub view Comparison() {
         "Your saved lots couldn't be read, so these are the samples."
       </p>
     }
-    <drafts.UnsavedDrafts/>
+    <UnsavedForms/>
     if store.lots.first() is some(first) { <Lots first={first}/> } else { <NoLots/> }
     <OpenEditor/>
     <toasts.ToastList/>

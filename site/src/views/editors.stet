@@ -1,4 +1,5 @@
 // The dialog that's open, if there is one.
+import drafts
 import ../rules/target { Measurement }
 import ../store
 import ./estimates_form { EstimatesForm }
@@ -18,8 +19,36 @@ pub type Editor =
 
 var current: Editor? = none
 
+// The id of the draft that she has asked to continue, until its form shows it.
+var wanted_draft: Text? = none
+
 pub fn open(editor: Editor) { @current = editor }
-pub fn close() { @current = none }
+
+pub fn open_with_draft(editor: Editor, id: Str) {
+  @current = editor
+  @wanted_draft = id
+}
+
+pub fn close() {
+  @current = none
+  @wanted_draft = none
+}
+
+// A form brings back its latest draft by itself. It only quotes an older one or another tab's, with
+// "Continue here" and then "Discard". drafts has no function for the first, so this presses it.
+task take_up_draft {
+  run while @wanted_draft is not none
+  restart on drafts.all
+
+  await next_draw()
+  wanted = drafts.all.first_where(draft => draft.id == @wanted_draft and draft.has_form) else return
+  if drafts.all.filter(draft => draft.can_continue).find(wanted) is some(at) {
+    Window.click_match("dialog .draft button:has(+ button)", at)
+    @wanted_draft = none
+  } else if wanted.unshown.is_empty() {
+    @wanted_draft = none
+  }
+}
 
 pub view OpenEditor() {
   editor = @current else return

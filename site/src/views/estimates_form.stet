@@ -7,6 +7,7 @@ import ../rules/costing { Estimates }
 import ../rules/scales { Scales }
 import ../rules/scoring { Yardstick }
 import ../store
+import ./draft_names
 import ./editors
 import ./form_parts { CancelAndSave, Field, FormDialog }
 
@@ -34,7 +35,7 @@ pub view EstimatesForm() {
       }
       on.reset={editors.close()}
     >
-      <drafts.Autosave name="estimates"/>
+      <drafts.Autosave name={draft_names.estimates()}/>
       <CostFields estimates={edit @draft.estimates} home={home}/>
       <ScaleFields scales={edit @draft.scales} home={home}/>
       <p>

@@ -138,3 +138,72 @@ test "every form is listed by what it's for, and one tap brings it back, in this
   tab.click(entry.button)
   expect tab.value(entry.field) != entry.typed
 }
+
+const an_offer = Entry {
+  button: "Offer to El Mirador: none",
+  field: "Your offer, USD",
+  typed: "5.90",
+}
+
+fn expect_only_to_read(tab: BrowserTab, entry: Entry) {
+  expect tab.texts(css(".draft :is(h2, p, dt, dd, button)"))
+    == ["You typed this earlier, and it hasn't been saved.", entry.field, entry.typed, "Discard"]
+}
+
+test "an offer that was typed in other terms can be read and discarded, but not continued" {
+  tab = begun(an_offer)
+  tab.reload()
+  tab.click("Edit El Mirador")
+  tab.type("Per", "kg")
+  tab.click("Save")
+  tab.click(an_offer.button)
+  expect tab.value(an_offer.field) == ""
+  tab.click("Cancel")
+  expect_only_to_read(tab, an_offer)
+  tab.click("Discard")
+  expect tab.count(css(".draft")) == 0
+}
+
+test "a form can't be continued while its lot is gone" {
+  tab = begun(an_offer)
+  tab.reload()
+  tab.click("Clear samples")
+  tab.click("Try four sample lots")
+  expect_only_to_read(tab, an_offer)
+  tab.click("Undo")
+  tab.click("Continue: Your offer to El Mirador")
+  expect tab.value(an_offer.field) == "5.90"
+}
+
+test "if several tabs have begun one form, Continue opens the one that she chose" {
+  set_time_limit(120s)
+  others = ["5.70", "5.80", "5.90"].map(typed => begun(Entry { ..an_offer, typed }))
+  if each(true, false) {
+    for other in others { other.close() }
+  }
+
+  tab = open_tab("/")
+  chosen = ".draft:nth-of-type({each(1, 2, 3)})"
+  typed = tab.texts(css("{chosen} dd"))
+  tab.click(css("{chosen} .primary"))
+  expect [tab.value(an_offer.field)] == typed
+}
+
+test "a form that's continued in a second tab stays there" {
+  first = begun(an_offer)
+  first.reload()
+  first.click("Continue: Your offer to El Mirador")
+  second = open_tab("/")
+  second.click("Continue: Your offer to El Mirador")
+  wait(5s)
+  expect second.value(an_offer.field) == "5.90" and first.value(an_offer.field) == ""
+  second.click("Save")
+  expect first.texts(css(".offer")) == ["$5.90"] and first.count(css(".draft dd")) == 0
+}
+
+test "a field that she has only cleared is continued from another tab too" {
+  _ = begun(Entry { button: "Taste of Las Nubes: 83.00", field: "Cupping score", typed: "" })
+  tab = open_tab("/")
+  tab.click("Continue: Taste of Las Nubes")
+  expect tab.value("Cupping score") == ""
+}

@@ -8,6 +8,7 @@ import ../rules/money { Currency }
 import ../rules/price { Price, Stage, Unit }
 import ../rules/target { Measurement }
 import ../store
+import ./draft_names
 import ./editors
 import ./form_parts { CancelAndSave, Field, FormDialog }
 import ./reading_form { ReadingField }
@@ -30,8 +31,7 @@ pub view LotForm(lot: Lot?) {
       }
       on.reset={editors.close()}
     >
-      // A draft's freight is in the currency that she counted in when she typed it.
-      <drafts.Autosave name="lot {lot?.id else 0} in {estimates.exchange.home.code}"/>
+      <drafts.Autosave name={draft_names.details(lot)}/>
       <div class="fields">
         <Field label="Farm"><input value={edit @draft.farm} autocomplete="off"/></Field>
         <Field label="Grower"><input value={edit @draft.grower} autocomplete="off"/></Field>

@@ -9,6 +9,7 @@ import ../rules/lot { Lot }
 import ../rules/money { Amount }
 import ../store
 import ../words
+import ./draft_names
 import ./editors
 import ./form_parts { CancelAndSave, Field, FormDialog }
 
@@ -35,8 +36,7 @@ pub view OfferForm(lot: Lot) {
       }
       on.reset={editors.close()}
     >
-      // A draft in other terms isn't brought back, since its amount would mean something else.
-      <drafts.Autosave name="offer {lot.id} in {terms.currency.code} {words.terms(terms)}"/>
+      <drafts.Autosave name={draft_names.offer(lot)}/>
       <p>"They ask {words.amount(lot.asking.amount, terms.currency)} {words.terms(terms)}."</p>
       <Field label="Your offer, {terms.currency.code}">
         <input inputmode="decimal" value={edit @draft.offer}/>

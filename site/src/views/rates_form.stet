@@ -5,6 +5,7 @@ import editing { Draft }
 import form_state
 import ../rules/money { Currency, Exchange }
 import ../store
+import ./draft_names
 import ./editors
 import ./form_parts { CancelAndSave, Field, FormDialog }
 
@@ -27,7 +28,7 @@ pub view RatesForm() {
       }
       on.reset={editors.close()}
     >
-      <drafts.Autosave name="rates"/>
+      <drafts.Autosave name={draft_names.rates()}/>
       <Field label="Your own currency">
         <select value={edit @draft.home}>
           for currency in Currency.all { <option value={currency.name}>{currency.label}</option> }

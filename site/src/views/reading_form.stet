@@ -6,6 +6,7 @@ import form_state
 import ../rules/lot { Fit, Lot, Readings }
 import ../rules/target { Measurement }
 import ../store
+import ./draft_names
 import ./editors
 import ./form_parts { CancelAndSave, Field, FormDialog }
 
@@ -24,7 +25,7 @@ pub view ReadingForm(lot: Lot, measurement: Measurement) {
       }
       on.reset={editors.close()}
     >
-      <drafts.Autosave name="{measurement.name} {lot.id}"/>
+      <drafts.Autosave name={draft_names.reading(lot, measurement)}/>
       <ReadingField readings={edit @draft.readings} measurement={measurement}/>
       <p>"Leave it blank if you don't know yet."</p>
       <footer><CancelAndSave/></footer>
