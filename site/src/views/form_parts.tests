@@ -207,3 +207,13 @@ test "a field that she has only cleared is continued from another tab too" {
   tab.click("Continue: Taste of Las Nubes")
   expect tab.value("Cupping score") == ""
 }
+
+const to_yen = Entry { button: "Rates", field: "Your own currency", typed: "Japanese yen" }
+
+test "an estimate that was typed in dollars doesn't come back as yen" {
+  tab = begun(Entry { button: "Estimates", field: "Freight, USD per kg", typed: "2.75" })
+  tab.reload()
+  begun(to_yen).click("Save")
+  tab.click("Estimates")
+  expect tab.value("Freight, JPY per kg") == "210.00"
+}
