@@ -217,3 +217,24 @@ test "an estimate that was typed in dollars doesn't come back as yen" {
   tab.click("Estimates")
   expect tab.value("Freight, JPY per kg") == "210.00"
 }
+
+test "no amount can be continued once its currency or terms have changed" {
+  set_time_limit(120s)
+  price = Entry { button: "Edit El Mirador", field: "Price", typed: "6.10" }
+  in_euros = Entry { ..price, field: "In", typed: "Euros" }
+  as_cherry = Entry { ..price, field: "Of", typed: "cherry" }
+  (entry, change) = each(
+    (price, Entry { ..price, field: "Per", typed: "kg" }),
+    (price, in_euros),
+    (price, as_cherry),
+    (an_offer, in_euros),
+    (an_offer, as_cherry),
+    (Entry { ..price, field: "Freight, USD per kg" }, to_yen),
+    (Entry { button: "Estimates", field: "A dear bag, USD", typed: "12" }, to_yen),
+  )
+
+  tab = begun(entry)
+  begun(change).click("Save")
+  tab.reload()
+  expect_only_to_read(tab, entry)
+}
