@@ -1,6 +1,6 @@
 // Opens the page on lots that a test has chosen.
 import json
-import test_tabs { BrowserTab, open_tab }
+import test_tabs { BrowserTab, css, open_tab }
 import ./rules/fixtures { plain }
 import ./rules/lot { Lot }
 import ./rules/scoring { Yardstick }
@@ -35,4 +35,16 @@ pub fn fill_in_green_lot(tab: BrowserTab, farm: Str, dollars_per_lb: Str, cup: S
 pub fn add_green_lot(tab: BrowserTab, farm: Str, dollars_per_lb: Str, cup: Str) {
   fill_in_green_lot(tab, farm, dollars_per_lb, cup)
   tab.click("Save")
+}
+
+// On a tablet, with no scrolling. That's the figure and every line below it, down to "Sure to win".
+pub fn expect_four_ceilings_in_view(tab: BrowserTab) {
+  tab.resize(1180, 820)
+  weights = tab.bounding_box(css(".priorities"))
+  for place in 1..=4 {
+    ceiling = tab.bounding_box(css(".lot:nth-child({place}) .ceiling"))
+    expect 0.0 < ceiling.y and ceiling.y + ceiling.height <= weights.y
+  }
+
+  expect tab.bounding_box(css("h1")).y > 0.0
 }

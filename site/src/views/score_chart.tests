@@ -1,5 +1,5 @@
 import test_tabs { css, open_tab }
-import ../pages { open_with }
+import ../pages { expect_four_ceilings_in_view, open_with }
 import ../rules/fixtures { lot_of }
 
 with test_tabs
@@ -33,4 +33,8 @@ test "a long name doesn't break the figures at the chart's ends across two lines
   }
 
   expect not tab.overflows_horizontally(css("html"))
+}
+
+test "twelve lots leave the first four ceilings in view" {
+  expect_four_ceilings_in_view(open_with(List.filled_by(12, i => lot_of(i + 1, 10, 85))))
 }
