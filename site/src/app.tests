@@ -1,8 +1,8 @@
 import test_tabs { css, open_tab }
-import ./pages { open_with }
+import ./pages { expect_four_ceilings_in_view, open_with }
 import ./rules/costing { Estimates }
 import ./rules/fixtures { lot_of, plain }
-import ./rules/lot { Lot }
+import ./rules/lot { Cup, Lot, Readings }
 import ./rules/money { Exchange, ExchangeRate, max_amount }
 import ./rules/price { Terms }
 import ./rules/scoring { Yardstick }
@@ -76,4 +76,26 @@ test "a full disk doesn't stop the rivals from being hidden" {
   tab.set_storage_full(true)
   tab.click("Show grower at Los Pinos")
   expect tab.is_visible("To be agreed") and tab.count(css(".lot")) == 0
+}
+
+test "the first four ceilings are in view, whatever the number of lots and the advice" {
+  set_time_limit(120s)
+  count = each(6, 7, 13, 60)
+  (leaders_cup, rivals_cup, advice) = each(
+    (Cup(90), Cup(80), "No missing measurement"),
+    (Cup(88), Cup(90), "several together"),
+    (Cup(84), Cup(87), "All of them are marked"),
+  )
+
+  // Each name only just fits its card, and millions of pesos take the most lines.
+  lots = List.filled_by(count, i => {
+    var lot = lot_of(0, 4_000_000, leaders_cup)
+    if i > 0 { lot.readings = Readings { cup: rivals_cup } }
+    lot.asking.terms = Terms { currency: :cop, unit: :carga_125_kg, stage: :parchment }
+    Lot { ..lot, farm: "Buena Vista {i + 10}", grower: "Ana Portillo", coffee: "Natural Pacamara" }
+  })
+
+  tab = open_with(lots)
+  expect tab.has_text(css(".advice"), advice)
+  expect_four_ceilings_in_view(tab)
 }
