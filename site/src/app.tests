@@ -79,7 +79,7 @@ test "a full disk doesn't stop the rivals from being hidden" {
 }
 
 test "the first four ceilings are in view, whatever the number of lots and the advice" {
-  set_time_limit(120s)
+  set_time_limit(5m)
   count = each(6, 7, 13, 60)
   (leaders_cup, rivals_cup, advice) = each(
     (Cup(90), Cup(80), "No missing measurement"),

@@ -10,14 +10,14 @@ import ./editors
 // The rest are marked on their lots, so a long list can't push the lots off the screen.
 const most_listed = 2
 
+// For the same reason, any more rivals are only counted until she asks for their names.
+const most_named = 12
+
 pub view Advice(first: Lot) {
   <div class="advice" tabindex="-1">
     match store.doubt {
       :settled => <p>"No missing measurement could change that."</p>
-      :only_together(rivals) => {
-        names = rivals.map(lot => store.name_of(lot)).join(" or ")
-        <p>"No one measurement could change that, but several together could put {names} first."</p>
-      }
+      :only_together(rivals) => <OnlyTogether rivals={rivals}/>
       :any_one_of(gaps) => {
         <h3>"{gaps.size.with_noun("measurement", "measurements")} could change that"</h3>
         for gap in gaps[0..min(gaps.size, most_listed)] key (gap.lot.id, gap.measurement) {
@@ -27,6 +27,27 @@ pub view Advice(first: Lot) {
       }
     }
   </div>
+}
+
+view OnlyTogether(rivals: [Lot]) {
+  var names_all = false
+
+  named = if @names_all { rivals.size } else { min(rivals.size, most_named) }
+  names = rivals[..named].map(lot => store.name_of(lot)).join(" or ")
+  others = match rivals.size - named {
+    0 => ""
+    1 => " or one other"
+    else => " or one of {rivals.size - named} others"
+  }
+
+  <p>
+    "No one measurement could change that, but several together could put {names}{others} first."
+  </p>
+  if rivals.size > most_named {
+    <button aria-expanded={@names_all} on.click={@names_all = not @names_all}>
+      if @names_all { "Name only the first {most_named}" } else { "Name them all" }
+    </button>
+  }
 }
 
 view Errand(gap: Gap, is_first: Bool) {

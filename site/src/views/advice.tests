@@ -87,3 +87,15 @@ test "she's told which of a farm's two lots to measure" {
   tab.click(css(".errand"))
   expect tab.texts(css("dialog h2")) == ["Taste of El Roble (Natural)"]
 }
+
+test "twelve rivals are named, and any others are counted until she asks for them" {
+  set_time_limit(120s)
+  (count, others) = each((12, ""), (13, " or one other"), (15, " or one of 3 others"))
+  rivals = List.filled_by(count, i => Lot { ..only_cupped(), farm: "Rival {i + 1}" })
+  names = rivals.map(lot => Text(lot.farm))
+  tab = open_with(rivals + [lot_of(2, 10, 88)])
+  expect tab.has_text(css(".advice"), "could put {names[..12].join(" or ")}{others} first.")
+  expect tab.is_visible("Name them all") == (count > 12)
+  if count > 12 { tab.click("Name them all") }
+  expect tab.has_text(css(".advice"), "could put {names.join(" or ")} first.")
+}

@@ -44,6 +44,8 @@ figcaption { display: flex; grid-column: 2; justify-content: space-between; gap:
 .limit { white-space: nowrap }
 figcaption i { display: inline-block; width: 1.4rem; height: 0.7rem }
 
+button { width: 100%; margin-top: 0.4rem }
+
 @media (max-width: 559px) {
   figure { grid-template-columns: minmax(0, 1fr) auto auto }
   .track { grid-area: 2 / 1 / auto / -1 }

@@ -4,6 +4,10 @@ import ../rules/scoring { Outlook }
 import ../store
 import ../words
 
+// More rows would push the ceilings off a tablet's screen. If there are more lots, the button that
+// shows them all takes the place of one row.
+const most_rows = 6
+
 // The scores at the two ends of the line.
 data Axis { low: F64, high: F64 }
 
@@ -21,16 +25,28 @@ fn axis_for(lots: [Lot]) -> Axis {
 }
 
 pub view ScoreChart() {
+  var shows_all = false
   live axis = axis_for(store.lots)
 
-  <figure aria-label="Scores">
-    for lot in store.lots { <ScoreLine lot={lot} axis={@axis}/> }
-    <figcaption>
-      <span class="limit">{@axis.low.to_fixed(0)}</span>
-      <span><i class="hatched"></i>" not measured yet"</span>
-      <span class="limit">{@axis.high.to_fixed(0)}</span>
-    </figcaption>
-  </figure>
+  leading = if store.lots.size > most_rows { most_rows - 1 } else { store.lots.size }
+  charted = if @shows_all { store.lots.size } else { leading }
+  more = store.lots.size - leading
+
+  <div>
+    <figure aria-label="Scores">
+      for lot in store.lots[..charted] { <ScoreLine lot={lot} axis={@axis}/> }
+      <figcaption>
+        <span class="limit">{@axis.low.to_fixed(0)}</span>
+        <span><i class="hatched"></i>" not measured yet"</span>
+        <span class="limit">{@axis.high.to_fixed(0)}</span>
+      </figcaption>
+    </figure>
+    if more > 0 {
+      <button aria-expanded={@shows_all} on.click={@shows_all = not @shows_all}>
+        if @shows_all { "Show only the first {leading}" } else { "Show {more} more lots" }
+      </button>
+    }
+  </div>
 }
 
 view ScoreLine(lot: Lot, axis: Axis) {

@@ -1,6 +1,7 @@
 import test_tabs { css, open_tab }
 import ../pages { expect_four_ceilings_in_view, open_with }
 import ../rules/fixtures { lot_of }
+import ../rules/money { Money }
 
 with test_tabs
 
@@ -37,4 +38,30 @@ test "a long name doesn't break the figures at the chart's ends across two lines
 
 test "twelve lots leave the first four ceilings in view" {
   expect_four_ceilings_in_view(open_with(List.filled_by(12, i => lot_of(i + 1, 10, 85))))
+}
+
+// Each is ten cents cheaper than the last, so the last one that was added comes first.
+fn ever_cheaper(count: Int) -> List<Lot> {
+  List.filled_by(count, i => lot_of(i + 1, Money.units(1000 - 10 * i), 85))
+}
+
+test "six lots are charted whole" {
+  tab = open_with(ever_cheaper(6))
+  expect tab.count(css(".score")) == 6 and tab.count(css("figure + button")) == 0
+}
+
+test "with more, the chart has the leaders and says how many others, and one tap shows them all" {
+  set_time_limit(120s)
+  count = each(7, 12, 30)
+  tab = open_with(ever_cheaper(count))
+  cards = tab.texts(css(".lot h2"))
+  expect cards.size == count and tab.texts(css(".farm")) == cards[..5]
+  expect tab.texts(css("figure + button")) == ["Show {count - 5} more lots"]
+
+  tab.click("Show {count - 5} more lots")
+  expect tab.texts(css(".farm")) == cards
+  expect tab.texts(css(".score")).reversed()
+    == List.filled_by(count, i => (70.0 + 0.2 * F64(i)).to_fixed(1))
+  tab.click("Show only the first 5")
+  expect tab.texts(css(".farm")) == cards[..5]
 }
