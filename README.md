@@ -6,7 +6,7 @@ It's written in Stet, whose pages are experimental, and it has only been tried i
 
 ## Using it
 
-1. It opens on four made-up lots, which **Clear samples** removes. **Add a lot** just as it's quoted: as cherry, parchment or green, in any of 10 units and 18 currencies.
+1. It opens on four made-up lots, each marked "Sample". They go when you save your first lot, or tap **Clear samples**. **Add a lot** just as it's quoted: as cherry, parchment or green, in any of 10 units and 18 currencies.
 2. Enter your own **Estimates** and **Rates**. The ones that it starts with are rough samples.
 3. Weight what matters to you, from no beans to five.
 4. Read each lot's ceiling, "Comes first up to", in its grower's own terms. Hatching means that something isn't measured, and yellow means that measuring it could change your choice. Tap a row to enter it.
@@ -20,6 +20,8 @@ These are proved for every input, in site/src/rules/.
 |-|-|
 | The same offer costs and scores exactly the same whatever unit or currency it's quoted in, going by the page's table of units and her rates. | scoring.stet |
 | Adding or removing a lot never reorders the others. | ranking.stet, trip.stet |
+| Adding a lot removes the others just when they're all samples, and **Clear samples** removes just the samples. Neither removes or changes a lot of her own. | samples.stet, trip.stet |
+| Adding a lot never sets samples against her lots, unless they already stood together. The rule for the notice finds every trip in which they do, and no other. Drawing the notice is only tested. | samples.stet |
 | The slip that a grower is shown depends only on their farm, name, coffee and price, and on her offer. So nothing about a rival can get onto it unless she types it there. | trip.stet |
 | A lot's slip is held back just when her offer is exactly her ceiling, and isn't the grower's own price. | trip.stet |
 | A ceiling is exact to the cent. The lot comes first at every price up to it, and at none above. It's only said to win at "any price" if it has no rival, or if it's first and cost has no weight. | ceiling.stet |
@@ -27,9 +29,9 @@ These are proved for every input, in site/src/rules/.
 | Every missing measurement that could by itself win or lose its lot first place is in the advice, and the lot comes first just when the reading meets the target that's given. | gaps.stet, doubt.stet |
 | Each measurement in the advice is missing, belongs to a lot of this trip, and is listed once. One reading would put its lot first, and another wouldn't.† | gaps.stet, doubt.stet |
 | If "No missing measurement could change that", the same lot is first however any of them turn out. | doubt.stet |
-| If only "several together" could, no one reading changes the winner, and no rival can win but those that are named. Each of those really could.† | doubt.stet |
+| If only "several together" could, no one reading changes the winner, and no rival can win but those that are named or counted. Each of those really could.† | doubt.stet |
 | At any price up to "Sure to win", a lot comes first however the measurements turn out. | doubt.stet |
-| Changing a lot leaves the other lots, the estimates, the scales and the weights as they were. The lot is kept as it was entered, except that its offer is withdrawn just when its currency, unit or stage changes, and a renamed sample becomes her own. | trip.stet |
+| Changing a lot leaves the other lots, the estimates, the scales and the weights as they were. The lot is kept as it was entered, except that its offer is withdrawn just when its currency, unit or stage changes, and a sample becomes her own just when its farm or its grower changes. | trip.stet |
 | A removed lot is always put back when that's asked for, only once, and as it was. Only its own freight can differ, and only if her currency has changed since. | trip.stet, converting.stet |
 | New rates, or a new currency of her own, change nothing in a lot but its own freight. New rates alone always take effect, and leave her estimates, scales and weights as they were. | converting.stet |
 
@@ -39,8 +41,11 @@ The proofs take her estimates, and the readings that she has already entered, to
 
 - **The sums.** That's the weight of each unit, the steps from farm to bag, the shape of each scale, and converting her costs to another currency. The proofs would hold with a wrong pound, so tests compare these with answers that were worked out separately.
 - **What the forms and Undo hand to the rules,** such as an agreed offer becoming the asking price, or a sample that's put back replacing its twin.
+- **Opening a trip that an earlier version saved.** It has all of its lots, and a sample whose grower she had changed is her own.
+- **Listing and continuing half-filled forms.** Those that an earlier version kept have only been tried by hand.
+- **The first four ceilings being in view** at 1180 by 820, when no notice or half-filled form is listed and the names fit on one line. That's tried with up to sixty lots.
 - **All that's drawn, worded or saved,** and the order of the advice. That includes the grower's screen having nothing on it but the slip and its buttons, even after a reload or in another tab. If the site's storage is full, the screen also says that nothing could be saved. A reload still keeps the slip (test/full_storage.py), but other tabs show the comparison.
-- **Reading it in the sun.** test/sunlight.py measures both screens, each form, a draft, a toast and the empty page, at the sizes of a tablet either way up and a phone.
+- **Reading it in the sun.** test/sunlight.py measures both screens, each form, a draft, a toast, the samples' notice, a long chart and the empty page, at the sizes of a tablet either way up and a phone.
   - Text has a contrast of at least 7 to 1, and icons, bars and the edges of fields 3 to 1, unless they're disabled.
   - Type is at least 16px. The winner, the lots' names, the ceilings and a grower's offer are at least 24px, or 20px for a figure of millions. Controls are at least 48px across.
   - In dark mode each is light, and not a pixel in the window changes, even if the browser darkens pages by itself. A browser that's made to darken them on a device in light mode still does.
@@ -57,11 +62,13 @@ The limits on each number are checked at run time, as she saves a form and as he
 - **What isn't measured gets half marks** for the ranking and the ceiling. Its range runs from no marks to full marks.
 - **A tie goes to the lot that was added first.**
 - **Lots are ranked by their asking prices.** An offer only counts once she ticks that it's agreed, and it's withdrawn if the lot's currency, unit or stage changes.
+- **Samples that stand beside her own lots count against them,** as they can after an Undo or once she has made one her own. A notice above the verdict says so for as long as that's true.
 - **Undo lasts ten seconds.** After that a removed lot or sample is gone.
 - **Undo converts a lot's own freight** if she has changed her currency since removing it. If that would be over 1,000,000, the lot comes back with her usual freight, and she's told.
 - **An offer is never filled in for her.** If it's exactly her ceiling, or has become so, it's held back, and **Show grower** opens the offer for her to change. One that's a cent away is shown.
 - **Lots from one farm** are named by their coffee too, or else by a number.
-- **A half-filled form is kept** through a reload, until she saves it or leaves by Cancel or Escape. If its currency or terms change meanwhile, it's only listed for her to read.
+- **A half-filled form is kept** through a reload, until she saves it or leaves by Cancel or Escape. It's listed by what it's for, and **Continue** opens it, even from another tab. If its lot has gone, or its currency or terms have changed, it's only listed for her to read or discard. An earlier version didn't record the currency of a draft of her estimates, or the terms of a draft of a lot's details, so a change to those doesn't stop her from continuing one that it kept.
+- **Up to six lots are charted whole.** With more, the chart begins with the first five, and one tap shows the rest. The advice likewise names twelve rivals, and counts any others until she asks for them.
 - **A new currency of her own** converts her costs to the nearest cent. That can move a ceiling a little, or swap two lots that are nearly level.
 - **A grower doesn't see her readings,** such as her cupping score.
 - **There's no PIN.** The grower's screen stops a stray touch, but anyone who holds the button gets back to the comparison.
@@ -73,6 +80,7 @@ The limits on each number are checked at run time, as she saves a form and as he
 It uses the starter's look, dialog, toasts, drafts, icons and extra/data_table. These might have fitted, and were left:
 
 - extra/data_table for the lots themselves, since each lot is a column and not a row. It draws "From farm to bag".
+- drafts' own list, UnsavedDrafts, since it can't name a form or open one. drafts still keeps what's typed.
 - extra/sortable, since the order is worked out and never dragged.
 - tooltips, since a tablet has no hover.
 - menus and combobox, since the lists are short and a tablet's own picker suits a thumb.
