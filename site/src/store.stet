@@ -18,7 +18,12 @@ const samples_removed = "Removed the sample lots."
 var opened_on = locale.local_date(Clock.now()) else time.date(Clock.now())
 
 // This area outlasts a browser that's killed, as it is when a tablet overheats or runs flat.
-live trip = storage.slot("coffee-lots", samples.sample_trip(@opened_on), from_text: samples.read_trip, area: :unsent)
+live trip = storage.slot(
+  "coffee-lots",
+  samples.sample_trip(@opened_on),
+  from_text: samples.read_trip,
+  area: :unsent,
+)
 
 // A slip that there was no room to save with the trip. Each tab has an allowance of its own.
 live unsaved_slip = storage.slot<Slip?>("coffee-lots-slip", none, area: :tab)

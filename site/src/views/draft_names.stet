@@ -22,4 +22,7 @@ fn extended(short: Str, more: Str) -> Text {
 }
 
 fn home() -> Text { store.yardstick.estimates.exchange.home.code }
-fn terms(lot: Lot) -> Text { "{lot.asking.terms.currency.code} {words.terms(lot.asking.terms)}" }
+
+fn terms(lot: Lot) -> Text {
+  "{lot.asking.terms.currency.code} {words.terms(lot.asking.terms)}"
+}

@@ -17,8 +17,18 @@ fn forms() -> List<Form> {
 
   for lot in store.lots {
     name = store.name_of(lot)
-    all.push(Form { editor: :lot(lot.id), draft_name: draft_names.details(lot), title: "Details of {name}" })
-    all.push(Form { editor: :offer(lot.id), draft_name: draft_names.offer(lot), title: "Your offer to {name}" })
+    all.push(Form {
+      editor: :lot(lot.id),
+      draft_name: draft_names.details(lot),
+      title: "Details of {name}",
+    })
+
+    all.push(Form {
+      editor: :offer(lot.id),
+      draft_name: draft_names.offer(lot),
+      title: "Your offer to {name}",
+    })
+
     for measurement in Measurement.all {
       all.push(Form {
         editor: :reading(lot.id, measurement),
