@@ -8,9 +8,18 @@ It's written in Stet, whose pages are experimental, and it has only been tried i
 
 1. It opens on four made-up lots, each marked "Sample". They go when you save your first lot, or tap **Clear samples**. **Add a lot** just as it's quoted: as cherry, parchment or green, in any of 10 units and 18 currencies.
 2. Enter your own **Estimates** and **Rates**. The ones that it starts with are rough samples.
-3. Weight what matters to you, from no beans to five.
+3. Weight what matters to you, from no beans to five. In **Your order**, give any of the bags that you need, your budget and your limits. Lots that can't meet it are ruled out.
 4. Read each lot's ceiling, "Comes first up to", in its grower's own terms. Hatching means that something isn't measured, and yellow means that measuring it could change your choice. Tap a row to enter it.
 5. **Make an offer**, and tap **Show grower**. They can read it in English, Spanish, Portuguese or French. Hold the button in the corner to go back.
+
+## Her order
+
+- **Every part is optional,** but a budget needs bags. Bags, and a lot's **They have**, are whole numbers from 1 to 1,000,000. An empty **They have** means enough.
+- **She buys the fewest whole units** that make her bags, after the lot's yield and her roasting loss. The landed total is what the grower gets for those, plus milling and freight on all the green that they yield. It's rounded up to the cent once, and leaves out bagging. None of this changes a score or its range.
+- **A lot is ruled out** if they have less than she'd buy, its landed total is over budget, or a reading is past her limit. Exactly at a limit passes, and so does a missing reading. Such lots stand last, by score, with every reason on their cards. They never come first, or move another's ceiling or advice.
+- **A ceiling is the highest price at which the lot meets her order and comes first,** so paying it never takes her over budget. The card says that the budget sets it if a cent more would be over. A lot that's only over budget has a ceiling, and one that's out for another reason has none.
+- **The advice keeps within her limits.** A missing reading that could rule out the leader is always advised, ahead of any other. No lot is "Sure to win" while one could rule it out.
+- **With bags and an offer, a grower sees the quantity** and what it comes to at her offer. That's what she'd buy, or all that they have if that's less. They never see her budget, her limits or a landed total, or that their lot is ruled out.
 
 ## The rules that it keeps
 
