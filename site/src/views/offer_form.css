@@ -2,4 +2,6 @@
 .preview { min-height: 2lh; font-weight: 700 }
 
 .agreed { align-items: center; min-height: var(--thumb) }
-.agreed input { width: 1.5rem; height: 1.5rem; min-height: 0 }
+
+/* The whole label takes her thumb, so the box can be a small square, unlike any field. */
+.agreed input { width: 1.5rem; min-width: 0; height: 1.5rem; min-height: 0; border-radius: 3px }

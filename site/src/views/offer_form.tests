@@ -104,3 +104,13 @@ test "a price that the grower has agreed to is shown, even at her ceiling" {
   tab.click("Show grower at El Mirador")
   expect tab.texts(css(".amount")) == ["$6.05"]
 }
+
+test "the box to tick is a small square, in a label that's as big as a thumb" {
+  tab = open_tab("/")
+  tab.resize(each(360, 1180), 820)
+  tab.click("Offer to El Mirador: none")
+  tab.type("Your offer, USD", "5")
+  box = tab.bounding_box(css(".agreed input"))
+  expect box.width.round() == box.height.round() and 24.0 <= box.width <= 32.0
+  expect tab.bounding_box(css(".agreed")).height.round() >= 48.0
+}
