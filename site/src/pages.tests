@@ -37,6 +37,18 @@ pub fn add_green_lot(tab: BrowserTab, farm: Str, dollars_per_lb: Str, cup: Str) 
   tab.click("Save")
 }
 
+// Opens a form by its button, types in each field, and saves it.
+pub fn enter(tab: BrowserTab, button: Str, entries: [(Str, Str)]) {
+  tab.click(button)
+  for (field, typed) in entries { tab.type(field, typed) }
+
+  tab.click("Save")
+}
+
+pub fn order_2000_bags(tab: BrowserTab, budget: Str = "") {
+  enter(tab, "Your order", [("Bags needed", "2000"), ("Budget, USD", budget)])
+}
+
 // On a tablet, with no scrolling. That's the figure and every line below it, down to "Sure to win".
 pub fn expect_four_ceilings_in_view(tab: BrowserTab) {
   tab.resize(1180, 820)

@@ -7,6 +7,7 @@ import ./rules/converting
 import ./rules/doubt { doubt_about }
 import ./rules/lot { Lot }
 import ./rules/money { Currency, Exchange }
+import ./rules/order { Order }
 import ./rules/ranking
 import ./rules/samples
 import ./rules/scoring { Criterion, Yardstick }
@@ -81,6 +82,7 @@ fn put_back(lot: Lot, counted_in: Currency) {
 }
 
 pub fn set_yardstick(changed: Yardstick) { @trip.change(it => it.yardstick = copy changed) }
+pub fn set_order(changed: Order) { @trip.change(it => it.yardstick.order = copy changed) }
 
 pub fn set_exchange(exchange: Exchange) {
   @trip.change(it => it = converting.with_exchange(it, exchange))

@@ -1,12 +1,14 @@
-// Changes the exchange rates. If the roaster's own currency changes too, her costs are converted
-// to it, so that $1.40 of freight doesn't become ¥1.40.
+// Changes the exchange rates. If the roaster's own currency changes too, her costs and her budget
+// are converted to it, so that $1.40 of freight doesn't become ¥1.40.
 import ./costing { Estimates }
 import ./lot { Lot }
 import ./money { Cost, Currency, Exchange, Money }
+import ./order { Budget, Order }
 import ./scales { Scales }
 import ./trip { Trip }
 
-// A cost would be too large, or the ends of her scale would round to the same amount.
+// An amount would be too large, or her budget would round to nothing, or the ends of her scale to
+// the same amount.
 pub type Unconvertible {}
 
 pub fn with_exchange(before: Trip, exchange: Exchange) -> Trip {
@@ -22,11 +24,19 @@ pub fn with_exchange(before: Trip, exchange: Exchange) -> Trip {
       and result.yardstick.weights == before.yardstick.weights
   }
 
-  // New rates alone are never refused, and leave her estimates and scales as they were.
+  // The amount of her budget is all that changes in her order. It's never dropped.
+  claim if succeeds {
+    (result.yardstick.order.budget is none) == (before.yardstick.order.budget is none)
+      and result.yardstick.order
+        == Order { ..before.yardstick.order, budget: result.yardstick.order.budget }
+  }
+
+  // New rates alone are never refused, and leave her estimates, scales and order as they were.
   claim if exchange.home == before.yardstick.estimates.exchange.home {
     succeeds
       and result.yardstick.estimates == Estimates { ..before.yardstick.estimates, exchange }
       and result.yardstick.scales == before.yardstick.scales
+      and result.yardstick.order == before.yardstick.order
   }
 
   from = before.yardstick.estimates.exchange.home
@@ -43,6 +53,11 @@ pub fn with_exchange(before: Trip, exchange: Exchange) -> Trip {
   dear_bag = converted(before.yardstick.scales.dear_bag, from, exchange)
   if cheap_bag >= dear_bag { fail Unconvertible {} }
   after.yardstick.scales = Scales { ..before.yardstick.scales, cheap_bag, dear_bag }
+
+  if before.yardstick.order.budget is some(was) {
+    budget = Budget.of(exchanged(was, from, exchange)) else fail Unconvertible {}
+    after.yardstick.order = Order { ..before.yardstick.order, budget }
+  }
 
   for lot in before.lots {
     if lot.freight is some(own) {
@@ -77,8 +92,15 @@ fn converted_freight(lot: Lot, from: Currency, exchange: Exchange) -> Cost? {
 fn converted(cost: Cost, from: Currency, exchange: Exchange) -> Cost {
   claim if from == exchange.home { succeeds and result == cost }
 
+  Cost.of(exchanged(cost, from, exchange)) else fail Unconvertible {}
+}
+
+fn exchanged(amount: Money, from: Currency, exchange: Exchange) -> Money {
+  require amount >= 0
+  claim if from == exchange.home { succeeds and result == amount }
+
   old_rate = i128(exchange.per_dollar(from).units)
   new_rate = i128(exchange.per_dollar(exchange.home).units)
-  cents = (cost.units * new_rate + old_rate / 2) / old_rate
-  Cost.of(Money.units(Int(cents))) else fail Unconvertible {}
+  cents = Int.of((amount.units * new_rate + old_rate / 2) / old_rate) else fail Unconvertible {}
+  Money.units(cents)
 }

@@ -10,6 +10,7 @@ pub type CupPoints = Decimal(2)
 pub type Cup = CupPoints where 60 <= it <= 100, "Enter a cupping score from 60 to 100."
 pub type Moisture = Percent where 0 <= it <= 70, "Enter a moisture from 0 to 70%."
 pub type Yield = Percent where 5 <= it <= 100, "Enter a yield from 5 to 100%."
+pub type Count = Int where 1 <= it <= 1_000_000, "Enter a whole number from 1 to 1,000,000."
 
 // How well a lot suits her blend.
 pub table Fit | label: Str {

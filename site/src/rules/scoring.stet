@@ -2,6 +2,7 @@
 import ./costing { Estimates }
 import ./lot { Lot, Readings }
 import ./money { Amount }
+import ./order { Order }
 import ./price { Price }
 import ./scales { Points, Scales, fit_points, full_marks, moisture_points }
 
@@ -63,6 +64,7 @@ pub data Yardstick {
   estimates: Estimates = Estimates {},
   scales: Scales,
   weights: Weights = Weights {},
+  order: Order = Order {},
 }
 
 // This is none if the lot hasn't been measured for the criterion.

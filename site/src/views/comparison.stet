@@ -33,6 +33,7 @@ view Toolbar() {
     if store.lots.any(lot => lot.is_sample) {
       <button on.click={store.clear_samples()}>"Clear samples"</button>
     }
+    <button on.click={editors.open(:order)}>"Your order"</button>
     <button on.click={editors.open(:estimates)}>"Estimates"</button>
     <button on.click={editors.open(:rates)}>"Rates"</button>
     <button class="primary" on.click={editors.open(:new_lot)}>

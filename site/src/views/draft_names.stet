@@ -7,6 +7,7 @@ import ../store
 import ../words
 
 pub fn estimates() -> Text { extended("estimates", "in {home()}") }
+pub fn order() -> Text { "order in {home()}" }
 pub fn rates() -> Text { "rates" }
 pub fn offer(lot: Lot) -> Text { "offer {lot.id} in {terms(lot)}" }
 pub fn reading(lot: Lot, measurement: Measurement) -> Text { "{measurement.name} {lot.id}" }

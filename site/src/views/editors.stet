@@ -5,11 +5,13 @@ import ../store
 import ./estimates_form { EstimatesForm }
 import ./lot_form { LotForm }
 import ./offer_form { OfferForm }
+import ./order_form { OrderForm }
 import ./rates_form { RatesForm }
 import ./reading_form { ReadingForm }
 
 // An editor holds just a lot's id, so it follows the lot if another tab changes or removes it.
 pub type Editor =
+  | order
   | estimates
   | rates
   | new_lot
@@ -54,6 +56,7 @@ pub view OpenEditor() {
   editor = @current else return
 
   match editor {
+    :order => <OrderForm/>
     :estimates => <EstimatesForm/>
     :rates => <RatesForm/>
     :new_lot => <LotForm lot={none}/>

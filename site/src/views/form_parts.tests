@@ -12,6 +12,7 @@ const entries = [
   Entry { button: "Rates", field: "Honduran lempiras", typed: "27.25" },
   Entry { button: "Offer to Las Nubes: none", field: "Your offer, GTQ", typed: "1975.25" },
   Entry { button: "Taste of Las Nubes: 83.00", field: "Cupping score", typed: "84.25" },
+  Entry { button: "Your order", field: "Bags needed", typed: "2000" },
 ]
 
 // What each of those is listed as.
@@ -22,6 +23,7 @@ const titles = [
   "Your rates",
   "Your offer to Las Nubes",
   "Taste of Las Nubes",
+  "Your order",
 ]
 
 fn begun(entry: Entry) -> BrowserTab {
@@ -231,6 +233,7 @@ test "no amount can be continued once its currency or terms have changed" {
     (an_offer, as_cherry),
     (Entry { ..price, field: "Freight, USD per kg" }, to_yen),
     (Entry { button: "Estimates", field: "A dear bag, USD", typed: "12" }, to_yen),
+    (Entry { button: "Your order", field: "Budget, USD", typed: "9500" }, to_yen),
   )
 
   tab = begun(entry)

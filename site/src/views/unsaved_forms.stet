@@ -11,6 +11,7 @@ data Form { editor: Editor, draft_name: Text, title: Text }
 fn forms() -> List<Form> {
   var all: List<Form> = [
     Form { editor: :new_lot, draft_name: draft_names.details(none), title: "A new lot" },
+    Form { editor: :order, draft_name: draft_names.order(), title: "Your order" },
     Form { editor: :estimates, draft_name: draft_names.estimates(), title: "Your estimates" },
     Form { editor: :rates, draft_name: draft_names.rates(), title: "Your rates" },
   ]

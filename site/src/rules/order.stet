@@ -1,0 +1,16 @@
+// What the roaster needs, and what she won't take.
+import time { Date }
+import ./lot { Count, Cup, Moisture }
+import ./money { Money }
+
+// It has no top, since an ordinary budget in rupiah is more than the highest price.
+pub type Budget = Money where it >= 0.01, "Enter a budget of 0.01 or more."
+
+// The budget is in her own currency.
+pub data Order {
+  bags: Count? = none,
+  budget: Budget? = none,
+  lowest_cup: Cup? = none,
+  highest_moisture: Moisture? = none,
+  last_arrival: Date? = none,
+} where budget is none or bags is not none, "A budget needs a number of bags."
