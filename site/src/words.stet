@@ -3,7 +3,7 @@ import unicode
 import ./rules/costing { Estimates }
 import ./rules/lot { Lot }
 import ./rules/money { Billionths, Currency, Money, billionths_per_cent }
-import ./rules/price { Terms }
+import ./rules/price { Terms, Unit }
 import ./rules/scales { full_marks }
 import ./rules/scoring { Weights }
 
@@ -20,9 +20,11 @@ pub fn name(lot: Lot, lots: [Lot]) -> Text {
 
 fn read_alike(a: Str, b: Str) -> Bool { unicode.name_key(a) == unicode.name_key(b) }
 
+pub fn amount(value: Money, currency: Currency) -> Text { total(value.units, currency) }
+
 // A whole amount is written without its cents, as a grower would say it.
-pub fn amount(value: Money, currency: Currency) -> Text {
-  written = cents(value.units, currency)
+pub fn total(in_cents: i128, currency: Currency) -> Text {
+  written = cents(in_cents, currency)
   written.strip_suffix(".00") else written
 }
 
@@ -35,7 +37,26 @@ pub fn bag(lot: Lot, estimates: Estimates) -> Text {
 }
 
 fn cents(count: i128, currency: Currency) -> Text {
-  "{currency.sign}{Int(count / 100).with_commas()}.{Int(count % 100).zero_pad(2)}"
+  "{currency.sign}{with_commas(count / 100)}.{Int(count % 100).zero_pad(2)}"
+}
+
+// A landed total can be too much for an Int.
+fn with_commas(number: i128) -> Text {
+  if Int.of(number) is some(small) { return small.with_commas() }
+  "{with_commas(number / 1000)},{Int(number % 1000).zero_pad(3)}"
+}
+
+pub fn quantity(count: Int, unit: Unit) -> Text {
+  ending = if count == 1 { "" } else { "s" }
+  noun: Text = match unit {
+    :kg | :lb => unit.label
+    :arroba_25_lb | :arroba_12_5_kg => "arroba{ending}"
+    :quintal_100_lb | :quintal_46_kg => "quintal{ending}"
+    :sack_60_kg | :sack_69_kg | :sack_70_kg => "sack{ending}"
+    :carga_125_kg => "carga{ending}"
+  }
+
+  "{count.with_commas()} {noun}"
 }
 
 pub fn terms(of: Terms) -> Text { "per {of.unit.label} of {of.stage.name}" }
@@ -53,6 +74,9 @@ pub fn score(weighted_sum: i128, weights: Weights) -> Text {
 
 expect amount(8400, :hnl) == "L8,400"
 expect amount(6.05, :usd) == "$6.05"
+expect total(44_000_000_000_000_000_007_005_09, :usd) == "$44,000,000,000,000,000,007,005.09"
+expect quantity(1, :carga_125_kg) == "1 carga"
+expect quantity(1200, :arroba_25_lb) == "1,200 arrobas"
 expect cost(5_995_000_000, :eur) == "€6.00"
 expect cost(5_994_999_999, :eur) == "€5.99"
 expect score(-3 * full_marks, Weights {}) == "−25.0"

@@ -30,8 +30,8 @@ pub data Journey {
   bag: Billionths,
 }
 
-const tenths_in_a_whole = 1000
-const grams_in_a_kg = 1000
+pub const tenths_in_a_whole = 1000
+pub const grams_in_a_kg = 1000
 
 pub fn Estimates.yield_of(self, lot: Lot) -> Yield {
   match lot.asking.terms.stage {
@@ -41,7 +41,7 @@ pub fn Estimates.yield_of(self, lot: Lot) -> Yield {
   }
 }
 
-fn Estimates.milling_of(self, lot: Lot) -> Cost {
+pub fn Estimates.milling_of(self, lot: Lot) -> Cost {
   match lot.asking.terms.stage {
     :cherry => @cherry_milling
     :parchment => @parchment_milling

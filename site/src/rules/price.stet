@@ -2,7 +2,7 @@
 import ./money { Amount, Billionths, Currency, Exchange, billionths_per_cent }
 
 // Masses are in micrograms, in which a pound is a whole number.
-const kilogram = 1_000_000_000
+pub const kilogram = 1_000_000_000
 const pound = 453_592_370
 
 // A quintal and an arroba weigh different amounts in different countries, so each says its weight.

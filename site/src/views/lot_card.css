@@ -1,7 +1,7 @@
 .lot {
   position: relative;
   display: grid;
-  grid-row: span 4;
+  grid-row: span 5;
   grid-template: subgrid / minmax(0, 1fr);
   margin-bottom: 0.65rem;
   overflow: hidden;

@@ -7,6 +7,7 @@ import ../store
 import ../words
 import ./editors
 import ./facts { Facts }
+import ./purchase_figures { PurchaseFigures }
 
 pub view LotCard(lot: Lot, place: Int) {
   name = store.name_of(lot)
@@ -23,6 +24,7 @@ pub view LotCard(lot: Lot, place: Int) {
     </header>
     <CeilingFigure lot={lot}/>
     <Bargaining lot={lot}/>
+    <div><PurchaseFigures lot={lot}/></div>
     <Facts lot={lot}/>
   </li>
 }
