@@ -49,6 +49,8 @@ pub fn order_2000_bags(tab: BrowserTab, budget: Str = "") {
   enter(tab, "Your order", [("Bags needed", "2000"), ("Budget, USD", budget)])
 }
 
+pub fn ruled_out(tab: BrowserTab) -> List<Text> { tab.texts(css(".lot:has(.reasons) h2")) }
+
 // On a tablet, with no scrolling. That's the figure and every line below it, down to "Sure to win".
 pub fn expect_four_ceilings_in_view(tab: BrowserTab) {
   tab.resize(1180, 820)

@@ -3,6 +3,7 @@ import time { Date }
 import ./costing { Estimates }
 import ./lot { Cup, Lot, Readings }
 import ./money { Amount }
+import ./order { Order }
 import ./price { Price, Terms }
 import ./scales { Scales }
 import ./scoring { Weights, Yardstick }
@@ -16,6 +17,8 @@ pub const plain = Yardstick {
   scales: Scales { cheap_bag: 5, dear_bag: 15, needed_by: april_1 },
   weights: Weights { taste: 4, cost: 2, moisture: 1, arrival: 1, fit: 2 },
 }
+
+pub fn ordering(order: Order) -> Yardstick { Yardstick { ..plain, order } }
 
 // A green lot with full marks for moisture, arrival and fit.
 pub fn lot_of(id: Int, dollars_per_kg: Amount, cup: Cup?) -> Lot {

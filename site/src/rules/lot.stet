@@ -32,13 +32,14 @@ pub data Readings {
 pub type FarmName = Text where not unicode.trim(it).is_empty(), "Enter the farm's name."
 
 // The two estimates take the place of her usual ones for this lot. Her offer is in the same terms
-// as the asking price.
+// as the asking price, and the grower's stock is counted in its unit. None means enough.
 pub data Lot {
   key id: Int = 0,
   farm: FarmName,
   grower: Text = "",
   coffee: Text = "",
   asking: Price,
+  stock: Count? = none,
   readings: Readings = Readings {},
   milling_yield: Yield? = none,
   freight: Cost? = none,

@@ -8,6 +8,7 @@ import ../words
 import ./editors
 import ./facts { Facts }
 import ./purchase_figures { PurchaseFigures }
+import ./reasons { Reasons }
 
 pub view LotCard(lot: Lot, place: Int) {
   name = store.name_of(lot)
@@ -22,7 +23,10 @@ pub view LotCard(lot: Lot, place: Int) {
       <p class="about">{words.details([lot.grower, lot.coffee])}</p>
       if lot.is_sample { <p class="sample">"Sample"</p> }
     </header>
-    <CeilingFigure lot={lot}/>
+    <div>
+      <CeilingFigure lot={lot}/>
+      <Reasons lot={lot}/>
+    </div>
     <Bargaining lot={lot}/>
     <div><PurchaseFigures lot={lot}/></div>
     <Facts lot={lot}/>

@@ -39,6 +39,15 @@ pub view LotForm(lot: Lot?) {
       </div>
       // A yield from cherry would be far too low for parchment, so a new stage clears it.
       <PriceFields price={edit @draft.asking} on.stage={@draft.milling_yield.set(none)}/>
+      <div class="fields">
+        <Field label="They have">
+          <input inputmode="numeric" aria-describedby="stock-hint" value={edit @draft.stock}/>
+        </Field>
+        <p id="stock-hint">
+          "Counted by the {@draft.asking.terms.unit.value()?.label else "unit that it's priced in"}. "
+          "Blank means enough."
+        </p>
+      </div>
       <fieldset class="fields">
         <legend>"What you know so far"</legend>
         for measurement in Measurement.all {

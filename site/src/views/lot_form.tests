@@ -1,4 +1,5 @@
 import test_tabs { BrowserTab, css, open_tab }
+import ../pages { enter }
 
 with test_tabs
 
@@ -95,4 +96,18 @@ test "a half-entered lot outlasts a reload" {
   expect tab.value("Farm") == "El Roble"
   tab.click("Save")
   expect tab.texts(css(".lot h2")).has("El Roble") and tab.is_visible("$5.34")
+}
+
+test "what they have is a whole count of the lot's unit, and any other is refused beside the field" {
+  (typed, message) = each(
+    ("0", "Enter a whole number from 1 to 1,000,000."),
+    ("2.5", "Enter a whole number."),
+    ("1000001", "Enter a whole number from 1 to 1,000,000."),
+  )
+
+  tab = open_tab("/")
+  enter(tab, "Edit Las Nubes", [("They have", typed)])
+  expect tab.is_visible("Counted by the 69 kg sack. Blank means enough.")
+  expect tab.texts(css("label:has(+ .field-error), .field-error")) == ["They have", message]
+  expect tab.stored(:unsent, "coffee-lots") is none
 }
