@@ -9,6 +9,7 @@ import ./rules/lot { Lot }
 import ./rules/money { Currency, Exchange }
 import ./rules/order { Order }
 import ./rules/ranking
+import ./rules/ruling { meets_order }
 import ./rules/samples
 import ./rules/scoring { Criterion, Yardstick }
 import ./rules/slip { Slip }
@@ -33,8 +34,9 @@ pub live is_unreadable = @trip.is_unreadable
 pub live yardstick = @trip.value.yardstick
 pub live shown = @trip.value.shown else @unsaved_slip.value
 
-// The best lot comes first.
+// The best lot comes first, and those that are ruled out come last.
 pub live lots = ranking.ranked(@yardstick, @trip.value.lots)
+pub live contenders = @lots.filter(lot => meets_order(@yardstick, lot))
 pub live is_mixed_with_samples = samples.are_mixed(@trip.value.lots)
 pub live doubt = doubt_about(@trip.value)
 

@@ -1,5 +1,6 @@
 // Puts lots in order, and says what it takes to come first.
 import ./lot { Lot }
+import ./ruling { meets_order }
 import ./scoring { Outlook, Yardstick }
 
 // A tie goes to the lot that was added first, so the order of two lots depends on those two alone.
@@ -7,7 +8,12 @@ pub spec fn outranks(score: i128, id: Int, rival_score: i128, rival_id: Int) -> 
   score > rival_score or (score == rival_score and id < rival_id)
 }
 
+// The lots that are ruled out stand last, by score.
 spec fn is_ahead(yardstick: Yardstick, lot: Lot, rival: Lot) -> Bool {
+  if meets_order(yardstick, lot) != meets_order(yardstick, rival) {
+    return meets_order(yardstick, lot)
+  }
+
   outranks(yardstick.score(lot, :middle), lot.id, yardstick.score(rival, :middle), rival.id)
 }
 
@@ -31,7 +37,7 @@ pub fn ranked(yardstick: Yardstick, lots: [Lot]) -> List<Lot> {
     every earlier in 0..later { not is_ahead(yardstick, result[later], result[earlier]) }
   }
 
-  lots.sorted_by(lot => (-yardstick.score(lot, :middle), lot.id))
+  lots.sorted_by(lot => (not meets_order(yardstick, lot), -yardstick.score(lot, :middle), lot.id))
 }
 
 // Take any two sets of lots. If `a` stands before `b` in one, it does in the other too.

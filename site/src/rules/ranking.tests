@@ -1,4 +1,5 @@
-import ./fixtures { lot_of, plain }
+import ./fixtures { lot_of, ordering, plain }
+import ./order { Order }
 
 fn order(lots: [Lot]) -> List<Int> { ranked(plain, lots).map(lot => lot.id) }
 
@@ -16,4 +17,9 @@ test "an absurd lot, which would stretch a relative scale, leaves the others in 
   (cheap, tasty) = (lot_of(1, 6, 84), lot_of(2, 12, 86))
   expect order([tasty, cheap]) == [1, 2]
   expect order([tasty, lot_of(3, 90_000, 85), cheap]) == [1, 2, 3]
+}
+
+test "the lots that are ruled out stand last, by score" {
+  lots = [lot_of(1, 11, 88), lot_of(2, 10, 80), lot_of(3, 11, 90), lot_of(4, 10, 81)]
+  expect ranked(ordering(Order { bags: 1, budget: 10 }), lots).map(lot => lot.id) == [4, 2, 3, 1]
 }

@@ -1,7 +1,6 @@
 // The roaster's own screen.
 import icons { Icon }
 import widgets/toasts
-import ../rules/lot { Lot }
 import ../store
 import ./advice { Advice }
 import ./editors { OpenEditor }
@@ -21,7 +20,7 @@ pub view Comparison() {
       </p>
     }
     <UnsavedForms/>
-    if store.lots.first() is some(first) { <Lots first={first}/> } else { <NoLots/> }
+    if store.lots.is_empty() { <NoLots/> } else { <Lots/> }
     <OpenEditor/>
     <toasts.ToastList/>
   </main>
@@ -42,14 +41,14 @@ view Toolbar() {
   </header>
 }
 
-view Lots(first: Lot) {
+view Lots() {
   if store.is_mixed_with_samples {
     <p class="alert warning" role="alert">"Made-up sample lots are counting against yours."</p>
   }
   <div class="summary">
     <div>
-      <Verdict first={first} second={store.lots.get(1)}/>
-      if store.lots.size > 1 { <Advice first={first}/> }
+      <Verdict/>
+      if store.contenders is [first, _, ..] { <Advice first={first}/> }
     </div>
     <ScoreChart/>
   </div>

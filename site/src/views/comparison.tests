@@ -2,6 +2,7 @@ import test_tabs { BrowserTab, css, open_tab, wait }
 import unicode
 import ../pages { add_green_lot, open_with, saved_trip }
 import ../rules/fixtures { lot_of }
+import ../rules/lot { Lot }
 
 with test_tabs
 

@@ -13,7 +13,7 @@ import ./reasons { Reasons }
 pub view LotCard(lot: Lot, place: Int) {
   name = store.name_of(lot)
 
-  <li class="lot" class.first={place == 1}>
+  <li class="lot" class.first={store.contenders.first()?.id == lot.id}>
     <header>
       <span class="place">"{place}"</span>
       <h2>{name}</h2>

@@ -37,8 +37,12 @@ figure {
   translate: -50%;
 }
 
-.score-line:first-child { color: var(--leaf); font-weight: 700 }
+.score-line:first-child:not(.out) { color: var(--leaf); font-weight: 700 }
 .ends { font-weight: 400 }
+
+/* A second line spills into the gaps, so that no row grows and pushes the ceilings down. */
+.remarks { display: grid; margin-block: -0.3rem; line-height: 1.05 }
+.mark { color: var(--cherry); font-size: 0.9rem; font-weight: 700 }
 
 figcaption { display: flex; grid-column: 2; justify-content: space-between; gap: 0.4rem }
 .limit { white-space: nowrap }

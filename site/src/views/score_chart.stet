@@ -1,5 +1,6 @@
 // Every lot's score on one line, so that it's plain where their ranges overlap.
 import ../rules/lot { Lot }
+import ../rules/ruling { meets_order }
 import ../rules/scoring { Outlook }
 import ../store
 import ../words
@@ -56,8 +57,9 @@ view ScoreLine(lot: Lot, axis: Axis) {
 
   from = axis.percent(points_of(lot, :worst))
   to = axis.percent(points_of(lot, :best))
+  is_out = not meets_order(store.yardstick, lot)
 
-  <div class="score-line">
+  <div class="score-line" class.out={is_out}>
     <span class="farm">{store.name_of(lot)}</span>
     <span class="track">
       if from < to {
@@ -66,8 +68,11 @@ view ScoreLine(lot: Lot, axis: Axis) {
       <i class="dot" style.left="{axis.percent(points_of(lot, :middle))}%"></i>
     </span>
     <b class="score">{written(:middle)}</b>
-    if from < to {
-      <span class="ends">"{written(:worst)} to {written(:best)}"</span>
-    }
+    <div class="remarks">
+      if from < to {
+        <span class="ends">"{written(:worst)} to {written(:best)}"</span>
+      }
+      if is_out { <span class="mark">"Ruled out"</span> }
+    </div>
   </div>
 }

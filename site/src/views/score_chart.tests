@@ -1,5 +1,5 @@
 import test_tabs { css, open_tab }
-import ../pages { expect_four_ceilings_in_view, open_with }
+import ../pages { expect_four_ceilings_in_view, open_with, order_2000_bags }
 import ../rules/fixtures { lot_of }
 import ../rules/money { Money }
 
@@ -64,4 +64,14 @@ test "with more, the chart has the leaders and says how many others, and one tap
     == List.filled_by(count, i => (70.0 + 0.2 * F64(i)).to_fixed(1))
   tab.click("Show only the first 5")
   expect tab.texts(css(".farm")) == cards[..5]
+}
+
+test "a lot that's ruled out stands last and is marked, with the score that it had" {
+  tab = open_tab("/")
+  order_2000_bags(tab, budget: "9500")
+  expect tab.texts(css(".farm")) == ["La Esperanza", "Los Pinos", "Las Nubes", "El Mirador"]
+  expect tab.texts(css(".lot h2")) == tab.texts(css(".farm"))
+  expect tab.texts(css(".score")) == ["69.1", "65.5", "50.2", "67.7"]
+  expect tab.texts(css(".ends")) == ["65.0 to 73.3", "48.8 to 82.2", "41.9 to 58.5"]
+  expect tab.texts(css(".out .farm, .mark")) == ["El Mirador", "Ruled out"]
 }

@@ -3,17 +3,29 @@ import ../rules/lot { Lot }
 import ../store
 import ../words
 
-pub view Verdict(first: Lot, second: Lot?) {
-  bag = words.bag(first, store.yardstick.estimates)
-
+pub view Verdict() {
   <div class="verdict" role="status">
-    <h2>"{store.name_of(first)} comes first"</h2>
-    if second is some(rival) {
-      <p>"{bag} a bag, and {lead(first, rival)}."</p>
+    if store.contenders.first() is some(first) {
+      <h2>"{store.name_of(first)} comes first"</h2>
+      <p>{grounds(first)}</p>
     } else {
-      <p>"{bag} a bag. Add another lot to find its ceiling."</p>
+      <h2>"No lot meets your order"</h2>
+      <p>"Each card says why."</p>
     }
   </div>
+}
+
+fn grounds(first: Lot) -> Text {
+  bag = words.bag(first, store.yardstick.estimates)
+  if store.contenders.get(1) is some(rival) {
+    "{bag} a bag, and {lead(first, rival)}."
+  } else if store.lots.size > 1 {
+    "{bag} a bag, and no other lot meets your order."
+  } else if store.yardstick.order.budget is not none {
+    "{bag} a bag, and within your budget."
+  } else {
+    "{bag} a bag. Add another lot to find its ceiling."
+  }
 }
 
 fn lead(first: Lot, second: Lot) -> Text {
