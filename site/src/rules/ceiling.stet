@@ -1,18 +1,21 @@
-// The most that the roaster could pay for a lot before another wins.
+// The most that the roaster could pay for a lot before another wins, or it's over her budget.
 import ./lot { Lot }
 import ./money { Amount, Money, max_amount }
+import ./purchase { purchase_of }
 import ./ranking { comes_first, score_to_win }
+import ./ruling { is_within_budget, meets_all_but_budget, score_within_limits, stays_in }
 import ./scoring { Outlook, Yardstick }
 
-// A lot wins at any price if it has no rival, or if it's ahead and cost has no weight. Otherwise
-// it has a ceiling, though that may be off the scale of the prices that can be entered.
-pub type Ceiling = up_to(Amount) | off_the_scale | any_price | no_price
+// With no budget, a lot wins at any price if it has no rival, or if it's ahead and cost has no
+// weight. Otherwise it has a ceiling, though that may be off the scale of the prices that can be
+// entered. One that's ruled out for more than its price has none.
+pub type Ceiling = up_to(Amount) | off_the_scale | any_price | no_price | ruled_out
 
 pub fn Ceiling.allows(self, amount: Amount) -> Bool {
   match self {
     :up_to(most) => amount <= most
     :off_the_scale | :any_price => true
-    :no_price => false
+    :no_price | :ruled_out => false
   }
 }
 
@@ -23,14 +26,42 @@ pub fn ceiling_of(yardstick: Yardstick, lots: [Lot], lot: Lot, outlook: Outlook)
     result.allows(amount) == comes_first(yardstick, lots, lot.priced_at(amount), outlook)
   }
 
+  // No price that it allows takes her over budget.
+  claim every amount: Amount {
+    if result.allows(amount) and yardstick.order.budget is some(budget) {
+      yardstick.order.bags is some(bags)
+        and purchase_of(yardstick.estimates, lot.priced_at(amount), bags).landed <= budget.units
+    }
+  }
+
+  claim (result == :ruled_out) == not meets_all_but_budget(yardstick, lot)
+
   // She's only told that price is no object if it really can't lose the lot its place.
   claim (result == :any_price)
     == (comes_first(yardstick, lots, lot, outlook)
-      and (yardstick.weights.cost == 0 or every rival in lots { rival.id == lot.id }))
+      and yardstick.order.budget is none
+      and (yardstick.weights.cost == 0 or every rival in lots {
+        rival.id == lot.id or not stays_in(yardstick, rival, outlook.opposite)
+      }))
 
-  if lots.all(rival => rival.id == lot.id) { return :any_price }
+  if not meets_all_but_budget(yardstick, lot) { return :ruled_out }
   needed = score_to_win(yardstick, lots, lot.id, outlook.opposite)
-  highest_price_scoring(yardstick, lot, outlook, needed)
+  most = highest_price_scoring(yardstick, lot, outlook, needed) else return :no_price
+  if most < max_amount { return :up_to(most) }
+
+  has_rival = lots.any(rival => rival.id != lot.id and stays_in(yardstick, rival, outlook.opposite))
+  does_price_count =
+    yardstick.order.budget is not none or (has_rival and yardstick.weights.cost > 0)
+  if does_price_count { :off_the_scale } else { :any_price }
+}
+
+// Whether a cent more than its ceiling would take the lot over her budget.
+pub fn Ceiling.is_set_by_budget(self, yardstick: Yardstick, lot: Lot) -> Bool {
+  match self {
+    :up_to(most) => not is_within_budget(yardstick, lot.priced_at(most + 0.01))
+    :no_price => not is_within_budget(yardstick, lot.priced_at(0.01))
+    :off_the_scale | :any_price | :ruled_out => false
+  }
 }
 
 // Whether the lot comes first at this price, and wouldn't at a cent more.
@@ -47,16 +78,19 @@ pub fn gives_ceiling_away(yardstick: Yardstick, lots: [Lot], lot: Lot, offer: Am
   offer != lot.asking.amount and ceiling_of(yardstick, lots, lot, :middle) == :up_to(offer)
 }
 
+fn stays_in_and_scores(yardstick: Yardstick, lot: Lot, outlook: Outlook, needed: i128) -> Bool {
+  stays_in(yardstick, lot, outlook) and score_within_limits(yardstick, lot, outlook) >= needed
+}
+
 fn highest_price_scoring(
   yardstick: Yardstick,
   lot: Lot,
   outlook: Outlook,
   needed: i128,
-) -> Ceiling {
-  claim (result == :any_price)
-    == (yardstick.weights.cost == 0 and yardstick.score(lot, outlook) >= needed)
+) -> Amount? {
   claim every amount: Amount {
-    result.allows(amount) == (yardstick.score(lot.priced_at(amount), outlook) >= needed)
+    (result is some(most) and amount <= most)
+      == stays_in_and_scores(yardstick, lot.priced_at(amount), outlook, needed)
   }
 
   // These are in hundredths, and start just outside the prices that can be asked.
@@ -64,25 +98,27 @@ fn highest_price_scoring(
   while too_dear - enough > 1 {
     invariant 0 <= enough < too_dear <= max_amount.units + 1
     invariant every amount: Amount {
-      if amount.units <= enough { yardstick.score(lot.priced_at(amount), outlook) >= needed }
+      if amount.units <= enough {
+        stays_in_and_scores(yardstick, lot.priced_at(amount), outlook, needed)
+      }
     }
 
     invariant every amount: Amount {
-      if amount.units >= too_dear { yardstick.score(lot.priced_at(amount), outlook) < needed }
+      if amount.units >= too_dear {
+        not stays_in_and_scores(yardstick, lot.priced_at(amount), outlook, needed)
+      }
     }
 
     tried: Amount = Money.units((enough + too_dear) / 2)
-    proof prices_fall_on_either_side(yardstick, lot, tried, outlook)
-    if yardstick.score(lot.priced_at(tried), outlook) >= needed {
+    proof prices_fall_on_either_side(yardstick, lot, tried, outlook, needed)
+    if stays_in_and_scores(yardstick, lot.priced_at(tried), outlook, needed) {
       enough = tried.units
     } else {
       too_dear = tried.units
     }
   }
 
-  if enough == 0 { return :no_price }
-  if enough < max_amount.units { return :up_to(Money.units(enough)) }
-  if yardstick.weights.cost == 0 { :any_price } else { :off_the_scale }
+  Amount.of(Money.units(enough))
 }
 
 proof fn prices_fall_on_either_side(
@@ -90,16 +126,21 @@ proof fn prices_fall_on_either_side(
   lot: Lot,
   tried: Amount,
   outlook: Outlook,
+  needed: i128,
 ) {
-  spec score = yardstick.score(lot.priced_at(tried), outlook)
+  spec is_enough = stays_in_and_scores(yardstick, lot.priced_at(tried), outlook, needed)
   claim every amount: Amount {
-    if amount <= tried { yardstick.score(lot.priced_at(amount), outlook) >= score }
+    if amount <= tried and is_enough {
+      stays_in_and_scores(yardstick, lot.priced_at(amount), outlook, needed)
+    }
   } by {
     scoring.asking_more_never_helps(yardstick, lot, amount, tried, outlook)
   }
 
   claim every amount: Amount {
-    if amount >= tried { yardstick.score(lot.priced_at(amount), outlook) <= score }
+    if amount >= tried and not is_enough {
+      not stays_in_and_scores(yardstick, lot.priced_at(amount), outlook, needed)
+    }
   } by {
     scoring.asking_more_never_helps(yardstick, lot, tried, amount, outlook)
   }

@@ -1,4 +1,5 @@
-import ./fixtures { lot_of, plain }
+import ./fixtures { lot_of, ordering, plain }
+import ./order { Order }
 import ./price { Price, Terms }
 import ./scoring { Weights }
 
@@ -47,4 +48,28 @@ test "the sure ceiling assumes the worst of the lot and the best of its rivals" 
   lots = [lot_of(1, 20, none), lot_of(2, 20, 84)]
   expect ceilings(lots) == [:up_to(22), :up_to(17.99)]
   expect ceilings(lots, outlook: :worst) == [:up_to(12), :up_to(7.99)]
+}
+
+test "a budget that even the highest price is within still isn't called any price" {
+  lots = [lot_of(1, 10, 85)]
+  expect ceilings(lots, yardstick: ordering(Order { bags: 1, budget: max_amount }))
+    == [:off_the_scale]
+}
+
+test "a rival that's ruled out is no rival" {
+  lots = [lot_of(1, 10, 85), lot_of(2, 1, 83)]
+  expect ceilings(lots, yardstick: ordering(Order { lowest_cup: 84 })) == [:any_price, :ruled_out]
+}
+
+test "a sure ceiling only allows for the moisture that a rival could have within her limit" {
+  // Ten points for moisture are worth 50 cents, and the first lot gets none.
+  var dry = lot_of(1, 10, 85), untested = lot_of(2, 10, 85)
+  dry.readings.moisture = 8
+  untested.readings.moisture = none
+  limits: List<lot.Moisture> = [12, 9.5, 8.5]
+  sure = limits.map(it => ceilings([dry, untested], outlook: :worst, yardstick: ordering(Order {
+    highest_moisture: it,
+  })))
+
+  expect sure == [[:up_to(5), :no_price], [:up_to(6.25), :no_price], [:up_to(7.50), :no_price]]
 }

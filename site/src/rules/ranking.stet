@@ -1,6 +1,6 @@
 // Puts lots in order, and says what it takes to come first.
 import ./lot { Lot }
-import ./ruling { meets_order }
+import ./ruling { meets_order, score_within_limits, stays_in }
 import ./scoring { Outlook, Yardstick }
 
 // A tie goes to the lot that was added first, so the order of two lots depends on those two alone.
@@ -17,15 +17,16 @@ spec fn is_ahead(yardstick: Yardstick, lot: Lot, rival: Lot) -> Bool {
   outranks(yardstick.score(lot, :middle), lot.id, yardstick.score(rival, :middle), rival.id)
 }
 
-// Whether `lot` is ahead of all the others, if its missing measurements turn out as `outlook` says
-// and theirs turn out the opposite way.
+// Whether `lot` meets her order and is ahead of all the others that do, if its missing measurements
+// turn out as `outlook` says and theirs turn out the opposite way.
 pub spec fn comes_first(yardstick: Yardstick, lots: [Lot], lot: Lot, outlook: Outlook) -> Bool {
-  every rival in lots {
+  stays_in(yardstick, lot, outlook) and every rival in lots {
     rival.id == lot.id
+      or not stays_in(yardstick, rival, outlook.opposite)
       or outranks(
-        yardstick.score(lot, outlook),
+        score_within_limits(yardstick, lot, outlook),
         lot.id,
-        yardstick.score(rival, outlook.opposite),
+        score_within_limits(yardstick, rival, outlook.opposite),
         rival.id,
       )
   }
@@ -69,22 +70,25 @@ pub spec fn have_distinct_ids(lots: [Lot]) -> Bool {
 // Ceilings and advice are stated in terms of `comes_first`, and this ties that to the order.
 pub proof fn the_first_is_ranked_first(yardstick: Yardstick, lots: [Lot], lot: Lot) {
   require have_distinct_ids(lots) and lots.has(lot)
-  claim comes_first(yardstick, lots, lot, :middle) == (ranked(yardstick, lots)[0].id == lot.id)
+  claim comes_first(yardstick, lots, lot, :middle)
+    == (meets_order(yardstick, lot) and ranked(yardstick, lots)[0].id == lot.id)
 }
 
-// The least score with which the lot that has this id is ahead of all its rivals.
+// The least score with which the lot that has this id is ahead of all its rivals that stay in.
 pub fn score_to_win(yardstick: Yardstick, lots: [Lot], id: Int, rivals_outlook: Outlook) -> i128 {
   claim every score: i128 {
     (score >= result) == every rival in lots {
-      rival.id == id or outranks(score, id, yardstick.score(rival, rivals_outlook), rival.id)
+      rival.id == id
+        or not stays_in(yardstick, rival, rivals_outlook)
+        or outranks(score, id, score_within_limits(yardstick, rival, rivals_outlook), rival.id)
     }
   }
 
   var needed = i128.min_value()
   for rival in lots {
-    if rival.id == id { continue }
+    if rival.id == id or not stays_in(yardstick, rival, rivals_outlook) { continue }
     tie_break = if rival.id < id { 1 } else { 0 }
-    needed = max(needed, yardstick.score(rival, rivals_outlook) + tie_break)
+    needed = max(needed, score_within_limits(yardstick, rival, rivals_outlook) + tie_break)
   }
 
   needed

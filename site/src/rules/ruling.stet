@@ -3,7 +3,8 @@ import time { Date }
 import ./lot { Count, Cup, Lot, Moisture }
 import ./order { Budget }
 import ./purchase { Quantity, purchase_of, quantity_for }
-import ./scoring { Yardstick }
+import ./scales { Points, driest_ideal, full_marks, moisture_points }
+import ./scoring { Outlook, Yardstick }
 
 pub type Reason =
   | too_little(stock: Count, needed: Quantity)
@@ -62,4 +63,27 @@ pub fn reasons_against(yardstick: Yardstick, lot: Lot) -> List<Reason> {
   }
 
   reasons
+}
+
+// Whether the lot meets her order, if its missing measurements turn out as `outlook` says.
+pub fn stays_in(yardstick: Yardstick, lot: Lot, outlook: Outlook) -> Bool {
+  meets_order(yardstick, lot)
+    and not (outlook == :worst and yardstick.order.could_refuse_any(lot.readings))
+}
+
+// The score that a lot competes with, if it stays in. That's just its score, unless her limit is
+// drier than the ideal. Then the top of its range takes a moisture that would rule it out.
+pub fn score_within_limits(yardstick: Yardstick, lot: Lot, outlook: Outlook) -> i128 {
+  score = yardstick.score(lot, outlook)
+  if outlook != :best or lot.readings.moisture is not none { return score }
+  score - yardstick.weights.moisture * (full_marks - most_for_moisture(yardstick))
+}
+
+// The lot can always keep its half marks, by not being measured.
+fn most_for_moisture(yardstick: Yardstick) -> Points {
+  max(moisture_points(best_moisture(yardstick)), Outlook.middle.assumed)
+}
+
+pub fn best_moisture(yardstick: Yardstick) -> Moisture {
+  min(driest_ideal, yardstick.order.highest_moisture else driest_ideal)
 }

@@ -68,7 +68,8 @@ header button {
 }
 
 .asking { margin-top: 0.5rem }
-.asking, .sure, .terms { font-size: 0.9rem }
+.asking, .capped, .sure, .terms { font-size: 0.9rem }
+.capped { font-weight: 700 }
 .asking strong { display: inline-block; color: var(--cherry) }
 .first :is(.asking strong, .most b) { color: var(--leaf) }
 

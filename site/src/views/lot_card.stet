@@ -38,6 +38,7 @@ view CeilingFigure(lot: Lot) {
   live sure = ceiling_of(store.yardstick, store.lots, lot, :worst)
 
   currency = lot.asking.terms.currency
+  terms = words.terms(lot.asking.terms)
 
   <div class="ceiling">
     match @likely {
@@ -45,11 +46,14 @@ view CeilingFigure(lot: Lot) {
       :off_the_scale => <ComesFirst how="even at" price={words.amount(max_amount, currency)}/>
       :any_price => <ComesFirst how="at" price="any price"/>
       :no_price => <ComesFirst how="at" price="no price"/>
+      :ruled_out => <p class="most">"No ceiling"</p>
     }
-    <p class="terms">{words.terms(lot.asking.terms)}</p>
+    if @likely != :ruled_out { <p class="terms">{terms}</p> }
+    if @likely.is_set_by_budget(store.yardstick, lot) { <p class="capped">"Set by your budget"</p> }
     <p class="asking">
       "Asks {words.amount(lot.asking.amount, currency)}"
       if @likely is :up_to(most) { " · " <strong>{room(lot, most)}</strong> }
+      if @likely == :ruled_out { " {terms}" }
     </p>
     if @sure is :up_to(safe) and @sure != @likely {
       <p class="sure">"Sure to win up to {words.amount(safe, currency)}"</p>
