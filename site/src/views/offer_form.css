@@ -1,5 +1,6 @@
-/* There's always room for two lines, so the buttons don't move as she types. */
+/* There's always room for every line, so the buttons don't move as she types. */
 .preview { min-height: 2lh; font-weight: 700 }
+.with-total { min-height: 3lh }
 
 .agreed { align-items: center; min-height: var(--thumb) }
 

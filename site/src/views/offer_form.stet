@@ -7,6 +7,8 @@ import form_state
 import ../rules/ceiling { ceiling_of, gives_ceiling_away }
 import ../rules/lot { Lot }
 import ../rules/money { Amount }
+import ../rules/purchase { purchase_of }
+import ../rules/ruling { meets_order }
 import ../store
 import ../words
 import ./draft_names
@@ -41,8 +43,11 @@ pub view OfferForm(lot: Lot) {
       <Field label="Your offer, {terms.currency.code}">
         <input inputmode="decimal" value={edit @draft.offer}/>
       </Field>
-      <p class="preview" role="status">
-        if @draft.offer.value() is some(amount) { {preview(lot, amount)} }
+      <p class="preview" class.with-total={store.yardstick.order.bags is not none} role="status">
+        if @draft.offer.value() is some(amount) {
+          {preview(lot, amount)}
+          if landed_total(lot, amount) is some(total) { " Your order lands at {total}." }
+        }
       </p>
       <label class="agreed">
         <input type="checkbox" checked={edit @is_agreed} disabled={@draft.offer.value() is none}/>
@@ -60,7 +65,15 @@ fn preview(lot: Lot, amount: Amount) -> Text {
     "That's {bag} a bag. It's exactly your ceiling, so change it to show the grower."
   } else if most.allows(amount) {
     "That's {bag} a bag, and the lot would come first."
-  } else {
+  } else if meets_order(store.yardstick, lot.priced_at(amount)) {
     "That's {bag} a bag, and another lot would win."
+  } else {
+    "That's {bag} a bag, and the lot would be ruled out."
   }
+}
+
+fn landed_total(lot: Lot, amount: Amount) -> Text? {
+  estimates = store.yardstick.estimates
+  bought = purchase_of(estimates, lot.priced_at(amount), try store.yardstick.order.bags)
+  words.total(bought.landed, estimates.exchange.home)
 }

@@ -1,5 +1,5 @@
 import test_tabs { css, open_tab }
-import ../pages { open_with, saved_trip }
+import ../pages { enter, open_with, order_2000_bags, saved_trip }
 import ../rules/fixtures { lot_of, plain }
 
 with test_tabs
@@ -113,4 +113,40 @@ test "the box to tick is a small square, in a label that's as big as a thumb" {
   box = tab.bounding_box(css(".agreed input"))
   expect box.width.round() == box.height.round() and 24.0 <= box.width <= 32.0
   expect tab.bounding_box(css(".agreed")).height.round() >= 48.0
+}
+
+test "she's told what her order lands at, and whether the lot would be ruled out" {
+  tab = open_tab("/")
+  order_2000_bags(tab, budget: "9500")
+  tab.click("Offer to La Esperanza: none")
+  for (offer, told, total) in [
+    ("560", "That's $6.37 a bag, and the lot would be ruled out.", "$9,568.52"),
+    (
+      "554.92",
+      "That's $6.34 a bag. It's exactly your ceiling, so change it to show the grower.",
+      "$9,499.91",
+    ),
+    ("500", "That's $5.97 a bag, and the lot would come first.", "$8,758.13"),
+  ] {
+    tab.type("Your offer, GTQ", offer)
+    expect tab.texts(css(".preview")) == ["{told} Your order lands at {total}."]
+  }
+}
+
+test "a lower offer can get a lot within her budget, but can't make up for having too little" {
+  (stock, told) = each(("1764", "would come first"), ("1763", "would be ruled out"))
+  tab = open_tab("/")
+  order_2000_bags(tab, budget: "9500")
+  enter(tab, "Edit El Mirador", [("They have", stock)])
+  tab.click("Offer to El Mirador: none")
+  tab.type("Your offer, USD", "4")
+  expect tab.has_text(css(".preview"), told)
+}
+
+test "an offer at a ceiling that the budget sets is held back" {
+  tab = open_tab("/")
+  order_2000_bags(tab, budget: "9500")
+  enter(tab, "Offer to La Esperanza: none", [("Your offer, GTQ", "554.92")])
+  tab.click("Show grower at La Esperanza")
+  expect tab.texts(css(".amount")) == [] and tab.has_text(css(".preview"), "exactly your ceiling")
 }
