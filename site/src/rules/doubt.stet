@@ -4,6 +4,7 @@ import ./gaps { Gap, deciding_gaps, is_measured_further, prospect_of, takes }
 import ./lot { Lot, Readings }
 import ./money { Amount }
 import ./ranking { comes_first, have_distinct_ids, ranked }
+import ./ruling { best_moisture, meets_order }
 import ./scoring { Yardstick }
 import ./target { Measurement }
 import ./trip { Trip }
@@ -47,8 +48,11 @@ fn rivals_in_the_running(yardstick: Yardstick, lots: [Lot]) -> List<Lot> {
   )
 }
 
-// The id of the lot that the page puts first.
-spec fn winner(yardstick: Yardstick, lots: [Lot]) -> Int? { ranked(yardstick, lots).first()?.id }
+// The id of the lot that the page puts first, unless they're all ruled out.
+spec fn winner(yardstick: Yardstick, lots: [Lot]) -> Int? {
+  first = try ranked(yardstick, lots).first()
+  if meets_order(yardstick, first) { first.id } else { none }
+}
 
 // Whether `later` is the same lots, with any number of their missing measurements taken.
 spec fn is_an_outcome(later: [Lot], lots: [Lot]) -> Bool {
@@ -122,13 +126,12 @@ pub proof fn a_named_rival_could_win(trip: Trip, rival: Lot) {
   require trip.yardstick.scales.ends_on_the_calendar()
   require doubt_about(trip) is :only_together(rivals) and rivals.has(rival)
 
-  spec scales = trip.yardstick.scales
-  spec at_their_worst = trip.lots.map(lot => filled_in(lot, gaps.worst_readings(scales)))
+  spec at_their_worst = trip.lots.map(lot => filled_in(lot, gaps.worst_readings()))
   claim trip.lots.has(rival) and winner(trip.yardstick, trip.lots) != rival.id
   claim comes_first(
     trip.yardstick,
     at_their_worst,
-    filled_in(rival, gaps.best_readings(scales)),
+    filled_in(rival, kindest_readings(trip.yardstick)),
     :middle,
   )
 
@@ -140,17 +143,23 @@ pub proof fn a_named_rival_could_win(trip: Trip, rival: Lot) {
   prove comes_first(trip.yardstick, trip.lots, rival, :best)
   both_ends_can_be_reached(trip.yardstick, rival)
   prove every lot in trip.lots {
-    trip.yardstick.score(filled_in(lot, gaps.worst_readings(scales)), :middle)
+    trip.yardstick.score(filled_in(lot, gaps.worst_readings()), :middle)
       == trip.yardstick.score(lot, :worst)
   }
 }
 
 proof fn both_ends_can_be_reached(yardstick: Yardstick, lot: Lot) {
   require yardstick.scales.ends_on_the_calendar()
-  claim yardstick.score(filled_in(lot, gaps.best_readings(yardstick.scales)), :middle)
+  claim yardstick.score(filled_in(lot, kindest_readings(yardstick)), :middle)
     == yardstick.score(lot, :best)
-  claim yardstick.score(filled_in(lot, gaps.worst_readings(yardstick.scales)), :middle)
+  claim yardstick.score(filled_in(lot, gaps.worst_readings()), :middle)
     == yardstick.score(lot, :worst)
+}
+
+// Below 9%, a lot does better to keep the half marks of not being measured.
+spec fn kindest_readings(yardstick: Yardstick) -> Readings {
+  best = gaps.best_readings(yardstick)
+  if best_moisture(yardstick) < 9 { Readings { ..best, moisture: none } } else { best }
 }
 
 spec fn filled_in(lot: Lot, from: Readings) -> Lot {

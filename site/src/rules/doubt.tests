@@ -1,7 +1,8 @@
-import ./fixtures { lot_of, plain }
+import ./fixtures { lot_of, ordering, plain }
+import ./order { Order }
 
-fn doubt_with(lots: [Lot]) -> Doubt {
-  var trip = Trip(plain)
+fn doubt_with(lots: [Lot], yardstick: Yardstick = plain) -> Doubt {
+  var trip = Trip(yardstick)
   for lot in lots { trip.add(lot) }
 
   doubt_about(trip)
@@ -32,4 +33,10 @@ test "the best rival is named first" {
   dearer = only_cupped(1).priced_at(11)
   expect doubt_with([dearer, only_cupped(2), lot_of(3, 10, 88)])
     == :only_together([only_cupped(2), dearer])
+}
+
+test "a rival that's ruled out isn't named, and doesn't keep another from being named" {
+  (worse, better) = (lot_of(2, 10, 81), Lot { ..lot_of(3, 10, 82), stock: 1 })
+  expect doubt_with([only_cupped(1), worse, better], yardstick: ordering(Order { bags: 2 }))
+    == :only_together([worse])
 }

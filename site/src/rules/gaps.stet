@@ -1,9 +1,10 @@
 // Which missing measurements could change the roaster's choice.
-import ./lot { Lot, Readings }
+import ./lot { Lot, Readings, max_moisture, min_cup }
 import ./ranking { comes_first, have_distinct_ids, score_to_win }
-import ./scales { Points, Scales, full_marks, last_day }
+import ./ruling { best_moisture, meets_order, score_within_limits, stays_in }
+import ./scales { Points, full_marks, last_day }
 import ./scoring { Outlook, Yardstick, fills_in }
-import ./target { Measurement, Target, is_met, target_for }
+import ./target { Measurement, Target, is_met, limit_on, target_for }
 
 // What could become of a lot, once everything about every lot has been measured.
 pub type Prospect = sure_to_win | in_the_running | out_of_the_running
@@ -14,17 +15,26 @@ pub fn prospect_of(yardstick: Yardstick, lots: [Lot], lot: Lot) -> Prospect {
     (result == :in_the_running) == comes_first(yardstick, lots, lot, :best)
   }
 
-  if yardstick.score(lot, :worst) >= score_to_win(yardstick, lots, lot.id, :best) {
+  if is_in_front(yardstick, lots, lot, :worst) {
     :sure_to_win
-  } else if yardstick.score(lot, :best) >= score_to_win(yardstick, lots, lot.id, :worst) {
+  } else if is_in_front(yardstick, lots, lot, :best) {
     :in_the_running
   } else {
     :out_of_the_running
   }
 }
 
+fn is_in_front(yardstick: Yardstick, lots: [Lot], lot: Lot, outlook: Outlook) -> Bool {
+  claim result == comes_first(yardstick, lots, lot, outlook)
+
+  stays_in(yardstick, lot, outlook)
+    and score_within_limits(yardstick, lot, outlook)
+      >= score_to_win(yardstick, lots, lot.id, outlook.opposite)
+}
+
 // A missing measurement that could change the choice by itself. The lot comes first if the reading
-// meets `target`, and not otherwise. `upset` is how much of the scale would change the choice.
+// meets `target`, and not otherwise. `upset` is how much of the scale would change the choice,
+// going by the scores. One that could rule out the leader counts as the whole scale.
 pub data Gap { lot: Lot, measurement: Measurement, target: Target, upset: Points }
 
 pub fn deciding_gap(yardstick: Yardstick, lots: [Lot], lot: Lot, measurement: Measurement) -> Gap? {
@@ -34,9 +44,20 @@ pub fn deciding_gap(yardstick: Yardstick, lots: [Lot], lot: Lot, measurement: Me
   }
 
   if yardstick.points(lot, measurement.criterion) is not none { return none }
-  needed = try points_to_win(yardstick, lots, lot, measurement)
-  target = target_for(yardstick.scales, measurement, needed)
-  Gap { lot, measurement, target, upset: min(needed, full_marks - needed) }
+  if not meets_order(yardstick, lot) { return none }
+
+  limit = limit_on(yardstick.order, yardstick.scales, measurement)
+  threatens_leader = yardstick.order.could_refuse(lot.readings, measurement)
+    and is_in_front(yardstick, lots, lot, :middle)
+  needed = points_to_win(yardstick, lots, lot, measurement)
+  target = match needed {
+    some(points) => target_for(yardstick.scales, measurement, points).within(limit)
+    none => try limit
+  }
+
+  if threatens_leader { return Gap { lot, measurement, target, upset: full_marks } }
+  if target == :out_of_reach { return none }
+  needed.map(points => Gap { lot, measurement, target, upset: min(points, full_marks - points) })
 }
 
 fn points_to_win(yardstick: Yardstick, lots: [Lot], lot: Lot, measurement: Measurement) -> Points? {
@@ -147,9 +168,10 @@ pub proof fn advice_comes_true(
 
   measured = Lot { ..lot, readings }
   goal = score_to_win(yardstick, lots, lot.id, :middle)
-  prove comes_first(yardstick, lots, lot, :middle) == (yardstick.score(lot, :middle) >= goal)
+  prove comes_first(yardstick, lots, lot, :middle)
+    == (meets_order(yardstick, lot) and yardstick.score(lot, :middle) >= goal)
   prove comes_first(yardstick, lots, measured, :middle)
-    == (yardstick.score(measured, :middle) >= goal)
+    == (meets_order(yardstick, measured) and yardstick.score(measured, :middle) >= goal)
   a_reading_replaces_the_assumption(yardstick, lot, measurement, readings)
   if points_to_win(yardstick, lots, lot, measurement) is some(needed) {
     target.targets_are_exact(yardstick, measured, measurement, needed)
@@ -173,9 +195,18 @@ proof fn a_reading_replaces_the_assumption(
         + yardstick.weights.get(measurement.criterion) * points
 }
 
-// Whether one reading would put the lot first, and another wouldn't.
+// Whether one reading would put the lot first, and another wouldn't. The one exception is a leader
+// that any reading would unseat, because she allows no moisture that earns even half marks.
 spec fn could_go_either_way(yardstick: Yardstick, lots: [Lot], gap: Gap) -> Bool {
-  could_turn_out(yardstick, lots, gap, true) and could_turn_out(yardstick, lots, gap, false)
+  could_turn_out(yardstick, lots, gap, false)
+    and if gap.target == :out_of_reach {
+      comes_first(yardstick, lots, gap.lot, :middle)
+        and gap.measurement == :moisture
+        and yardstick.order.highest_moisture is some(highest)
+        and highest < 9
+    } else {
+      could_turn_out(yardstick, lots, gap, true)
+    }
 }
 
 spec fn could_turn_out(yardstick: Yardstick, lots: [Lot], gap: Gap, is_first: Bool) -> Bool {
@@ -192,8 +223,8 @@ pub proof fn no_errand_is_wasted(yardstick: Yardstick, lots: [Lot], gap: Gap) {
   claim could_go_either_way(yardstick, lots, gap)
 
   (lot, measurement) = (gap.lot, gap.measurement)
-  good = taken(measurement, lot.readings, best_readings(yardstick.scales))
-  bad = taken(measurement, lot.readings, worst_readings(yardstick.scales))
+  good = taken(measurement, lot.readings, best_readings(yardstick))
+  bad = taken(measurement, lot.readings, worst_readings())
   a_reading_replaces_the_assumption(yardstick, lot, measurement, good)
   a_reading_replaces_the_assumption(yardstick, lot, measurement, bad)
   prove yardstick.points(Lot { ..lot, readings: good }, measurement.criterion) == full_marks
@@ -209,12 +240,17 @@ pub proof fn no_errand_is_wasted(yardstick: Yardstick, lots: [Lot], gap: Gap) {
   prove not comes_first(yardstick, lots, Lot { ..lot, readings: bad }, :middle)
 }
 
-pub spec fn best_readings(scales: Scales) -> Readings {
-  Readings { cup: scales.great_cup, moisture: 10.5, arrival: scales.needed_by, fit: :ideal }
+// These score the most that any readings within her limits can.
+pub spec fn best_readings(yardstick: Yardstick) -> Readings {
+  needed_by = yardstick.scales.needed_by
+  last = yardstick.order.last_arrival else needed_by
+  arrival = if last.day_number() < needed_by.day_number() { last } else { needed_by }
+  Readings { cup: 100, moisture: best_moisture(yardstick), arrival, fit: :ideal }
 }
 
-pub spec fn worst_readings(scales: Scales) -> Readings {
-  Readings { cup: scales.poor_cup, moisture: 20, arrival: last_day, fit: :clashing }
+// These score nothing, and are past her limits if any readings are.
+pub spec fn worst_readings() -> Readings {
+  Readings { cup: min_cup, moisture: max_moisture, arrival: last_day, fit: :clashing }
 }
 
 spec fn taken(measurement: Measurement, before: Readings, from: Readings) -> Readings {

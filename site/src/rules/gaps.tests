@@ -1,4 +1,5 @@
-import ./fixtures { lot_of, plain }
+import ./fixtures { april_1, lot_of, ordering, plain }
+import ./order { Order }
 import ./scoring { Weights }
 
 fn advice(lots: [Lot], yardstick: Yardstick = plain) -> List<(Int, Target)> {
@@ -40,3 +41,31 @@ test "what has no weight isn't worth measuring" {
 }
 
 expect advice([lot_of(1, 10, none)]) == []
+
+test "a target stays within her limit, and is left alone by one that's looser" {
+  lots = [lot_of(1, 10, 89), lot_of(2, 6, none)]
+  expect advice(lots, yardstick: ordering(Order { lowest_cup: 86 })) == [(2, :cup_at_least(87.01))]
+  expect advice(lots, yardstick: ordering(Order { lowest_cup: 88 })) == [(2, :cup_at_least(88))]
+}
+
+test "what could rule out the leader is listed first" {
+  lots = [only_cupped(lot_of(1, 10, 90)), lot_of(2, 10, 84.50)]
+  expect advice(lots, yardstick: ordering(Order { last_arrival: april_1.plus_days(20) }))
+    == [(1, :days_late_at_most(20)), (1, :fit_at_least(:fair)), (1, :moisture_between(8.6, 12.4))]
+}
+
+test "a limit that no reading can be past isn't worth measuring for" {
+  loosest = Order { lowest_cup: 60, highest_moisture: 70, last_arrival: last_day }
+  unmeasured = Lot { ..lot_of(1, 10, none), readings: Readings {} }
+  expect advice([unmeasured], yardstick: ordering(loosest)) == []
+}
+
+test "a challenger that could only win by being too wet isn't worth measuring" {
+  var leader = lot_of(1, 10, 85), challenger = lot_of(2, 10, 85)
+  leader.readings.moisture = 9.5
+  challenger.readings.moisture = none
+  (lots, dry) = ([leader, challenger], ordering(Order { highest_moisture: 9.5 }))
+  expect advice(lots) == [(2, :moisture_between(9.6, 11.4))]
+  expect advice(lots, yardstick: dry) == []
+  expect prospect_of(dry, lots, challenger) == :out_of_the_running
+}

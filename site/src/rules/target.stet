@@ -1,5 +1,6 @@
 // Reads the scales backward, from a number of points to the readings that earn them.
 import ./lot { Cup, CupPoints, Fit, Lot, Moisture, Percent, Readings }
+import ./order { Order }
 import ./scales { Points, Scales, driest_ideal, full_marks, moisture_margin, ramp, wettest_ideal }
 import ./scoring { Criterion, Yardstick }
 
@@ -11,19 +12,24 @@ pub table Measurement | criterion: Criterion {
   fit                 | :fit
 }
 
+// A target is out of reach if every reading that scores enough is past her limit.
 pub type Target =
   | cup_at_least(Cup)
   | moisture_between(Moisture, Moisture)
+  | moisture_at_most(Moisture)
   | days_late_at_most(Int)
   | fit_at_least(Fit)
+  | out_of_reach
 
 pub spec fn is_met(target: Target, readings: Readings, scales: Scales) -> Bool {
   match target {
     :cup_at_least(least) => readings.cup is some(cup) and cup >= least
     :moisture_between(low, high) => readings.moisture is some(moisture) and low <= moisture <= high
+    :moisture_at_most(high) => readings.moisture is some(moisture) and moisture <= high
     :days_late_at_most(days) =>
       readings.arrival is some(day) and day.day_number() <= scales.needed_by.day_number() + days
     :fit_at_least(least) => readings.fit is some(fit) and Int(fit) >= Int(least)
+    :out_of_reach => false
   }
 }
 
@@ -42,6 +48,32 @@ pub fn target_for(scales: Scales, measurement: Measurement, points: Points) -> T
     }
     :arrival => :days_late_at_most(scales.days_late - distance_for(points, scales.days_late))
     :fit => :fit_at_least(Fit.all[distance_for(points, Int(Fit.ideal))])
+  }
+}
+
+// The readings that are within her limit, if she has set one.
+pub fn limit_on(wanted: Order, scales: Scales, measurement: Measurement) -> Target? {
+  match measurement {
+    :cup => :cup_at_least(try wanted.lowest_cup)
+    :moisture => :moisture_at_most(try wanted.highest_moisture)
+    :arrival =>
+      :days_late_at_most((try wanted.last_arrival).day_number() - scales.needed_by.day_number())
+    :fit => none
+  }
+}
+
+// Narrows what `target_for` gave to the limit on the same measurement.
+pub fn Target.within(self, limit: Target?) -> Target {
+  match (self, limit) {
+    (:cup_at_least(least), some(:cup_at_least(lowest))) => :cup_at_least(max(least, lowest))
+    (:moisture_between(low, high), some(:moisture_at_most(highest))) => if highest < low {
+      :out_of_reach
+    } else {
+      :moisture_between(low, min(high, highest))
+    }
+    (:days_late_at_most(days), some(:days_late_at_most(most))) =>
+      :days_late_at_most(min(days, most))
+    else => self
   }
 }
 

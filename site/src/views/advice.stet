@@ -51,7 +51,13 @@ view OnlyTogether(rivals: [Lot]) {
 }
 
 view Errand(gap: Gap, is_first: Bool) {
-  outcome = if is_first { "It stays first only" } else { "It takes first place" }
+  outcome = if gap.target == :out_of_reach {
+    "It loses first place"
+  } else if is_first {
+    "It stays first only"
+  } else {
+    "It takes first place"
+  }
 
   <button class="errand plain" on.click={editors.open(:reading(gap.lot.id, gap.measurement))}>
     <span><b>"{errand(gap)}."</b>" {outcome} {condition(gap.target)}."</span>
@@ -73,11 +79,13 @@ fn condition(target: Target) -> Text {
   match target {
     :cup_at_least(least) => "at {least} or more"
     :moisture_between(low, high) => "from {low}% to {high}%"
+    :moisture_at_most(high) => "at {high}% or less"
     :days_late_at_most(days) => {
       needed_by = store.yardstick.scales.needed_by
       "if it arrives by {locale.date(needed_by.plus_days(days) else needed_by)}"
     }
     :fit_at_least(:ideal) => "if the fit is ideal"
     :fit_at_least(least) => "if the fit is {least.name} or better"
+    :out_of_reach => "at any reading, as your limit is too dry to score well"
   }
 }

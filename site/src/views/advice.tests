@@ -1,7 +1,8 @@
 import test_tabs { css, open_tab }
-import ../pages { open_with }
-import ../rules/fixtures { lot_of }
+import ../pages { enter, open_with, order_2000_bags }
+import ../rules/fixtures { april_1, lot_of, ordering }
 import ../rules/lot { Readings }
+import ../rules/order { Order }
 
 with test_tabs
 
@@ -98,4 +99,72 @@ test "twelve rivals are named, and any others are counted until she asks for the
   expect tab.is_visible("Name them all") == (count > 12)
   if count > 12 { tab.click("Name them all") }
   expect tab.has_text(css(".advice"), "could put {names.join(" or ")} first.")
+}
+
+test "a lot that's over budget moves no advice, and if they all are, there's none" {
+  tab = open_tab("/")
+  order_2000_bags(tab, budget: "9500")
+  expect tab.has_text(css(".advice"), "It stays first only from 8.2% to 12.8%.")
+  order_2000_bags(tab, budget: "8000")
+  expect tab.count(css(".advice, .deciding")) == 0
+}
+
+test "a lot that has too little is as good as removed" {
+  advice: List<Text> = ["Cup Los Pinos. It takes first place at 85.68 or more."]
+  tab = open_tab("/")
+  order_2000_bags(tab)
+  enter(tab, "Edit La Esperanza", [("They have", "103")])
+  expect tab.texts(css(".errand")) == advice and tab.texts(css(".deciding span")) == ["Taste"]
+  tab.click("Edit La Esperanza")
+  tab.click("Remove")
+  expect tab.texts(css(".errand")) == advice
+}
+
+test "a target that her limit narrows comes true on each side of its line" {
+  tab = open_tab("/")
+  enter(tab, "Your order", [("Lowest cupping score", "84"), ("Highest moisture, %", "12")])
+  expect tab.texts(css(".errand"))[0]
+    == "Test the moisture of La Esperanza. It stays first only from 8.7% to 12.0%."
+  enter(tab, "Edit La Esperanza", [("Moisture when dried, %", "12.0")])
+  expect tab.is_visible("La Esperanza comes first")
+  enter(tab, "Edit La Esperanza", [("Moisture when dried, %", "12.1")])
+  expect tab.texts(css(".lot h2")) == ["El Mirador", "Los Pinos", "La Esperanza", "Las Nubes"]
+}
+
+test "what could rule out the leader is advised, even with no weight or no rival" {
+  advice: List<Text> = ["Test the moisture of La Esperanza. It stays first only at 12.0% or less."]
+  tab = open_tab("/")
+  tab.click("Edit Los Pinos")
+  tab.click("Remove")
+  tab.click("Moisture matters less")
+  expect tab.is_visible("No missing measurement could change that.")
+
+  enter(tab, "Your order", [("Highest moisture, %", "12")])
+  expect tab.texts(css(".errand")) == advice and tab.texts(css(".deciding span")) == ["Moisture"]
+  expect tab.texts(css(".score-line:first-child :is(.score, .ends), .first .most b"))
+    == ["70.9", "Q619.21"]
+
+  for farm in ["El Mirador", "Las Nubes"] {
+    tab.click("Edit {farm}")
+    tab.click("Remove")
+    expect tab.texts(css(".errand")) == advice
+  }
+}
+
+test "her last date is the target, even if it's before the date that earns full marks" {
+  wanted = Order { last_arrival: april_1.plus_days(-10) }
+  expect open_with([only_cupped()], yardstick: ordering(wanted)).texts(css(".errand"))
+    == ["Ask when Farm 1 can ship. It stays first only if it arrives by Mar 22, 2027."]
+}
+
+test "she's told if no moisture within her limit would keep the leader first" {
+  var leader = lot_of(1, 10, 85), rival = lot_of(2, 9.50, 85)
+  leader.readings.moisture = none
+  rival.readings.moisture = 8.5
+  tab = open_with([leader, rival], yardstick: ordering(Order { highest_moisture: 8.5 }))
+  expect tab.is_visible("Farm 1 comes first")
+  expect tab.texts(css(".errand")) == [
+    "Test the moisture of Farm 1. "
+      + "It loses first place at any reading, as your limit is too dry to score well.",
+  ]
 }

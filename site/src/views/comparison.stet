@@ -48,7 +48,10 @@ view Lots() {
   <div class="summary">
     <div>
       <Verdict/>
-      if store.contenders is [first, _, ..] { <Advice first={first}/> }
+      if store.contenders.first() is some(first)
+          and (store.contenders.size > 1 or store.doubt != :settled) {
+        <Advice first={first}/>
+      }
     </div>
     <ScoreChart/>
   </div>
