@@ -31,6 +31,20 @@ dt, dd { margin: 0; color: inherit; font-size: inherit }
 .amount { color: var(--leaf); font: 700 clamp(2.4rem, 10vw, 6.5rem)/1.1 var(--font-heading) }
 .undecided { font: 700 2em var(--font-heading) }
 
+dl:has(+ .deal) { margin-block: 0.6em 0; padding-block: 0.6em; border-bottom: 0 }
+
+.deal {
+  display: flex;
+  flex-wrap: wrap;
+  justify-content: center;
+  gap: 0.4em 2em;
+  margin-block: 0 0.6em;
+  padding-block: 0 0.6em;
+  border-top: 0;
+}
+
+.deal dd { font: 700 1.4em var(--font-heading) }
+
 footer { display: flex; flex-wrap: wrap; justify-content: space-between; gap: 0.6rem }
 
 .languages { display: flex; flex-wrap: wrap; gap: 0.4rem }

@@ -26,6 +26,18 @@ pub view GrowerView(slip: Slip, on.leave) {
           <dd class="undecided">{language.to_be_agreed}</dd>
         }
       </dl>
+      if slip.offer is some(amount) and slip.quantity is some(quantity) {
+        <dl class="deal">
+          <div>
+            <dt>{language.say(:quantity)}</dt>
+            <dd>{language.quantity(quantity, terms.unit)}</dd>
+          </div>
+          <div>
+            <dt>{language.say(:total)}</dt>
+            <dd>{language.amount(amount * quantity, terms.currency)}</dd>
+          </div>
+        </dl>
+      }
       <p>
         "{language.your_price} "
         <b>{language.amount(slip.asking.amount, terms.currency)}</b>

@@ -1,4 +1,5 @@
 import test_tabs { BrowserTab, css, open_tab, wait }
+import ../pages { enter, order_2000_bags }
 
 with test_tabs
 
@@ -90,4 +91,41 @@ test "holding the button goes back, by pointer or by key" {
   tab.key_down("space")
   wait(1600ms)
   expect tab.is_visible("La Esperanza comes first")
+}
+
+fn showing_an_order(offer: Str, they_have: Str) -> BrowserTab {
+  tab = open_tab("/")
+  order_2000_bags(tab, budget: "9500")
+  enter(tab, "Edit La Esperanza", [("They have", they_have)])
+  enter(tab, "Offer to La Esperanza: none", [("Your offer, GTQ", offer)])
+  tab.click("Show grower at La Esperanza")
+  tab
+}
+
+test "with bags and an offer, a grower sees the quantity and its total in their language" {
+  tab = showing_an_order("500", "")
+  for (language, deal) in [
+    ("English", "Quantity | 104 quintals | Total | Q52,000"),
+    ("Español", "Cantidad | 104 quintales | Total | Q52 000"),
+    ("Português", "Quantidade | 104 quintais | Total | Q52 000"),
+    ("Français", "Quantité | 104 quintaux | Total | Q52 000"),
+  ] {
+    tab.click(language)
+    tab.reload()
+    expect tab.texts(css(".deal :is(dt, dd)")).join(" | ") == deal
+  }
+}
+
+test "a grower who has too little sees all that they have, and no sign of being ruled out" {
+  expect showing_an_order("500", "90").screen().lines() == [
+    "at /",
+    "La Esperanza Marta Xol · Washed Bourbon Our offer Q500 per 100 lb quintal of cherry "
+      + "Quantity 90 quintals Total Q45,000 Your price: Q520 per 100 lb quintal of cherry",
+    "[English, on] [Español] [Português] [Français]",
+    "[Hold to go back]",
+  ]
+}
+
+test "with bags and no offer, a grower sees no quantity or total" {
+  expect showing_an_order("", "90").texts(css("dd")) == ["To be agreed"]
 }

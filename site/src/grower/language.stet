@@ -1,6 +1,6 @@
 // The few words on a grower's slip, in four languages.
 import json { Json }
-import ../rules/money { Amount, Currency }
+import ../rules/money { Currency, Money }
 import ../rules/price { Stage, Terms, Unit }
 import ../words
 
@@ -14,18 +14,23 @@ pub table Language | label: Str  | our_offer: Str   | to_be_agreed: Str | your_p
 
 pub Language is Json
 
-type Word = per | pound | sack | coffee(Stage)
+pub type Word = per | pound | pounds | sack | sacks | quintals | quantity | total | coffee(Stage)
 
 table translations(word: Word) -> [Str; 4] {
   :per                => ["per", "por", "por", "par"]
   :pound              => ["lb", "libra", "libra", "livre"]
+  :pounds             => ["lb", "libras", "libras", "livres"]
   :sack               => ["sack", "saco", "saca", "sac"]
+  :sacks              => ["sacks", "sacos", "sacas", "sacs"]
+  :quintals           => ["quintals", "quintales", "quintais", "quintaux"]
+  :quantity           => ["Quantity", "Cantidad", "Quantidade", "Quantité"]
+  :total              => ["Total", "Total", "Total", "Total"]
   :coffee(:cherry)    => ["cherry", "café cereza", "café cereja", "cerises de café"]
   :coffee(:parchment) => ["parchment", "café pergamino", "café em pergaminho", "café parche"]
   :coffee(:green)     => ["green", "café verde", "café verde", "café vert"]
 }
 
-fn Language.say(self, word: Word) -> Text { translations(word)[Int(self)] }
+pub fn Language.say(self, word: Word) -> Text { translations(word)[Int(self)] }
 
 pub fn Language.terms(self, terms: Terms) -> Text {
   if self == :en { return words.terms(terms) }
@@ -48,7 +53,22 @@ fn Language.unit(self, unit: Unit) -> Text {
   }
 }
 
-pub fn Language.amount(self, amount: Amount, currency: Currency) -> Text {
+pub fn Language.quantity(self, count: Int, unit: Unit) -> Text {
+  is_one = count == 1
+  noun = match unit {
+    :lb => @say(if is_one { :pound } else { :pounds })
+    :quintal_100_lb | :quintal_46_kg => if is_one { "quintal" } else { @say(:quintals) }
+    :sack_60_kg | :sack_69_kg | :sack_70_kg => @say(if is_one { :sack } else { :sacks })
+
+    // These are the same in every language.
+    :kg | :arroba_25_lb | :arroba_12_5_kg | :carga_125_kg =>
+      return @with_own_marks(words.quantity(count, unit))
+  }
+
+  "{@with_own_marks(count.with_commas())} {noun}"
+}
+
+pub fn Language.amount(self, amount: Money, currency: Currency) -> Text {
   @with_own_marks(words.amount(amount, currency))
 }
 
@@ -65,6 +85,12 @@ fn Language.with_own_marks(self, number: Str) -> Text {
 
 expect Language.es.amount(7000.50, :hnl) == "L7\u{a0}000.50"
 expect Language.pt.amount(2150.50, :brl) == "R$2\u{a0}150,50"
+
+expect Language.en.quantity(1764, :lb) == "1,764 lb"
+expect Language.fr.quantity(1764, :lb) == "1\u{a0}764 livres"
+expect Language.pt.quantity(1, :sack_60_kg) == "1 saca"
+expect Language.es.quantity(12, :sack_69_kg) == "12 sacos"
+expect Language.es.quantity(1200, :carga_125_kg) == "1\u{a0}200 cargas"
 
 expect Language.pt.terms(Terms { currency: :brl, unit: :sack_60_kg, stage: :green })
   == "por saca de 60 kg de café verde"

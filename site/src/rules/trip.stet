@@ -4,7 +4,7 @@ import ./ceiling { gives_ceiling_away, is_her_ceiling }
 import ./lot { Lot }
 import ./ranking { have_distinct_ids }
 import ./scoring { Yardstick }
-import ./slip { Slip }
+import ./slip { Slip, quantity_to_show }
 
 // An id is never used twice, so a lot that's removed and put back still wins the ties that it did.
 // The slip that's being shown is saved too, so that a reload or a new tab can't get behind it.
@@ -168,17 +168,30 @@ fn Trip.slip_for(self, id: Int) -> Slip? {
         and own.farm == lot.farm
         and own.asking == lot.asking
         and own.offer == lot.offer
+        and own.quantity == quantity_to_show(@yardstick.estimates, lot, @yardstick.order.bags)
     }
   }
 
-  Slip.of_lot(try @find(id))
+  found = try @find(id)
+  Slip.of_lot(found, quantity_to_show(@yardstick.estimates, found, @yardstick.order.bags))
 }
 
-// Take two trips that have nothing in common but what one grower has said and been offered. The
-// grower gets the same slip from both, so it can't tell them of a rival, a weight or a ceiling.
+// Take two trips that have nothing in common but what one grower has said and been offered, and,
+// with an offer, what sets its quantity. The grower gets the same slip from both. So it can't tell
+// them of a rival, a weight, a ceiling, a cost, a rate, a reading, her budget or her limits.
 pub proof fn a_slip_reveals_nothing_else(one: Trip, lot: Lot, other: Trip, twin: Lot) {
   require one.lots.has(lot) and other.lots.has(twin)
   require lot.farm == twin.farm and lot.grower == twin.grower and lot.coffee == twin.coffee
   require lot.asking == twin.asking and lot.offer == twin.offer
+  require lot.offer is none or are_bought_alike(one.yardstick, lot, other.yardstick, twin)
   claim one.slip_for(lot.id) == other.slip_for(twin.id)
+}
+
+spec fn are_bought_alike(one: Yardstick, lot: Lot, other: Yardstick, twin: Lot) -> Bool {
+  one.order.bags == other.order.bags
+    and (one.order.bags is none
+      or (lot.stock == twin.stock
+        and one.estimates.bag_grams == other.estimates.bag_grams
+        and one.estimates.roast_loss == other.estimates.roast_loss
+        and one.estimates.yield_of(lot) == other.estimates.yield_of(twin)))
 }
