@@ -67,6 +67,8 @@ def tour(tab):
         tab.hold("Hold to go back")
         tab.expect("comes first")
 
+    yield from tour_with_an_order(tab)
+
     tab.click("Edit Los Pinos")
     tab.type("Price", "2925000")
     tab.choose("In", "cop")
@@ -100,6 +102,42 @@ def tour(tab):
         tab.expect(f"Farm {number}")
     tab.expect("Show 2 more lots")
     yield "a chart of the leading lots"
+
+
+def tour_with_an_order(tab):
+    tab.click("Your order")
+    tab.type("Budget, USD", "9500")
+    tab.click("Save")
+    tab.expect("A budget needs a number of bags.")
+    yield "her order, with a mistake"
+    tab.type("Bags needed", "2000")
+    tab.type("Highest moisture, %", "12")
+    tab.click("Save")
+    tab.expect("Set by your budget")
+    tab.expect("No ceiling")
+    yield "lots that are ruled out"
+
+    tab.click("Offer to La Esperanza")
+    tab.type("Your offer, GTQ", "560")
+    tab.expect("would be ruled out")
+    yield "an offer that's over budget"
+    tab.click("Save")
+    tab.click("Show grower at La Esperanza")
+    tab.expect("Total\nQ58,240")
+    yield "a slip with a quantity"
+    tab.hold("Hold to go back")
+
+    tab.click("Your order")
+    tab.type("Budget, USD", "8000")
+    tab.click("Save")
+    tab.expect("No lot meets your order")
+    yield "every lot ruled out"
+
+    tab.click("Your order")
+    for field in ["Bags needed", "Budget, USD", "Highest moisture, %"]:
+        tab.type(field, "")
+    tab.click("Save")
+    tab.expect("La Esperanza comes first")
 
 
 def settle(tab):

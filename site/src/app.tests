@@ -1,9 +1,10 @@
 import test_tabs { css, open_tab }
-import ./pages { expect_four_ceilings_in_view, open_with }
+import ./pages { enter, expect_four_ceilings_in_view, open_with }
 import ./rules/costing { Estimates }
-import ./rules/fixtures { lot_of, plain }
+import ./rules/fixtures { lot_of, ordering, plain }
 import ./rules/lot { Cup, Lot, Readings }
 import ./rules/money { Exchange, ExchangeRate, max_amount }
+import ./rules/order { Order }
 import ./rules/price { Terms }
 import ./rules/scoring { Yardstick }
 
@@ -62,6 +63,14 @@ test "the dearest lot that can be entered is still drawn" {
   tab = open_with([dearest], yardstick: yardstick)
   expect tab.has_text(css(".verdict"), "Rp 440,924,524,369,755,161.45 a bag")
   expect tab.count(css(".dot")) == 1
+
+  enter(tab, "Your order", [("Bags needed", "1000000"), ("Budget, IDR", "92233720368547758.07")])
+  expect tab.texts(css(".purchase dd"))
+    == ["440,924,525 lb", "£44,092,452,500,000,000", "Rp 440,924,525,000,000,000,000,000"]
+  expect tab.texts(css(".most b")) == ["£20.91"]
+  enter(tab, "Offer to Farm 1: none", [("Your offer, GBP", "100000000")])
+  tab.click("Show grower at Farm 1")
+  expect tab.texts(css(".deal dd")) == ["440,924,525 lb", "£44,092,452,500,000,000"]
 }
 
 test "the page says so if it can't read what was saved" {
@@ -97,5 +106,32 @@ test "the first four ceilings are in view, whatever the number of lots and the a
 
   tab = open_with(lots)
   expect tab.has_text(css(".advice"), advice)
+  expect_four_ceilings_in_view(tab)
+}
+
+test "they're still in view when the budget sets them, and lots are ruled out" {
+  set_time_limit(5m)
+  (count, within_budget) = each((6, 0), (6, 1), (6, 3), (7, 1), (60, 2), (60, 60))
+  lots = List.filled_by(count, i => {
+    var lot = lot_of(0, if i < within_budget { 4_000_000 } else { 6_000_000 }, none)
+    lot.readings = Readings {
+      cup: if i == 0 { 90 } else { 84 },
+      moisture: if i == 0 { 10.5 } else { none },
+    }
+
+    lot.asking.terms = Terms { currency: :cop, unit: :carga_125_kg, stage: :parchment }
+    lot.is_sample = true
+    Lot { ..lot, farm: "Buena Vista {i + 10}", grower: "Ana Portillo", coffee: "Natural Pacamara" }
+  })
+
+  tab = open_with(lots, yardstick: ordering(Order {
+    bags: 2000,
+    budget: 23_000,
+    highest_moisture: 12,
+  }))
+
+  expect tab.count(css(".reasons")) == count - within_budget
+  expect tab.count(css(".lot:first-child .capped")) == 1
+  expect tab.is_visible(css(".first .sure")) == (within_budget > 1)
   expect_four_ceilings_in_view(tab)
 }
