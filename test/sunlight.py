@@ -184,6 +184,8 @@ def hard_to_read(tab):
 
 
 def faults(tab):
+    # A blinking caret would make two pictures differ. A reload shows it again.
+    tab.run("document.documentElement.style.caretColor = 'transparent'")
     set_mode(tab, "light")
     yield from hard_to_read(tab)
     in_light = tab.picture()
@@ -208,9 +210,6 @@ with tempfile.TemporaryDirectory(ignore_cleanup_errors=True) as scratch, serving
             # A toast that timed out would make two pictures differ.
             tab.stop_timers_longer_than(5000)
             tab.visit(f"http://127.0.0.1:{port}/")
-
-            # So would a blinking caret.
-            tab.run("document.documentElement.style.caretColor = 'transparent'")
             for screen in tour(tab):
                 found += [f"{device}, {screen}: {fault}" for fault in dict.fromkeys(faults(tab))]
 
