@@ -22,7 +22,7 @@ pub type Editor =
 var current: Editor? = none
 
 // The id of the draft that she has asked to continue, until its form shows it.
-var wanted_draft: Text? = none
+pub var wanted_draft: Text? = none
 
 pub fn open(editor: Editor) { @current = editor }
 

@@ -9,15 +9,28 @@ import ../rules/price { Price, Stage, Unit }
 import ../rules/target { Measurement }
 import ../store
 import ./draft_names
+import ./earlier_drafts
 import ./editors
 import ./form_parts { CancelAndSave, Field, FormDialog }
 import ./reading_form { ReadingField }
 
 pub view LotForm(lot: Lot?) {
   var draft = Draft.of(lot)
+  var asked_for = editors.wanted_draft
 
   fn add(entered: Lot) { store.add_lot(entered) }
   fn save(change: Edit<Lot>) { store.update_lot(form_state.typed(change)) }
+
+  task continue_earlier_draft {
+    run while lot is none
+    restart on drafts.all
+
+    // She may have begun another lot meanwhile.
+    if @draft.is_on() { return }
+    stuck = earlier_drafts.find(drafts.all, @asked_for) else return
+    home = store.yardstick.estimates.exchange.home
+    if earlier_drafts.refill(edit @draft, stuck.unshown, home) { drafts.discard(stuck) }
+  }
 
   estimates = store.yardstick.estimates
 
