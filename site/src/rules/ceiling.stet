@@ -46,7 +46,19 @@ pub fn ceiling_of(yardstick: Yardstick, lots: [Lot], lot: Lot, outlook: Outlook)
 
   if not meets_all_but_budget(yardstick, lot) { return :ruled_out }
   needed = score_to_win(yardstick, lots, lot.id, outlook.opposite)
+  prove if yardstick.order.budget is none {
+    stays_in(yardstick, lot.priced_at(max_amount), outlook) == stays_in(yardstick, lot, outlook)
+  }
+
+  prove if yardstick.weights.cost == 0 {
+    score_within_limits(yardstick, lot.priced_at(max_amount), outlook)
+      == score_within_limits(yardstick, lot, outlook)
+  }
+
   most = highest_price_scoring(yardstick, lot, outlook, needed) else return :no_price
+  prove (most == max_amount)
+    == stays_in_and_scores(yardstick, lot.priced_at(max_amount), outlook, needed)
+  prove (most == max_amount) == comes_first(yardstick, lots, lot.priced_at(max_amount), outlook)
   if most < max_amount { return :up_to(most) }
 
   has_rival = lots.any(rival => rival.id != lot.id and stays_in(yardstick, rival, outlook.opposite))
@@ -134,7 +146,7 @@ proof fn prices_fall_on_either_side(
       stays_in_and_scores(yardstick, lot.priced_at(amount), outlook, needed)
     }
   } by {
-    scoring.asking_more_never_helps(yardstick, lot, amount, tried, outlook)
+    asking_less_never_hurts(yardstick, lot, amount, tried, outlook, needed)
   }
 
   claim every amount: Amount {
@@ -142,6 +154,25 @@ proof fn prices_fall_on_either_side(
       not stays_in_and_scores(yardstick, lot.priced_at(amount), outlook, needed)
     }
   } by {
-    scoring.asking_more_never_helps(yardstick, lot, tried, amount, outlook)
+    asking_less_never_hurts(yardstick, lot, tried, amount, outlook, needed)
+  }
+}
+
+proof fn asking_less_never_hurts(
+  yardstick: Yardstick,
+  lot: Lot,
+  low: Amount,
+  high: Amount,
+  outlook: Outlook,
+  needed: i128,
+) {
+  require low <= high
+  claim if stays_in_and_scores(yardstick, lot.priced_at(high), outlook, needed) {
+    stays_in_and_scores(yardstick, lot.priced_at(low), outlook, needed)
+  }
+
+  scoring.asking_more_never_helps(yardstick, lot, low, high, outlook)
+  if yardstick.order.bags is some(bags) {
+    purchase.more_lands_at_more(yardstick.estimates, lot, bags, low, high)
   }
 }

@@ -4,10 +4,11 @@ import ./gaps { Gap, deciding_gaps, is_measured_further, prospect_of, takes }
 import ./lot { Lot, Readings }
 import ./money { Amount }
 import ./ranking { comes_first, have_distinct_ids, ranked }
-import ./ruling { best_moisture, meets_order }
-import ./scoring { Yardstick }
+import ./ruling { best_moisture, meets_order, score_within_limits, stays_in }
+import ./scoring { Outlook, Yardstick }
 import ./target { Measurement }
 import ./trip { Trip }
+import ./scales
 
 // What could change the choice: nothing, any one of these measurements, or only several together,
 // which could put one of these rivals first.
@@ -20,6 +21,13 @@ pub fn doubt_about(trip: Trip) -> Doubt {
     :only_together(named) =>
       deciding.is_empty() and not named.is_empty() and have_distinct_ids(named)
     :settled => deciding.is_empty()
+  }
+
+  // No lot that's ruled out is in the advice.
+  claim match result {
+    :any_one_of(listed) => every gap in listed { meets_order(trip.yardstick, gap.lot) }
+    :only_together(named) => every rival in named { meets_order(trip.yardstick, rival) }
+    :settled => true
   }
 
   (yardstick, lots) = (trip.yardstick, trip.lots)
@@ -71,8 +79,24 @@ pub proof fn no_winner_comes_unannounced(trip: Trip, later: [Lot]) {
     then == now or any rival in rivals { then == rival.id }
   }
 
+  if doubt_about(trip) is :any_one_of(_) { return }
   prove have_distinct_ids(later)
-  if ranked(trip.yardstick, later).first() is some(first) {
+
+  // Nothing that's missing can rule out the leader, or it would be advised. So there's a winner.
+  if ranked(trip.yardstick, trip.lots).first() is some(leader)
+      and meets_order(trip.yardstick, leader) {
+    prove trip.lots.has(leader)
+    ranking.the_first_is_ranked_first(trip.yardstick, trip.lots, leader)
+    an_unquestioned_leader_stays_in(trip.yardstick, trip.lots, leader)
+    if trip.lots.find(leader) is some(at) {
+      ruling.outlooks_come_true(trip.yardstick, trip.lots[at], later[at])
+      prove meets_order(trip.yardstick, later[at]) and ranked(trip.yardstick, later).has(later[at])
+    }
+
+    prove then is not none
+  }
+
+  if ranked(trip.yardstick, later).first() is some(first) and meets_order(trip.yardstick, first) {
     prove later.has(first)
     if later.find(first) is some(at) {
       gaps.prospects_come_true(trip.yardstick, trip.lots, later, at)
@@ -81,6 +105,16 @@ pub proof fn no_winner_comes_unannounced(trip: Trip, later: [Lot]) {
       prove then == now or rivals_in_the_running(trip.yardstick, trip.lots).has(trip.lots[at])
     }
   }
+}
+
+proof fn an_unquestioned_leader_stays_in(yardstick: Yardstick, lots: [Lot], leader: Lot) {
+  require lots.has(leader) and comes_first(yardstick, lots, leader, :middle)
+  require deciding_gaps(yardstick, lots).is_empty()
+  claim stays_in(yardstick, leader, :worst)
+
+  prove gaps.deciding_gap(yardstick, lots, leader, :cup) is none
+  prove gaps.deciding_gap(yardstick, lots, leader, :moisture) is none
+  prove gaps.deciding_gap(yardstick, lots, leader, :arrival) is none
 }
 
 // If she isn't sent to measure anything, no one reading of any lot changes the winner.
@@ -137,23 +171,35 @@ pub proof fn a_named_rival_could_win(trip: Trip, rival: Lot) {
 
   prove prospect_of(trip.yardstick, trip.lots, rival) != :out_of_the_running
   prove every lot in trip.lots {
-    trip.yardstick.score(lot, :worst) <= trip.yardstick.score(lot, :best)
+    trip.yardstick.score(lot, :worst) <= score_within_limits(trip.yardstick, lot, :best)
   }
 
   prove comes_first(trip.yardstick, trip.lots, rival, :best)
   both_ends_can_be_reached(trip.yardstick, rival)
   prove every lot in trip.lots {
     trip.yardstick.score(filled_in(lot, gaps.worst_readings()), :middle)
-      == trip.yardstick.score(lot, :worst)
+        == trip.yardstick.score(lot, :worst)
+      and meets_order(trip.yardstick, filled_in(lot, gaps.worst_readings()))
+        == stays_in(trip.yardstick, lot, :worst)
+  } by {
+    both_ends_can_be_reached(trip.yardstick, lot)
   }
 }
 
 proof fn both_ends_can_be_reached(yardstick: Yardstick, lot: Lot) {
   require yardstick.scales.ends_on_the_calendar()
   claim yardstick.score(filled_in(lot, kindest_readings(yardstick)), :middle)
-    == yardstick.score(lot, :best)
+    == score_within_limits(yardstick, lot, :best)
   claim yardstick.score(filled_in(lot, gaps.worst_readings()), :middle)
     == yardstick.score(lot, :worst)
+  claim meets_order(yardstick, filled_in(lot, kindest_readings(yardstick)))
+    == stays_in(yardstick, lot, :best)
+  claim meets_order(yardstick, filled_in(lot, gaps.worst_readings()))
+    == stays_in(yardstick, lot, :worst)
+
+  prove yardstick.scales.taste_points(100) == scales.full_marks
+  prove (best_moisture(yardstick) < 9)
+    == (scales.moisture_points(best_moisture(yardstick)) < Outlook.middle.assumed)
 }
 
 // Below 9%, a lot does better to keep the half marks of not being measured.
@@ -181,9 +227,35 @@ pub proof fn a_sure_price_is_safe(trip: Trip, later: [Lot], at: Size, amount: Am
 
   (yardstick, lots) = (trip.yardstick, trip.lots)
   prove comes_first(yardstick, lots, lots[at].priced_at(amount), :worst)
-  prove every i in 0..lots.size {
-    yardstick.score(later[i], :middle) <= yardstick.score(lots[i], :best)
+  prove every i in 0..lots.size { ruling.falls_between_outlooks(yardstick, lots[i], later[i]) } by {
+    ruling.outlooks_come_true(yardstick, lots[i], later[i])
+  }
+
+  ruling.outlooks_come_true(yardstick, lots[at].priced_at(amount), later[at].priced_at(amount))
+}
+
+// Take two sets of lots that only differ in those that are ruled out. Any lot has the same ceilings
+// and the same advice among both.
+pub proof fn a_ruled_out_lot_moves_nothing(
+  yardstick: Yardstick,
+  lots: [Lot],
+  others: [Lot],
+  lot: Lot,
+  outlook: Outlook,
+  measurement: Measurement,
+) {
+  require every rival in lots { others.has(rival) or not meets_order(yardstick, rival) }
+  require every rival in others { lots.has(rival) or not meets_order(yardstick, rival) }
+  claim ceiling_of(yardstick, lots, lot, outlook) == ceiling_of(yardstick, others, lot, outlook)
+  claim gaps.deciding_gap(yardstick, lots, lot, measurement)
+    == gaps.deciding_gap(yardstick, others, lot, measurement)
+  claim prospect_of(yardstick, lots, lot) == prospect_of(yardstick, others, lot)
+
+  prove every theirs: Outlook {
+    ranking.score_to_win(yardstick, lots, lot.id, theirs)
+      == ranking.score_to_win(yardstick, others, lot.id, theirs)
   } by {
-    scoring.measuring_stays_in_range(yardstick, lots[i], later[i].readings, :middle)
+    ranking.only_contenders_raise_the_bar(yardstick, lots, others, lot.id, theirs)
+    ranking.only_contenders_raise_the_bar(yardstick, others, lots, lot.id, theirs)
   }
 }

@@ -43,6 +43,8 @@ pub fn deciding_gap(yardstick: Yardstick, lots: [Lot], lot: Lot, measurement: Me
     gap.lot == lot and gap.measurement == measurement and is_missing(measurement, lot.readings)
   }
 
+  claim if not meets_order(yardstick, lot) { result is none }
+
   if yardstick.points(lot, measurement.criterion) is not none { return none }
   if not meets_order(yardstick, lot) { return none }
 
@@ -178,6 +180,25 @@ pub proof fn advice_comes_true(
   }
 }
 
+// Whatever the weights and the rivals, no reading rules out the leader unless she was sent to take
+// it. Nor is any lot ruled out by a reading that meets its target.
+pub proof fn no_limit_takes_her_by_surprise(
+  yardstick: Yardstick,
+  lots: [Lot],
+  lot: Lot,
+  measurement: Measurement,
+  readings: Readings,
+) {
+  require takes(measurement, lot.readings, readings)
+  require not meets_order(yardstick, Lot { ..lot, readings })
+  claim match deciding_gap(yardstick, lots, lot, measurement) {
+    some(gap) => not is_met(gap.target, readings, yardstick.scales)
+    none => not comes_first(yardstick, lots, lot, :middle)
+  }
+
+  advice_comes_true(yardstick, lots, lot, measurement, readings)
+}
+
 proof fn a_reading_replaces_the_assumption(
   yardstick: Yardstick,
   lot: Lot,
@@ -227,16 +248,13 @@ pub proof fn no_errand_is_wasted(yardstick: Yardstick, lots: [Lot], gap: Gap) {
   bad = taken(measurement, lot.readings, worst_readings())
   a_reading_replaces_the_assumption(yardstick, lot, measurement, good)
   a_reading_replaces_the_assumption(yardstick, lot, measurement, bad)
-  prove yardstick.points(Lot { ..lot, readings: good }, measurement.criterion) == full_marks
+  advice_comes_true(yardstick, lots, lot, measurement, good)
 
   // This is where the scale has to end on the calendar.
   prove yardstick.points(Lot { ..lot, readings: bad }, measurement.criterion) == 0
-  goal = score_to_win(yardstick, lots, lot.id, :middle)
-  prove yardstick.score(Lot { ..lot, readings: good }, :middle) >= goal
-  prove yardstick.score(Lot { ..lot, readings: bad }, :middle) < goal
 
   // So these are the two readings that the claim asks for.
-  prove comes_first(yardstick, lots, Lot { ..lot, readings: good }, :middle)
+  prove gap.target == :out_of_reach or is_met(gap.target, good, yardstick.scales)
   prove not comes_first(yardstick, lots, Lot { ..lot, readings: bad }, :middle)
 }
 
@@ -275,11 +293,7 @@ pub proof fn prospects_come_true(yardstick: Yardstick, lots: [Lot], later: [Lot]
   claim if prospect_of(yardstick, lots, lots[at]) == :sure_to_win { wins }
   claim if prospect_of(yardstick, lots, lots[at]) == :out_of_the_running { not wins }
 
-  prove every i in 0..lots.size {
-    yardstick.score(lots[i], :worst)
-      <= yardstick.score(later[i], :middle)
-      <= yardstick.score(lots[i], :best)
-  } by {
-    scoring.measuring_stays_in_range(yardstick, lots[i], later[i].readings, :middle)
+  prove every i in 0..lots.size { ruling.falls_between_outlooks(yardstick, lots[i], later[i]) } by {
+    ruling.outlooks_come_true(yardstick, lots[i], later[i])
   }
 }

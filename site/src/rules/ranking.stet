@@ -93,3 +93,22 @@ pub fn score_to_win(yardstick: Yardstick, lots: [Lot], id: Int, rivals_outlook: 
 
   needed
 }
+
+pub proof fn only_contenders_raise_the_bar(
+  yardstick: Yardstick,
+  lots: [Lot],
+  others: [Lot],
+  id: Int,
+  outlook: Outlook,
+) {
+  require every rival in lots { others.has(rival) or not meets_order(yardstick, rival) }
+
+  spec bar = score_to_win(yardstick, others, id, outlook)
+  claim score_to_win(yardstick, lots, id, outlook) <= bar
+
+  prove every rival in others {
+    rival.id == id
+      or not stays_in(yardstick, rival, outlook)
+      or outranks(bar, id, score_within_limits(yardstick, rival, outlook), rival.id)
+  }
+}

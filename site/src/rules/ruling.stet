@@ -1,7 +1,7 @@
 // Whether one lot can meet the roaster's order. No weight has a say, and nor has any other lot.
 import time { Date }
 import ./lot { Count, Cup, Lot, Moisture }
-import ./order { Budget }
+import ./order { Budget, Order }
 import ./purchase { Quantity, purchase_of, quantity_for }
 import ./scales { Points, driest_ideal, full_marks, moisture_points }
 import ./scoring { Outlook, Yardstick }
@@ -86,4 +86,39 @@ fn most_for_moisture(yardstick: Yardstick) -> Points {
 
 pub fn best_moisture(yardstick: Yardstick) -> Moisture {
   min(driest_ideal, yardstick.order.highest_moisture else driest_ideal)
+}
+
+pub spec fn falls_between_outlooks(yardstick: Yardstick, lot: Lot, later: Lot) -> Bool {
+  if meets_order(yardstick, later) {
+    stays_in(yardstick, lot, :best)
+      and yardstick.score(lot, :worst)
+        <= yardstick.score(later, :middle)
+        <= score_within_limits(yardstick, lot, :best)
+  } else {
+    not stays_in(yardstick, lot, :worst)
+  }
+}
+
+pub proof fn outlooks_come_true(yardstick: Yardstick, lot: Lot, later: Lot) {
+  require later == Lot { ..lot, readings: later.readings }
+    and scoring.fills_in(later.readings, lot.readings)
+  claim falls_between_outlooks(yardstick, lot, later)
+
+  scoring.measuring_stays_in_range(yardstick, lot, later.readings, :middle)
+}
+
+pub proof fn an_order_changes_no_score(
+  yardstick: Yardstick,
+  wanted: Order,
+  lot: Lot,
+  outlook: Outlook,
+) {
+  claim Yardstick { ..yardstick, order: wanted }.score(lot, outlook)
+    == yardstick.score(lot, outlook)
+}
+
+pub proof fn with_no_order_only_scores_count(yardstick: Yardstick, lot: Lot, outlook: Outlook) {
+  require yardstick.order == Order {}
+  claim stays_in(yardstick, lot, outlook)
+  claim score_within_limits(yardstick, lot, outlook) == yardstick.score(lot, outlook)
 }

@@ -96,4 +96,12 @@ pub proof fn targets_are_exact(
       == (yardstick.points(lot, measurement.criterion) is some(points) and points >= needed) by {
     cases measurement
   }
+
+  if lot.readings.cup is some(cup) { cup_targets_are_exact(yardstick.scales, cup, needed) }
+}
+
+proof fn cup_targets_are_exact(scales: Scales, cup: Cup, needed: Points) {
+  require needed > 0
+  claim target_for(scales, :cup, needed) is :cup_at_least(least)
+    and (cup >= least) == (scales.taste_points(cup) >= needed)
 }
