@@ -25,6 +25,8 @@ pub fn prospect_of(yardstick: Yardstick, lots: [Lot], lot: Lot) -> Prospect {
 }
 
 fn is_in_front(yardstick: Yardstick, lots: [Lot], lot: Lot, outlook: Outlook) -> Bool {
+  claim never panics
+  claim terminates
   claim result == comes_first(yardstick, lots, lot, outlook)
 
   stays_in(yardstick, lot, outlook)
@@ -39,6 +41,7 @@ pub data Gap { lot: Lot, measurement: Measurement, target: Target, upset: Points
 
 pub fn deciding_gap(yardstick: Yardstick, lots: [Lot], lot: Lot, measurement: Measurement) -> Gap? {
   claim never panics
+  claim terminates
   claim if result is some(gap) {
     gap.lot == lot and gap.measurement == measurement and is_missing(measurement, lot.readings)
   }
@@ -111,6 +114,10 @@ pub fn deciding_gaps(yardstick: Yardstick, lots: [Lot]) -> List<Gap> {
   var gaps = List<Gap>()
   for at, lot in lots {
     invariant every gap in gaps { lots[..at].has(gap.lot) }
+    invariant every gap in gaps {
+      deciding_gap(yardstick, lots, gap.lot, gap.measurement) == gap
+    }
+
     invariant if have_distinct_ids(lots) { gaps.all_distinct(gap => (gap.lot.id, gap.measurement)) }
 
     gaps.append(gaps_of(yardstick, lots, lot))

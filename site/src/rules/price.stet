@@ -25,9 +25,12 @@ pub type Stage = cherry | parchment | green
 pub data Terms { currency: Currency, unit: Unit, stage: Stage }
 pub data Price { amount: Amount, terms: Terms }
 
+// The limit is above the dearest kilogram, and leaves room for the steps to a bag.
+pub type PerKg = Billionths where it <= 3_000_000_000_000_000_000_000_000
+
 // In billionths of the home currency. There's only one division, so nothing is rounded on the way
 // that could depend on the unit or the currency.
-pub fn Price.per_kg(self, exchange: Exchange) -> Billionths {
+pub fn Price.per_kg(self, exchange: Exchange) -> PerKg {
   home_rate = i128(exchange.per_dollar(exchange.home).units)
   own_rate = i128(exchange.per_dollar(@terms.currency).units)
   @amount.units * (home_rate * billionths_per_cent * kilogram) / (own_rate * @terms.unit.micrograms)

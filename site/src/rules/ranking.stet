@@ -76,6 +76,8 @@ pub proof fn the_first_is_ranked_first(yardstick: Yardstick, lots: [Lot], lot: L
 
 // The least score with which the lot that has this id is ahead of all its rivals that stay in.
 pub fn score_to_win(yardstick: Yardstick, lots: [Lot], id: Int, rivals_outlook: Outlook) -> i128 {
+  claim never panics
+  claim terminates
   claim every score: i128 {
     (score >= result) == every rival in lots {
       rival.id == id

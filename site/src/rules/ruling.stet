@@ -14,6 +14,9 @@ pub type Reason =
   | too_late(arrival: Date, last: Date)
 
 pub fn meets_order(yardstick: Yardstick, lot: Lot) -> Bool {
+  claim never panics
+  claim terminates
+
   meets_all_but_budget(yardstick, lot) and is_within_budget(yardstick, lot)
 }
 
@@ -67,6 +70,9 @@ pub fn reasons_against(yardstick: Yardstick, lot: Lot) -> List<Reason> {
 
 // Whether the lot meets her order, if its missing measurements turn out as `outlook` says.
 pub fn stays_in(yardstick: Yardstick, lot: Lot, outlook: Outlook) -> Bool {
+  claim never panics
+  claim terminates
+
   meets_order(yardstick, lot)
     and not (outlook == :worst and yardstick.order.could_refuse_any(lot.readings))
 }
@@ -74,6 +80,9 @@ pub fn stays_in(yardstick: Yardstick, lot: Lot, outlook: Outlook) -> Bool {
 // The score that a lot competes with, if it stays in. That's just its score, unless her limit is
 // drier than the ideal. Then the top of its range takes a moisture that would rule it out.
 pub fn score_within_limits(yardstick: Yardstick, lot: Lot, outlook: Outlook) -> i128 {
+  claim never panics
+  claim terminates
+
   score = yardstick.score(lot, outlook)
   if outlook != :best or lot.readings.moisture is not none { return score }
   score - yardstick.weights.moisture * (full_marks - most_for_moisture(yardstick))

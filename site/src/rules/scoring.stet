@@ -82,9 +82,15 @@ fn Yardstick.weighed(self, lot: Lot, criterion: Criterion, outlook: Outlook) -> 
   (@points(lot, criterion) else outlook.assumed) * @weights.get(criterion)
 }
 
+// The limit is beyond what the dearest bag can lose, and leaves room for sums on a score.
+const max_score: i128 = 1_000_000_000_000_000_000_000_000_000_000
+
+pub type Score = i128 where -max_score <= it <= max_score
+
 // The weighted sum of the lot's points. It's only divided by the total weight to be shown.
-pub fn Yardstick.score(self, lot: Lot, outlook: Outlook) -> i128 {
+pub fn Yardstick.score(self, lot: Lot, outlook: Outlook) -> Score {
   claim never panics
+  claim terminates
 
   @weighed(lot, :taste, outlook)
     + @weighed(lot, :cost, outlook)
