@@ -57,9 +57,11 @@ pub fn Estimates.journey(self, lot: Lot) -> Journey {
   milled = bought * tenths_in_a_whole / @yield_of(lot).units + billionths(@milling_of(lot))
   landed = milled + billionths(lot.freight else @freight)
 
-  // Milling makes a kilogram at most twenty times as dear, and roasting twice. So every step fits.
+  // Milling makes a kilogram at most twenty times as dear.
   prove landed <= 70_000_000_000_000_000_000_000_000
   roasted = landed * tenths_in_a_whole / (tenths_in_a_whole - @roast_loss.units)
+
+  // Roasting at most doubles that, so even the largest bag fits.
   prove roasted <= 140_000_000_000_000_000_000_000_000
   bag = roasted * @bag_grams / grams_in_a_kg + billionths(@bagging)
   Journey { bought, milled, landed, roasted, bag }

@@ -80,7 +80,6 @@ pub proof fn no_winner_comes_unannounced(trip: Trip, later: [Lot]) {
   }
 
   if doubt_about(trip) is :any_one_of(_) { return }
-  prove have_distinct_ids(later)
 
   // Nothing that's missing can rule out the leader, or it would be advised. So there's a winner.
   if ranked(trip.yardstick, trip.lots).first() is some(leader)
@@ -97,7 +96,6 @@ pub proof fn no_winner_comes_unannounced(trip: Trip, later: [Lot]) {
   }
 
   if ranked(trip.yardstick, later).first() is some(first) and meets_order(trip.yardstick, first) {
-    prove later.has(first)
     if later.find(first) is some(at) {
       gaps.prospects_come_true(trip.yardstick, trip.lots, later, at)
 
@@ -112,9 +110,10 @@ proof fn an_unquestioned_leader_stays_in(yardstick: Yardstick, lots: [Lot], lead
   require deciding_gaps(yardstick, lots).is_empty()
   claim stays_in(yardstick, leader, :worst)
 
+  // Each of these would be advised if it could rule the leader out.
   prove gaps.deciding_gap(yardstick, lots, leader, :cup) is none
-  prove gaps.deciding_gap(yardstick, lots, leader, :moisture) is none
-  prove gaps.deciding_gap(yardstick, lots, leader, :arrival) is none
+    and gaps.deciding_gap(yardstick, lots, leader, :moisture) is none
+    and gaps.deciding_gap(yardstick, lots, leader, :arrival) is none
 }
 
 // If she isn't sent to measure anything, no one reading of any lot changes the winner.
@@ -131,13 +130,7 @@ pub proof fn no_one_measurement_decides(
   claim winner(trip.yardstick, later) == winner(trip.yardstick, trip.lots)
 
   (yardstick, lots) = (trip.yardstick, trip.lots)
-  prove gaps.deciding_gap(yardstick, lots, lots[at], measurement) returns _
-  prove gaps.deciding_gap(yardstick, lots, lots[at], measurement) is none
   gaps.advice_comes_true(yardstick, lots, lots[at], measurement, readings)
-  measured = Lot { ..lots[at], readings }
-  prove comes_first(yardstick, lots, measured, :middle)
-    == comes_first(yardstick, lots, lots[at], :middle)
-  prove identical(later[at], measured)
   only_the_changed_lot_can_upset(yardstick, lots, later, at)
 }
 
@@ -147,8 +140,6 @@ proof fn only_the_changed_lot_can_upset(yardstick: Yardstick, lots: [Lot], later
   require comes_first(yardstick, lots, later[at], :middle)
     == comes_first(yardstick, lots, lots[at], :middle)
   claim winner(yardstick, later) == winner(yardstick, lots)
-
-  prove have_distinct_ids(later)
 
   (was, now) = (ranked(yardstick, lots)[0], ranked(yardstick, later)[0])
   ranking.the_first_is_ranked_first(yardstick, lots, was)
@@ -226,10 +217,7 @@ pub proof fn a_sure_price_is_safe(trip: Trip, later: [Lot], at: Size, amount: Am
   claim comes_first(trip.yardstick, later, later[at].priced_at(amount), :middle)
 
   (yardstick, lots) = (trip.yardstick, trip.lots)
-  prove comes_first(yardstick, lots, lots[at].priced_at(amount), :worst)
-  prove every i in 0..lots.size { ruling.falls_between_outlooks(yardstick, lots[i], later[i]) } by {
-    ruling.outlooks_come_true(yardstick, lots[i], later[i])
-  }
+  prove every i in 0..lots.size { ruling.falls_between_outlooks(yardstick, lots[i], later[i]) }
 
   ruling.outlooks_come_true(yardstick, lots[at].priced_at(amount), later[at].priced_at(amount))
 }

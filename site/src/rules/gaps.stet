@@ -114,11 +114,11 @@ pub fn deciding_gaps(yardstick: Yardstick, lots: [Lot]) -> List<Gap> {
   var gaps = List<Gap>()
   for at, lot in lots {
     invariant every gap in gaps { lots[..at].has(gap.lot) }
+
+    // Nothing is listed but what `deciding_gap` found.
     invariant every gap in gaps {
       deciding_gap(yardstick, lots, gap.lot, gap.measurement) == gap
     }
-
-    invariant if have_distinct_ids(lots) { gaps.all_distinct(gap => (gap.lot.id, gap.measurement)) }
 
     gaps.append(gaps_of(yardstick, lots, lot))
   }
@@ -202,8 +202,6 @@ pub proof fn no_limit_takes_her_by_surprise(
     some(gap) => not is_met(gap.target, readings, yardstick.scales)
     none => not comes_first(yardstick, lots, lot, :middle)
   }
-
-  advice_comes_true(yardstick, lots, lot, measurement, readings)
 }
 
 proof fn a_reading_replaces_the_assumption(

@@ -103,7 +103,4 @@ pub proof fn more_lands_at_more(
 proof fn more_rounds_to_more(low: i128, high: i128, under: i128, b: i128, under_b: i128) {
   require 0 <= low <= high and b >= 0 and under > 0 and under_b > 0
   claim sum_rounded_up(low, under, b, under_b) <= sum_rounded_up(high, under, b, under_b)
-
-  prove (sum_rounded_up(low, under, b, under_b) - 1) * (under * under_b)
-    < sum_rounded_up(high, under, b, under_b) * (under * under_b)
 }

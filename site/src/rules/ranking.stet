@@ -107,10 +107,4 @@ pub proof fn only_contenders_raise_the_bar(
 
   spec bar = score_to_win(yardstick, others, id, outlook)
   claim score_to_win(yardstick, lots, id, outlook) <= bar
-
-  prove every rival in others {
-    rival.id == id
-      or not stays_in(yardstick, rival, outlook)
-      or outranks(bar, id, score_within_limits(yardstick, rival, outlook), rival.id)
-  }
 }

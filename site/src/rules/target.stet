@@ -93,9 +93,7 @@ pub proof fn targets_are_exact(
 ) {
   require needed > 0
   claim is_met(target_for(yardstick.scales, measurement, needed), lot.readings, yardstick.scales)
-      == (yardstick.points(lot, measurement.criterion) is some(points) and points >= needed) by {
-    cases measurement
-  }
+    == (yardstick.points(lot, measurement.criterion) is some(points) and points >= needed)
 
   if lot.readings.cup is some(cup) { cup_targets_are_exact(yardstick.scales, cup, needed) }
 }
