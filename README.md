@@ -17,9 +17,16 @@ It's written in Stet, whose pages are experimental, and it has only been tried i
 - **Every part is optional,** but a budget needs bags. Bags, and a lot's **They have**, are whole numbers from 1 to 1,000,000. An empty **They have** means enough.
 - **She buys the fewest whole units** that make her bags, after the lot's yield and her roasting loss. The landed total is what the grower gets for those, plus milling and freight on all the green that they yield. It's rounded up to the cent once, and leaves out bagging. None of this changes a score or its range.
 - **A lot is ruled out** if they have less than she'd buy, its landed total is over budget, or a reading is past her limit. Exactly at a limit passes, and so does a missing reading. Such lots stand last, by score, with every reason on their cards. They never come first, or move another's ceiling or advice.
-- **A ceiling is the highest price at which the lot meets her order and comes first,** so paying it never takes her over budget. The card says that the budget sets it if a cent more would be over. A lot that's only over budget has a ceiling, and one that's out for another reason has none.
+- **A ceiling is the highest price at which the lot meets her order and comes first,** so paying it never takes her over budget. The card says that the budget sets it if a cent more would be over. A lot that's only over budget has a ceiling, and one that's out for another reason has none, and says "Out at any price".
 - **The advice keeps within her limits.** A missing reading that could rule out the leader is always advised, ahead of any other. No lot is "Sure to win" while one could rule it out.
 - **With bags and an offer, a grower sees the quantity** and what it comes to at her offer. That's what she'd buy, or all that they have if that's less. They never see her budget, her limits or a landed total, or that their lot is ruled out.
+
+## Her earlier offer
+
+- **Each lot remembers one earlier offer.** When she saves a different offer, higher or lower, it's the one that's replaced, whether or not she showed it. Saving the same amount, cancelling or leaving the form half-filled changes nothing.
+- **The grower sees it below her offer,** as "Our earlier offer: Q480", and her offer form names it. The quantity and total go by her present offer, and it changes no score, ranking or advice.
+- **It's forgotten** when she empties her offer, saves with **They've agreed** ticked, or changes the lot's currency, unit or stage. It lasts through any other change, a reload and an Undo. Older trips have none.
+- **It's left off the grower's screen while it's exactly her ceiling,** unless that's their own price, since they must never see her ceiling. The rest of the slip is shown, the lot still remembers it, and her offer form tells her why.
 
 ## The rules that it keeps
 
