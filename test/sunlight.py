@@ -114,7 +114,7 @@ def tour_with_an_order(tab):
     tab.type("Highest moisture, %", "12")
     tab.click("Save")
     tab.expect("Set by your budget")
-    tab.expect("No ceiling")
+    tab.expect("Out at any price")
     yield "lots that are ruled out"
 
     tab.click("Offer to La Esperanza")

@@ -46,7 +46,7 @@ view CeilingFigure(lot: Lot) {
       :off_the_scale => <ComesFirst how="even at" price={words.amount(max_amount, currency)}/>
       :any_price => <ComesFirst how="at" price="any price"/>
       :no_price => <ComesFirst how="at" price="no price"/>
-      :ruled_out => <p class="most">"No ceiling"</p>
+      :ruled_out => <p class="most">"Out at any price"</p>
     }
     if @likely != :ruled_out { <p class="terms">{terms}</p> }
     if @likely.is_set_by_budget(store.yardstick, lot) { <p class="capped">"Set by your budget"</p> }

@@ -79,7 +79,7 @@ test "a lot that has too little has no ceiling, and sets none" {
   order_2000_bags(tab)
   enter(tab, "Edit La Esperanza", [("They have", "103")])
   expect tab.texts(css(".lot:last-child :is(h2, .ceiling p)"))
-    == ["La Esperanza", "No ceiling", "Asks Q520 per 100 lb quintal of cherry"]
+    == ["La Esperanza", "Out at any price", "Asks Q520 per 100 lb quintal of cherry"]
   expect tab.texts(css(".lot h2, .most b"))[..4]
     == ["El Mirador", "$6.55", "Los Pinos", "L7,769.85"]
 
@@ -91,6 +91,14 @@ test "a lot that has too little has no ceiling, and sets none" {
   tab.click("Undo")
   enter(tab, "Your order", [("Bags needed", "")])
   expect tab.texts(css(".first :is(h2, .most b)")) == ["La Esperanza", "Q544.99"]
+}
+
+test "a lot that no price would bring back says so, and why" {
+  tab = open_tab("/")
+  enter(tab, "Your order", [("Lowest cupping score", "84")])
+  expect tab.texts(css(".lot:has(.reasons) :is(h2, .most, .reasons p)"))
+    == ["Las Nubes", "Out at any price", "Cups at 83.00, under your lowest of 84.00."]
+  expect not tab.has_text(css("body"), "No ceiling")
 }
 
 test "no lot is sure to win while a missing reading could rule it out" {
