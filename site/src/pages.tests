@@ -1,6 +1,6 @@
 // Opens the page on lots that a test has chosen.
 import json
-import test_tabs { BrowserTab, css, open_tab }
+import test_tabs { BrowserTab, css, open_tab, wait }
 import ./rules/fixtures { plain }
 import ./rules/lot { Lot }
 import ./rules/scoring { Yardstick }
@@ -61,4 +61,10 @@ pub fn expect_four_ceilings_in_view(tab: BrowserTab) {
   }
 
   expect tab.bounding_box(css("h1")).y > 0.0
+}
+
+// Holds the button that takes her from a grower's screen to the comparison.
+pub fn go_back(tab: BrowserTab) {
+  tab.fire_event("Hold to go back", "pointerdown")
+  wait(2s)
 }

@@ -1,5 +1,6 @@
-import test_tabs { css, open_tab }
-import ./pages { add_green_lot, fill_in_green_lot, saved_trip }
+import json
+import test_tabs { BrowserTab, css, open_tab }
+import ./pages { add_green_lot, fill_in_green_lot, go_back, saved_trip }
 
 with test_tabs
 
@@ -55,4 +56,60 @@ test "a new lot removes nothing if another tab has made a sample her own meanwhi
   renaming.click("Save")
   adding.click("Save")
   expect adding.count(css(".lot")) == 5 and renaming.count(css(".lot")) == 5
+}
+
+// All that the version before earlier offers had stored, by its keys. She had offered La Esperanza
+// Q500, left four forms half-filled, and was showing the grower.
+const older_storage: Str = embed "stored_before_earlier_offers.json"
+
+fn open_older_storage() -> BrowserTab {
+  tab = open_tab("/")
+  for name, text in json.decode<Map<Text, Text>>(older_storage) { tab.store(:unsent, name, text) }
+
+  tab.reload()
+  tab
+}
+
+test "a lot's forms that the version before earlier offers kept can be finished" {
+  tab = open_older_storage()
+  go_back(tab)
+  var expected = copy saved_trip(tab).lots[0]
+  for title in ["Details of", "Moisture of", "Your offer to"] {
+    tab.click("Continue: {title} La Esperanza")
+    tab.click("Save")
+  }
+
+  expected.asking.amount = 530
+  expected.readings.moisture = 11
+  expect saved_trip(tab).lots[0] == Lot { ..expected, stock: 90, offer: 510 }
+  expect tab.texts(css(".draft h2")) == ["A new lot"]
+}
+
+test "so can its new lot, with every field as she left it" {
+  tab = open_older_storage()
+  go_back(tab)
+  tab.click(each("Continue: A new lot", "Add a lot"))
+  for (field, typed) in [
+    ("Farm", "El Roble"),
+    ("Grower", "Rosa Pop"),
+    ("Process and variety", "Washed"),
+    ("Price", "2400"),
+    ("In", "gtq"),
+    ("Per", "quintal_100_lb"),
+    ("Of", "parchment"),
+    ("They have", "40"),
+    ("Cupping score", "8x"),
+    ("Moisture when dried, %", "10.5"),
+    ("Reaches your roastery", "2027-04-01"),
+    ("Fit with your blend", "good"),
+    ("Yield as green, %", "80"),
+    ("Freight, USD per kg", "2"),
+  ] {
+    expect tab.value(field) == typed
+  }
+
+  tab.type("Cupping score", "85")
+  tab.click("Save")
+  expect saved_trip(tab).lots.map(lot => lot.stock) == [some(40)]
+  expect not tab.is_visible("Continue: A new lot")
 }
