@@ -45,6 +45,7 @@ pub fn name_of(lot: Lot) -> Text { words.name(lot, @lots) }
 
 pub fn add_samples() { @trip.change(it => samples.add_samples(edit it)) }
 pub fn update_lot(lot: Lot) { @trip.change(it => it.update(lot)) }
+pub fn agree_on(lot: Lot) { @trip.change(it => it.agree(lot)) }
 
 pub fn add_lot(lot: Lot) {
   offer_undo(@trip.change(it => samples.add_own(edit it, lot)), samples_removed)

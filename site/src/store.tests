@@ -81,7 +81,7 @@ test "a lot's forms that the version before earlier offers kept can be finished"
 
   expected.asking.amount = 530
   expected.readings.moisture = 11
-  expect saved_trip(tab).lots[0] == Lot { ..expected, stock: 90, offer: 510 }
+  expect saved_trip(tab).lots[0] == Lot { ..expected, stock: 90, offer: 510, earlier_offer: 500 }
   expect tab.texts(css(".draft h2")) == ["A new lot"]
 }
 

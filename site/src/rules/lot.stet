@@ -34,8 +34,8 @@ pub data Readings {
 
 pub type FarmName = Text where not unicode.trim(it).is_empty(), "Enter the farm's name."
 
-// The two estimates take the place of her usual ones for this lot. Her offer is in the same terms
-// as the asking price, and the grower's stock is counted in its unit. None means enough.
+// The two estimates take the place of her usual ones for this lot. Her offers are in the same
+// terms as the asking price, and the grower's stock is counted in its unit. None means enough.
 pub data Lot {
   key id: Int = 0,
   farm: FarmName,
@@ -47,6 +47,7 @@ pub data Lot {
   milling_yield: Yield? = none,
   freight: Cost? = none,
   offer: Amount? = none,
+  earlier_offer: Amount? = none,
   is_sample: Bool = false,
 }
 

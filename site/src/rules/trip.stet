@@ -2,6 +2,8 @@
 import json { Json }
 import ./ceiling { gives_ceiling_away, is_her_ceiling }
 import ./lot { Lot }
+import ./money { Amount }
+import ./price { Price }
 import ./ranking { have_distinct_ids }
 import ./scoring { Yardstick }
 import ./slip { Slip, quantity_to_show }
@@ -91,7 +93,7 @@ fn removed_and_restored(take trip: Trip, lot: Lot) -> Trip {
 
 // An offer is just an amount, and would mean something else in other terms. So it's withdrawn if
 // the currency, the unit or the stage changes. A sample becomes her own lot if she changes its
-// farm or its grower.
+// farm or its grower. The earlier offer comes from what was saved, whatever `lot` says of it.
 pub fn Trip.update(edit self, lot: Lot) {
   // The estimates and the other lots stay as they were, and no lot comes or goes.
   claim identical(self, Trip { ..old self, lots: @lots })
@@ -100,16 +102,32 @@ pub fn Trip.update(edit self, lot: Lot) {
     if was.id != lot.id { @lots[i] == was }
   }
 
-  // The lot itself is saved just as it was entered, apart from those two rules.
+  // The lot itself is saved just as it was entered, apart from those three rules.
   claim every i, was in old @lots {
     if was.id == lot.id {
       @lots[i] == Lot {
         ..lot,
         offer: if lot.asking.terms == was.asking.terms { lot.offer } else { none },
+        earlier_offer: @lots[i].earlier_offer,
         is_sample: was.is_sample and lot.farm == was.farm and lot.grower == was.grower,
       }
     }
   }
+
+  // The offer that's replaced becomes the earlier one, unless the lot is left with no offer or in
+  // other terms. No other change touches it.
+  claim every i, was in old @lots {
+    if was.id == lot.id {
+      if lot.asking.terms == was.asking.terms and lot.offer == was.offer {
+        @lots[i].earlier_offer == was.earlier_offer
+      } else {
+        @lots[i].earlier_offer == if @lots[i].offer is none { none } else { was.offer }
+      }
+    }
+  }
+
+  // No earlier offer is made up, taken from another lot, or carried into other terms.
+  claim every i, was in old @lots { is_true_to(@lots[i], was) }
 
   // No grower is left with an offer in a currency, a unit or a stage that it wasn't made in.
   claim every i, was in old @lots {
@@ -122,7 +140,42 @@ pub fn Trip.update(edit self, lot: Lot) {
   at = @lots.find_where(other => other.id == lot.id) else return
   has_same_terms = lot.asking.terms == @lots[at].asking.terms
   is_sample = @lots[at].is_sample and lot.farm == @lots[at].farm and lot.grower == @lots[at].grower
-  @lots[at] = Lot { ..lot, is_sample, offer: if has_same_terms { lot.offer } else { none } }
+  offer = if has_same_terms { lot.offer } else { none }
+  earlier_offer = if has_same_terms { earlier_offer_after(@lots[at], offer) } else { none }
+  @lots[at] = Lot { ..lot, is_sample, offer, earlier_offer }
+}
+
+fn earlier_offer_after(was: Lot, offer: Amount?) -> Amount? {
+  if offer == was.offer { return was.earlier_offer }
+  if offer is none { none } else { was.offer }
+}
+
+// Whether the lot's earlier offer, if it has one, was already saved for it in the same terms.
+spec fn is_true_to(now: Lot, was: Lot) -> Bool {
+  now.earlier_offer is none
+    or (now.id == was.id
+      and now.asking.terms == was.asking.terms
+      and (now.earlier_offer == was.offer or now.earlier_offer == was.earlier_offer))
+}
+
+// Saves a lot whose offer the grower has agreed to. That's their price now, and the bargaining is
+// over, so the earlier offer is forgotten.
+pub fn Trip.agree(edit self, lot: Lot) {
+  claim identical(self, Trip { ..old self, lots: @lots })
+  claim @lots.size == old @lots.size
+  claim every i, was in old @lots {
+    if was.id == lot.id {
+      @lots[i].id == lot.id
+        and @lots[i].earlier_offer is none
+        and @lots[i].asking == Price { ..lot.asking, amount: lot.offer else lot.asking.amount }
+    } else {
+      @lots[i] == was
+    }
+  }
+
+  @update(lot.priced_at(lot.offer else lot.asking.amount))
+  at = @lots.find_where(other => other.id == lot.id) else return
+  @lots[at].earlier_offer = none
 }
 
 pub fn Trip.make_own(edit self, id: Int) {

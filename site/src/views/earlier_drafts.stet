@@ -1,5 +1,5 @@
-// drafts keeps a new lot whole, so it can't put back one from before lots had "They have". It still
-// quotes each field by its label, and this enters those again.
+// drafts keeps a new lot whole, so it can't put back one from before Lot last gained a field. It
+// still quotes each field by its label, and this enters those again.
 import drafts
 import editing { Draft, enter }
 import ../rules/lot { Fit, Lot }
@@ -34,6 +34,7 @@ pub fn refill(edit lot: Draft<Lot?>, fields: [drafts.Field], home: Currency) -> 
         lot.asking.terms.unit.set(unit)
       }
       "Of" => enter(edit lot.asking.terms.stage, text)
+      "They have" => enter(edit lot.stock, text)
       "Cupping score" => enter(edit lot.readings.cup, text)
       "Moisture when dried, %" => enter(edit lot.readings.moisture, text)
       "Reaches your roastery" => enter(edit lot.readings.arrival, text)

@@ -21,9 +21,7 @@ pub view OfferForm(lot: Lot) {
 
   fn save(change: Edit<Lot>) {
     offered = form_state.typed(change)
-    store.update_lot(
-      if @is_agreed and offered.offer is some(amount) { offered.priced_at(amount) } else { offered }
-    )
+    if @is_agreed { store.agree_on(offered) } else { store.update_lot(offered) }
   }
 
   terms = lot.asking.terms
