@@ -68,3 +68,27 @@ pub fn go_back(tab: BrowserTab) {
   tab.fire_event("Hold to go back", "pointerdown")
   wait(2s)
 }
+
+// Saves each of these offers in turn.
+pub fn offer(tab: BrowserTab, farm: Str, amounts: [Str]) {
+  for amount in amounts {
+    open_offer(tab, farm)
+    tab.type(offer_field, amount)
+    tab.click("Save")
+  }
+}
+
+pub const offer_field = css("dialog input[inputmode=decimal]")
+
+pub fn open_offer(tab: BrowserTab, farm: Str) {
+  tab.click(css(`button[aria-label^="Offer to ` + farm + `:"]`))
+}
+
+// The offers that the grower is shown: her present one, and then any earlier one. It goes back
+// afterward.
+pub fn offers_shown(tab: BrowserTab, farm: Str) -> List<Text> {
+  tab.click("Show grower at {farm}")
+  shown = tab.texts(css(".undecided, .amount, .earlier b"))
+  go_back(tab)
+  shown
+}

@@ -29,6 +29,7 @@ dl {
 dt, dd { margin: 0; color: inherit; font-size: inherit }
 
 .amount { color: var(--leaf); font: 700 clamp(2.4rem, 10vw, 6.5rem)/1.1 var(--font-heading) }
+.earlier { margin-top: 0.3em }
 .undecided { font: 700 2em var(--font-heading) }
 
 dl:has(+ .deal) { margin-block: 0.6em 0; padding-block: 0.6em; border-bottom: 0 }

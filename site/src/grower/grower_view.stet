@@ -22,6 +22,12 @@ pub view GrowerView(slip: Slip, on.leave) {
         if slip.offer is some(amount) {
           <dd class="amount">{language.amount(amount, terms.currency)}</dd>
           <dd>{language.terms(terms)}</dd>
+          if slip.earlier_offer is some(earlier) {
+            <dd class="earlier">
+              "{language.say(:earlier_offer)} "
+              <b>{language.amount(earlier, terms.currency)}</b>
+            </dd>
+          }
         } else {
           <dd class="undecided">{language.to_be_agreed}</dd>
         }

@@ -1,5 +1,5 @@
 import test_tabs { BrowserTab, css, open_tab, wait }
-import ../pages { enter, order_2000_bags }
+import ../pages { enter, offer, offers_shown, order_2000_bags }
 
 with test_tabs
 
@@ -93,11 +93,11 @@ test "holding the button goes back, by pointer or by key" {
   expect tab.is_visible("La Esperanza comes first")
 }
 
-fn showing_an_order(offer: Str, they_have: Str) -> BrowserTab {
+fn showing_an_order(amount: Str, they_have: Str) -> BrowserTab {
   tab = open_tab("/")
   order_2000_bags(tab, budget: "9500")
   enter(tab, "Edit La Esperanza", [("They have", they_have)])
-  enter(tab, "Offer to La Esperanza: none", [("Your offer, GTQ", offer)])
+  enter(tab, "Offer to La Esperanza: none", [("Your offer, GTQ", amount)])
   tab.click("Show grower at La Esperanza")
   tab
 }
@@ -128,4 +128,73 @@ test "a grower who has too little sees all that they have, and no sign of being 
 
 test "with bags and no offer, a grower sees no quantity or total" {
   expect showing_an_order("", "90").texts(css("dd")) == ["To be agreed"]
+}
+
+test "a grower sees how far she has moved, and no other grower does" {
+  tab = open_tab("/")
+  offer(tab, "La Esperanza", ["480"])
+  expect offers_shown(tab, "La Esperanza") == ["Q480"]
+  offer(tab, "La Esperanza", ["500"])
+  offer(tab, "Los Pinos", ["7000"])
+  expect tab.texts(css(".score")) == ["69.1", "67.7", "65.5", "50.2"]
+  expect offers_shown(tab, "Los Pinos") == ["L7,000"]
+
+  tab.click("Show grower at La Esperanza")
+  if each(true, false) { tab.reload() }
+  for screen in [tab.screen(), open_tab("/").screen()] {
+    expect screen.lines() == [
+      "at /",
+      "La Esperanza Marta Xol · Washed Bourbon Our offer Q500 per 100 lb quintal of cherry "
+        + "Our earlier offer: Q480 Your price: Q520 per 100 lb quintal of cherry",
+      "[English, on] [Español] [Português] [Français]",
+      "[Hold to go back]",
+    ]
+  }
+}
+
+fn showing_a_second_offer() -> BrowserTab {
+  tab = open_tab("/")
+  order_2000_bags(tab)
+  offer(tab, "Los Pinos", ["7000.50", "7200"])
+  tab.click("Show grower at Los Pinos")
+  tab
+}
+
+test "the earlier offer is in their language, and the total goes by the present one" {
+  tab = showing_a_second_offer()
+  expect tab.texts(css(".deal dd")) == ["23 quintals", "L165,600"]
+  for (language, line) in [
+    ("English", "Our earlier offer: L7,000.50"),
+    ("Español", "Nuestra oferta anterior: L7 000.50"),
+    ("Português", "Nossa oferta anterior: L7 000,50"),
+    ("Français", "Notre offre précédente : L7 000,50"),
+  ] {
+    tab.click(language)
+    expect tab.texts(css(".earlier")) == [line]
+  }
+}
+
+test "an earlier offer is left off for just as long as it's her ceiling" {
+  tab = open_tab("/")
+  offer(tab, "El Mirador", ["6.05", "6"])
+  expect offers_shown(tab, "El Mirador") == ["$6"]
+  tab.click("Edit La Esperanza")
+  tab.click("Remove")
+  expect offers_shown(tab, "El Mirador") == ["$6", "$6.05"]
+}
+
+test "so is one that has become her ceiling, or that the budget sets" {
+  tab = open_tab("/")
+  offer(tab, "La Esperanza", ["554.92", "500"])
+  expect offers_shown(tab, "La Esperanza") == ["Q500", "Q554.92"]
+  order_2000_bags(tab, budget: "9500")
+  expect offers_shown(tab, "La Esperanza") == ["Q500"]
+}
+
+test "an earlier offer that's their own price is no secret, even at her ceiling" {
+  tab = open_tab("/")
+  offer(tab, "El Mirador", ["6.05", "6"])
+  enter(tab, "Edit El Mirador", [("Price", "6.05")])
+  expect tab.texts(css(".first .most b")) == ["$6.05"]
+  expect offers_shown(tab, "El Mirador") == ["$6", "$6.05"]
 }

@@ -14,7 +14,17 @@ pub table Language | label: Str  | our_offer: Str   | to_be_agreed: Str | your_p
 
 pub Language is Json
 
-pub type Word = per | pound | pounds | sack | sacks | quintals | quantity | total | coffee(Stage)
+pub type Word =
+  | per
+  | pound
+  | pounds
+  | sack
+  | sacks
+  | quintals
+  | quantity
+  | total
+  | earlier_offer
+  | coffee(Stage)
 
 table translations(word: Word) -> [Str; 4] {
   :per                => ["per", "por", "por", "par"]
@@ -25,6 +35,12 @@ table translations(word: Word) -> [Str; 4] {
   :quintals           => ["quintals", "quintales", "quintais", "quintaux"]
   :quantity           => ["Quantity", "Cantidad", "Quantidade", "Quantité"]
   :total              => ["Total", "Total", "Total", "Total"]
+  :earlier_offer      => [
+    "Our earlier offer:",
+    "Nuestra oferta anterior:",
+    "Nossa oferta anterior:",
+    "Notre offre précédente :",
+  ]
   :coffee(:cherry)    => ["cherry", "café cereza", "café cereja", "cerises de café"]
   :coffee(:parchment) => ["parchment", "café pergamino", "café em pergaminho", "café parche"]
   :coffee(:green)     => ["green", "café verde", "café verde", "café vert"]

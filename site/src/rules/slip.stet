@@ -12,18 +12,20 @@ pub data Slip {
   coffee: Text,
   asking: Price,
   offer: Amount?,
+  earlier_offer: Amount? = none,
   quantity: Quantity? = none,
 }
 
 pub Slip is Json
 
-pub fn Slip.of_lot(lot: Lot, quantity: Quantity?) -> Slip {
+pub fn Slip.of_lot(lot: Lot, earlier_offer: Amount?, quantity: Quantity?) -> Slip {
   Slip {
     farm: lot.farm,
     grower: lot.grower,
     coffee: lot.coffee,
     asking: lot.asking,
     offer: lot.offer,
+    earlier_offer,
     quantity,
   }
 }

@@ -204,10 +204,27 @@ pub fn Trip.show(edit self, id: Int) -> Bool {
     }
   }
 
+  // Nor does her ceiling get out as an earlier offer. Any other is shown, and is this lot's own.
+  claim every lot in @lots {
+    if lot.id == id and result {
+      @shown is some(slip)
+        and slip.asking.terms == lot.asking.terms
+        and slip.earlier_offer
+          == if is_a_secret(@yardstick, @lots, lot) { none } else { lot.earlier_offer }
+    }
+  }
+
   own = @find(id) else return false
   if own.offer is some(offer) and gives_ceiling_away(@yardstick, @lots, own, offer) { return false }
   @shown = @slip_for(id)
   true
+}
+
+// Whether the lot's earlier offer is her ceiling, and isn't the grower's own price.
+spec fn is_a_secret(yardstick: Yardstick, lots: [Lot], lot: Lot) -> Bool {
+  lot.earlier_offer is some(earlier)
+    and earlier != lot.asking.amount
+    and is_her_ceiling(yardstick, lots, lot, earlier)
 }
 
 pub fn Trip.stop_showing(edit self) { @shown = none }
@@ -221,23 +238,40 @@ fn Trip.slip_for(self, id: Int) -> Slip? {
         and own.farm == lot.farm
         and own.asking == lot.asking
         and own.offer == lot.offer
+        and own.earlier_offer == @earlier_offer_to_show(lot)
         and own.quantity == quantity_to_show(@yardstick.estimates, lot, @yardstick.order.bags)
     }
   }
 
   found = try @find(id)
-  Slip.of_lot(found, quantity_to_show(@yardstick.estimates, found, @yardstick.order.bags))
+  quantity = quantity_to_show(@yardstick.estimates, found, @yardstick.order.bags)
+  Slip.of_lot(found, @earlier_offer_to_show(found), quantity)
+}
+
+// An offer that's held back becomes the earlier one when she changes it, and is still her ceiling.
+fn Trip.earlier_offer_to_show(self, lot: Lot) -> Amount? {
+  earlier = try lot.earlier_offer
+  if gives_ceiling_away(@yardstick, @lots, lot, earlier) { none } else { earlier }
 }
 
 // Take two trips that have nothing in common but what one grower has said and been offered, and,
 // with an offer, what sets its quantity. The grower gets the same slip from both. So it can't tell
-// them of a rival, a weight, a ceiling, a cost, a rate, a reading, her budget or her limits.
+// them of a rival, a weight, a ceiling, a cost, a rate, a reading, her budget or her limits. The
+// most that the rest of a trip can do is leave off an earlier offer, by making it her ceiling.
 pub proof fn a_slip_reveals_nothing_else(one: Trip, lot: Lot, other: Trip, twin: Lot) {
   require one.lots.has(lot) and other.lots.has(twin)
   require lot.farm == twin.farm and lot.grower == twin.grower and lot.coffee == twin.coffee
   require lot.asking == twin.asking and lot.offer == twin.offer
+  require lot.earlier_offer == twin.earlier_offer
   require lot.offer is none or are_bought_alike(one.yardstick, lot, other.yardstick, twin)
-  claim one.slip_for(lot.id) == other.slip_for(twin.id)
+  claim if is_a_secret(one.yardstick, one.lots, lot)
+      == is_a_secret(other.yardstick, other.lots, twin) {
+    one.slip_for(lot.id) == other.slip_for(twin.id)
+  }
+
+  claim one.slip_for(lot.id) is some(first)
+    and other.slip_for(twin.id) is some(second)
+    and first == Slip { ..second, earlier_offer: first.earlier_offer }
 }
 
 spec fn are_bought_alike(one: Yardstick, lot: Lot, other: Yardstick, twin: Lot) -> Bool {
