@@ -69,8 +69,7 @@ pub fn go_back(tab: BrowserTab) {
   wait(2s)
 }
 
-// Saves each of these offers in turn.
-pub fn offer(tab: BrowserTab, farm: Str, amounts: [Str]) {
+pub fn save_offers(tab: BrowserTab, farm: Str, amounts: [Str]) {
   for amount in amounts {
     open_offer(tab, farm)
     tab.type(offer_field, amount)

@@ -1,6 +1,8 @@
 import json
 import test_tabs { BrowserTab, css, open_tab }
-import ./pages { add_green_lot, fill_in_green_lot, go_back, saved_trip }
+import ./pages {
+  add_green_lot, enter, fill_in_green_lot, go_back, offers_shown, save_offers, saved_trip,
+}
 
 with test_tabs
 
@@ -58,6 +60,22 @@ test "a new lot removes nothing if another tab has made a sample her own meanwhi
   expect adding.count(css(".lot")) == 5 and renaming.count(css(".lot")) == 5
 }
 
+test "an earlier offer outlasts an Undo and a new currency of her own" {
+  tab = open_tab("/")
+  save_offers(tab, "La Esperanza", ["480", "500"])
+  if each(true, false) {
+    tab.click("Edit La Esperanza")
+    tab.click("Remove")
+  } else {
+    tab.click("Clear samples")
+  }
+
+  tab.click("Undo")
+  enter(tab, "Rates", [("Your own currency", "Euros")])
+  expect saved_trip(tab).yardstick.estimates.exchange.home == :eur
+  expect offers_shown(tab, "La Esperanza") == ["Q500", "Q480"]
+}
+
 // All that the version before earlier offers had stored, by its keys. She had offered La Esperanza
 // Q500, left four forms half-filled, and was showing the grower.
 const older_storage: Str = embed "stored_before_earlier_offers.json"
@@ -68,6 +86,15 @@ fn open_older_storage() -> BrowserTab {
 
   tab.reload()
   tab
+}
+
+test "a trip from before earlier offers has none, until she replaces its offer" {
+  tab = open_older_storage()
+  expect tab.texts(css(".amount, .earlier")) == ["Q500"]
+  go_back(tab)
+  expect offers_shown(tab, "La Esperanza") == ["Q500"]
+  save_offers(tab, "La Esperanza", ["510"])
+  expect offers_shown(tab, "La Esperanza") == ["Q510", "Q500"]
 }
 
 test "a lot's forms that the version before earlier offers kept can be finished" {

@@ -1,5 +1,5 @@
 import test_tabs { BrowserTab, css, open_tab, wait }
-import ../pages { enter, offer, offers_shown, order_2000_bags }
+import ../pages { enter, offers_shown, order_2000_bags, save_offers }
 
 with test_tabs
 
@@ -93,11 +93,11 @@ test "holding the button goes back, by pointer or by key" {
   expect tab.is_visible("La Esperanza comes first")
 }
 
-fn showing_an_order(amount: Str, they_have: Str) -> BrowserTab {
+fn showing_an_order(offer: Str, they_have: Str) -> BrowserTab {
   tab = open_tab("/")
   order_2000_bags(tab, budget: "9500")
   enter(tab, "Edit La Esperanza", [("They have", they_have)])
-  enter(tab, "Offer to La Esperanza: none", [("Your offer, GTQ", amount)])
+  enter(tab, "Offer to La Esperanza: none", [("Your offer, GTQ", offer)])
   tab.click("Show grower at La Esperanza")
   tab
 }
@@ -132,10 +132,10 @@ test "with bags and no offer, a grower sees no quantity or total" {
 
 test "a grower sees how far she has moved, and no other grower does" {
   tab = open_tab("/")
-  offer(tab, "La Esperanza", ["480"])
+  save_offers(tab, "La Esperanza", ["480"])
   expect offers_shown(tab, "La Esperanza") == ["Q480"]
-  offer(tab, "La Esperanza", ["500"])
-  offer(tab, "Los Pinos", ["7000"])
+  save_offers(tab, "La Esperanza", ["500"])
+  save_offers(tab, "Los Pinos", ["7000"])
   expect tab.texts(css(".score")) == ["69.1", "67.7", "65.5", "50.2"]
   expect offers_shown(tab, "Los Pinos") == ["L7,000"]
 
@@ -155,7 +155,7 @@ test "a grower sees how far she has moved, and no other grower does" {
 fn showing_a_second_offer() -> BrowserTab {
   tab = open_tab("/")
   order_2000_bags(tab)
-  offer(tab, "Los Pinos", ["7000.50", "7200"])
+  save_offers(tab, "Los Pinos", ["7000.50", "7200"])
   tab.click("Show grower at Los Pinos")
   tab
 }
@@ -176,7 +176,7 @@ test "the earlier offer is in their language, and the total goes by the present 
 
 test "an earlier offer is left off for just as long as it's her ceiling" {
   tab = open_tab("/")
-  offer(tab, "El Mirador", ["6.05", "6"])
+  save_offers(tab, "El Mirador", ["6.05", "6"])
   expect offers_shown(tab, "El Mirador") == ["$6"]
   tab.click("Edit La Esperanza")
   tab.click("Remove")
@@ -185,7 +185,7 @@ test "an earlier offer is left off for just as long as it's her ceiling" {
 
 test "so is one that has become her ceiling, or that the budget sets" {
   tab = open_tab("/")
-  offer(tab, "La Esperanza", ["554.92", "500"])
+  save_offers(tab, "La Esperanza", ["554.92", "500"])
   expect offers_shown(tab, "La Esperanza") == ["Q500", "Q554.92"]
   order_2000_bags(tab, budget: "9500")
   expect offers_shown(tab, "La Esperanza") == ["Q500"]
@@ -193,7 +193,7 @@ test "so is one that has become her ceiling, or that the budget sets" {
 
 test "an earlier offer that's their own price is no secret, even at her ceiling" {
   tab = open_tab("/")
-  offer(tab, "El Mirador", ["6.05", "6"])
+  save_offers(tab, "El Mirador", ["6.05", "6"])
   enter(tab, "Edit El Mirador", [("Price", "6.05")])
   expect tab.texts(css(".first .most b")) == ["$6.05"]
   expect offers_shown(tab, "El Mirador") == ["$6", "$6.05"]

@@ -38,6 +38,7 @@ pub view OfferForm(lot: Lot) {
     >
       <drafts.Autosave name={draft_names.offer(lot)}/>
       <p>"They ask {words.amount(lot.asking.amount, terms.currency)} {words.terms(terms)}."</p>
+      if lot.earlier_offer is some(earlier) { <EarlierOffer lot={lot} amount={earlier}/> }
       <Field label="Your offer, {terms.currency.code}">
         <input inputmode="decimal" value={edit @draft.offer}/>
       </Field>
@@ -54,6 +55,15 @@ pub view OfferForm(lot: Lot) {
       <footer><CancelAndSave/></footer>
     </form>
   </FormDialog>
+}
+
+view EarlierOffer(lot: Lot, amount: Amount) {
+  <p class="earlier-offer">
+    "Your earlier offer was {words.amount(amount, lot.asking.terms.currency)}."
+    if gives_ceiling_away(store.yardstick, store.lots, lot, amount) {
+      " That's your ceiling, so the grower won't see it."
+    }
+  </p>
 }
 
 fn preview(lot: Lot, amount: Amount) -> Text {

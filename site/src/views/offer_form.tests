@@ -1,5 +1,7 @@
-import test_tabs { css, open_tab }
-import ../pages { enter, open_with, order_2000_bags, saved_trip }
+import test_tabs { BrowserTab, css, open_tab }
+import ../pages {
+  enter, offer_field, offers_shown, open_offer, open_with, order_2000_bags, save_offers, saved_trip,
+}
 import ../rules/fixtures { lot_of, plain }
 
 with test_tabs
@@ -149,4 +151,98 @@ test "an offer at a ceiling that the budget sets is held back" {
   enter(tab, "Offer to La Esperanza: none", [("Your offer, GTQ", "554.92")])
   tab.click("Show grower at La Esperanza")
   expect tab.texts(css(".amount")) == [] and tab.has_text(css(".preview"), "exactly your ceiling")
+}
+
+const farm = "La Esperanza"
+
+fn having_offered(amounts: [Str]) -> BrowserTab {
+  tab = open_tab("/")
+  save_offers(tab, farm, amounts)
+  tab
+}
+
+test "the form names her earlier offer, once there is one" {
+  tab = having_offered(["480"])
+  open_offer(tab, farm)
+  expect tab.count(css(".earlier-offer")) == 0
+  tab.type(offer_field, "500")
+  tab.click("Save")
+  open_offer(tab, farm)
+  expect tab.texts(css(".earlier-offer")) == ["Your earlier offer was Q480."]
+  expect tab.value(offer_field) == "500.00"
+}
+
+test "it says if the grower won't see that offer" {
+  tab = having_offered(["544.99", "500"])
+  open_offer(tab, farm)
+  expect tab.texts(css(".earlier-offer"))
+    == ["Your earlier offer was Q544.99. That's your ceiling, so the grower won't see it."]
+}
+
+test "only saving a different offer replaces the earlier one, whether or not it was shown" {
+  tab = having_offered(["480", "500", "510"])
+  expect offers_shown(tab, farm) == ["Q510", "Q500"]
+
+  save_offers(tab, farm, ["510"])
+  open_offer(tab, farm)
+  tab.type(offer_field, "515")
+  if each(true, false) { tab.click("Cancel") } else { tab.reload() }
+  expect offers_shown(tab, farm) == ["Q510", "Q500"]
+
+  save_offers(tab, farm, ["505"])
+  expect offers_shown(tab, farm) == ["Q505", "Q510"]
+}
+
+test "an earlier offer outlasts a new price or a reading, but not new terms" {
+  tab = having_offered(["480", "500"])
+  enter(tab, "Edit La Esperanza", [("Price", "530")])
+  enter(tab, "Moisture of La Esperanza: Could decide", [("Moisture when dried, %", "11")])
+  expect offers_shown(tab, farm) == ["Q500", "Q480"]
+
+  (field, choice, written) = each(
+    ("Per", "46 kg quintal", "Q505"),
+    ("Of", "parchment", "Q505"),
+    ("In", "Honduran lempiras", "L505"),
+  )
+
+  enter(tab, "Edit La Esperanza", [(field, choice)])
+  expect offers_shown(tab, farm) == ["To be agreed"]
+  save_offers(tab, farm, ["505"])
+  expect offers_shown(tab, farm) == [written]
+}
+
+test "emptying her offer forgets the earlier one, and so does agreeing, even to the same amount" {
+  tab = having_offered(["480", "500", "", "490"])
+  expect offers_shown(tab, farm) == ["Q490"]
+  save_offers(tab, farm, ["495"])
+  expect offers_shown(tab, farm) == ["Q495", "Q490"]
+
+  agreed = each("510", "495")
+  open_offer(tab, farm)
+  tab.type(offer_field, agreed)
+  tab.click("They've agreed, so make this their price")
+  tab.click("Save")
+  expect tab.has_text(css(".first .asking"), "Asks Q{agreed} ")
+  expect offers_shown(tab, farm) == ["Q{agreed}"]
+}
+
+test "offering just what they ask isn't agreeing" {
+  expect offers_shown(having_offered(["480", "520"]), farm) == ["Q520", "Q480"]
+}
+
+test "with forms open in three tabs, the earlier offer is the one that was really replaced" {
+  offering = having_offered(["480"])
+  open_offer(offering, farm)
+  editing = open_tab("/")
+  editing.click("Edit La Esperanza")
+  editing.type("Price", "530")
+  save_offers(open_tab("/"), farm, ["490", "500"])
+
+  offering.type(offer_field, "510")
+  offering.click("Save")
+
+  // The first press only points out that the lot has changed.
+  for _ in 0..2 { editing.click("Save") }
+  expect offers_shown(editing, farm) == ["Q510", "Q500"]
+  expect saved_trip(editing).lots[0].asking.amount == 530
 }
