@@ -127,6 +127,18 @@ def tour_with_an_order(tab):
     yield "a slip with a quantity"
     tab.hold("Hold to go back")
 
+    tab.click("Offer to La Esperanza")
+    tab.type("Your offer, GTQ", "550")
+    tab.click("Save")
+    tab.click("Show grower at La Esperanza")
+    tab.expect("Our earlier offer: Q560")
+    yield "a slip with an earlier offer"
+    tab.hold("Hold to go back")
+    tab.click("Offer to La Esperanza")
+    tab.expect("Your earlier offer was Q560.")
+    yield "an offer that has an earlier one"
+    tab.click("Cancel")
+
     tab.click("Your order")
     tab.type("Budget, USD", "8000")
     tab.click("Save")

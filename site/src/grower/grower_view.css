@@ -29,8 +29,11 @@ dl {
 dt, dd { margin: 0; color: inherit; font-size: inherit }
 
 .amount { color: var(--leaf); font: 700 clamp(2.4rem, 10vw, 6.5rem)/1.1 var(--font-heading) }
-.earlier { margin-top: 0.3em }
 .undecided { font: 700 2em var(--font-heading) }
+
+/* The line takes its room from the picture, so a slip that fits without it still fits. */
+.earlier { margin-top: 0.3em; font-size: 0.85em }
+article:has(.earlier) img { width: auto; height: calc(100px - 1.45em) }
 
 dl:has(+ .deal) { margin-block: 0.6em 0; padding-block: 0.6em; border-bottom: 0 }
 

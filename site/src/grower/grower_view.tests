@@ -1,5 +1,5 @@
 import test_tabs { BrowserTab, css, open_tab, wait }
-import ../pages { enter, offers_shown, order_2000_bags, save_offers }
+import ../pages { enter, go_back, offers_shown, order_2000_bags, save_offers }
 
 with test_tabs
 
@@ -172,6 +172,40 @@ test "the earlier offer is in their language, and the total goes by the present 
     tab.click(language)
     expect tab.texts(css(".earlier")) == [line]
   }
+}
+
+test "with an earlier offer, all of the screen is in view on a tablet, in each language" {
+  (width, height) = each((1180, 820), (820, 1180))
+  tab = showing_a_second_offer()
+  tab.resize(width, height)
+  for language in Language.all {
+    tab.click(language.label)
+    expect tab.bounding_box(css("main")).height <= F64(height)
+    expect not tab.overflows_horizontally(css("html"))
+    for part in ["img", ".earlier", "footer"] {
+      box = tab.bounding_box(css(part))
+      expect 0.0 <= box.y and box.y + box.height <= F64(height)
+    }
+  }
+}
+
+test "even the longest earlier offer makes a slip no taller on a tablet" {
+  (width, height) = each((1180, 820), (820, 1180), (1024, 768))
+  tab = open_tab("/")
+  tab.resize(width, height)
+  enter(tab, "Edit Los Pinos", [("In", "Colombian pesos")])
+  var heights = List<F64>()
+  for amount in ["99999999.98", "99999999.99"] {
+    save_offers(tab, "Los Pinos", [amount])
+    tab.click("Show grower at Los Pinos")
+    tab.click("Français")
+    expect tab.count(css(".earlier")) == heights.size
+    (top, bottom) = (tab.bounding_box(css("img")), tab.bounding_box(css("article > :last-child")))
+    heights.push(bottom.y + bottom.height - top.y)
+    go_back(tab)
+  }
+
+  expect heights[1] <= heights[0]
 }
 
 test "an earlier offer is left off for just as long as it's her ceiling" {
