@@ -165,9 +165,13 @@ pub fn Trip.agree(edit self, lot: Lot) {
   claim @lots.size == old @lots.size
   claim every i, was in old @lots {
     if was.id == lot.id {
-      @lots[i].id == lot.id
-        and @lots[i].earlier_offer is none
-        and @lots[i].asking == Price { ..lot.asking, amount: lot.offer else lot.asking.amount }
+      @lots[i] == Lot {
+        ..lot,
+        asking: Price { ..lot.asking, amount: lot.offer else lot.asking.amount },
+        offer: if lot.asking.terms == was.asking.terms { lot.offer } else { none },
+        earlier_offer: none,
+        is_sample: was.is_sample and lot.farm == was.farm and lot.grower == was.grower,
+      }
     } else {
       @lots[i] == was
     }

@@ -226,6 +226,14 @@ test "emptying her offer forgets the earlier one, and so does agreeing, even to 
   expect offers_shown(tab, farm) == ["Q{agreed}"]
 }
 
+test "earlier offers move nothing in the verdict, the advice or the ceilings" {
+  compared = css(".verdict, .advice, .score, .lot h2, .ceiling")
+  tab = having_offered(["900", "1"])
+  save_offers(tab, "Las Nubes", ["1", "9000"])
+  expect tab.texts(compared) == open_tab("/", browser: "another tablet").texts(compared)
+  expect tab.has_text(css(".advice"), "Cup Los Pinos.")
+}
+
 test "offering just what they ask isn't agreeing" {
   expect offers_shown(having_offered(["480", "520"]), farm) == ["Q520", "Q480"]
 }
