@@ -4,7 +4,7 @@ import ./gaps { Gap, deciding_gap, prospect_of }
 import ./lot { Lot }
 import ./money { Amount }
 import ./ranking { comes_first, ranked, score_to_win }
-import ./ruling { meets_order, score_within_limits, stays_in }
+import ./ruling { meets_order }
 import ./scoring { Outlook, Yardstick }
 import ./target { Measurement }
 
@@ -80,10 +80,4 @@ proof fn twins_set_the_same_bar(
 ) {
   require are_all_twins(lots, twins)
   claim score_to_win(yardstick, lots, id, outlook) == score_to_win(yardstick, twins, id, outlook)
-
-  prove every i in 0..lots.size {
-    stays_in(yardstick, lots[i], outlook) == stays_in(yardstick, twins[i], outlook)
-      and score_within_limits(yardstick, lots[i], outlook)
-        == score_within_limits(yardstick, twins[i], outlook)
-  }
 }
