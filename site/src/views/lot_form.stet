@@ -17,6 +17,7 @@ import ./reading_form { ReadingField }
 pub view LotForm(lot: Lot?) {
   var draft = Draft.of(lot)
   var asked_for = editors.wanted_draft
+  var has_started_over = false
 
   fn add(entered: Lot) { store.add_lot(entered) }
   fn save(change: Edit<Lot>) { store.update_lot(form_state.typed(change)) }
@@ -25,9 +26,16 @@ pub view LotForm(lot: Lot?) {
     run while lot is none
     restart on drafts.all
 
-    // She may have begun another lot meanwhile.
-    if @draft.is_on() { return }
     stuck = earlier_drafts.find(drafts.all, @asked_for) else return
+
+    // The form may hold another lot. If she asked for this one, a new key sets the other aside.
+    if @draft.is_on() {
+      if @asked_for is none { return }
+      @has_started_over = true
+      await next_draw()
+      if @draft.is_on() { return }
+    }
+
     home = store.yardstick.estimates.exchange.home
     if earlier_drafts.refill(edit @draft, stuck.unshown, home) { drafts.discard(stuck) }
   }
@@ -37,7 +45,7 @@ pub view LotForm(lot: Lot?) {
   <FormDialog title={lot.map(it => store.name_of(it)) else "A new lot"}>
     <form
       edits={edit @draft}
-      key={lot?.id}
+      key={if @has_started_over { some(0) } else { lot?.id }}
       on.submit={
         if lot is none { add(form) } else { save(form) }
         form.reset()

@@ -171,3 +171,39 @@ test "of two such lots, Continue opens the one that she chose, and the other is 
   tab.reload()
   expect tab.texts(farms) == [listed[1 - at]]
 }
+
+test "so it does after she has continued the other, and left it half-filled again" {
+  tab = open_tab("/")
+  for (id, farm) in [
+    (earlier_id, "El Roble"),
+    ("00000000-cc80-4429-a900-9b06bee105c2", "El Pino"),
+  ] {
+    tab.store(
+      :unsent,
+      "stet-draft/{id}",
+      earlier_draft.replace(earlier_id, id).replace("El Roble", farm),
+    )
+  }
+
+  tab.reload()
+  tab.click("Add a lot")
+  tab.reload()
+  farms = css(".draft dd:first-of-type")
+  (listed, at) = (tab.texts(farms), each(0, 1))
+  tab.click(css(".draft:nth-of-type({at + 1}) .primary"))
+  expect tab.value("Farm") == listed[at]
+
+  // Neither is lost, however often she leaves them.
+  for farm in [listed[1 - at], listed[at]] {
+    tab.reload()
+    expect tab.texts(farms).sorted() == ["El Pino", "El Roble"]
+    place = tab.texts(farms).find(farm) else panic("it's listed")
+    tab.click(css(".draft:nth-of-type({place + 1}) .primary"))
+    expect tab.value("Farm") == farm and tab.value("Cupping score") == "8x"
+  }
+
+  tab.type("Cupping score", "85")
+  tab.click(each("Save", "Cancel"))
+  tab.reload()
+  expect tab.texts(farms) == [listed[1 - at]]
+}
