@@ -41,8 +41,11 @@ These are proved for every input, in site/src/rules/.
 | A lot that's ruled out isn't in the advice. It moves no other lot's ceiling, "Sure to win" or target, and has no say in which measurements are advised or which rivals could win. | doubt.stet |
 | Adding a lot removes the others just when they're all samples, and **Clear samples** removes just the samples. Neither removes or changes a lot of her own. | samples.stet, trip.stet |
 | Adding a lot never sets samples against her lots, unless they already stood together. The rule for the notice finds every trip in which they do, and no other. Drawing the notice is only tested. | samples.stet |
-| The slip that a grower is shown depends only on their farm, name, coffee and price, and on her offer. With an offer and bags it also has a quantity, which is never more than they have. That depends only on the lot's unit and yield, what they have, and her bags, their size and her roasting loss. So nothing about a rival, her budget or her limits can get onto it unless she types it there. | trip.stet, slip.stet |
+| The slip that a grower is shown depends only on their farm, name, coffee and price, and on her offer and her earlier offer, apart from leaving that off when it's her ceiling. With an offer and bags it also has a quantity, which is never more than they have. That depends only on the lot's unit and yield, what they have, and her bags, their size and her roasting loss. So nothing about a rival, her budget or her limits can get onto it unless she types it there. | trip.stet, slip.stet |
 | A lot's slip is held back just when her offer is exactly her ceiling, and isn't the grower's own price. | trip.stet |
+| A slip has its own lot's earlier offer, in that lot's terms. It's left off just when it's exactly her ceiling, and isn't the grower's own price. | trip.stet |
+| Saving a lot can only give it an earlier offer that was already saved for it, in the same currency, unit and stage. A different offer makes the one that it replaces the earlier one. Emptying the offer, agreeing or changing those terms forgets it, and no other change to the lot touches it. | trip.stet |
+| Earlier offers change no score or range, no ceiling and no lot's place, nor whether a lot is ruled out or could win, nor which measurements are advised or their targets. | earlier_offers.stet |
 | A ceiling is exact to the cent. The lot meets her order and comes first at every price up to it, and at none above. It's only said to win at "any price" if there's no budget, it's first, and either no rival meets her order or cost has no weight. It has no ceiling just when it's ruled out for more than the budget. | ceiling.stet |
 | At no price up to a ceiling is the landed total over her budget. Working out that total is only tested, apart from its rounding. | ceiling.stet, purchase.stet |
 | A score has a range just when something that has weight is unmeasured, and no measurement can move it outside that range. | scoring.stet |
@@ -52,7 +55,7 @@ These are proved for every input, in site/src/rules/.
 | If "No missing measurement could change that", the same lot is first however any of them turn out. | doubt.stet |
 | If only "several together" could, no one reading changes the winner, and no rival can win but those that are named or counted. Each of those really could.† | doubt.stet |
 | At any price up to "Sure to win", a lot meets her order and comes first however the measurements turn out. | doubt.stet |
-| Changing a lot leaves the other lots, the estimates, the scales and the weights as they were. The lot is kept as it was entered, except that its offer is withdrawn just when its currency, unit or stage changes, and a sample becomes her own just when its farm or its grower changes. | trip.stet |
+| Changing a lot leaves the other lots, the estimates, the scales and the weights as they were. Apart from its earlier offer, the lot is kept as it was entered, except that an agreed offer becomes its price, its offer is withdrawn just when its currency, unit or stage changes, and a sample becomes her own just when its farm or its grower changes. | trip.stet |
 | A removed lot is always put back when that's asked for, only once, and as it was. Only its own freight can differ, and only if her currency has changed since. | trip.stet, converting.stet |
 | New rates, or a new currency of her own, change nothing in a lot but its own freight, and nothing in her order but the budget's amount. New rates alone always take effect, and leave her estimates, scales, weights and order as they were. | converting.stet |
 
@@ -62,12 +65,13 @@ The proofs take her estimates, and the readings that she has already entered, to
 
 - **The sums.** That's the weight of each unit, the steps from farm to bag, the landed total, the shape of each scale, and converting her costs and budget to another currency. The proofs would hold with a wrong pound, so tests compare these with answers that were worked out separately.
 - **Which side of a limit passes,** each reason's figures, and saying that the budget sets a ceiling.
-- **What the forms and Undo hand to the rules,** such as an agreed offer becoming the asking price, or a sample that's put back replacing its twin.
-- **Opening a trip that an earlier version saved.** It has all of its lots, and a sample whose grower she had changed is her own.
-- **Listing and continuing half-filled forms.** Of those that an earlier version kept, a new lot is tested, and the rest have only been tried by hand.
+- **What the forms and Undo hand to the rules,** such as whether she ticked that an offer is agreed, a new lot having no earlier offer, or a sample that's put back replacing its twin.
+- **Opening a trip that an earlier version saved.** It has all of its lots and no earlier offers, and a sample whose grower she had changed is her own.
+- **Listing and continuing half-filled forms.** Of those that an earlier version kept, a new lot and a lot's details, offer and reading are tested, and the rest have only been tried by hand.
 - **The first four ceilings being in view** at 1180 by 820, when no notice or half-filled form is listed and the names fit on one line. That's tried with up to sixty lots, with and without an order.
+- **The grower's screen fitting a tablet** either way up, with an earlier offer and a quantity, in each language. The earlier offer makes it no taller, since the picture shrinks to make room.
 - **All that's drawn, worded or saved,** and the order of the advice. That includes the grower's screen having nothing on it but the slip and its buttons, even after a reload or in another tab. If the site's storage is full, the screen also says that nothing could be saved. A reload still keeps the slip (test/full_storage.py), but other tabs show the comparison.
-- **Reading it in the sun.** test/sunlight.py measures both screens, each form, a draft, a toast, the samples' notice, a long chart, ruled-out lots, a slip with a quantity and the empty page, at the sizes of a tablet either way up and a phone.
+- **Reading it in the sun.** test/sunlight.py measures both screens, each form, a draft, a toast, the samples' notice, a long chart, ruled-out lots, a slip with a quantity, an earlier offer and the empty page, at the sizes of a tablet either way up and a phone.
   - Text has a contrast of at least 7 to 1, and icons, bars and the edges of fields 3 to 1, unless they're disabled.
   - Type is at least 16px. The winner, the lots' names, the ceilings and a grower's offer are at least 24px, or 20px for a figure of millions. Controls are at least 48px across.
   - In dark mode each is light, and not a pixel in the window changes, even if the browser darkens pages by itself. A browser that's made to darken them on a device in light mode still does.
@@ -88,6 +92,7 @@ The limits on each number are checked at run time, as she saves a form and as he
 - **Undo lasts ten seconds.** After that a removed lot or sample is gone.
 - **Undo converts a lot's own freight** if she has changed her currency since removing it. If that would be over 1,000,000, the lot comes back with her usual freight, and she's told.
 - **An offer is never filled in for her.** If it's exactly her ceiling, or has become so, it's held back, and **Show grower** opens the offer for her to change. One that's a cent away is shown.
+- **Only the tick counts as agreeing.** Offering just what they ask, or changing their price to her offer, keeps the earlier offer.
 - **Lots from one farm** are named by their coffee too, or else by a number.
 - **A half-filled form is kept** through a reload, until she saves it or leaves by Cancel or Escape. It's listed by what it's for, and **Continue** opens it, even from another tab. If its lot has gone, or its currency or terms have changed, it's only listed for her to read or discard. An earlier version didn't record the currency of a draft of her estimates, or the terms of a draft of a lot's details, so a change to those doesn't stop her from continuing one that it kept.
 - **Up to six lots are charted whole.** With more, the chart begins with the first five, and one tap shows the rest. The advice likewise names twelve rivals, and counts any others until she asks for them.
@@ -106,7 +111,7 @@ The limits on each number are checked at run time, as she saves a form and as he
 It uses the starter's look, dialog, toasts, drafts, icons and extra/data_table. These might have fitted, and were left:
 
 - extra/data_table for the lots themselves, since each lot is a column and not a row. It draws "From farm to bag".
-- drafts' own list, UnsavedDrafts, since it can't name a form or open one. drafts still keeps what's typed. It can't put back a new lot from before **They have**, so earlier_drafts.stet does.
+- drafts' own list, UnsavedDrafts, since it can't name a form or open one. drafts still keeps what's typed. It can't put back a new lot from before lots last gained a field, so earlier_drafts.stet does.
 - extra/sortable, since the order is worked out and never dragged.
 - tooltips, since a tablet has no hover.
 - menus and combobox, since the lists are short and a tablet's own picker suits a thumb.
