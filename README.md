@@ -30,7 +30,7 @@ It's written in Stet, whose pages are experimental, and it has only been tried i
 
 ## The rules that it keeps
 
-These are proved for every input, in site/src/rules/.
+These are proved for every input, in site/src/rules/. A *slip* is what a grower is shown. A lot's *ceiling* is its "Comes first up to" price, with its rivals at their asking prices and half marks for whatever isn't measured.
 
 | Rule | Where |
 |-|-|
@@ -40,37 +40,42 @@ These are proved for every input, in site/src/rules/.
 | A lot is ruled out just when there's a reason to give for it. An order changes no score or range, and with none, only the scores count. | ruling.stet |
 | A lot that's ruled out isn't in the advice. It moves no other lot's ceiling, "Sure to win" or target, and has no say in which measurements are advised or which rivals could win. | doubt.stet |
 | Adding a lot removes the others just when they're all samples, and **Clear samples** removes just the samples. Neither removes or changes a lot of her own. | samples.stet, trip.stet |
-| Adding a lot never sets samples against her lots, unless they already stood together. The rule for the notice finds every trip in which they do, and no other. Drawing the notice is only tested. | samples.stet |
-| The slip that a grower is shown depends only on their farm, name, coffee and price, and on her offer and her earlier offer, apart from leaving that off when it's her ceiling. With an offer and bags it also has a quantity, which is never more than they have. That depends only on the lot's unit and yield, what they have, and her bags, their size and her roasting loss. So nothing about a rival, her budget or her limits can get onto it unless she types it there. | trip.stet, slip.stet |
-| A lot's slip is held back just when her offer is exactly her ceiling, and isn't the grower's own price. | trip.stet |
-| A slip has its own lot's earlier offer, in that lot's terms. It's left off just when it's exactly her ceiling, and isn't the grower's own price. | trip.stet |
-| Saving a lot can only give it an earlier offer that was already saved for it, in the same currency, unit and stage. A different offer makes the one that it replaces the earlier one. Emptying the offer, agreeing or changing those terms forgets it, and no other change to the lot touches it. | trip.stet |
-| Earlier offers change no score or range, no ceiling and no lot's place, nor whether a lot is ruled out or could win, nor which measurements are advised or their targets. | earlier_offers.stet |
-| A ceiling is exact to the cent. The lot meets her order and comes first at every price up to it, and at none above. It's only said to win at "any price" if there's no budget, it's first, and either no rival meets her order or cost has no weight. It has no ceiling just when it's ruled out for more than the budget. | ceiling.stet |
+| Adding a lot never mixes samples with her own lots, unless they were mixed already. The notice about samples is called for just when they're mixed. | samples.stet |
+| A slip depends only on their farm, name, coffee and price, her offer and earlier offer, and a quantity. No rival's name or price, nor her budget or limits, can get onto it unless she types it there. The other lots, her budget and her limits only affect whether the slip is held back, or its earlier offer left off.‡ | trip.stet, slip.stet |
+| A slip has a quantity just when she has given an offer and bags. It's what she'd buy, or all that they have if that's less. | trip.stet, slip.stet |
+| A lot's slip is held back just when her offer is exactly her ceiling, and isn't the grower's own price.‡ | trip.stet |
+| A slip has its own lot's earlier offer, in that lot's terms. It's left off just when it's exactly her ceiling, and isn't the grower's own price.‡ | trip.stet |
+| Changing a lot can only give it an earlier offer that was already saved for it, in the same currency, unit and stage. A different offer makes the one that it replaces the earlier one. Emptying the offer, agreeing or changing those terms forgets it, and no other change to the lot touches it. | trip.stet |
+| Earlier offers change no score, range, ceiling or ranking. Nor do they change which lots are ruled out or could win, or what she's advised to measure. | earlier_offers.stet |
+| A ceiling is exact to the cent. The lot meets her order and comes first at every price up to it, and at none above. | ceiling.stet |
+| A lot is "Out at any price" just when they have too little, or a reading is past her limit. It only comes first at "any price" if she has no budget, it's first now, and either no rival meets her order or cost has no weight. | ceiling.stet |
 | At no price up to a ceiling is the landed total over her budget. Working out that total is only tested, apart from its rounding. | ceiling.stet, purchase.stet |
 | A score has a range just when something that has weight is unmeasured, and no measurement can move it outside that range. | scoring.stet |
 | Every missing measurement that could by itself win or lose its lot first place is in the advice, and the lot comes first just when the reading meets the target that's given. | gaps.stet, doubt.stet |
-| Each measurement in the advice is missing, belongs to a lot of this trip, and is listed once. One reading would put its lot first, and another wouldn't. The one exception is a leader that any reading would unseat, which takes a highest moisture under 9%.† | gaps.stet, doubt.stet |
+| Each measurement in the advice is missing, belongs to a lot of this trip, and is listed once. One reading would put its lot first, and another wouldn't. The one exception is a leader that any reading would unseat, which can only happen if her highest moisture is under 9%.† | gaps.stet, doubt.stet |
 | No reading rules out the leader unless its measurement was advised, and none that meets a target rules its lot out. | gaps.stet |
 | If "No missing measurement could change that", the same lot is first however any of them turn out. | doubt.stet |
 | If only "several together" could, no one reading changes the winner, and no rival can win but those that are named or counted. Each of those really could.† | doubt.stet |
 | At any price up to "Sure to win", a lot meets her order and comes first however the measurements turn out. | doubt.stet |
-| Changing a lot leaves the other lots, the estimates, the scales and the weights as they were. Apart from its earlier offer, the lot is kept as it was entered, except that an agreed offer becomes its price, its offer is withdrawn just when its currency, unit or stage changes, and a sample becomes her own just when its farm or its grower changes. | trip.stet |
-| A removed lot is always put back when that's asked for, only once, and as it was. Only its own freight can differ, and only if her currency has changed since. | trip.stet, converting.stet |
-| New rates, or a new currency of her own, change nothing in a lot but its own freight, and nothing in her order but the budget's amount. New rates alone always take effect, and leave her estimates, scales, weights and order as they were. | converting.stet |
+| Changing a lot leaves the other lots, the estimates, the scales and the weights as they were. | trip.stet |
+| A changed lot is kept as she entered it, apart from its earlier offer and three rules. An agreed offer becomes its price. A new currency, unit or stage withdraws its offer. A new farm or grower makes a sample her own. | trip.stet |
+| Undo puts a removed lot back once, and as it was. Only its own freight can differ, and only if her currency has changed since. | trip.stet, converting.stet |
+| A new currency of her own leaves her lots and her order as she entered them, apart from a lot's own freight and the budget's amount. New rates alone always take effect, and leave the lots' prices and offers, and her estimates, scales, weights and order, as they were. | converting.stet |
 
 † These two need her date to arrive by, plus her days late, to fall before the year 10000. The form's refusal of a later one is only tested, and a date that an earlier version saved isn't migrated, or checked until she next saves her estimates.
 
+‡ Only the exact ceiling is kept back, as it stands when she taps **Show grower**. An offer that's a cent away is shown, and so is one that used to be her ceiling, or is her "Sure to win" price. Nothing proves that a grower can't guess her ceiling, as one might who heard an offer and then sees it left off.
+
 The proofs take her estimates, and the readings that she has already entered, to be right. Most say nothing of a call that panics. They stop at the rules' functions, so these are only tested:
 
-- **The sums.** That's the weight of each unit, the steps from farm to bag, the landed total, the shape of each scale, and converting her costs and budget to another currency. The proofs would hold with a wrong pound, so tests compare these with answers that were worked out separately.
+- **The sums.** That's the weight of each unit, the steps from farm to bag, the landed total, the shape of each scale, weighing the marks into a score, and converting her costs and budget to another currency. The proofs would hold with a wrong pound, so tests compare these with answers that were worked out separately.
 - **Which side of a limit passes,** each reason's figures, and saying that the budget sets a ceiling.
 - **What the forms and Undo hand to the rules,** such as whether she ticked that an offer is agreed, a new lot having no earlier offer, or a sample that's put back replacing its twin.
 - **Opening a trip that an earlier version saved.** It has all of its lots and no earlier offers, and a sample whose grower she had changed is her own.
-- **Listing and continuing half-filled forms.** Of those that an earlier version kept, a new lot and a lot's details, offer and reading are tested, and the rest have only been tried by hand.
+- **Listing and continuing half-filled forms.** Of those that an earlier version kept, a new lot and a lot's details, offer and reading are tested, and the rest have only been tried by hand. The **They've agreed** tick is lost in a reload (REVIEWS.md).
 - **The first four ceilings being in view** at 1180 by 820, when no notice or half-filled form is listed and the names fit on one line. That's tried with up to sixty lots, with and without an order.
-- **The grower's screen fitting a tablet** either way up, with an earlier offer and a quantity, in each language. The earlier offer makes it no taller, since the picture shrinks to make room.
-- **All that's drawn, worded or saved,** and the order of the advice. That includes the grower's screen having nothing on it but the slip and its buttons, even after a reload or in another tab. If the site's storage is full, the screen also says that nothing could be saved. A reload still keeps the slip (test/full_storage.py), but other tabs show the comparison.
+- **The grower's screen fitting a tablet** either way up, with an earlier offer and a quantity, in each language. That's tried with names that fit on one line, and a longer one can make it scroll (REVIEWS.md). The earlier offer makes it no taller, since the picture shrinks to make room.
+- **All that's drawn, worded or saved,** and the order of the advice. That includes the grower's screen having nothing on it but the slip and its buttons, even after a reload or in another tab. If the site's storage is full, the screen also says that nothing could be saved. A reload still keeps the slip (test/full_storage.py), but other tabs show the comparison. If the browser is killed, the page can reopen on the comparison for an instant before the slip comes back.
 - **Reading it in the sun.** test/sunlight.py measures both screens, each form, a draft, a toast, the samples' notice, a long chart, ruled-out lots, a slip with a quantity, an earlier offer and the empty page, at the sizes of a tablet either way up and a phone.
   - Text has a contrast of at least 7 to 1, and icons, bars and the edges of fields 3 to 1, unless they're disabled.
   - Type is at least 16px. The winner, the lots' names, the ceilings and a grower's offer are at least 24px, or 20px for a figure of millions. Controls are at least 48px across.
