@@ -207,3 +207,57 @@ test "so it does after she has continued the other, and left it half-filled agai
   tab.reload()
   expect tab.texts(farms) == [listed[1 - at]]
 }
+
+const yield_field = "Yield as green, %"
+const yield_note = css(".emptied-yield")
+
+// She misses the stage of Santa Rosa, and only chooses it once the form has asked for it.
+fn with_santa_rosa() -> BrowserTab {
+  tab = open_tab("/")
+  tab.click("Add a lot")
+  tab.type("Farm", "Rival")
+  quote(tab, "8800", "Honduran lempiras", "46 kg quintal", "parchment")
+  tab.click("Save")
+  enter(tab, "Add a lot", [
+    ("Farm", "Santa Rosa"),
+    ("Price", "8400"),
+    ("In", "Honduran lempiras"),
+    ("Per", "46 kg quintal"),
+    (yield_field, "70"),
+  ])
+
+  expect tab.texts(css("label:has(+ .field-error) select")).size == 1
+  tab.type("Of", "parchment")
+  expect tab.value(yield_field) == "70" and tab.count(css(".field-error")) == 0
+  tab.click("Save")
+  tab
+}
+
+const santa_rosas_bag = css(".lot:nth-child(2) .fact:first-child b")
+
+test "a new lot's first stage keeps its yield" {
+  tab = with_santa_rosa()
+  expect tab.texts(css(".lot h2")) == ["Rival", "Santa Rosa"]
+  expect tab.texts(santa_rosas_bag) == ["$6.35"]
+  expect tab.texts(css(".most b"))[1] == "L7,897.43"
+}
+
+test "another stage empties the yield and says so, and its own stage brings it back" {
+  tab = with_santa_rosa()
+  tab.click("Edit Santa Rosa")
+  for wrong in ["cherry", "green"] {
+    tab.type("Of", wrong)
+    expect tab.texts(yield_note) == ["The yield was emptied, as 70.0 was for parchment."]
+    tab.type("Of", "parchment")
+    expect tab.value(yield_field) == "70.0" and not tab.has_text(yield_note, "emptied")
+  }
+
+  tab.click("Save")
+  expect tab.texts(santa_rosas_bag) == ["$6.35"]
+
+  tab.click("Edit Santa Rosa")
+  tab.type("Of", "cherry")
+  expect tab.value(yield_field) == ""
+  tab.click("Save")
+  expect tab.texts(santa_rosas_bag) == ["$19.13"]
+}
