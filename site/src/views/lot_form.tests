@@ -1,8 +1,9 @@
+import random
 import test_tabs { BrowserTab, css, open_tab }
 import ../pages { enter, saved_trip }
 import ../rules/fixtures { april_1 }
-import ../rules/lot { Readings }
-import ../rules/price { Terms }
+import ../rules/lot { Percent, Readings, Yield }
+import ../rules/price { Stage, Terms }
 
 with test_tabs
 
@@ -260,4 +261,51 @@ test "another stage empties the yield and says so, and its own stage brings it b
   expect tab.value(yield_field) == ""
   tab.click("Save")
   expect tab.texts(santa_rosas_bag) == ["$19.13"]
+}
+
+// Each run chooses stages, types yields and reloads, in an order of its own.
+test "her last yield stands just with its own stage, and she's told whenever it doesn't" {
+  set_time_limit(5m)
+  var dice = random.new(each(0..6))
+  is_new = each(true, false)
+  tab = open_tab("/")
+  opener = if is_new { "Add a lot" } else { "Edit Los Pinos" }
+  var stage: Stage? = none, own_stage: Stage? = none, last: Yield? = none
+  if not is_new {
+    enter(tab, opener, [(yield_field, "70")])
+    (stage, own_stage, last) = (:parchment, :parchment, 70)
+  }
+
+  tab.click(opener)
+  tab.type("Farm", "El Roble")
+  for step in 0..12 {
+    match dice.below(7) {
+      0 => {
+        tab.reload()
+        tab.click(opener)
+      }
+      1 | 2 => if stage != :green {
+        typed: Yield = Percent.units(500 + step)
+        tab.type(yield_field, "{typed}")
+        (own_stage, last) = (stage, typed)
+      }
+      else => {
+        stage = Stage.all.get(dice.below(4))
+        tab.type("Of", stage?.name else "")
+        if own_stage is none and stage != :green { own_stage = stage }
+      }
+    }
+
+    standing = if stage == own_stage { last } else { none }
+    expect tab.has_text(css("dialog"), "The yield was emptied") == (standing != last)
+    if stage != :green {
+      expect tab.value(yield_field) == (standing.map(it => "{it}") else "")
+    }
+  }
+
+  quote(tab, "8400", "Honduran lempiras", "46 kg quintal", stage?.name else "parchment")
+  tab.click("Save")
+  is_kept = (own_stage else stage else :parchment) == (stage else :parchment) and stage != :green
+  expect saved_trip(tab).lots.filter(lot => lot.farm == "El Roble").map(lot => lot.milling_yield)
+    == [if is_kept { last } else { none }]
 }
