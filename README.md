@@ -28,6 +28,10 @@ It's written in Stet, whose pages are experimental, and it has only been tried i
 - **It's forgotten** when she empties her offer, saves with **They've agreed** ticked, or changes the lot's currency, unit or stage. It lasts through any other change, a reload and an Undo. Older trips have none.
 - **It's left off the grower's screen while it's exactly her ceiling,** unless that's their own price, since they must never see her ceiling. The rest of the slip is shown, the lot still remembers it, and her offer form tells her why.
 
+## Keeping what she enters
+
+- **A yield belongs to a stage.** One that's typed before any stage goes with the first that she chooses. Any other stage empties it, and the form says so beside the stage. Going back to its own stage in that form brings it back, even after a reload, unless she has typed another. Green has no yield, so if that's her first choice, the yield is emptied until she chooses cherry or parchment.
+
 ## The rules that it keeps
 
 These are proved for every input, in site/src/rules/. A *slip* is what a grower is shown. A lot's *ceiling* is its "Comes first up to" price, with its rivals at their asking prices and half marks for whatever isn't measured.

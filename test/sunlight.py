@@ -52,6 +52,13 @@ def tour(tab):
     yield "a draft that has been brought back"
     tab.click("Cancel")
 
+    tab.click("Edit Los Pinos")
+    tab.type("Yield as green, %", "70")
+    tab.choose("Of", "cherry")
+    tab.expect("The yield was emptied")
+    yield "a yield that has been emptied"
+    tab.click("Cancel")
+
     tab.click("Offer to Los Pinos")
     tab.expect("Your offer, HNL")
     yield "a blank offer"

@@ -1,10 +1,11 @@
-// drafts keeps a new lot whole, so it can't put back one from before Lot last gained a field. It
-// still quotes each field by its label, and this enters those again.
+// drafts keeps a new lot whole, so it can't put back one from before its form last gained a
+// field. It still quotes each field by its label, and this enters those again.
 import drafts
 import editing { Draft, enter }
-import ../rules/lot { Fit, Lot }
+import ../rules/lot { Fit }
 import ../rules/money { Currency }
 import ../rules/price { Unit }
+import ./lot_entry { LotEntry }
 
 // A draft that the open form can only quote. If she asked to continue one, it has to be that one.
 pub fn find(all: [drafts.Summary], asked_for: Text?) -> drafts.Summary? {
@@ -17,7 +18,7 @@ pub fn find(all: [drafts.Summary], asked_for: Text?) -> drafts.Summary? {
 }
 
 // Returns whether every field found its place.
-pub fn refill(edit lot: Draft<Lot?>, fields: [drafts.Field], home: Currency) -> Bool {
+pub fn refill(edit lot: Draft<LotEntry?>, fields: [drafts.Field], home: Currency) -> Bool {
   for field in fields {
     text = field.text
     match field.label {

@@ -12,15 +12,16 @@ import ./draft_names
 import ./earlier_drafts
 import ./editors
 import ./form_parts { CancelAndSave, Field, FormDialog }
+import ./lot_entry { EmptiedYield, LotEntry, choose_stage }
 import ./reading_form { ReadingField }
 
 pub view LotForm(lot: Lot?) {
-  var draft = Draft.of(lot)
+  var draft = Draft.of(lot.map(it => LotEntry(it)))
   var asked_for = editors.wanted_draft
   var has_started_over = false
 
-  fn add(entered: Lot) { store.add_lot(entered) }
-  fn save(change: Edit<Lot>) { store.update_lot(form_state.typed(change)) }
+  fn add(entered: LotEntry) { store.add_lot(entered.lot()) }
+  fn save(change: Edit<LotEntry>) { store.update_lot(form_state.typed(change).lot()) }
 
   task continue_earlier_draft {
     run while lot is none
@@ -58,8 +59,11 @@ pub view LotForm(lot: Lot?) {
         <Field label="Grower"><input value={edit @draft.grower} autocomplete="off"/></Field>
         <Field label="Process and variety"><input value={edit @draft.coffee}/></Field>
       </div>
-      // A yield from cherry would be far too low for parchment, so a new stage clears it.
-      <PriceFields price={edit @draft.asking} on.stage={@draft.milling_yield.set(none)}/>
+      <PriceFields
+        price={edit @draft.asking}
+        emptied={@draft.emptied_yield.value()}
+        on.stage={choose_stage(edit @draft, value)}
+      />
       <div class="fields">
         <Field label="They have">
           <input inputmode="numeric" aria-describedby="stock-hint" value={edit @draft.stock}/>
@@ -79,7 +83,11 @@ pub view LotForm(lot: Lot?) {
         <legend>"If it differs from your usual estimates"</legend>
         if @draft.asking.terms.stage.value() != :green {
           <Field label="Yield as green, %">
-            <input inputmode="decimal" value={edit @draft.milling_yield}/>
+            <input
+              inputmode="decimal"
+              value={edit @draft.milling_yield}
+              on.input={@draft.emptied_yield.set(none)}
+            />
           </Field>
         }
         <Field label="Freight, {estimates.exchange.home.code} per kg">
@@ -106,7 +114,7 @@ pub view LotForm(lot: Lot?) {
 }
 
 // The terms start blank, since a wrong default would be easy to miss and would spoil every figure.
-view PriceFields(edit price: Draft<Price>, on.stage) {
+view PriceFields(edit price: Draft<Price>, emptied: EmptiedYield?, on.stage: Stage?) {
   <fieldset class="fields">
     <legend>"What they ask"</legend>
     <Field label="Price"><input inputmode="decimal" value={edit @price.amount}/></Field>
@@ -122,11 +130,27 @@ view PriceFields(edit price: Draft<Price>, on.stage) {
         for unit in Unit.all { <option value={unit.name}>{unit.label}</option> }
       </select>
     </Field>
-    <Field label="Of">
-      <select value={edit @price.terms.stage} on.change={on.stage()}>
-        <option value=""></option>
-        for stage in Stage.all { <option value={stage.name}>{stage.name}</option> }
-      </select>
-    </Field>
+    <div>
+      <Field label="Of">
+        // This isn't tied to the draft, since what becomes of the yield depends on the old stage.
+        <select
+          value={@price.terms.stage.value()}
+          form-part={edit @price.terms.stage}
+          on.change={on.stage(value)}
+        >
+          <option value=""></option>
+          for stage in Stage.all { <option value={stage.name}>{stage.name}</option> }
+        </select>
+      </Field>
+      <p class="emptied-yield" role="status">
+        if emptied is some(gone) { {why_emptied(gone)} }
+      </p>
+    </div>
   </fieldset>
+}
+
+fn why_emptied(gone: EmptiedYield) -> Text {
+  stage = gone.stage else :green
+  why = if stage == :green { "green has none" } else { "{gone.typed} was for {stage.name}" }
+  "The yield was emptied, as {why}."
 }

@@ -1,5 +1,5 @@
 import random
-import test_tabs { BrowserTab, css, open_tab }
+import test_tabs { BrowserTab, css, open_blank_tab, open_tab }
 import ../pages { enter, saved_trip }
 import ../rules/fixtures { april_1 }
 import ../rules/lot { Percent, Readings, Yield }
@@ -308,4 +308,22 @@ test "her last yield stands just with its own stage, and she's told whenever it 
   is_kept = (own_stage else stage else :parchment) == (stage else :parchment) and stage != :green
   expect saved_trip(tab).lots.filter(lot => lot.farm == "El Roble").map(lot => lot.milling_yield)
     == [if is_kept { last } else { none }]
+}
+
+test "a yield comes back as she typed it, whether or not it fits, in any browser's language" {
+  (language, typed, saved) =
+    each(("en", "7x", none), ("en", "200", none), ("fr", "70,5", some(Yield(70.5))))
+  tab = open_blank_tab()
+  tab.set_language(language)
+  tab.visit("/")
+  tab.click("Edit Los Pinos")
+  tab.type(yield_field, typed)
+  tab.type("Of", "green")
+  tab.reload()
+  tab.click("Continue: Details of Los Pinos")
+  tab.type("Of", "parchment")
+  expect tab.value(yield_field) == typed
+  tab.click("Save")
+  expect tab.count(css(".field-error")) == if saved is none { 1 } else { 0 }
+  if saved is not none { expect saved_trip(tab).lots[1].milling_yield == saved }
 }
