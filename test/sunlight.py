@@ -100,13 +100,7 @@ def tour(tab):
     yield "the empty page"
 
     for number in range(1, 8):
-        tab.click("Add a lot")
-        tab.type("Farm", f"Farm {number}")
-        tab.type("Price", "4.50")
-        for field, choice in [("In", "usd"), ("Per", "lb"), ("Of", "green")]:
-            tab.choose(field, choice)
-        tab.click("Save")
-        tab.expect(f"Farm {number}")
+        tab.add_lot(f"Farm {number}")
     tab.expect("Show 2 more lots")
     yield "a chart of the leading lots"
 

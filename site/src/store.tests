@@ -140,3 +140,31 @@ test "so can its new lot, with every field as she left it" {
   expect saved_trip(tab).lots.map(lot => lot.stock) == [some(40)]
   expect not tab.is_visible("Continue: A new lot")
 }
+
+fn is_warned(tab: BrowserTab) -> Bool {
+  tab.is_visible(
+    "Your changes aren't saved. Storage may be full, or this tab out of date. "
+      + "Reloading may help, but loses those changes."
+  )
+}
+
+test "with full storage she's warned after every change, until a save works" {
+  tab = open_tab("/")
+  tab.click("Taste matters more")
+  expect not is_warned(tab)
+  tab.set_storage_full(true)
+  for (farm, amount) in [("La Esperanza", "500"), ("Los Pinos", "7000")] {
+    save_offers(tab, farm, [amount])
+    expect is_warned(tab) and not tab.is_visible("Dismiss")
+  }
+
+  tab.click("Cost matters more")
+  expect is_warned(tab)
+
+  tab.set_storage_full(false)
+  save_offers(tab, "El Mirador", ["6"])
+  expect not is_warned(tab) and tab.count(css(".offer")) == 3
+  before = tab.screen()
+  tab.reload()
+  expect tab.screen() == before
+}

@@ -60,27 +60,23 @@ def chromium(profile):
     command = ["sh", "-c", 'exec "$@" 3<&0 4>&1 </dev/null >/dev/null 2>&1', "sh", program, *flags]
     with subprocess.Popen(command, stdin=subprocess.PIPE, stdout=subprocess.PIPE) as process:
         try:
-            tab = Tab(process)
-            yield tab
-            tab.send("Browser.close", {})
+            connection = Connection(process)
+            yield Tab(connection)
+            connection.send({"method": "Browser.close", "params": {}})
             process.wait(PATIENCE_IN_SECONDS)
         finally:
             process.terminate()
 
 
-class Tab:
+class Connection:
     def __init__(self, process):
         self.process = process
         self.unread = b""
         self.last_id = 0
-        self.session = {}
-        target = self.call("Target.createTarget", url="about:blank")
-        self.session = self.call("Target.attachToTarget", **target, flatten=True)
 
-    def send(self, method, params):
+    def send(self, message):
         self.last_id += 1
-        message = {"id": self.last_id, "method": method, "params": params, **self.session}
-        self.process.stdin.write(json.dumps(message).encode() + b"\0")
+        self.process.stdin.write(json.dumps({"id": self.last_id, **message}).encode() + b"\0")
         self.process.stdin.flush()
 
     def receive(self):
@@ -92,9 +88,17 @@ class Tab:
         message, self.unread = self.unread.split(b"\0", 1)
         return json.loads(message)
 
+
+class Tab:
+    def __init__(self, connection):
+        self.connection = connection
+        self.session = {}
+        target = self.call("Target.createTarget", url="about:blank")
+        self.session = self.call("Target.attachToTarget", **target, flatten=True)
+
     def call(self, method, **params):
-        self.send(method, params)
-        while (reply := self.receive()).get("id") != self.last_id:
+        self.connection.send({"method": method, "params": params, **self.session})
+        while (reply := self.connection.receive()).get("id") != self.connection.last_id:
             pass
         assert "result" in reply, f"{method}: {reply['error']}"
         return reply["result"]
@@ -153,6 +157,15 @@ class Tab:
         self.run(f"{field}.value = {json.dumps(value)}")
         for event in ["input", "change"]:
             self.run(f"{field}.dispatchEvent(new Event('{event}', {{ bubbles: true }}))")
+
+    def add_lot(self, farm):
+        self.click("Add a lot")
+        self.type("Farm", farm)
+        self.type("Price", "4.50")
+        for field, choice in [("In", "usd"), ("Per", "lb"), ("Of", "green")]:
+            self.choose(field, choice)
+        self.click("Save")
+        self.button(f"Edit {farm}")
 
     def emulate_touch_screen(self, width, height):
         size = {"width": width, "height": height, "deviceScaleFactor": 1}
