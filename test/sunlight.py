@@ -4,7 +4,7 @@ import pathlib
 import sys
 import tempfile
 
-from support.browser import SITE, chromium, serving
+from support.browser import SITE, Tab, chromium, serving
 
 # These are WCAG's strictest contrast for text, and its contrast for icons and edges.
 TEXT_CONTRAST = 7
@@ -104,6 +104,8 @@ def tour(tab):
     tab.expect("Show 2 more lots")
     yield "a chart of the leading lots"
 
+    yield from tour_of_notices(tab)
+
 
 def tour_with_an_order(tab):
     tab.click("Your order")
@@ -151,6 +153,34 @@ def tour_with_an_order(tab):
         tab.type(field, "")
     tab.click("Save")
     tab.expect("La Esperanza comes first")
+
+
+def tour_of_notices(tab):
+    other = Tab(tab.connection)
+    other.visit(tab.run("location.href"))
+    for each, amount in [(tab, "4"), (other, "4.10")]:
+        each.call("Page.bringToFront")
+        each.click("Offer to Farm 1")
+        each.type("Your offer, USD", amount)
+    other.click("Save")
+    tab.call("Page.bringToFront")
+    tab.expect("4.10")
+    tab.click("Save")
+    tab.expect("That wasn't saved")
+    yield "a question about another tab's change"
+    tab.click("Cancel")
+
+    tab.fill_storage()
+    tab.click("Offer to Farm 2")
+    tab.type("Your offer, USD", "4")
+    tab.expect("can't store all of your changes")
+    yield "a form that can't be kept"
+    tab.click("Save")
+    tab.expect("Your changes")
+    yield "changes that aren't saved"
+    tab.click("Show grower at Farm 2")
+    tab.expect("couldn't be saved")
+    yield "a slip that isn't saved"
 
 
 def settle(tab):

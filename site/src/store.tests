@@ -1,4 +1,5 @@
 import json
+import random
 import test_tabs { BrowserTab, css, open_tab }
 import ./pages {
   add_green_lot, enter, fill_in_green_lot, go_back, offers_shown, save_offers, saved_trip,
@@ -167,4 +168,40 @@ test "with full storage she's warned after every change, until a save works" {
   before = tab.screen()
   tab.reload()
   expect tab.screen() == before
+}
+
+// Each run makes every kind of change, while the storage fills and empties and a second tab saves.
+test "she's warned just when the page shows something that a reload would lose" {
+  set_time_limit(5m)
+  var dice = random.new(each(0..6))
+  tab = open_tab("/")
+  tab.click("Taste matters less")
+  var changes = List.filled_by(9, i => i)
+  dice.shuffle(edit changes)
+  for change in changes {
+    tab.set_storage_full(dice.below(2) == 0)
+    match change {
+      0 => tab.click("Cost matters more")
+      1 => save_offers(tab, "Los Pinos", ["7000"])
+      2 => enter(tab, "Edit El Mirador", [("Grower", "Rosa Pop")])
+      3 => enter(tab, "Estimates", [("Bag size, g", "250")])
+      4 => enter(tab, "Rates", [("Honduran lempiras", "27")])
+      5 => enter(tab, "Your order", [("Bags needed", "2000")])
+      6 => {
+        tab.click("Edit Las Nubes")
+        tab.click("Remove")
+      }
+      7 => _ = offers_shown(tab, "La Esperanza")
+      else => {
+        other = open_tab("/")
+        other.click("Arrival matters more")
+        other.close()
+      }
+    }
+
+    fresh = open_tab("/")
+    compared = css(".lot, .beans")
+    expect is_warned(tab) == (tab.texts(compared) != fresh.texts(compared))
+    fresh.close()
+  }
 }

@@ -167,6 +167,12 @@ class Tab:
         self.click("Save")
         self.button(f"Edit {farm}")
 
+    def fill_storage(self):
+        """Any other page on the same site can use up its allowance."""
+        self.run("""for (let size = 1 << 22, key = 0; size > 0; key++) {
+            try { localStorage.setItem(key, 'x'.repeat(size)) } catch { size >>= 1 }
+        }""")
+
     def emulate_touch_screen(self, width, height):
         size = {"width": width, "height": height, "deviceScaleFactor": 1}
         self.call("Emulation.setDeviceMetricsOverride", **size, mobile=True)

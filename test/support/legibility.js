@@ -39,7 +39,7 @@
   }
 
   // What's behind a form isn't for reading, and what's a pixel wide is for a screen reader.
-  const front = document.querySelector(":modal") ?? document.querySelector("main");
+  const front = document.querySelector(":modal") ?? document.body;
   const shown = [...front.querySelectorAll("*")]
     .filter((it) => it.checkVisibility({ visibilityProperty: true, opacityProperty: true }))
     .filter((it) => it.getBoundingClientRect().width > 1);
