@@ -31,6 +31,8 @@ It's written in Stet, whose pages are experimental, and it has only been tried i
 ## Keeping what she enters
 
 - **A yield belongs to a stage.** One that's typed before any stage goes with the first that she chooses. Any other stage empties it, and the form says so beside the stage. Going back to its own stage in that form brings it back, even after a reload, unless she has typed another. Green has no yield, so if that's her first choice, the yield is emptied until she chooses cherry or parchment.
+- **The comparison says that her changes aren't saved for as long as that's true,** in a strip along the top that stays in view and can't be dismissed. It goes when a save works. The grower's screen says so in a line among its buttons.
+- **A tab that's out of date stops saving,** so as not to damage what another has saved. That's one left open across a release that saves more, or one that had unsaved changes when another tab saved. A reload gets it saving again, and loses those changes.
 
 ## The rules that it keeps
 
@@ -80,11 +82,12 @@ The proofs take her estimates, and the readings that she has already entered, to
 - **The first four ceilings being in view** at 1180 by 820, when no notice or half-filled form is listed and the names fit on one line. That's tried with up to sixty lots, with and without an order.
 - **The grower's screen fitting a tablet** either way up, with an earlier offer and a quantity, in each language. That's tried with names that fit on one line, and a longer one can make it scroll (REVIEWS.md). The earlier offer makes it no taller, since the picture shrinks to make room.
 - **All that's drawn, worded or saved,** and the order of the advice. That includes the grower's screen having nothing on it but the slip and its buttons, even after a reload or in another tab. If the site's storage is full, the screen also says that nothing could be saved. A reload still keeps the slip (test/full_storage.py), but other tabs show the comparison. If the browser is killed, the page can reopen on the comparison for an instant before the slip comes back.
-- **Reading it in the sun.** test/sunlight.py measures both screens, each form, a draft, a toast, the samples' notice, a long chart, ruled-out lots, a slip with a quantity, an earlier offer and the empty page, at the sizes of a tablet either way up and a phone.
+- **The warning that her changes aren't saved.** It's tried after each kind of change with the storage full or not, and against a real newer release (test/old_tab.py). test/full_storage.py checks that it's in view at five sizes, and that every control is clear of it or can be scrolled clear.
+- **Reading it in the sun.** test/sunlight.py measures both screens, each form, a draft, a toast, an emptied yield, the notices about samples, another tab's change and unsaved changes, a long chart, ruled-out lots, a slip with a quantity, an earlier offer and the empty page, at the sizes of a tablet either way up and a phone.
   - Text has a contrast of at least 7 to 1, and icons, bars and the edges of fields 3 to 1, unless they're disabled.
   - Type is at least 16px. The winner, the lots' names, the ceilings and a grower's offer are at least 24px, or 20px for a figure of millions. Controls are at least 48px across.
   - In dark mode each is light, and not a pixel in the window changes, even if the browser darkens pages by itself. A browser that's made to darken them on a device in light mode still does.
-- **Opening without a signal.** test/offline.py visits once, stops the server and restarts the browser. It then finds her lots, opens the forms, makes an offer and shows it, both at the top of a site and in a folder. Moving to a newer release has only been tried by hand.
+- **Opening without a signal.** test/offline.py visits once, stops the server and restarts the browser. It then finds her lots, opens the forms, makes an offer and shows it, both at the top of a site and in a folder. Opening a newer release without a signal has only been tried by hand.
 
 The limits on each number are checked at run time, as she saves a form and as her saved trip is read. So is that no two saved lots share an id.
 

@@ -22,6 +22,9 @@
   scroll-padding-bottom: 8rem;
 }
 
+/* What's scrolled into view stays clear of a warning along the top. */
+:root:has(.unsaved) { scroll-padding-top: 6rem }
+
 /* Without "only", a browser that darkens pages by itself, as Chrome can on Android, still would. */
 :root, .light { color-scheme: only light }
 
@@ -46,7 +49,10 @@ button:where(:not(.plain, .ghost, th *)), input, select {
   box-shadow: none;
 }
 
-button:where(:not(.plain, .ghost, .primary, th *, :hover, :active)) { background-color: white }
+button:where(:not(.plain, .ghost, .primary, th *, :hover, :active)) {
+  background-color: white;
+  color: var(--ink);
+}
 
 /* Hatching always means that something hasn't been measured. */
 .hatched {
@@ -86,6 +92,12 @@ dialog footer .aside { margin-inline-end: auto }
 .draft :is(dt, dd) { margin: 0; font-size: 1rem; overflow-wrap: anywhere }
 .draft button { margin-inline-end: 0.5rem }
 
-/* Toasts stay clear of the weights along the bottom. */
+/* Toasts, and Stet's own notices, stay clear of the weights along the bottom. */
+#notices { bottom: 7rem }
 .toasts { --toasts-inset: auto 1rem 7rem auto }
 .toast { border: 2px solid var(--ink); font-size: 1rem }
+#notices button { padding-inline: 0.6rem; text-decoration: none }
+
+/* A form makes room above itself for a notice, such as that it can't be kept. */
+dialog #notices { top: 0.25rem; bottom: auto }
+dialog:has(#notices) { max-height: calc(100dvh - 12rem) }

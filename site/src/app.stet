@@ -16,7 +16,7 @@ view Page() {
   <div class="light">
     // While a grower is looking, the comparison isn't just covered. It isn't drawn at all.
     if store.shown is some(slip) {
-      <GrowerView slip={slip} on.leave={store.stop_showing()}/>
+      <GrowerView slip={slip} is_unsaved={store.is_unsaved} on.leave={store.stop_showing()}/>
     } else {
       <Comparison/>
     }

@@ -25,12 +25,17 @@ live trip = storage.slot(
   samples.sample_trip(@opened_on),
   from_text: samples.read_trip,
   area: :unsent,
+  shows_notice: false,
 )
 
 // A slip that there was no room to save with the trip. Each tab has an allowance of its own.
-live unsaved_slip = storage.slot<Slip?>("coffee-lots-slip", none, area: :tab)
+live unsaved_slip = storage.slot<Slip?>("coffee-lots-slip", none, area: :tab, shows_notice: false)
 
 pub live is_unreadable = @trip.is_unreadable
+
+// Both screens draw this, since the slot's own notice can be dismissed while it's still true.
+pub live is_unsaved = @trip.has_failed
+
 pub live yardstick = @trip.value.yardstick
 pub live shown = @trip.value.shown else @unsaved_slip.value
 

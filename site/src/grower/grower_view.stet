@@ -1,13 +1,13 @@
 // The screen that a grower sees. Nothing in this folder imports the store, so all that it can draw
-// is the slip that it's handed.
+// is the slip that it's handed, and that a save has failed.
 import storage
 import ../rules/slip { Slip }
 import ../words
 import ./hold_button { HoldButton }
 import ./language { Language }
 
-pub view GrowerView(slip: Slip, on.leave) {
-  live chosen = storage.slot("coffee-lots-language", Language.en)
+pub view GrowerView(slip: Slip, is_unsaved: Bool, on.leave) {
+  live chosen = storage.slot("coffee-lots-language", Language.en, shows_notice: false)
 
   language = @chosen.value
   terms = slip.asking.terms
@@ -62,6 +62,9 @@ pub view GrowerView(slip: Slip, on.leave) {
           </button>
         }
       </div>
+      if is_unsaved or @chosen.has_failed {
+        <p role="alert">"Your changes couldn't be saved on this device."</p>
+      }
       <HoldButton on.held={on.leave()}>"Hold to go back"</HoldButton>
     </footer>
   </main>

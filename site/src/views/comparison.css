@@ -23,6 +23,19 @@ h1 {
 
 .alert { border: 2px solid var(--cherry); background: white; color: var(--cherry); font-weight: 700 }
 
+/* This has a strip of its own along the top, which the rest of the page scrolls under. */
+.unsaved {
+  position: sticky;
+  top: 0;
+  z-index: 5;
+  padding: 0.5rem var(--margin);
+  background: var(--cherry);
+  color: white;
+  font-size: 0.9rem;
+  font-weight: 700;
+  text-align: center;
+}
+
 .summary {
   display: grid;
   grid-template-columns: repeat(auto-fit, minmax(min(26rem, 100%), 1fr));

@@ -12,6 +12,12 @@ import ./unsaved_forms { UnsavedForms }
 import ./verdict { Verdict }
 
 pub view Comparison() {
+  if store.is_unsaved {
+    <p class="unsaved" role="alert">
+      "Your changes aren't saved. Storage may be full, or this tab out of date. Reloading may help, "
+      "but loses those changes."
+    </p>
+  }
   <main tabindex="-1">
     <Toolbar/>
     if store.is_unreadable {
