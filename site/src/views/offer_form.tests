@@ -254,3 +254,33 @@ test "with forms open in three tabs, the earlier offer is the one that was reall
   expect offers_shown(editing, farm) == ["Q510", "Q500"]
   expect saved_trip(editing).lots[0].asking.amount == 530
 }
+
+const agreed_box = "They've agreed, so make this their price"
+
+test "a half-filled offer keeps its tick, which agrees to nothing until she saves" {
+  var tab = open_tab("/")
+  open_offer(tab, "El Mirador")
+  tab.type(offer_field, "5.90")
+  tab.click(agreed_box)
+  if each(true, false) { tab.reload() } else { tab = open_tab("/") }
+  expect tab.is_visible("La Esperanza comes first")
+
+  tab.click("Continue: Your offer to El Mirador")
+  expect tab.is_checked(agreed_box)
+  tab.click("Save")
+  expect tab.is_visible("El Mirador comes first") and tab.texts(css(".score"))[0] == "70.3"
+  expect tab.has_text(css(".first .asking"), "Asks $5.90 ")
+  expect tab.texts(css(".most b"))[1] == "Q499.18"
+}
+
+test "the tick is kept even if it's her only change" {
+  tab = having_offered(["480", "500"])
+  open_offer(tab, farm)
+  tab.click(agreed_box)
+  tab.reload()
+  expect tab.texts(css(".draft :is(h2, dt)")) == ["Your offer to La Esperanza", agreed_box]
+  tab.click("Continue: Your offer to La Esperanza")
+  tab.click("Save")
+  tab.click("Show grower at La Esperanza")
+  expect tab.texts(css(".amount, .earlier, article > p b")) == ["Q500", "Q500"]
+}
