@@ -1,4 +1,6 @@
 import test_tabs { BrowserTab, css, open_tab, wait }
+import ../pages { saved_trip }
+import ../rules/trip { Trip }
 
 with test_tabs
 
@@ -240,4 +242,54 @@ test "no amount can be continued once its currency or terms have changed" {
   begun(change).click("Save")
   tab.reload()
   expect_only_to_read(tab, entry)
+}
+
+fn labels(tab: BrowserTab, control: Str) -> List<Text> {
+  tab.texts(css("dialog label:has({control})"))
+}
+
+// Changes every control that the open form has, whatever they are.
+fn change_everything(tab: BrowserTab) {
+  numbers = labels(tab, "[inputmode]")
+  dates = labels(tab, "[type=date]")
+  texts = labels(tab, "input:not([inputmode], [type])")
+  boxes = labels(tab, "[type=checkbox]")
+  lists = labels(tab, "select")
+  expect (numbers + dates + texts + boxes + lists).size
+    == tab.count(css("dialog :is(input, select, textarea)"))
+
+  for label in numbers {
+    tab.type(label, ((tab.value(label).to_float() else 61.0) + 1.0).to_fixed(0))
+  }
+
+  for label in dates { tab.type(label, "2027-07-01") }
+  for label in texts { tab.type(label, "Rosa Pop") }
+  for label in boxes { tab.click(label) }
+
+  // A list's label ends in what it has chosen.
+  chosen = tab.texts(css("dialog select"))
+  for at, choice in tab.texts(css("dialog option:nth-child(3)")) {
+    tab.type((lists[at].strip_suffix(chosen[at]) else lists[at]).trim(), choice)
+  }
+}
+
+test "whatever a form holds, it saves the same after a reload as it would have without" {
+  set_time_limit(5m)
+  at = each(0..entries.size)
+  var saved = List<Trip>()
+  for is_reloaded in [false, true] {
+    tab = open_tab("/", browser: "tablet {is_reloaded}")
+    tab.click(entries[at].button)
+    change_everything(tab)
+    if is_reloaded {
+      tab.reload()
+      tab.click("Continue: {titles[at]}")
+    }
+
+    tab.click("Save")
+    expect tab.count(css("dialog")) == 0
+    saved.push(saved_trip(tab))
+  }
+
+  expect saved[0] == saved[1]
 }
