@@ -31,6 +31,7 @@ It's written in Stet, whose pages are experimental, and it has only been tried i
 ## Keeping what she enters
 
 - **A yield belongs to a stage.** One that's typed before any stage goes with the first that she chooses. Any other stage empties it, and the form says so beside the stage. Going back to its own stage in that form brings it back, even after a reload, unless she has typed another. Green has no yield, so if that's her first choice, the yield is emptied until she chooses cherry or parchment.
+- **A half-filled form saves just what it would have without a reload.** That includes the **They've agreed** tick, even if it's her only change, which agrees to nothing until she saves. An offer that an earlier version kept opens unticked.
 - **The comparison says that her changes aren't saved for as long as that's true,** in a strip along the top that stays in view and can't be dismissed. It goes when a save works. The grower's screen says so in a line among its buttons.
 - **A tab that's out of date stops saving,** so as not to damage what another has saved. That's one left open across a release that saves more, or one that had unsaved changes when another tab saved. A reload gets it saving again, and loses those changes.
 
@@ -78,7 +79,7 @@ The proofs take her estimates, and the readings that she has already entered, to
 - **Which side of a limit passes,** each reason's figures, and saying that the budget sets a ceiling.
 - **What the forms and Undo hand to the rules,** such as whether she ticked that an offer is agreed, a new lot having no earlier offer, or a sample that's put back replacing its twin.
 - **Opening a trip that an earlier version saved.** It has all of its lots and no earlier offers, and a sample whose grower she had changed is her own.
-- **Listing and continuing half-filled forms.** Of those that an earlier version kept, a new lot and a lot's details, offer and reading are tested, and the rest have only been tried by hand. The **They've agreed** tick is lost in a reload (REVIEWS.md).
+- **Listing and continuing half-filled forms.** Of those that an earlier version kept, a new lot and a lot's details, offer and reading are tested, and the rest have only been tried by hand. Every control of every form is changed, and saved with and without a reload. A yield is followed through stages and reloads in random orders.
 - **The first four ceilings being in view** at 1180 by 820, when no notice or half-filled form is listed and the names fit on one line. That's tried with up to sixty lots, with and without an order.
 - **The grower's screen fitting a tablet** either way up, with an earlier offer and a quantity, in each language. That's tried with names that fit on one line, and a longer one can make it scroll (REVIEWS.md). The earlier offer makes it no taller, since the picture shrinks to make room.
 - **All that's drawn, worded or saved,** and the order of the advice. That includes the grower's screen having nothing on it but the slip and its buttons, even after a reload or in another tab. If the site's storage is full, the screen also says that nothing could be saved. A reload still keeps the slip (test/full_storage.py), but other tabs show the comparison. If the browser is killed, the page can reopen on the comparison for an instant before the slip comes back.

@@ -2,7 +2,8 @@ import json
 import random
 import test_tabs { BrowserTab, css, open_tab }
 import ./pages {
-  add_green_lot, enter, fill_in_green_lot, go_back, offers_shown, save_offers, saved_trip,
+  add_green_lot, enter, fill_in_green_lot, go_back, offer_field, offers_shown, save_offers,
+  saved_trip,
 }
 
 with test_tabs
@@ -111,6 +112,13 @@ test "a lot's forms that the version before earlier offers kept can be finished"
   expected.readings.moisture = 11
   expect saved_trip(tab).lots[0] == Lot { ..expected, stock: 90, offer: 510, earlier_offer: 500 }
   expect tab.texts(css(".draft h2")) == ["A new lot"]
+}
+
+test "its half-filled offer opens unticked" {
+  tab = open_older_storage()
+  go_back(tab)
+  tab.click("Continue: Your offer to La Esperanza")
+  expect tab.value(offer_field) == "510" and not tab.is_checked(css(".agreed input"))
 }
 
 test "so can its new lot, with every field as she left it" {

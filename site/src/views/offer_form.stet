@@ -15,13 +15,17 @@ import ./draft_names
 import ./editors
 import ./form_parts { CancelAndSave, Field, FormDialog }
 
-pub view OfferForm(lot: Lot) {
-  var draft = Draft.of(lot)
-  var is_agreed = false
+// It's all in the draft, so that all of it outlasts a reload. An earlier version kept a half-filled
+// offer by Lot's name for it, so `offer` must match that.
+data OfferEntry { offer: Amount?, is_agreed: Bool = false, saved: Lot }
 
-  fn save(change: Edit<Lot>) {
-    offered = form_state.typed(change)
-    if @is_agreed { store.agree_on(offered) } else { store.update_lot(offered) }
+pub view OfferForm(lot: Lot) {
+  var draft = Draft.of(OfferEntry { offer: lot.offer, saved: lot })
+
+  fn save(change: Edit<OfferEntry>) {
+    entered = form_state.typed(change)
+    offered = Lot { ..entered.saved, offer: entered.offer }
+    if entered.is_agreed { store.agree_on(offered) } else { store.update_lot(offered) }
   }
 
   terms = lot.asking.terms
@@ -49,7 +53,12 @@ pub view OfferForm(lot: Lot) {
         }
       </p>
       <label class="agreed">
-        <input type="checkbox" checked={edit @is_agreed} disabled={@draft.offer.value() is none}/>
+        // drafts won't put back a change to a disabled field, so that one isn't tied to the draft.
+        if @draft.offer.value() is none {
+          <input type="checkbox" checked={@draft.is_agreed.value() == true} disabled/>
+        } else {
+          <input type="checkbox" checked={edit @draft.is_agreed}/>
+        }
         "They've agreed, so make this their price"
       </label>
       <footer><CancelAndSave/></footer>

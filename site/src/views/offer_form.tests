@@ -278,9 +278,22 @@ test "the tick is kept even if it's her only change" {
   open_offer(tab, farm)
   tab.click(agreed_box)
   tab.reload()
-  expect tab.texts(css(".draft :is(h2, dt)")) == ["Your offer to La Esperanza", agreed_box]
+  expect tab.texts(css(".draft :is(h2, dd)")) == ["Your offer to La Esperanza", agreed_box]
   tab.click("Continue: Your offer to La Esperanza")
   tab.click("Save")
   tab.click("Show grower at La Esperanza")
   expect tab.texts(css(".amount, .earlier, article > p b")) == ["Q500", "Q500"]
+}
+
+test "a tick that's left beside an emptied offer comes back too" {
+  tab = having_offered([each("500", "")])
+  open_offer(tab, farm)
+  tab.type(offer_field, "510")
+  tab.click(agreed_box)
+  tab.type(offer_field, "")
+  tab.reload()
+  tab.click("Continue: Your offer to La Esperanza")
+  tab.type(offer_field, "505")
+  tab.click("Save")
+  expect tab.has_text(css(".first .asking"), "Asks Q505 ")
 }
