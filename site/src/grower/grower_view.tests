@@ -189,6 +189,40 @@ test "with an earlier offer, all of the screen is in view on a tablet, in each l
   }
 }
 
+test "a cooperative's long name and an offer of millions fit a tablet with its browser's bars" {
+  set_time_limit(120s)
+  tab = open_tab("/")
+  order_2000_bags(tab)
+  farm = "Asociación de Productores de Café de Planadas"
+  enter(tab, "Add a lot", [
+    ("Farm", farm),
+    ("Grower", "María Fernanda Rodríguez Gutiérrez"),
+    ("Process and variety", "Washed Caturra and Colombia"),
+    ("Price", "2950000"),
+    ("In", "Colombian pesos"),
+    ("Per", "125 kg carga"),
+    ("Of", "parchment"),
+  ])
+
+  // The toast about the samples could be in the way.
+  wait(11s)
+  save_offers(tab, farm, ["2750000", "2850000.50"])
+  tab.click("Show grower at {farm}")
+  expect tab.texts(css(".deal dd")) == ["9 cargas", "COP 25,650,004.50"]
+  for (width, height) in [
+    (1180, 820), (1133, 744), (1024, 694), (1280, 664), (960, 600), (600, 880),
+  ] {
+    tab.resize(width, height)
+    for language in Language.all {
+      tab.click(language.label)
+      expect not tab.overflows_horizontally(css("html"))
+      for box in tab.bounding_boxes(css("main, main *")) {
+        expect 0.0 <= box.y and box.y + box.height <= F64(height)
+      }
+    }
+  }
+}
+
 test "even the longest earlier offer makes a slip no taller on a tablet" {
   (width, height) = each((1180, 820), (820, 1180), (1024, 768))
   tab = open_tab("/")
