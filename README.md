@@ -81,7 +81,7 @@ The proofs take her estimates, and the readings that she has already entered, to
 - **Opening a trip that an earlier version saved.** It has all of its lots and no earlier offers, and a sample whose grower she had changed is her own.
 - **Listing and continuing half-filled forms.** Of those that an earlier version kept, a new lot and a lot's details, offer and reading are tested, and the rest have only been tried by hand. Every control of every form is changed, and saved with and without a reload. A yield is followed through stages and reloads in random orders.
 - **The first four ceilings being in view** at 1180 by 820, when no notice or half-filled form is listed and the names fit on one line. That's tried with up to sixty lots, with and without an order.
-- **The grower's screen fitting a tablet** either way up, with an earlier offer and a quantity, in each language. That's tried with names that fit on one line, and a longer one can make it scroll (REVIEWS.md). The earlier offer makes it no taller, since the picture shrinks to make room.
+- **The grower's screen fitting any window from 960 by 600, or 600 by 880 upright,** in each language, with any offer, an earlier offer and a quantity. That goes for a farm's name of up to 50 characters, and a grower and a coffee of up to 40 each, in ordinary words. Longer names may scroll, and no text is ever cut short. test/slip_fit.py tries 39 windows, with names at the limit, the longest figures and very wide fonts. The picture shrinks to make room.
 - **All that's drawn, worded or saved,** and the order of the advice. That includes the grower's screen having nothing on it but the slip and its buttons, even after a reload or in another tab. If the site's storage is full, the screen also says that nothing could be saved. A reload still keeps the slip (test/full_storage.py), but other tabs show the comparison. If the browser is killed, the page can reopen on the comparison for an instant before the slip comes back.
 - **The warning that her changes aren't saved.** It's tried after each kind of change with the storage full or not, and against a real newer release (test/old_tab.py). test/full_storage.py checks that it's in view at five sizes, and that every control is clear of it or can be scrolled clear.
 - **Reading it in the sun.** test/sunlight.py measures both screens, each form, a draft, a toast, an emptied yield, the notices about samples, another tab's change and unsaved changes, a long chart, ruled-out lots, a slip with a quantity, an earlier offer and the empty page, at the sizes of a tablet either way up and a phone.

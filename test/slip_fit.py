@@ -14,6 +14,9 @@ LANGUAGES = ["English", "Español", "Português", "Français"]
 WORDS = """Asociación Cooperativa Multiactiva Agroindustrial Washed Maragogype Women Mwangi Hambela
     Huehuetenango Guadalupe Montenegro Mohammed Anaerobic Wamuguma María Café de la y""".split()
 
+# A tablet has fonts of its own, so each slip is also tried in these, which are very wide.
+WIDE_FONTS = "--font-heading: DejaVu Serif, serif; --font-sans: Verdana, DejaVu Sans, sans-serif"
+
 dice = random.Random(1)
 WINDOWS = [
     *itertools.product([960, 1100, 1400, 2560], [600, 664, 744, 820, 880, 1440]),
@@ -78,7 +81,8 @@ def show(tab, slip):
 
 
 def faults(tab):
-    for width, height in WINDOWS:
+    for (width, height), fonts in itertools.product(WINDOWS, ["", WIDE_FONTS]):
+        tab.run(f"document.documentElement.style = {json.dumps(fonts)}")
         size = {"width": width, "height": height, "deviceScaleFactor": 1}
         tab.call("Emulation.setDeviceMetricsOverride", **size, mobile=False)
         for language in LANGUAGES:
