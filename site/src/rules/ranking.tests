@@ -1,5 +1,6 @@
 import ./fixtures { lot_of, ordering, plain }
 import ./order { Order }
+import ./price { Terms }
 
 fn order(lots: [Lot]) -> List<Int> { ranked(plain, lots).map(lot => lot.id) }
 
@@ -22,4 +23,17 @@ test "an absurd lot, which would stretch a relative scale, leaves the others in 
 test "the lots that are ruled out stand last, by score" {
   lots = [lot_of(1, 11, 88), lot_of(2, 10, 80), lot_of(3, 11, 90), lot_of(4, 10, 81)]
   expect ranked(ordering(Order { bags: 1, budget: 10 }), lots).map(lot => lot.id) == [4, 2, 3, 1]
+}
+
+test "so does a tie between lots that come to the same cost from different stages" {
+  var green = lot_of(1, 5, 85), parchment = Lot { ..lot_of(2, 1, 85), milling_yield: 20 }
+  green.asking.terms.unit = :lb
+  parchment.asking.terms = Terms { currency: :usd, unit: :lb, stage: :parchment }
+
+  // Milling the parchment costs just as much.
+  green.freight = 0.45
+  var yardstick = plain
+  yardstick.scales.dear_bag = 9
+  lots = [green, parchment, Lot { ..green, id: 3 }]
+  expect ranked(yardstick, lots).map(lot => lot.id) == [1, 2, 3]
 }
