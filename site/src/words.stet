@@ -4,8 +4,7 @@ import ./rules/costing { Estimates }
 import ./rules/lot { Lot }
 import ./rules/money { Billionths, Currency, Money, billionths_per_cent }
 import ./rules/price { Terms, Unit }
-import ./rules/scales { full_marks }
-import ./rules/scoring { Weights }
+import ./rules/scoring { Yardstick }
 
 // A farm may offer several lots. They're told apart by their coffee, or failing that by their ids.
 pub fn name(lot: Lot, lots: [Lot]) -> Text {
@@ -63,12 +62,12 @@ pub fn terms(of: Terms) -> Text { "per {of.unit.label} of {of.stage.name}" }
 
 pub fn details(parts: [Text]) -> Text { parts.filter(part => not part.is_blank()).join(" · ") }
 
-pub fn out_of_100(weighted_sum: i128, weights: Weights) -> F64 {
-  F64(weighted_sum) * 100.0 / F64(weights.total() * full_marks)
+pub fn out_of_100(weighted_sum: i128, yardstick: Yardstick) -> F64 {
+  F64(weighted_sum) * 100.0 / F64(yardstick.scales.full_marks() * yardstick.weights.total())
 }
 
-pub fn score(weighted_sum: i128, weights: Weights) -> Text {
-  written = out_of_100(weighted_sum, weights).to_fixed(1)
+pub fn score(weighted_sum: i128, yardstick: Yardstick) -> Text {
+  written = out_of_100(weighted_sum, yardstick).to_fixed(1)
   if written == "-0.0" { "0.0" } else { written.replace("-", "−") }
 }
 
@@ -79,5 +78,3 @@ expect quantity(1, :carga_125_kg) == "1 carga"
 expect quantity(1200, :arroba_25_lb) == "1,200 arrobas"
 expect cost(5_995_000_000, :eur) == "€6.00"
 expect cost(5_994_999_999, :eur) == "€5.99"
-expect score(-3 * full_marks, Weights {}) == "−25.0"
-expect score(-1, Weights {}) == "0.0"

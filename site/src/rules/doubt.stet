@@ -8,7 +8,6 @@ import ./ruling { best_moisture, meets_order, score_within_limits, stays_in }
 import ./scoring { Outlook, Yardstick }
 import ./target { Measurement }
 import ./trip { Trip }
-import ./scales
 
 // What could change the choice: nothing, any one of these measurements, or only several together,
 // which could put one of these rivals first.
@@ -188,9 +187,10 @@ proof fn both_ends_can_be_reached(yardstick: Yardstick, lot: Lot) {
   claim meets_order(yardstick, filled_in(lot, gaps.worst_readings()))
     == stays_in(yardstick, lot, :worst)
 
-  prove yardstick.scales.taste_points(100) == scales.full_marks
+  prove yardstick.scales.taste_points(100) == yardstick.scales.full_marks()
   prove (best_moisture(yardstick) < 9)
-    == (scales.moisture_points(best_moisture(yardstick)) < Outlook.middle.assumed)
+    == (yardstick.scales.moisture_points(best_moisture(yardstick))
+      < Outlook.middle.assumed(yardstick.scales))
 }
 
 // Below 9%, a lot does better to keep the half marks of not being measured.

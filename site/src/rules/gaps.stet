@@ -2,7 +2,7 @@
 import ./lot { Lot, Readings, max_moisture, min_cup }
 import ./ranking { comes_first, have_distinct_ids, score_to_win }
 import ./ruling { best_moisture, meets_order, score_within_limits, stays_in }
-import ./scales { Points, full_marks, last_day }
+import ./scales { Points, last_day }
 import ./scoring { Outlook, Yardstick, fills_in }
 import ./target { Measurement, Target, is_met, limit_on, target_for }
 
@@ -60,6 +60,7 @@ pub fn deciding_gap(yardstick: Yardstick, lots: [Lot], lot: Lot, measurement: Me
     none => try limit
   }
 
+  full_marks = yardstick.scales.full_marks()
   if threatens_leader { return Gap { lot, measurement, target, upset: full_marks } }
   if target == :out_of_reach { return none }
   needed.map(points => Gap { lot, measurement, target, upset: min(points, full_marks - points) })
@@ -68,25 +69,35 @@ pub fn deciding_gap(yardstick: Yardstick, lots: [Lot], lot: Lot, measurement: Me
 fn points_to_win(yardstick: Yardstick, lots: [Lot], lot: Lot, measurement: Measurement) -> Points? {
   goal = score_to_win(yardstick, lots, lot.id, :middle)
   weight = yardstick.weights.get(measurement.criterion)
-  points_to_reach(goal, score_without(yardstick, lot, measurement), weight)
+  points_to_reach(
+    goal,
+    score_without(yardstick, lot, measurement),
+    weight,
+    yardstick.scales.full_marks(),
+  )
 }
 
 // The lot's score if a missing measurement earned nothing.
 fn score_without(yardstick: Yardstick, lot: Lot, measurement: Measurement) -> i128 {
   yardstick.score(lot, :middle)
-    - yardstick.weights.get(measurement.criterion) * Outlook.middle.assumed
+    - yardstick.weights.get(measurement.criterion) * Outlook.middle.assumed(yardstick.scales)
 }
 
 // This is none if the goal is reached with no points at all, or is missed even with full marks.
-fn points_to_reach(goal: i128, without: i128, weight: scoring.Weight) -> Points? {
+fn points_to_reach(
+  goal: i128,
+  without: i128,
+  weight: scoring.Weight,
+  full_marks: Points,
+) -> Points? {
   claim (result is none) == (goal <= without or goal > without + weight * full_marks)
   claim if result is some(needed) {
-    needed > 0
+    0 < needed <= full_marks
       and every points: Points { (points >= needed) == (without + weight * points >= goal) }
   }
 
   if goal <= without or goal > without + weight * full_marks { return none }
-  Int(goal - without).ceil_div(weight)
+  (goal - without - 1) / weight + 1
 }
 
 // The gap with the most room for an upset comes first, and in a tie, that of the better lot.
@@ -215,7 +226,7 @@ proof fn a_reading_replaces_the_assumption(
   spec measured = Lot { ..lot, readings }
   claim yardstick.points(lot, measurement.criterion) is none
   claim yardstick.points(measured, measurement.criterion) is some(points)
-    and 0 <= points <= full_marks
+    and 0 <= points <= yardstick.scales.full_marks()
     and yardstick.score(measured, :middle)
       == score_without(yardstick, lot, measurement)
         + yardstick.weights.get(measurement.criterion) * points

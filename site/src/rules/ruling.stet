@@ -3,7 +3,7 @@ import time { Date }
 import ./lot { Count, Cup, Lot, Moisture }
 import ./order { Budget, Order }
 import ./purchase { Quantity, purchase_of, quantity_for }
-import ./scales { Points, driest_ideal, full_marks, moisture_points }
+import ./scales { Points, driest_ideal }
 import ./scoring { Outlook, Yardstick }
 
 pub type Reason =
@@ -85,12 +85,14 @@ pub fn score_within_limits(yardstick: Yardstick, lot: Lot, outlook: Outlook) -> 
 
   score = yardstick.score(lot, outlook)
   if outlook != :best or lot.readings.moisture is not none { return score }
-  score - yardstick.weights.moisture * (full_marks - most_for_moisture(yardstick))
+  score
+    - yardstick.weights.moisture * (yardstick.scales.full_marks() - most_for_moisture(yardstick))
 }
 
 // The lot can always keep its half marks, by not being measured.
 fn most_for_moisture(yardstick: Yardstick) -> Points {
-  max(moisture_points(best_moisture(yardstick)), Outlook.middle.assumed)
+  scales = yardstick.scales
+  max(scales.moisture_points(best_moisture(yardstick)), Outlook.middle.assumed(scales))
 }
 
 pub fn best_moisture(yardstick: Yardstick) -> Moisture {

@@ -4,10 +4,8 @@ import time { Date }
 import ./lot { Cup, Fit, Moisture }
 import ./money { Billionths, Cost, billionths }
 
-// This is shown as 100. It's this fine so that rounding a score hardly moves a ceiling.
-pub const full_marks = 1_000_000_000
-
-pub type Points = Int where 0 <= it <= full_marks
+// The limit is above the full marks of the widest scales.
+pub type Points = i128 where 0 <= it <= 2_000_000_000_000_000_000_000_000
 pub type Patience = Int where 1 <= it <= 365, "Enter from 1 to 365 days."
 
 // A lot gets nothing for its arrival once it's `days_late` days after `needed_by`.
@@ -29,24 +27,32 @@ pub const wettest_ideal: Moisture = 11
 // This many tenths of a percent outside the ideal, a lot gets nothing for its moisture.
 pub const moisture_margin = 20
 
-// Rises in a straight line from nothing at 0 to full marks at `span`, and is level beyond them.
-pub fn ramp(distance: Int, span: Int) -> Points {
-  require 0 < span <= 10_000
+pub fn Scales.cup_span(self) -> Int { @great_cup.units - @poor_cup.units }
 
-  distance.clamp(0, span) * full_marks / span
+// This is shown as 100. Every scale's span divides it, so no mark is rounded, and a tie is exact.
+pub fn Scales.full_marks(self) -> Points {
+  billionths(@dear_bag - @cheap_bag) * (@cup_span() * @days_late)
+}
+
+// Rises in a straight line from nothing at 0 to full marks at `span`, and is level beyond them.
+pub fn Scales.ramp(self, distance: Int, span: Int) -> Points {
+  require 0 < span <= 10_000
+  claim result <= @full_marks()
+
+  @full_marks() * distance.clamp(0, span) / span
 }
 
 pub fn Scales.taste_points(self, cup: Cup) -> Points {
-  ramp(cup.units - @poor_cup.units, @great_cup.units - @poor_cup.units)
+  @ramp(cup.units - @poor_cup.units, @cup_span())
 }
 
-pub fn moisture_points(moisture: Moisture) -> Points {
+pub fn Scales.moisture_points(self, moisture: Moisture) -> Points {
   outside = max(driest_ideal.units - moisture.units, moisture.units - wettest_ideal.units)
-  ramp(moisture_margin - outside, moisture_margin)
+  @ramp(moisture_margin - outside, moisture_margin)
 }
 
 pub fn Scales.arrival_points(self, arrival: Date) -> Points {
-  ramp(@days_late - (arrival.day_number() - @needed_by.day_number()), @days_late)
+  @ramp(@days_late - (arrival.day_number() - @needed_by.day_number()), @days_late)
 }
 
 pub const last_day = Date { year: 9999, month: 12, day: 31 }
@@ -58,15 +64,14 @@ pub fn Scales.ends_on_the_calendar(self) -> Bool {
   @needed_by.day_number() + @days_late <= last_day.day_number()
 }
 
-pub fn fit_points(fit: Fit) -> Points { ramp(Int(fit), Int(Fit.ideal)) }
+pub fn Scales.fit_points(self, fit: Fit) -> Points { @ramp(Int(fit), Int(Fit.ideal)) }
 
 // This scale runs on past both of its ends. If it stopped at nothing, a lot that was good enough
 // in other ways would come first at any price, and the page would tell her to pay it.
 pub fn Scales.cost_points(self, bag: Billionths) -> i128 {
-  claim -100 * bag - 1 <= result <= 100_000_000 * full_marks
+  claim -1_460_000 * bag <= result <= 100_000_000 * @full_marks()
 
-  dear = billionths(@dear_bag)
-  ((dear - bag) * full_marks).floor_div(dear - billionths(@cheap_bag))
+  (billionths(@dear_bag) - bag) * (@cup_span() * @days_late)
 }
 
 pub proof fn dearer_gets_no_more(scales: Scales, low: Billionths, high: Billionths) {

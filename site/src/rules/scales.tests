@@ -1,6 +1,6 @@
 import ./fixtures { april_1, plain }
 
-const point = full_marks / 100
+const point = plain.scales.full_marks() / 100
 
 test "taste rises from a poor cup to a great one" {
   cups: List<Cup> = [60, 80, 82.50, 90, 95]
@@ -9,7 +9,8 @@ test "taste rises from a poor cup to a great one" {
 
 test "moisture falls away on both sides of the ideal" {
   readings: List<Moisture> = [0, 8, 9.5, 10, 11, 12, 13, 60]
-  expect readings.map(it => moisture_points(it) / point) == [0, 0, 75, 100, 100, 50, 0, 0]
+  expect readings.map(it => plain.scales.moisture_points(it) / point)
+    == [0, 0, 75, 100, 100, 50, 0, 0]
 }
 
 test "arriving early earns nothing extra, and arriving late costs a little each day" {
@@ -17,7 +18,7 @@ test "arriving early earns nothing extra, and arriving late costs a little each 
   expect days.map(day => plain.scales.arrival_points(day) / point) == [100, 100, 80, 0, 0]
 }
 
-expect Fit.all.map(fit => fit_points(fit) / point) == [0, 25, 50, 75, 100]
+expect Fit.all.map(fit => plain.scales.fit_points(fit) / point) == [0, 25, 50, 75, 100]
 
 test "cost goes on counting past both ends of its scale" {
   bags: List<Cost> = [3, 5, 7, 15, 20]

@@ -4,7 +4,7 @@ import ./lot { Lot, Readings }
 import ./money { Amount }
 import ./order { Order }
 import ./price { Price }
-import ./scales { Points, Scales, fit_points, full_marks, moisture_points }
+import ./scales { Points, Scales }
 
 pub table Criterion | label: Str {
   taste             | "Taste"
@@ -53,10 +53,18 @@ pub fn Weights.stepped(self, criterion: Criterion, step: Int) -> Weights? {
 
 // What to assume of whatever hasn't been measured. Lots are ranked by the middle outlook, and the
 // other two are the ends of a score's range.
-pub table Outlook | assumed: Points | opposite: Outlook {
-  worst           | 0               | :best
-  middle          | full_marks / 2  | :middle
-  best            | full_marks      | :worst
+pub table Outlook | opposite: Outlook {
+  worst           | :best
+  middle          | :middle
+  best            | :worst
+}
+
+pub fn Outlook.assumed(self, scales: Scales) -> Points {
+  match self {
+    :worst => 0
+    :middle => scales.full_marks() / 2
+    :best => scales.full_marks()
+  }
 }
 
 // All that a lot is judged by.
@@ -70,20 +78,20 @@ pub data Yardstick {
 // This is none if the lot hasn't been measured for the criterion.
 pub fn Yardstick.points(self, lot: Lot, criterion: Criterion) -> i128? {
   match criterion {
-    :taste => i128(@scales.taste_points(try lot.readings.cup))
+    :taste => @scales.taste_points(try lot.readings.cup)
     :cost => @scales.cost_points(@estimates.journey(lot).bag)
-    :moisture => i128(moisture_points(try lot.readings.moisture))
-    :arrival => i128(@scales.arrival_points(try lot.readings.arrival))
-    :fit => i128(fit_points(try lot.readings.fit))
+    :moisture => @scales.moisture_points(try lot.readings.moisture)
+    :arrival => @scales.arrival_points(try lot.readings.arrival)
+    :fit => @scales.fit_points(try lot.readings.fit)
   }
 }
 
 fn Yardstick.weighed(self, lot: Lot, criterion: Criterion, outlook: Outlook) -> i128 {
-  (@points(lot, criterion) else outlook.assumed) * @weights.get(criterion)
+  (@points(lot, criterion) else outlook.assumed(@scales)) * @weights.get(criterion)
 }
 
 // The limit is beyond what the dearest bag can lose, and leaves room for sums on a score.
-const max_score: i128 = 1_000_000_000_000_000_000_000_000_000_000
+const max_score: i128 = 10_000_000_000_000_000_000_000_000_000_000_000_000
 
 pub type Score = i128 where -max_score <= it <= max_score
 
@@ -156,5 +164,6 @@ pub proof fn only_the_unmeasured_widens(yardstick: Yardstick, lot: Lot) {
     + (if lot.readings.moisture is none { yardstick.weights.moisture } else { 0 })
     + (if lot.readings.arrival is none { yardstick.weights.arrival } else { 0 })
     + (if lot.readings.fit is none { yardstick.weights.fit } else { 0 })
-  claim yardstick.score(lot, :best) - yardstick.score(lot, :worst) == unmeasured_weight * full_marks
+  claim yardstick.score(lot, :best) - yardstick.score(lot, :worst)
+    == unmeasured_weight * yardstick.scales.full_marks()
 }

@@ -1,7 +1,7 @@
 // Reads the scales backward, from a number of points to the readings that earn them.
 import ./lot { Cup, CupPoints, Fit, Lot, Moisture, Percent, Readings }
 import ./order { Order }
-import ./scales { Points, Scales, driest_ideal, full_marks, moisture_margin, ramp, wettest_ideal }
+import ./scales { Points, Scales, driest_ideal, moisture_margin, wettest_ideal }
 import ./scoring { Criterion, Yardstick }
 
 // What can be missing from a lot. Its price never is.
@@ -35,19 +35,20 @@ pub spec fn is_met(target: Target, readings: Readings, scales: Scales) -> Bool {
 
 // The readings that earn at least `points`.
 pub fn target_for(scales: Scales, measurement: Measurement, points: Points) -> Target {
-  require points > 0
+  require 0 < points <= scales.full_marks()
 
   match measurement {
     :cup => {
-      above_poor = distance_for(points, scales.great_cup.units - scales.poor_cup.units)
+      above_poor = distance_for(scales, points, scales.cup_span())
       :cup_at_least(scales.poor_cup + CupPoints.units(above_poor))
     }
     :moisture => {
-      slack = Percent.units(moisture_margin - distance_for(points, moisture_margin))
+      slack = Percent.units(moisture_margin - distance_for(scales, points, moisture_margin))
       :moisture_between(driest_ideal - slack, wettest_ideal + slack)
     }
-    :arrival => :days_late_at_most(scales.days_late - distance_for(points, scales.days_late))
-    :fit => :fit_at_least(Fit.all[distance_for(points, Int(Fit.ideal))])
+    :arrival =>
+      :days_late_at_most(scales.days_late - distance_for(scales, points, scales.days_late))
+    :fit => :fit_at_least(Fit.all[distance_for(scales, points, Int(Fit.ideal))])
   }
 }
 
@@ -77,12 +78,14 @@ pub fn Target.within(self, limit: Target?) -> Target {
   }
 }
 
-fn distance_for(points: Points, span: Int) -> Int {
-  require points > 0 and 0 < span <= 10_000
+fn distance_for(scales: Scales, points: Points, span: Int) -> Int {
+  require 0 < points <= scales.full_marks() and 0 < span <= 10_000
   claim 0 < result <= span
-  claim every distance: Int { (ramp(distance, span) >= points) == (distance >= result) }
+  claim every distance: Int {
+    (scales.ramp(distance, span) >= points) == (distance >= result)
+  }
 
-  (points * span).ceil_div(full_marks)
+  Int((points * span - 1) / scales.full_marks()) + 1
 }
 
 pub proof fn targets_are_exact(
@@ -91,7 +94,7 @@ pub proof fn targets_are_exact(
   measurement: Measurement,
   needed: Points,
 ) {
-  require needed > 0
+  require 0 < needed <= yardstick.scales.full_marks()
   claim is_met(target_for(yardstick.scales, measurement, needed), lot.readings, yardstick.scales)
     == (yardstick.points(lot, measurement.criterion) is some(points) and points >= needed)
 
@@ -99,7 +102,7 @@ pub proof fn targets_are_exact(
 }
 
 proof fn cup_targets_are_exact(scales: Scales, cup: Cup, needed: Points) {
-  require needed > 0
+  require 0 < needed <= scales.full_marks()
   claim target_for(scales, :cup, needed) is :cup_at_least(least)
     and (cup >= least) == (scales.taste_points(cup) >= needed)
 }

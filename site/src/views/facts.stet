@@ -2,7 +2,6 @@
 import locale
 import ../rules/gaps { deciding_gap }
 import ../rules/lot { Lot, Readings }
-import ../rules/scales { full_marks }
 import ../rules/scoring { Criterion }
 import ../rules/target { Measurement }
 import ../store
@@ -49,6 +48,8 @@ fn written(readings: Readings, measurement: Measurement) -> Text? {
 }
 
 view PointsBar(lot: Lot, criterion: Criterion) {
+  full_marks = store.yardstick.scales.full_marks()
+
   if store.yardstick.points(lot, criterion) is some(points) {
     <i class="bar"><i style.width="{points.clamp(0, full_marks) * 100 / full_marks}%"></i></i>
   } else {

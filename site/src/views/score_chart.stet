@@ -15,7 +15,7 @@ data Axis { low: F64, high: F64 }
 fn Axis.percent(self, points: F64) -> F64 { (points - @low) * 100.0 / (@high - @low) }
 
 fn points_of(lot: Lot, outlook: Outlook) -> F64 {
-  words.out_of_100(store.yardstick.score(lot, outlook), store.yardstick.weights)
+  words.out_of_100(store.yardstick.score(lot, outlook), store.yardstick)
 }
 
 // The ends are the nearest tens that leave some room beyond every range.
@@ -52,7 +52,7 @@ pub view ScoreChart() {
 
 view ScoreLine(lot: Lot, axis: Axis) {
   fn written(outlook: Outlook) -> Text {
-    words.score(store.yardstick.score(lot, outlook), store.yardstick.weights)
+    words.score(store.yardstick.score(lot, outlook), store.yardstick)
   }
 
   from = axis.percent(points_of(lot, :worst))

@@ -32,6 +32,6 @@ fn lead(first: Lot, second: Lot) -> Text {
   rival = store.name_of(second)
   margin = store.yardstick.score(first, :middle) - store.yardstick.score(second, :middle)
   if margin == 0 { return "level with {rival}, which was added later" }
-  points = words.score(margin, store.yardstick.weights)
+  points = words.score(margin, store.yardstick)
   if points == "0.0" { "a hair ahead of {rival}" } else { "{points} points ahead of {rival}" }
 }
