@@ -2,7 +2,7 @@
 import unicode
 import ./rules/costing { Estimates }
 import ./rules/lot { Lot }
-import ./rules/money { Billionths, Currency, Money, billionths_per_cent }
+import ./rules/money { Trillionths, Currency, Money, trillionths_per_cent }
 import ./rules/price { Terms, Unit }
 import ./rules/scoring { Yardstick }
 
@@ -27,8 +27,8 @@ pub fn total(in_cents: i128, currency: Currency) -> Text {
   written.strip_suffix(".00") else written
 }
 
-pub fn cost(value: Billionths, currency: Currency) -> Text {
-  cents((value + billionths_per_cent / 2) / billionths_per_cent, currency)
+pub fn cost(value: Trillionths, currency: Currency) -> Text {
+  cents((value + trillionths_per_cent / 2) / trillionths_per_cent, currency)
 }
 
 pub fn bag(lot: Lot, estimates: Estimates) -> Text {
@@ -76,5 +76,5 @@ expect amount(6.05, :usd) == "$6.05"
 expect total(44_000_000_000_000_000_007_005_09, :usd) == "$44,000,000,000,000,000,007,005.09"
 expect quantity(1, :carga_125_kg) == "1 carga"
 expect quantity(1200, :arroba_25_lb) == "1,200 arrobas"
-expect cost(5_995_000_000, :eur) == "€6.00"
-expect cost(5_994_999_999, :eur) == "€5.99"
+expect cost(5_995_000_000_000, :eur) == "€6.00"
+expect cost(5_994_999_999_999, :eur) == "€5.99"

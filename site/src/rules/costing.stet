@@ -1,6 +1,6 @@
 // Carries a lot's price through milling, freight and roasting to the cost of one bag.
 import ./lot { Lot, Percent, Yield }
-import ./money { Amount, Billionths, Cost, Exchange, billionths }
+import ./money { Amount, Trillionths, Cost, Exchange, trillionths }
 import ./price
 
 pub type RoastLoss = Percent where 0 <= it <= 50, "Enter a loss from 0 to 50%."
@@ -21,17 +21,18 @@ pub data Estimates {
   bagging: Cost = 1.60,
 }
 
-// What a kilogram has cost by each step, and then a bag, in billionths of the home currency.
+// What a kilogram has cost by each step, and then a bag, in trillionths of the home currency.
 pub data Journey {
-  bought: Billionths,
-  milled: Billionths,
-  landed: Billionths,
-  roasted: Billionths,
-  bag: Billionths,
+  bought: Trillionths,
+  milled: Trillionths,
+  landed: Trillionths,
+  roasted: Trillionths,
+  bag: Trillionths,
 }
 
 pub const tenths_in_a_whole = 1000
 pub const grams_in_a_kg = 1000
+const kgs_in_a_tonne = 1000
 
 pub fn Estimates.yield_of(self, lot: Lot) -> Yield {
   match lot.asking.terms.stage {
@@ -53,17 +54,20 @@ pub fn Estimates.journey(self, lot: Lot) -> Journey {
   // No step ever makes the coffee cheaper.
   claim result.bought <= result.milled <= result.landed <= result.roasted
 
-  bought = lot.asking.per_kg(@exchange)
-  milled = bought * tenths_in_a_whole / @yield_of(lot).units + billionths(@milling_of(lot))
-  landed = milled + billionths(lot.freight else @freight)
+  // A tonne yields a kilogram for each tenth of a percent. Nothing is rounded for the stage alone,
+  // so lots that land at the same cost get the same bag.
+  tonne = lot.asking.per_tonne(@exchange)
+  bought = tonne / kgs_in_a_tonne
+  milled = tonne / @yield_of(lot).units + trillionths(@milling_of(lot))
+  landed = milled + trillionths(lot.freight else @freight)
 
   // Milling makes a kilogram at most twenty times as dear.
-  prove landed <= 70_000_000_000_000_000_000_000_000
+  prove landed <= 70_000_000_000_000_000_000_000_000_000
   roasted = landed * tenths_in_a_whole / (tenths_in_a_whole - @roast_loss.units)
 
   // Roasting at most doubles that, so even the largest bag fits.
-  prove roasted <= 140_000_000_000_000_000_000_000_000
-  bag = roasted * @bag_grams / grams_in_a_kg + billionths(@bagging)
+  prove roasted <= 140_000_000_000_000_000_000_000_000_000
+  bag = roasted * @bag_grams / grams_in_a_kg + trillionths(@bagging)
   Journey { bought, milled, landed, roasted, bag }
 }
 
@@ -71,7 +75,7 @@ pub proof fn more_is_more_per_bag(estimates: Estimates, lot: Lot, low: Amount, h
   require low <= high
   claim estimates.journey(lot.priced_at(low)).bag <= estimates.journey(lot.priced_at(high)).bag
 
-  price.more_is_more_per_kg(
+  price.more_is_more_per_tonne(
     lot.priced_at(low).asking,
     lot.priced_at(high).asking,
     estimates.exchange,

@@ -21,7 +21,7 @@ fn at_two_dollars_a_kg(stage: Stage) -> Lot {
 fn steps_in_cents(lot: Lot) -> List<Int> {
   journey = round_numbers.journey(lot)
   steps = [journey.bought, journey.milled, journey.landed, journey.roasted, journey.bag]
-  steps.map(cost => Int(cost / money.billionths_per_cent))
+  steps.map(cost => Int(cost / money.trillionths_per_cent))
 }
 
 test "each stage has its own yield and milling cost" {
@@ -67,9 +67,9 @@ fn cents_for_a_bag(estimates: Estimates, lot: Lot) -> F64 {
 }
 
 test "a bag costs what a plain model says" (estimates: Estimates, lot: Lot) {
-  cents = F64(estimates.journey(lot).bag) / 1e7
+  cents = F64(estimates.journey(lot).bag) / 1e10
   expected = cents_for_a_bag(estimates, lot)
 
-  // The code rounds to billionths, and the model to a float's digits.
+  // The code rounds to trillionths, and the model to a float's digits.
   expect (cents - expected).abs() <= 0.0001 + expected * 1e-12
 }

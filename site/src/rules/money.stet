@@ -11,14 +11,14 @@ pub type Cost = Money where 0 <= it <= 1_000_000, "Enter a cost from 0 to 1,000,
 pub type Ratio = Decimal(4)
 pub type Rate = Ratio where 0.01 <= it <= 100_000, "Enter a rate from 0.01 to 100,000."
 
-// Costs are worked out in billionths of the roaster's currency, so that even a hundredth of a peso
-// on a whole carga still counts by the time that it reaches one bag.
-pub const billionths_per_cent = 10_000_000
+// Costs are worked out in trillionths of the roaster's currency, so that rounding them can't move a
+// score by a millionth of a point, even if a cheap and a dear bag are only a cent apart.
+pub const trillionths_per_cent = 10_000_000_000
 
 // The limit is above what the largest amount, rate and bag can come to together.
-pub type Billionths = i128 where 0 <= it <= 1_000_000_000_000_000_000_000_000_000
+pub type Trillionths = i128 where 0 <= it <= 1_000_000_000_000_000_000_000_000_000_000
 
-pub fn billionths(cost: Cost) -> Billionths { i128(cost.units) * billionths_per_cent }
+pub fn trillionths(cost: Cost) -> Trillionths { i128(cost.units) * trillionths_per_cent }
 
 // Each sample rate is how much of the currency one US dollar buys.
 pub table Currency | code: Str | sign: Str | label: Str             | sample_rate: Rate {

@@ -1,5 +1,5 @@
-// A price as a grower quotes it, and what that comes to for a kilogram in the roaster's currency.
-import ./money { Amount, Billionths, Currency, Exchange, billionths_per_cent }
+// A price as a grower quotes it, and what that comes to for a tonne in the roaster's currency.
+import ./money { Amount, Currency, Exchange, trillionths_per_cent }
 
 // Masses are in micrograms, in which a pound is a whole number.
 pub const kilogram = 1_000_000_000
@@ -25,15 +25,24 @@ pub type Stage = cherry | parchment | green
 pub data Terms { currency: Currency, unit: Unit, stage: Stage }
 pub data Price { amount: Amount, terms: Terms }
 
-// The limit is above the dearest kilogram, and leaves room for the steps to a bag.
-pub type PerKg = Billionths where it <= 3_000_000_000_000_000_000_000_000
+// The limit is above the dearest tonne, and leaves room for the steps to a bag.
+pub type PerTonne = i128 where 0 <= it <= 3_000_000_000_000_000_000_000_000_000_000
 
-// In billionths of the home currency. There's only one division, so nothing is rounded on the way
-// that could depend on the unit or the currency.
-pub fn Price.per_kg(self, exchange: Exchange) -> PerKg {
+// In trillionths of the home currency. It's only rounded once, so nothing is lost on the way that
+// could depend on the unit or the currency.
+pub fn Price.per_tonne(self, exchange: Exchange) -> PerTonne {
   home_rate = i128(exchange.per_dollar(exchange.home).units)
   own_rate = i128(exchange.per_dollar(@terms.currency).units)
-  @amount.units * (home_rate * billionths_per_cent * kilogram) / (own_rate * @terms.unit.micrograms)
+  asked = @amount.units * (home_rate * trillionths_per_cent * kilogram)
+  thousand_times(asked, own_rate * @terms.unit.micrograms)
+}
+
+// This is a long division, since the dearest price would overflow if it were multiplied first.
+fn thousand_times(over: i128, under: i128) -> i128 {
+  require over >= 0 and under > 0
+  claim result == over * 1000 / under
+
+  over / under * 1000 + over % under * 1000 / under
 }
 
 // Two prices are the same offer if they ask exactly as many dollars for a gram of the same thing.
@@ -43,20 +52,20 @@ pub spec fn is_same_offer(a: Price, b: Price, exchange: Exchange) -> Bool {
       == b.amount.units * (exchange.per_dollar(a.terms.currency).units * a.terms.unit.micrograms)
 }
 
-pub proof fn same_offer_same_per_kg(a: Price, b: Price, exchange: Exchange) {
+pub proof fn same_offer_same_per_tonne(a: Price, b: Price, exchange: Exchange) {
   require is_same_offer(a, b, exchange)
-  claim a.per_kg(exchange) == b.per_kg(exchange)
+  claim a.per_tonne(exchange) == b.per_tonne(exchange)
 
   equal_fractions_round_alike(
     a.amount.units,
     exchange.per_dollar(a.terms.currency).units * a.terms.unit.micrograms,
     b.amount.units,
     exchange.per_dollar(b.terms.currency).units * b.terms.unit.micrograms,
-    exchange.per_dollar(exchange.home).units * billionths_per_cent * kilogram,
+    exchange.per_dollar(exchange.home).units * trillionths_per_cent * kilogram * 1000,
   )
 }
 
-proof fn equal_fractions_round_alike(a: Int, under_a: Int, b: Int, under_b: Int, scale: Int) {
+pub proof fn equal_fractions_round_alike(a: Int, under_a: Int, b: Int, under_b: Int, scale: Int) {
   require a >= 0 and b >= 0 and under_a > 0 and under_b > 0 and scale >= 0
   require a * under_b == b * under_a
   claim a * scale / under_a == b * scale / under_b
@@ -70,7 +79,7 @@ proof fn equal_fractions_round_alike(a: Int, under_a: Int, b: Int, under_b: Int,
   prove quotient * under_b <= b * scale < (quotient + 1) * under_b
 }
 
-pub proof fn more_is_more_per_kg(low: Price, high: Price, exchange: Exchange) {
+pub proof fn more_is_more_per_tonne(low: Price, high: Price, exchange: Exchange) {
   require low.terms == high.terms and low.amount <= high.amount
-  claim low.per_kg(exchange) <= high.per_kg(exchange)
+  claim low.per_tonne(exchange) <= high.per_tonne(exchange)
 }

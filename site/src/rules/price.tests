@@ -12,15 +12,19 @@ test "ten dollars a kilogram is the same in every metric unit" {
     green(700, :usd, :sack_70_kg),
     green(5_000_000, :cop, :carga_125_kg),
   ]
-  for price in prices { expect price.per_kg(Exchange.sample()) == 10_000_000_000 }
+  for price in prices {
+    expect price.per_tonne(Exchange.sample()) == 10_000_000_000_000_000
+  }
 }
 
-test "a dollar a pound is $2.204622621 a kilogram in every unit of pounds" {
+test "a dollar a pound is $2,204.622621848775 a tonne in every unit of pounds" {
   prices = [green(1, :usd, :lb), green(650, :hnl, :arroba_25_lb), green(770, :gtq, :quintal_100_lb)]
-  for price in prices { expect price.per_kg(Exchange.sample()) == 2_204_622_621 }
+  for price in prices {
+    expect price.per_tonne(Exchange.sample()) == 2_204_622_621_848_775
+  }
 }
 
 test "a price is carried through the dollar into the home currency" {
   in_euros = Exchange { ..Exchange.sample(), home: :eur }
-  expect green(77, :gtq, :kg).per_kg(in_euros) == 8_600_000_000
+  expect green(77, :gtq, :kg).per_tonne(in_euros) == 8_600_000_000_000_000
 }

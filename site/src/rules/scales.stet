@@ -2,7 +2,7 @@
 // in them. That's why adding or removing a lot can't change another's score.
 import time { Date }
 import ./lot { Cup, Fit, Moisture }
-import ./money { Billionths, Cost, billionths }
+import ./money { Trillionths, Cost, trillionths }
 
 // The limit is above the full marks of the widest scales.
 pub type Points = i128 where 0 <= it <= 2_000_000_000_000_000_000_000_000
@@ -31,7 +31,7 @@ pub fn Scales.cup_span(self) -> Int { @great_cup.units - @poor_cup.units }
 
 // This is shown as 100. Every scale's span divides it, so no mark is rounded, and a tie is exact.
 pub fn Scales.full_marks(self) -> Points {
-  billionths(@dear_bag - @cheap_bag) * (@cup_span() * @days_late)
+  trillionths(@dear_bag - @cheap_bag) * (@cup_span() * @days_late)
 }
 
 // Rises in a straight line from nothing at 0 to full marks at `span`, and is level beyond them.
@@ -68,13 +68,13 @@ pub fn Scales.fit_points(self, fit: Fit) -> Points { @ramp(Int(fit), Int(Fit.ide
 
 // This scale runs on past both of its ends. If it stopped at nothing, a lot that was good enough
 // in other ways would come first at any price, and the page would tell her to pay it.
-pub fn Scales.cost_points(self, bag: Billionths) -> i128 {
+pub fn Scales.cost_points(self, bag: Trillionths) -> i128 {
   claim -1_460_000 * bag <= result <= 100_000_000 * @full_marks()
 
-  (billionths(@dear_bag) - bag) * (@cup_span() * @days_late)
+  (trillionths(@dear_bag) - bag) * (@cup_span() * @days_late)
 }
 
-pub proof fn dearer_gets_no_more(scales: Scales, low: Billionths, high: Billionths) {
+pub proof fn dearer_gets_no_more(scales: Scales, low: Trillionths, high: Trillionths) {
   require low <= high
   claim scales.cost_points(high) <= scales.cost_points(low)
 }

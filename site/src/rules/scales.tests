@@ -22,6 +22,6 @@ expect Fit.all.map(fit => plain.scales.fit_points(fit) / point) == [0, 25, 50, 7
 
 test "cost goes on counting past both ends of its scale" {
   bags: List<Cost> = [3, 5, 7, 15, 20]
-  points = bags.map(bag => Int(plain.scales.cost_points(billionths(bag)) / point))
+  points = bags.map(bag => Int(plain.scales.cost_points(trillionths(bag)) / point))
   expect points == [120, 100, 80, 0, -50]
 }

@@ -118,7 +118,7 @@ pub proof fn same_offer_scores_the_same(
     == yardstick.estimates.journey(lot)
   claim yardstick.score(Lot { ..lot, asking: restated }, outlook) == yardstick.score(lot, outlook)
 
-  price.same_offer_same_per_kg(lot.asking, restated, yardstick.estimates.exchange)
+  price.same_offer_same_per_tonne(lot.asking, restated, yardstick.estimates.exchange)
 }
 
 pub proof fn asking_more_never_helps(

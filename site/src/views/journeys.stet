@@ -2,7 +2,7 @@
 import fields
 import extra/data_table
 import ../rules/lot { Lot }
-import ../rules/money { Billionths }
+import ../rules/money { Trillionths }
 import ../store
 import ../words
 
@@ -10,11 +10,11 @@ data Row {
   id: Int,
   name: Text,
   sold_as: Text,
-  bought: Billionths,
-  milled: Billionths,
-  landed: Billionths,
-  roasted: Billionths,
-  bag: Billionths,
+  bought: Trillionths,
+  milled: Trillionths,
+  landed: Trillionths,
+  roasted: Trillionths,
+  bag: Trillionths,
 }
 
 pub Row is fields.Fields
