@@ -97,7 +97,7 @@ fn points_to_reach(
   }
 
   if goal <= without or goal > without + weight * full_marks { return none }
-  (goal - without - 1) / weight + 1
+  Int(goal - without).ceil_div(weight)
 }
 
 // The gap with the most room for an upset comes first, and in a tie, that of the better lot.

@@ -42,7 +42,8 @@ fn thousand_times(over: i128, under: i128) -> i128 {
   require over >= 0 and under > 0
   claim result == over * 1000 / under
 
-  over / under * 1000 + over % under * 1000 / under
+  whole = over / under
+  whole * 1000 + (over - whole * under) * 1000 / under
 }
 
 // Two prices are the same offer if they ask exactly as many dollars for a gram of the same thing.

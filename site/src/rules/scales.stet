@@ -2,10 +2,12 @@
 // in them. That's why adding or removing a lot can't change another's score.
 import time { Date }
 import ./lot { Cup, Fit, Moisture }
-import ./money { Trillionths, Cost, trillionths }
+import ./money { Trillionths, Cost, trillionths, trillionths_per_cent }
 
-// The limit is above the full marks of the widest scales.
-pub type Points = i128 where 0 <= it <= 2_000_000_000_000_000_000_000_000
+const fineness = 1_000_000_000
+
+// The limit is the full marks of the widest scales.
+pub type Points = Int where 0 <= it <= 1_460_000_000_000_000
 pub type Patience = Int where 1 <= it <= 365, "Enter from 1 to 365 days."
 
 // A lot gets nothing for its arrival once it's `days_late` days after `needed_by`.
@@ -29,17 +31,17 @@ pub const moisture_margin = 20
 
 pub fn Scales.cup_span(self) -> Int { @great_cup.units - @poor_cup.units }
 
-// This is shown as 100. Every scale's span divides it, so no mark is rounded, and a tie is exact.
-pub fn Scales.full_marks(self) -> Points {
-  trillionths(@dear_bag - @cheap_bag) * (@cup_span() * @days_late)
-}
+// This is shown as 100. The span of each reading's scale divides it, so no reading's mark is
+// rounded, and a tie is exact. It's this fine so that rounding the mark for cost hardly moves a
+// ceiling.
+pub fn Scales.full_marks(self) -> Points { @cup_span() * @days_late * fineness }
 
 // Rises in a straight line from nothing at 0 to full marks at `span`, and is level beyond them.
 pub fn Scales.ramp(self, distance: Int, span: Int) -> Points {
-  require 0 < span <= 10_000
+  require 0 < span <= 10_000 and @full_marks() % span == 0
   claim result <= @full_marks()
 
-  @full_marks() * distance.clamp(0, span) / span
+  @full_marks() / span * distance.clamp(0, span)
 }
 
 pub fn Scales.taste_points(self, cup: Cup) -> Points {
@@ -69,9 +71,11 @@ pub fn Scales.fit_points(self, fit: Fit) -> Points { @ramp(Int(fit), Int(Fit.ide
 // This scale runs on past both of its ends. If it stopped at nothing, a lot that was good enough
 // in other ways would come first at any price, and the page would tell her to pay it.
 pub fn Scales.cost_points(self, bag: Trillionths) -> i128 {
-  claim -1_460_000 * bag <= result <= 100_000_000 * @full_marks()
+  claim -146_000 * bag - 1 <= result <= 100_000_000 * @full_marks()
 
-  (trillionths(@dear_bag) - bag) * (@cup_span() * @days_late)
+  // `fineness` is taken out of both sides, or the dearest bag would overflow.
+  span = (@dear_bag - @cheap_bag).units * (trillionths_per_cent / fineness)
+  ((trillionths(@dear_bag) - bag) * (@cup_span() * @days_late)).floor_div(span)
 }
 
 pub proof fn dearer_gets_no_more(scales: Scales, low: Trillionths, high: Trillionths) {

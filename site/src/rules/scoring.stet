@@ -78,11 +78,11 @@ pub data Yardstick {
 // This is none if the lot hasn't been measured for the criterion.
 pub fn Yardstick.points(self, lot: Lot, criterion: Criterion) -> i128? {
   match criterion {
-    :taste => @scales.taste_points(try lot.readings.cup)
+    :taste => i128(@scales.taste_points(try lot.readings.cup))
     :cost => @scales.cost_points(@estimates.journey(lot).bag)
-    :moisture => @scales.moisture_points(try lot.readings.moisture)
-    :arrival => @scales.arrival_points(try lot.readings.arrival)
-    :fit => @scales.fit_points(try lot.readings.fit)
+    :moisture => i128(@scales.moisture_points(try lot.readings.moisture))
+    :arrival => i128(@scales.arrival_points(try lot.readings.arrival))
+    :fit => i128(@scales.fit_points(try lot.readings.fit))
   }
 }
 
@@ -91,7 +91,7 @@ fn Yardstick.weighed(self, lot: Lot, criterion: Criterion, outlook: Outlook) -> 
 }
 
 // The limit is beyond what the dearest bag can lose, and leaves room for sums on a score.
-const max_score: i128 = 10_000_000_000_000_000_000_000_000_000_000_000_000
+const max_score: i128 = 1_000_000_000_000_000_000_000_000_000_000_000_000
 
 pub type Score = i128 where -max_score <= it <= max_score
 

@@ -50,7 +50,7 @@ test "a score is within half a millionth of a point of exact, even on a scale of
   yardstick.weights = Weights { taste: 0, cost: 1, moisture: 0, arrival: 0, fit: 0 }
   yardstick.scales.dear_bag = each(5.01, 9, 1_000_000)
   (over, under) = exact_cost_marks(yardstick, lot)
-  full = Integer.from_i128(yardstick.scales.full_marks())
+  full = Integer.from_int(yardstick.scales.full_marks())
   error = Integer.from_i128(yardstick.score(lot, :middle)).mul(under).sub(over.mul(full))
   expect error.abs().mul_int(200_000_000).compare(under.mul(full)) < 0
 }

@@ -79,13 +79,15 @@ pub fn Target.within(self, limit: Target?) -> Target {
 }
 
 fn distance_for(scales: Scales, points: Points, span: Int) -> Int {
-  require 0 < points <= scales.full_marks() and 0 < span <= 10_000
+  require 0 < points <= scales.full_marks()
+    and 0 < span <= 10_000
+    and scales.full_marks() % span == 0
   claim 0 < result <= span
   claim every distance: Int {
     (scales.ramp(distance, span) >= points) == (distance >= result)
   }
 
-  Int((points * span - 1) / scales.full_marks()) + 1
+  points.ceil_div(scales.full_marks() / span)
 }
 
 pub proof fn targets_are_exact(
