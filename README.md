@@ -43,6 +43,7 @@ These are proved for every input, in site/src/rules/. A *slip* is what a grower 
 |-|-|
 | The same offer costs and scores exactly the same whatever unit or currency it's quoted in, going by the page's table of units and her rates. | scoring.stet |
 | Adding or removing a lot never reorders the others. Those that are ruled out stand last, by score. | ranking.stet, trip.stet |
+| Of two lots that meet her order and whose bags cost exactly the same, the one added first wins unless the other's weighted marks really come to more. That goes by exact fractions, on any scales and from any stage. | ties.stet |
 | What she's told to buy fills her bags, and one unit less wouldn't, going by the table of units and the yield that's used. The grower gets that many times their price. | purchase.stet |
 | A lot is ruled out just when there's a reason to give for it. An order changes no score or range, and with none, only the scores count. | ruling.stet |
 | A lot that's ruled out isn't in the advice. It moves no other lot's ceiling, "Sure to win" or target, and has no say in which measurements are advised or which rivals could win. | doubt.stet |
@@ -76,6 +77,7 @@ These are proved for every input, in site/src/rules/. A *slip* is what a grower 
 The proofs take her estimates, and the readings that she has already entered, to be right. Most say nothing of a call that panics. They stop at the rules' functions, so these are only tested:
 
 - **The sums.** That's the weight of each unit, the steps from farm to bag, the landed total, the shape of each scale, weighing the marks into a score, and converting her costs and budget to another currency. The proofs would hold with a wrong pound, so tests compare these with answers that were worked out separately.
+- **That rounding can't swap scores that are over a millionth of a point apart.** The mark for cost is the only one that's rounded, and it's compared with exact fractions, on cost scales as narrow as a cent.
 - **Which side of a limit passes,** each reason's figures, and saying that the budget sets a ceiling.
 - **What the forms and Undo hand to the rules,** such as whether she ticked that an offer is agreed, a new lot having no earlier offer, or a sample that's put back replacing its twin.
 - **Opening a trip that an earlier version saved.** It has all of its lots and no earlier offers, and a sample whose grower she had changed is her own.
@@ -99,7 +101,7 @@ The limits on each number are checked at run time, as she saves a form and as he
 - **The scales are fixed,** and she sets their ends. No lot is scored against another. Moisture gets full marks from 10 to 11%, and none at 8 or 13%.
 - **Cost keeps counting past the ends of its scale,** or a good enough lot would win at any price. So a score can be below 0 or above 100.
 - **What isn't measured gets half marks** for the ranking and the ceiling. Its range runs from no marks to full marks.
-- **A tie goes to the lot that was added first.**
+- **A tie goes to the lot that was added first,** and ceilings and advice follow that. It's exact for lots whose bags cost the same. Where bags cost different amounts, scores within a millionth of a point may go either way.
 - **Lots are ranked by their asking prices.** An offer only counts once she ticks that it's agreed, and it's withdrawn if the lot's currency, unit or stage changes.
 - **Samples that stand beside her own lots count against them,** as they can after an Undo or once she has made one her own. A notice above the verdict says so for as long as that's true.
 - **Undo lasts ten seconds.** After that a removed lot or sample is gone.

@@ -2,7 +2,7 @@
 import unicode
 import ./rules/costing { Estimates }
 import ./rules/lot { Lot }
-import ./rules/money { Trillionths, Currency, Money, trillionths_per_cent }
+import ./rules/money { Currency, Money, Trillionths, trillionths_per_cent }
 import ./rules/price { Terms, Unit }
 import ./rules/scoring { Yardstick }
 

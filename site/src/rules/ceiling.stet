@@ -46,6 +46,11 @@ pub fn ceiling_of(yardstick: Yardstick, lots: [Lot], lot: Lot, outlook: Outlook)
 
   if not meets_all_but_budget(yardstick, lot) { return :ruled_out }
   needed = score_to_win(yardstick, lots, lot.id, outlook.opposite)
+  prove every amount: Amount {
+    comes_first(yardstick, lots, lot.priced_at(amount), outlook)
+      == stays_in_and_scores(yardstick, lot.priced_at(amount), outlook, needed)
+  }
+
   prove if yardstick.order.budget is none {
     stays_in(yardstick, lot.priced_at(max_amount), outlook) == stays_in(yardstick, lot, outlook)
   }

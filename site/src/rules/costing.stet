@@ -1,6 +1,6 @@
 // Carries a lot's price through milling, freight and roasting to the cost of one bag.
 import ./lot { Lot, Percent, Yield }
-import ./money { Amount, Trillionths, Cost, Exchange, trillionths }
+import ./money { Amount, Cost, Exchange, Trillionths, trillionths }
 import ./price
 
 pub type RoastLoss = Percent where 0 <= it <= 50, "Enter a loss from 0 to 50%."

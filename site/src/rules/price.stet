@@ -83,4 +83,9 @@ pub proof fn equal_fractions_round_alike(a: Int, under_a: Int, b: Int, under_b: 
 pub proof fn more_is_more_per_tonne(low: Price, high: Price, exchange: Exchange) {
   require low.terms == high.terms and low.amount <= high.amount
   claim low.per_tonne(exchange) <= high.per_tonne(exchange)
+
+  scale = exchange.per_dollar(exchange.home).units * trillionths_per_cent * kilogram
+  under = exchange.per_dollar(low.terms.currency).units * low.terms.unit.micrograms
+  prove low.amount.units * scale <= high.amount.units * scale
+  prove low.amount.units * scale * 1000 / under <= high.amount.units * scale * 1000 / under
 }

@@ -116,6 +116,19 @@ pub proof fn outlooks_come_true(yardstick: Yardstick, lot: Lot, later: Lot) {
   claim falls_between_outlooks(yardstick, lot, later)
 
   scoring.measuring_stays_in_range(yardstick, lot, later.readings, :middle)
+  if lot.readings.moisture is none and meets_order(yardstick, later) {
+    no_moisture_earns_more(yardstick, later)
+    spec most = most_for_moisture(yardstick)
+    spec earned = yardstick.points(later, :moisture) else Outlook.middle.assumed(yardstick.scales)
+    prove yardstick.weights.moisture * earned <= yardstick.weights.moisture * most
+  }
+}
+
+proof fn no_moisture_earns_more(yardstick: Yardstick, lot: Lot) {
+  require yardstick.order.accepts(lot.readings)
+  claim if lot.readings.moisture is some(moisture) {
+    yardstick.scales.moisture_points(moisture) <= most_for_moisture(yardstick)
+  }
 }
 
 pub proof fn an_order_changes_no_score(

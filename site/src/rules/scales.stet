@@ -2,12 +2,17 @@
 // in them. That's why adding or removing a lot can't change another's score.
 import time { Date }
 import ./lot { Cup, Fit, Moisture }
-import ./money { Trillionths, Cost, trillionths, trillionths_per_cent }
+import ./money { Cost, Trillionths, trillionths, trillionths_per_cent }
 
-const fineness = 1_000_000_000
+pub const fineness = 1_000_000_000
 
 // The limit is the full marks of the widest scales.
 pub type Points = Int where 0 <= it <= 1_460_000_000_000_000
+
+// Cost can earn more than that, or less than nothing. The limit is above the dearest bag's loss.
+const max_earned: i128 = 150_000_000_000_000_000_000_000_000_000_000_000
+pub type Earned = i128 where -max_earned <= it <= max_earned
+
 pub type Patience = Int where 1 <= it <= 365, "Enter from 1 to 365 days."
 
 // A lot gets nothing for its arrival once it's `days_late` days after `needed_by`.
@@ -34,11 +39,18 @@ pub fn Scales.cup_span(self) -> Int { @great_cup.units - @poor_cup.units }
 // This is shown as 100. The span of each reading's scale divides it, so no reading's mark is
 // rounded, and a tie is exact. It's this fine so that rounding the mark for cost hardly moves a
 // ceiling.
-pub fn Scales.full_marks(self) -> Points { @cup_span() * @days_late * fineness }
+pub fn Scales.full_marks(self) -> Points {
+  claim never panics
+  claim result >= fineness and result % moisture_margin == 0
+  claim result % @cup_span() == 0 and result % @days_late == 0
+
+  @cup_span() * @days_late * fineness
+}
 
 // Rises in a straight line from nothing at 0 to full marks at `span`, and is level beyond them.
 pub fn Scales.ramp(self, distance: Int, span: Int) -> Points {
   require 0 < span <= 10_000 and @full_marks() % span == 0
+  claim never panics
   claim result <= @full_marks()
 
   @full_marks() / span * distance.clamp(0, span)
@@ -70,7 +82,8 @@ pub fn Scales.fit_points(self, fit: Fit) -> Points { @ramp(Int(fit), Int(Fit.ide
 
 // This scale runs on past both of its ends. If it stopped at nothing, a lot that was good enough
 // in other ways would come first at any price, and the page would tell her to pay it.
-pub fn Scales.cost_points(self, bag: Trillionths) -> i128 {
+pub fn Scales.cost_points(self, bag: Trillionths) -> Earned {
+  claim never panics
   claim -146_000 * bag - 1 <= result <= 100_000_000 * @full_marks()
 
   // `fineness` is taken out of both sides, or the dearest bag would overflow.

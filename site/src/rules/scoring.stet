@@ -4,7 +4,7 @@ import ./lot { Lot, Readings }
 import ./money { Amount }
 import ./order { Order }
 import ./price { Price }
-import ./scales { Points, Scales }
+import ./scales { Earned, Points, Scales }
 
 pub table Criterion | label: Str {
   taste             | "Taste"
@@ -76,7 +76,7 @@ pub data Yardstick {
 }
 
 // This is none if the lot hasn't been measured for the criterion.
-pub fn Yardstick.points(self, lot: Lot, criterion: Criterion) -> i128? {
+pub fn Yardstick.points(self, lot: Lot, criterion: Criterion) -> Earned? {
   match criterion {
     :taste => i128(@scales.taste_points(try lot.readings.cup))
     :cost => @scales.cost_points(@estimates.journey(lot).bag)
@@ -87,11 +87,14 @@ pub fn Yardstick.points(self, lot: Lot, criterion: Criterion) -> i128? {
 }
 
 fn Yardstick.weighed(self, lot: Lot, criterion: Criterion, outlook: Outlook) -> i128 {
+  claim never panics
+  claim -max_score / 5 <= result <= max_score / 5
+
   (@points(lot, criterion) else outlook.assumed(@scales)) * @weights.get(criterion)
 }
 
 // The limit is beyond what the dearest bag can lose, and leaves room for sums on a score.
-const max_score: i128 = 1_000_000_000_000_000_000_000_000_000_000_000_000
+const max_score: i128 = 10_000_000_000_000_000_000_000_000_000_000_000_000
 
 pub type Score = i128 where -max_score <= it <= max_score
 
