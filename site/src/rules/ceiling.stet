@@ -61,9 +61,6 @@ pub fn ceiling_of(yardstick: Yardstick, lots: [Lot], lot: Lot, outlook: Outlook)
   }
 
   most = highest_price_scoring(yardstick, lot, outlook, needed) else return :no_price
-  prove (most == max_amount)
-    == stays_in_and_scores(yardstick, lot.priced_at(max_amount), outlook, needed)
-  prove (most == max_amount) == comes_first(yardstick, lots, lot.priced_at(max_amount), outlook)
   if most < max_amount { return :up_to(most) }
 
   has_rival = lots.any(rival => rival.id != lot.id and stays_in(yardstick, rival, outlook.opposite))

@@ -188,6 +188,9 @@ proof fn both_ends_can_be_reached(yardstick: Yardstick, lot: Lot) {
     == stays_in(yardstick, lot, :worst)
 
   prove yardstick.scales.taste_points(100) == yardstick.scales.full_marks()
+  prove yardstick.scales.fit_points(:ideal) == yardstick.scales.full_marks()
+  prove gaps.best_readings(yardstick).arrival is some(day)
+    and yardstick.scales.arrival_points(day) == yardstick.scales.full_marks()
   prove (best_moisture(yardstick) < 9)
     == (yardstick.scales.moisture_points(best_moisture(yardstick))
       < Outlook.middle.assumed(yardstick.scales))
@@ -243,6 +246,7 @@ pub proof fn a_ruled_out_lot_moves_nothing(
     ranking.score_to_win(yardstick, lots, lot.id, theirs)
       == ranking.score_to_win(yardstick, others, lot.id, theirs)
   } by {
+    // Neither bar is above the other.
     ranking.only_contenders_raise_the_bar(yardstick, lots, others, lot.id, theirs)
     ranking.only_contenders_raise_the_bar(yardstick, others, lots, lot.id, theirs)
   }

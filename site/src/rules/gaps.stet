@@ -193,6 +193,8 @@ pub proof fn advice_comes_true(
   prove comes_first(yardstick, lots, measured, :middle)
     == (meets_order(yardstick, measured) and yardstick.score(measured, :middle) >= goal)
   a_reading_replaces_the_assumption(yardstick, lot, measurement, readings)
+
+  // A reading earns the points that it needs just when it meets the target.
   if points_to_win(yardstick, lots, lot, measurement) is some(needed) {
     target.targets_are_exact(yardstick, measured, measurement, needed)
   }

@@ -86,6 +86,5 @@ pub proof fn more_is_more_per_tonne(low: Price, high: Price, exchange: Exchange)
 
   scale = exchange.per_dollar(exchange.home).units * trillionths_per_cent * kilogram
   under = exchange.per_dollar(low.terms.currency).units * low.terms.unit.micrograms
-  prove low.amount.units * scale <= high.amount.units * scale
   prove low.amount.units * scale * 1000 / under <= high.amount.units * scale * 1000 / under
 }

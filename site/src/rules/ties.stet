@@ -66,7 +66,6 @@ pub proof fn an_exact_tie_goes_to_the_first(yardstick: Yardstick, first: Lot, la
   the_same_cost_makes_the_same_bag(yardstick.estimates, first, later)
   only_cost_is_rounded(yardstick, first)
   only_cost_is_rounded(yardstick, later)
-  prove yardstick.points(first, :cost) == yardstick.points(later, :cost)
   prove (yardstick.score(later, :middle) > yardstick.score(first, :middle)) == is_better
 }
 
@@ -81,7 +80,6 @@ proof fn the_same_cost_makes_the_same_bag(estimates: Estimates, a: Lot, b: Lot) 
   price.equal_fractions_round_alike(
     of_a.over, of_a.under, of_b.over, of_b.under, trillionths_per_cent,
   )
-  prove estimates.journey(a).landed == estimates.journey(b).landed
 }
 
 proof fn landing_rounds_once(estimates: Estimates, lot: Lot) {
@@ -103,10 +101,6 @@ proof fn landing_rounds_once(estimates: Estimates, lot: Lot) {
 proof fn dividing_twice(over: Int, first: Int, second: Int, added: Int) {
   require over >= 0 and first > 0 and second > 0 and added >= 0
   claim over / first / second + added == (over + added * (first * second)) / (first * second)
-
-  quotient = over / first / second
-  prove quotient * second <= over / first <= (quotient + 1) * second - 1
-  prove quotient * second * first <= over < (quotient + 1) * second * first
 }
 
 proof fn only_cost_is_rounded(yardstick: Yardstick, lot: Lot) {
@@ -130,5 +124,5 @@ proof fn a_mark_is_exact(yardstick: Yardstick, lot: Lot, measurement: Measuremen
   scales = yardstick.scales
   prove scales.full_marks() / scales.cup_span() == scales.days_late * fineness
   prove scales.full_marks() / scales.days_late == scales.cup_span() * fineness
-  prove 40 * points == mark(scales, lot.readings, measurement) * fineness by { cases measurement }
+  prove 40 * points == mark(scales, lot.readings, measurement) * fineness
 }
