@@ -175,6 +175,8 @@ def tour_of_notices(tab):
     tab.type("Your offer, USD", "4")
     tab.expect("can't store all of your changes")
     yield "a form that can't be kept"
+    tab.hover("Dismiss")
+    yield "a notice's button under the pointer"
     tab.click("Save")
     tab.expect("Your changes")
     yield "changes that aren't saved"

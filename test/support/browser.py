@@ -143,6 +143,10 @@ class Tab:
     def click(self, label):
         self.run(f"{self.button(label)}.click()")
 
+    def hover(self, label):
+        box = self.run(f"{self.button(label)}.getBoundingClientRect().toJSON()")
+        self.call("Input.dispatchMouseEvent", type="mouseMoved", x=box["x"] + 9, y=box["y"] + 9)
+
     def hold(self, label):
         press = "new PointerEvent('pointerdown', { bubbles: true })"
         self.run(f"{self.button(label)}.dispatchEvent({press})")

@@ -59,7 +59,14 @@ dl:has(+ .deal) { margin-block: 0.4em 0; padding-block: 0.4em; border-bottom: 0 
 .deal dd { font: 700 1.4em var(--font-heading) }
 
 footer { display: flex; flex-wrap: wrap; justify-content: space-between; gap: 0.6rem }
-footer p { flex: 1 12em; align-self: center; color: var(--cherry); font-size: 0.9rem; font-weight: 700 }
+
+footer p {
+  flex: 1 12em;
+  align-self: center;
+  color: var(--cherry);
+  font-size: 0.9rem;
+  font-weight: 700;
+}
 
 .languages { display: flex; flex-wrap: wrap; gap: 0.4rem }
 [aria-pressed="true"] { background: var(--ink); color: white }
