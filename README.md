@@ -94,7 +94,7 @@ The proofs take her estimates, and the readings that she has already entered, to
 
 The limits on each number are checked at run time, as she saves a form and as her saved trip is read. So is that no two saved lots share an id.
 
-`stet prove --thorough` and `stet test --thorough --scripts` check all of this. The scripts need Python 3 and Chromium. Nobody has tried the page on a real tablet in real sun, and no native speaker has checked the translations.
+`stet prove --thorough` and `stet test --thorough --scripts` check all of this. The scripts need Python 3 and Chromium, and test/old_tab.py runs `stet`. Nobody has tried the page on a real tablet in real sun, and no native speaker has checked the translations.
 
 ## Where the brief was silent
 
@@ -126,7 +126,7 @@ The limits on each number are checked at run time, as she saves a form and as he
 It uses the starter's look, dialog, toasts, drafts, icons and extra/data_table. These might have fitted, and were left:
 
 - extra/data_table for the lots themselves, since each lot is a column and not a row. It draws "From farm to bag".
-- drafts' own list, UnsavedDrafts, since it can't name a form or open one. drafts still keeps what's typed. It can't put back a new lot from before lots last gained a field, so earlier_drafts.stet does.
+- drafts' own list, UnsavedDrafts, since it can't name a form or open one. drafts still keeps what's typed. It can't put back a new lot from before its form last gained a field, so earlier_drafts.stet does.
 - extra/sortable, since the order is worked out and never dragged.
 - tooltips, since a tablet has no hover.
 - menus and combobox, since the lists are short and a tablet's own picker suits a thumb.

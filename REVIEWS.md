@@ -1,5 +1,7 @@
 # Reviews
 
+Bugs 1 to 5 below, and the exact tie, have been fixed. The owner has left the other points as they are.
+
 ## 2027-01-08, at 4b2ea4c
 
 I found two small bugs, and none in a score, a ranking, a ceiling or the rules for her earlier offer.
