@@ -112,6 +112,7 @@ The limits on each number are checked at run time, as she saves a form and as he
 - **A half-filled form is kept** through a reload, until she saves it or leaves by Cancel or Escape. It's listed by what it's for, and **Continue** opens it, even from another tab. If its lot has gone, or its currency or terms have changed, it's only listed for her to read or discard. An earlier version didn't record the currency of a draft of her estimates, or the terms of a draft of a lot's details, so a change to those doesn't stop her from continuing one that it kept.
 - **Up to six lots are charted whole.** With more, the chart begins with the first five, and one tap shows the rest. The advice likewise names twelve rivals, and counts any others until she asks for them.
 - **A new currency of her own** converts her costs and her budget to the nearest cent. That can move a ceiling a little, swap two lots that are nearly level, or move one across her budget. It's refused if the budget would round to nothing.
+- **A new bag size leaves the ends of her cost scale as they were.** That changes how much cost matters, so she should set **A cheap bag** and **A dear bag** again.
 - **They have keeps its number** if the lot's unit or stage changes, as the price does. The form says which unit it's counted in. It only counts once she gives bags.
 - **A lot that has too little** still shows her whole order on its card and in the offer form. Only the grower's screen goes by what they have.
 - **A limit that no reading can be past,** such as a lowest cup of 60, sends her to measure nothing.
