@@ -213,3 +213,40 @@ test "she's warned just when the page shows something that a reload would lose" 
     fresh.close()
   }
 }
+
+test "a tab that had unsaved changes when another tab saved stops saving, until it's reloaded" {
+  tab = open_tab("/")
+  tab.click("Blend fit matters more")
+  tab.set_storage_full(true)
+  save_offers(tab, "La Esperanza", ["500"])
+  tab.set_storage_full(false)
+  save_offers(open_tab("/"), "Los Pinos", ["7000"])
+  save_offers(tab, "El Mirador", ["6"])
+  expect tab.texts(css(".offer")) == ["Q500", "$6"] and is_warned(tab)
+  tab.reload()
+  expect tab.texts(css(".offer")) == ["L7,000"] and not is_warned(tab)
+}
+
+// The release at 269de2d stored this, with a freight of 2 in Estimates and 27 lempiras in Rates.
+const estimates_and_rates: Str = embed "stored_estimates_and_rates.json"
+
+test "estimates and rates that an old release kept half-filled can be finished" {
+  tab = open_tab("/")
+  for name, text in json.decode<Map<Text, Text>>(estimates_and_rates) {
+    tab.store(:unsent, name, text)
+  }
+
+  tab.reload()
+  expect tab.texts(css(".draft h2")).sorted() == ["Your estimates", "Your rates"]
+  for title in ["Your estimates", "Your rates"] {
+    tab.click("Continue: {title}")
+    tab.click("Save")
+  }
+
+  expect tab.texts(css(".lot h2, .fact:first-child b"))
+      .chunks(2)
+      .map(it => it.join(" "))
+      .filter(it => it.starts_with("La Esperanza") or it.starts_with("Los Pinos"))
+    == ["La Esperanza $6.34", "Los Pinos $6.05"]
+  expect tab.count(css(".draft")) == 0
+}

@@ -266,3 +266,44 @@ test "an earlier offer that's their own price is no secret, even at her ceiling"
   expect tab.texts(css(".first .most b")) == ["$6.05"]
   expect offers_shown(tab, "El Mirador") == ["$6", "$6.05"]
 }
+
+test "a slip with no offer is in their language, and its figure doesn't break between the digits" {
+  tab = open_tab("/")
+  enter(tab, "Add a lot", [
+    ("Farm", "El Paraíso"),
+    ("Price", "52000.50"),
+    ("In", "Colombian pesos"),
+    ("Per", "12.5 kg arroba"),
+    ("Of", "cherry"),
+  ])
+
+  tab.click("Show grower at El Paraíso")
+  for (language, heading, offer, price) in [
+    (
+      "Español",
+      "Nuestra oferta",
+      "Por acordar",
+      "Su precio: COP 52 000.50 por arroba de 12.5 kg de café cereza",
+    ),
+    (
+      "Português",
+      "Nossa oferta",
+      "A combinar",
+      "Seu preço: COP 52 000,50 por arroba de 12,5 kg de café cereja",
+    ),
+    (
+      "Français",
+      "Notre offre",
+      "À convenir",
+      "Votre prix : COP 52 000,50 par arroba de 12,5 kg de cerises de café",
+    ),
+  ] {
+    tab.click(language)
+    expect tab.texts(css("dt, dd, article > :last-child")) == [heading, offer, price]
+  }
+
+  // A tab's texts have plain spaces, whichever kind is drawn.
+  expect Language.es.amount(52_000.50, :cop) == "COP 52\u{a0}000.50"
+  expect Language.pt.amount(52_000.50, :cop) == "COP 52\u{a0}000,50"
+  expect Language.fr.amount(52_000.50, :cop) == "COP 52\u{a0}000,50"
+}

@@ -327,3 +327,21 @@ test "a yield comes back as she typed it, whether or not it fits, in any browser
   expect tab.count(css(".field-error")) == if saved is none { 1 } else { 0 }
   if saved is not none { expect saved_trip(tab).lots[1].milling_yield == saved }
 }
+
+test "a first stage of green empties the yield, until she chooses a stage that has one" {
+  why: List<Text> = ["The yield was emptied, as green has none."]
+  tab = open_tab("/")
+  tab.click("Add a lot")
+  tab.type("Farm", "Gatura")
+  tab.type(yield_field, "15")
+  quote(tab, "210", "Kenyan shillings", "kg", "green")
+  expect tab.texts(yield_note) == why
+  tab.reload()
+  tab.click("Continue: A new lot")
+  expect tab.texts(yield_note) == why
+
+  tab.type("Of", "cherry")
+  expect tab.value(yield_field) == "15" and not tab.has_text(yield_note, "emptied")
+  tab.click("Save")
+  expect tab.texts(css(".fact:first-child b")) == ["$6.91"]
+}

@@ -297,3 +297,16 @@ test "a tick that's left beside an emptied offer comes back too" {
   tab.click("Save")
   expect tab.has_text(css(".first .asking"), "Asks Q505 ")
 }
+
+test "an agreed price stays their price, and becomes the earlier offer if she offers again" {
+  tab = having_offered(["480"])
+  open_offer(tab, farm)
+  tab.type(offer_field, "500")
+  tab.click(agreed_box)
+  tab.click("Save")
+  save_offers(tab, farm, ["490"])
+  expect tab.texts(css(".first :is(h2, .sample, .most b)")) == [farm, "Sample", "Q544.99"]
+  expect tab.texts(css(".score"))[0] == "70.3"
+  tab.click("Show grower at La Esperanza")
+  expect tab.texts(css(".amount, .earlier b, article > p b")) == ["Q490", "Q500", "Q500"]
+}
