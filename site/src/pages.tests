@@ -51,6 +51,10 @@ pub fn order_2000_bags(tab: BrowserTab, budget: Str = "") {
 
 pub fn ruled_out(tab: BrowserTab) -> List<Text> { tab.texts(css(".lot:has(.reasons) h2")) }
 
+pub const samples_notice = "Made-up sample lots are counting against yours."
+
+pub fn marked_as_samples(tab: BrowserTab) -> List<Text> { tab.texts(css(".lot:has(.sample) h2")) }
+
 // On a tablet, with no scrolling. That's the figure and every line below it, down to "Sure to win".
 pub fn expect_four_ceilings_in_view(tab: BrowserTab) {
   tab.resize(1180, 820)

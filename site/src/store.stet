@@ -3,6 +3,7 @@ import locale
 import storage
 import time
 import widgets/toasts
+import ./old_releases/old_trips
 import ./rules/converting
 import ./rules/doubt { doubt_about }
 import ./rules/lot { Lot }
@@ -23,7 +24,7 @@ var opened_on = locale.local_date(Clock.now()) else time.date(Clock.now())
 live trip = storage.slot(
   "coffee-lots",
   samples.sample_trip(@opened_on),
-  from_text: samples.read_trip,
+  from_text: old_trips.read_trip,
   area: :unsent,
   shows_notice: false,
 )

@@ -1,4 +1,3 @@
-import json
 import random
 import test_tabs { BrowserTab, css, open_tab }
 import ./pages {
@@ -78,78 +77,6 @@ test "an earlier offer outlasts an Undo and a new currency of her own" {
   expect offers_shown(tab, "La Esperanza") == ["Q500", "Q480"]
 }
 
-// All that the version before earlier offers had stored, by its keys. She had offered La Esperanza
-// Q500, left four forms half-filled, and was showing the grower.
-const older_storage: Str = embed "stored_before_earlier_offers.json"
-
-fn open_older_storage() -> BrowserTab {
-  tab = open_tab("/")
-  for name, text in json.decode<Map<Text, Text>>(older_storage) { tab.store(:unsent, name, text) }
-
-  tab.reload()
-  tab
-}
-
-test "a trip from before earlier offers has none, until she replaces its offer" {
-  tab = open_older_storage()
-  expect tab.texts(css(".amount, .earlier")) == ["Q500"]
-  go_back(tab)
-  expect offers_shown(tab, "La Esperanza") == ["Q500"]
-  save_offers(tab, "La Esperanza", ["510"])
-  expect offers_shown(tab, "La Esperanza") == ["Q510", "Q500"]
-}
-
-test "a lot's forms that the version before earlier offers kept can be finished" {
-  tab = open_older_storage()
-  go_back(tab)
-  var expected = copy saved_trip(tab).lots[0]
-  for title in ["Details of", "Moisture of", "Your offer to"] {
-    tab.click("Continue: {title} La Esperanza")
-    tab.click("Save")
-  }
-
-  expected.asking.amount = 530
-  expected.readings.moisture = 11
-  expect saved_trip(tab).lots[0] == Lot { ..expected, stock: 90, offer: 510, earlier_offer: 500 }
-  expect tab.texts(css(".draft h2")) == ["A new lot"]
-}
-
-test "its half-filled offer opens unticked" {
-  tab = open_older_storage()
-  go_back(tab)
-  tab.click("Continue: Your offer to La Esperanza")
-  expect tab.value(offer_field) == "510" and not tab.is_checked(css(".agreed input"))
-}
-
-test "so can its new lot, with every field as she left it" {
-  tab = open_older_storage()
-  go_back(tab)
-  tab.click(each("Continue: A new lot", "Add a lot"))
-  for (field, typed) in [
-    ("Farm", "El Roble"),
-    ("Grower", "Rosa Pop"),
-    ("Process and variety", "Washed"),
-    ("Price", "2400"),
-    ("In", "gtq"),
-    ("Per", "quintal_100_lb"),
-    ("Of", "parchment"),
-    ("They have", "40"),
-    ("Cupping score", "8x"),
-    ("Moisture when dried, %", "10.5"),
-    ("Reaches your roastery", "2027-04-01"),
-    ("Fit with your blend", "good"),
-    ("Yield as green, %", "80"),
-    ("Freight, USD per kg", "2"),
-  ] {
-    expect tab.value(field) == typed
-  }
-
-  tab.type("Cupping score", "85")
-  tab.click("Save")
-  expect saved_trip(tab).lots.map(lot => lot.stock) == [some(40)]
-  expect not tab.is_visible("Continue: A new lot")
-}
-
 fn is_warned(tab: BrowserTab) -> Bool {
   tab.is_visible(
     "Your changes aren't saved. Storage may be full, or this tab out of date. "
@@ -225,28 +152,4 @@ test "a tab that had unsaved changes when another tab saved stops saving, until 
   expect tab.texts(css(".offer")) == ["Q500", "$6"] and is_warned(tab)
   tab.reload()
   expect tab.texts(css(".offer")) == ["L7,000"] and not is_warned(tab)
-}
-
-// The release at 269de2d stored this, with a freight of 2 in Estimates and 27 lempiras in Rates.
-const estimates_and_rates: Str = embed "stored_estimates_and_rates.json"
-
-test "estimates and rates that an old release kept half-filled can be finished" {
-  tab = open_tab("/")
-  for name, text in json.decode<Map<Text, Text>>(estimates_and_rates) {
-    tab.store(:unsent, name, text)
-  }
-
-  tab.reload()
-  expect tab.texts(css(".draft h2")).sorted() == ["Your estimates", "Your rates"]
-  for title in ["Your estimates", "Your rates"] {
-    tab.click("Continue: {title}")
-    tab.click("Save")
-  }
-
-  expect tab.texts(css(".lot h2, .fact:first-child b"))
-      .chunks(2)
-      .map(it => it.join(" "))
-      .filter(it => it.starts_with("La Esperanza") or it.starts_with("Los Pinos"))
-    == ["La Esperanza $6.34", "Los Pinos $6.05"]
-  expect tab.count(css(".draft")) == 0
 }

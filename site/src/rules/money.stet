@@ -42,6 +42,7 @@ pub table Currency | code: Str | sign: Str | label: Str             | sample_rat
   jpy              | "JPY"     | "¥"       | "Japanese yen"         | 150
 }
 
+// A stored draft of her rates names this type by its file, so don't move or rename it.
 pub data ExchangeRate { key currency: Currency, per_dollar: Rate }
 
 // `home` is the currency that the roaster counts her own costs in.

@@ -1,5 +1,4 @@
 // Made-up lots from where Guatemala, Honduras and El Salvador meet, for a first visit.
-import json
 import time { Date }
 import ./lot { Lot, Readings }
 import ./price { Price, Terms }
@@ -46,19 +45,6 @@ pub fn add_own(edit to: Trip, lot: Lot) -> List<Lot> {
   gone
 }
 
-// An earlier version went on calling a lot a sample after she had changed its grower. It's hers.
-pub fn read_trip(saved: Str) -> Trip? {
-  found = try json.try_decode<Trip>(saved)
-  var opened = copy found
-  for sample in sample_lots(found.yardstick.scales.needed_by) {
-    for lot in found.lots {
-      if lot.farm == sample.farm and lot.grower != sample.grower { opened.make_own(lot.id) }
-    }
-  }
-
-  opened
-}
-
 // Whether samples and her own lots stand together.
 pub fn are_mixed(lots: [Lot]) -> Bool {
   // Otherwise, all that her lots are ranked and priced against is real.
@@ -81,7 +67,7 @@ pub fn remove_twin(edit from: Trip, returning: Lot) {
   from.remove(twin)
 }
 
-fn sample_lots(needed_by: Date) -> List<Lot> {
+pub fn sample_lots(needed_by: Date) -> List<Lot> {
   [
     Lot {
       farm: "La Esperanza",

@@ -182,6 +182,7 @@ pub fn Trip.agree(edit self, lot: Lot) {
   @lots[at].earlier_offer = none
 }
 
+// Only old_releases/old_trips.stet needs this.
 pub fn Trip.make_own(edit self, id: Int) {
   claim identical(self, Trip { ..old self, lots: @lots })
   claim @lots.size == old @lots.size

@@ -1,17 +1,10 @@
-import test_tabs { BrowserTab, css, open_tab, wait }
+import test_tabs { css, open_tab, wait }
 import unicode
-import ../pages { add_green_lot, open_with, saved_trip }
+import ../pages { add_green_lot, marked_as_samples, open_with, samples_notice, saved_trip }
 import ../rules/fixtures { lot_of }
 import ../rules/lot { Lot }
 
 with test_tabs
-
-const notice = "Made-up sample lots are counting against yours."
-
-// The version before samples were marked saved this, but for the rates that no lot here uses.
-const earlier_trip: Str = embed "earlier_trip.json"
-
-fn marked(tab: BrowserTab) -> List<Text> { tab.texts(css(".lot:has(.sample) h2")) }
 
 test "cleared samples stay away until they're asked for" {
   tab = open_tab("/")
@@ -96,24 +89,24 @@ test "a sample that's put back replaces its twin, but never a lot that she has m
 test "samples are marked, and the notice is up in every tab for as long as they stand beside hers" {
   (tab, other) = (open_tab("/"), open_tab("/"))
   expect tab.texts(css(".lot .sample")) == ["Sample", "Sample", "Sample", "Sample"]
-  expect not tab.is_visible(notice)
+  expect not tab.is_visible(samples_notice)
   add_green_lot(tab, "El Roble", "4.50", "85")
-  expect marked(tab) == [] and not tab.is_visible(notice)
+  expect marked_as_samples(tab) == [] and not tab.is_visible(samples_notice)
 
   tab.click("Undo")
-  expect tab.is_visible(notice) and other.is_visible(notice)
+  expect tab.is_visible(samples_notice) and other.is_visible(samples_notice)
   tab.reload()
   wait(1m)
-  expect marked(tab) == ["La Esperanza", "El Mirador", "Los Pinos", "Las Nubes"]
-  expect tab.texts(css(".alert, .verdict h2")) == [notice, "La Esperanza comes first"]
+  expect marked_as_samples(tab) == ["La Esperanza", "El Mirador", "Los Pinos", "Las Nubes"]
+  expect tab.texts(css(".alert, .verdict h2")) == [samples_notice, "La Esperanza comes first"]
 
   other.click("Clear samples")
-  expect not tab.is_visible(notice) and not other.is_visible(notice)
+  expect not tab.is_visible(samples_notice) and not other.is_visible(samples_notice)
 }
 
 test "a grower sees neither the mark nor the notice" {
   tab = open_with([lot_of(1, 10, 85), Lot { ..lot_of(2, 11, 85), is_sample: true }])
-  expect marked(tab) == ["Farm 2"] and tab.is_visible(notice)
+  expect marked_as_samples(tab) == ["Farm 2"] and tab.is_visible(samples_notice)
   tab.click("Show grower at Farm {each(1, 2)}")
   expect tab.is_visible("To be agreed") and not tab.screen().lower_ascii().contains("sample")
 }
@@ -122,8 +115,8 @@ test "whichever lots are samples, just those are marked, and any mix with hers h
   lots = [1, 2, 3].map(id => Lot { ..lot_of(id, 10, 85), is_sample: each(false, true) })
   made_up = lots.filter(lot => lot.is_sample).map(lot => Text(lot.farm))
   tab = open_with(lots)
-  expect marked(tab) == made_up
-  expect tab.is_visible(notice) == (0 < made_up.size < lots.size)
+  expect marked_as_samples(tab) == made_up
+  expect tab.is_visible(samples_notice) == (0 < made_up.size < lots.size)
 }
 
 test "a sample with a new grower is her own, through adding a lot and clearing the samples" {
@@ -131,7 +124,8 @@ test "a sample with a new grower is her own, through adding a lot and clearing t
   tab.click("Edit La Esperanza")
   tab.type("Grower", "Rosa Tzoc")
   tab.click("Save")
-  expect marked(tab) == ["El Mirador", "Los Pinos", "Las Nubes"] and tab.is_visible(notice)
+  expect marked_as_samples(tab) == ["El Mirador", "Los Pinos", "Las Nubes"]
+    and tab.is_visible(samples_notice)
 
   add_green_lot(tab, "El Roble", "4.50", "85")
   expect tab.count(css(".lot")) == 5
@@ -151,23 +145,6 @@ test "trying a price, a reading or an offer on a sample leaves it a sample" {
     tab.click(button)
     tab.type(field, typed)
     tab.click("Save")
-    expect marked(tab) == ["Los Pinos", "La Esperanza", "El Mirador", "Las Nubes"]
+    expect marked_as_samples(tab) == ["Los Pinos", "La Esperanza", "El Mirador", "Las Nubes"]
   }
-}
-
-test "a trip that was saved earlier opens with all of its lots, their marks and the notice" {
-  tab = open_tab("/")
-  tab.store(:unsent, "coffee-lots", earlier_trip)
-  tab.reload()
-  expect tab.count(css(".lot")) == 5 and tab.is_visible(notice)
-  expect marked(tab) == ["La Esperanza", "El Mirador", "Los Pinos", "Las Nubes"]
-}
-
-test "a sample whose grower she changed in an earlier version is her own too" {
-  tab = open_tab("/")
-  tab.store(:unsent, "coffee-lots", earlier_trip.replace("Marta Xol", "Rosa Tzoc"))
-  tab.reload()
-  expect marked(tab) == ["El Mirador", "Los Pinos", "Las Nubes"]
-  tab.click("Clear samples")
-  expect tab.texts(css(".lot h2")) == ["La Esperanza", "El Roble"]
 }

@@ -1,12 +1,12 @@
 // The name that each form keeps its draft under. A name says what the form's amounts are counted
 // in, so a draft isn't brought back once they would mean something else.
-import drafts
+import ../old_releases/old_drafts { name_in_use }
 import ../rules/lot { Lot }
 import ../rules/target { Measurement }
 import ../store
 import ../words
 
-pub fn estimates() -> Text { extended("estimates", "in {home()}") }
+pub fn estimates() -> Text { name_in_use("estimates in {home()}", "estimates") }
 pub fn order() -> Text { "order in {home()}" }
 pub fn rates() -> Text { "rates" }
 pub fn offer(lot: Lot) -> Text { "offer {lot.id} in {terms(lot)}" }
@@ -14,12 +14,7 @@ pub fn reading(lot: Lot, measurement: Measurement) -> Text { "{measurement.name}
 
 pub fn details(lot: Lot?) -> Text {
   saved = lot else return "lot 0 in {home()}"
-  extended("lot {saved.id} in {home()}", "asking {terms(saved)}")
-}
-
-// An earlier version kept drafts under the short name, and she can still finish those.
-fn extended(short: Str, more: Str) -> Text {
-  if drafts.exists(short) { short } else { "{short} {more}" }
+  name_in_use("lot {saved.id} in {home()} asking {terms(saved)}", "lot {saved.id} in {home()}")
 }
 
 fn home() -> Text { store.yardstick.estimates.exchange.home.code }

@@ -7,7 +7,7 @@ import ../rules/price { Price, Stage }
 // `stage` is none if she typed the yield before any stage, and then chose green.
 pub data EmptiedYield { stage: Stage?, typed: Text, fitting: Yield? }
 
-// A half-filled form is kept by these names, and an earlier version's by Lot's. So they must match.
+// Stored drafts go by these names, so don't change them (old_releases/README.md).
 pub data LotEntry {
   farm: FarmName,
   grower: Text = "",

@@ -3,13 +3,13 @@ import calls { Edit }
 import drafts
 import editing { Draft }
 import form_state
+import ../old_releases/old_drafts { RefillOldNewLot }
 import ../rules/lot { Lot }
 import ../rules/money { Currency }
 import ../rules/price { Price, Stage, Unit }
 import ../rules/target { Measurement }
 import ../store
 import ./draft_names
-import ./earlier_drafts
 import ./editors
 import ./form_parts { CancelAndSave, Field, FormDialog }
 import ./lot_entry { EmptiedYield, LotEntry, choose_stage }
@@ -17,36 +17,17 @@ import ./reading_form { ReadingField }
 
 pub view LotForm(lot: Lot?) {
   var draft = Draft.of(lot.map(it => LotEntry(it)))
-  var asked_for = editors.wanted_draft
-  var has_started_over = false
+  var new_lots_key: Int? = none
 
   fn add(entered: LotEntry) { store.add_lot(entered.lot()) }
   fn save(change: Edit<LotEntry>) { store.update_lot(form_state.typed(change).lot()) }
-
-  task continue_earlier_draft {
-    run while lot is none
-    restart on drafts.all
-
-    stuck = earlier_drafts.find(drafts.all, @asked_for) else return
-
-    // The form may hold another lot. If she asked for this one, a new key sets the other aside.
-    if @draft.is_on() {
-      if @asked_for is none { return }
-      @has_started_over = true
-      await next_draw()
-      if @draft.is_on() { return }
-    }
-
-    home = store.yardstick.estimates.exchange.home
-    if earlier_drafts.refill(edit @draft, stuck.unshown, home) { drafts.discard(stuck) }
-  }
 
   estimates = store.yardstick.estimates
 
   <FormDialog title={lot.map(it => store.name_of(it)) else "A new lot"}>
     <form
       edits={edit @draft}
-      key={if @has_started_over { some(0) } else { lot?.id }}
+      key={lot?.id else @new_lots_key}
       on.submit={
         if lot is none { add(form) } else { save(form) }
         form.reset()
@@ -111,6 +92,9 @@ pub view LotForm(lot: Lot?) {
       </footer>
     </form>
   </FormDialog>
+  if lot is none {
+    <RefillOldNewLot draft={edit @draft} form_key={edit @new_lots_key}/>
+  }
 }
 
 // The terms start blank, since a wrong default would be easy to miss and would spoil every figure.

@@ -1,17 +1,12 @@
 import random
 import test_tabs { BrowserTab, css, open_blank_tab, open_tab }
 import ../pages { enter, saved_trip }
-import ../rules/fixtures { april_1 }
 import ../rules/lot { Percent, Readings, Yield }
 import ../rules/price { Stage, Terms }
 
 with test_tabs
 
 const samples: List<Text> = ["La Esperanza", "El Mirador", "Los Pinos", "Las Nubes"]
-
-// The version before "They have" kept this draft of a new lot.
-const earlier_draft: Str = embed "earlier_draft.json"
-const earlier_id = "ce32feb0-cc80-4429-a900-9b06bee105c2"
 
 fn quote(tab: BrowserTab, price: Str, currency: Str, unit: Str, stage: Str) {
   tab.type("Price", price)
@@ -118,95 +113,6 @@ test "what they have is a whole count of the lot's unit, and any other is refuse
   expect tab.is_visible("Counted by the 69 kg sack. Blank means enough.")
   expect tab.texts(css("label:has(+ .field-error), .field-error")) == ["They have", message]
   expect tab.stored(:unsent, "coffee-lots") is none
-}
-
-test "a new lot that was half entered in an earlier version can still be continued" {
-  tab = open_tab("/")
-  tab.store(:unsent, "stet-draft/{earlier_id}", earlier_draft)
-  for _ in 0..each(1, 2) {
-    tab.reload()
-    tab.click(each("Continue: A new lot", "Add a lot"))
-    expect tab.value("Cupping score") == "8x" and tab.count(css(".draft dd")) == 0
-  }
-
-  tab.type("Cupping score", "85")
-  tab.click("Save")
-  expect saved_trip(tab).lots == [
-    Lot {
-      id: 5,
-      farm: "El Roble",
-      grower: "Rosa Pop",
-      coffee: "Washed",
-      asking: Price {
-        amount: 2400,
-        terms: Terms { currency: :gtq, unit: :quintal_100_lb, stage: :parchment },
-      },
-      readings: Readings { cup: 85, moisture: 10.5, arrival: april_1, fit: :good },
-      milling_yield: 80,
-      freight: 2,
-    },
-  ]
-  expect tab.count(css(".draft")) == 0
-}
-
-test "of two such lots, Continue opens the one that she chose, and the other is kept" {
-  tab = open_tab("/")
-  for (id, farm) in [
-    (earlier_id, "El Roble"),
-    ("00000000-cc80-4429-a900-9b06bee105c2", "El Pino"),
-  ] {
-    tab.store(
-      :unsent,
-      "stet-draft/{id}",
-      earlier_draft.replace(earlier_id, id).replace("El Roble", farm),
-    )
-  }
-
-  tab.reload()
-  farms = css(".draft dd:first-of-type")
-  (listed, at) = (tab.texts(farms), each(0, 1))
-  tab.click(css(".draft:nth-of-type({at + 1}) .primary"))
-  expect tab.value("Farm") == listed[at]
-  tab.type("Cupping score", "85")
-  tab.click(each("Save", "Cancel"))
-  tab.reload()
-  expect tab.texts(farms) == [listed[1 - at]]
-}
-
-test "so it does after she has continued the other, and left it half-filled again" {
-  tab = open_tab("/")
-  for (id, farm) in [
-    (earlier_id, "El Roble"),
-    ("00000000-cc80-4429-a900-9b06bee105c2", "El Pino"),
-  ] {
-    tab.store(
-      :unsent,
-      "stet-draft/{id}",
-      earlier_draft.replace(earlier_id, id).replace("El Roble", farm),
-    )
-  }
-
-  tab.reload()
-  tab.click("Add a lot")
-  tab.reload()
-  farms = css(".draft dd:first-of-type")
-  (listed, at) = (tab.texts(farms), each(0, 1))
-  tab.click(css(".draft:nth-of-type({at + 1}) .primary"))
-  expect tab.value("Farm") == listed[at]
-
-  // Neither is lost, however often she leaves them.
-  for farm in [listed[1 - at], listed[at]] {
-    tab.reload()
-    expect tab.texts(farms).sorted() == ["El Pino", "El Roble"]
-    place = tab.texts(farms).find(farm) else panic("it's listed")
-    tab.click(css(".draft:nth-of-type({place + 1}) .primary"))
-    expect tab.value("Farm") == farm and tab.value("Cupping score") == "8x"
-  }
-
-  tab.type("Cupping score", "85")
-  tab.click(each("Save", "Cancel"))
-  tab.reload()
-  expect tab.texts(farms) == [listed[1 - at]]
 }
 
 const yield_field = "Yield as green, %"

@@ -15,8 +15,8 @@ import ./draft_names
 import ./editors
 import ./form_parts { CancelAndSave, Field, FormDialog }
 
-// It's all in the draft, so that all of it outlasts a reload. An earlier version kept a half-filled
-// offer by Lot's name for it, so `offer` must match that.
+// It's all in the draft, so that all of it outlasts a reload. Stored drafts go by these names, so
+// don't change them (old_releases/README.md).
 data OfferEntry { offer: Amount?, is_agreed: Bool = false, saved: Lot }
 
 pub view OfferForm(lot: Lot) {
