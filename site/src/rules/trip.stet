@@ -1,5 +1,6 @@
 // All that the roaster has entered on a buying trip. This is what the page saves.
 import json { Json }
+import ./bargaining { after_agreeing, after_change }
 import ./ceiling { gives_ceiling_away, is_her_ceiling }
 import ./lot { Lot }
 import ./money { Amount }
@@ -91,95 +92,37 @@ fn removed_and_restored(take trip: Trip, lot: Lot) -> Trip {
   trip
 }
 
-// An offer is just an amount, and would mean something else in other terms. So it's withdrawn if
-// the currency, the unit or the stage changes. A sample becomes her own lot if she changes its
-// farm or its grower. The earlier offer comes from what was saved, whatever `lot` says of it.
+// Saves a change to a lot. The estimates and the other lots stay as they were.
 pub fn Trip.update(edit self, lot: Lot) {
-  // The estimates and the other lots stay as they were, and no lot comes or goes.
   claim identical(self, Trip { ..old self, lots: @lots })
   claim @lots.size == old @lots.size
   claim every i, was in old @lots {
-    if was.id != lot.id { @lots[i] == was }
-  }
-
-  // The lot itself is saved just as it was entered, apart from those three rules.
-  claim every i, was in old @lots {
-    if was.id == lot.id {
-      @lots[i] == Lot {
-        ..lot,
-        offer: if lot.asking.terms == was.asking.terms { lot.offer } else { none },
-        earlier_offer: @lots[i].earlier_offer,
-        is_sample: was.is_sample and lot.farm == was.farm and lot.grower == was.grower,
-      }
-    }
-  }
-
-  // The offer that's replaced becomes the earlier one, unless the lot is left with no offer or in
-  // other terms. No other change touches it.
-  claim every i, was in old @lots {
-    if was.id == lot.id {
-      if lot.asking.terms == was.asking.terms and lot.offer == was.offer {
-        @lots[i].earlier_offer == was.earlier_offer
-      } else {
-        @lots[i].earlier_offer == if @lots[i].offer is none { none } else { was.offer }
-      }
-    }
-  }
-
-  // No earlier offer is made up, taken from another lot, or carried into other terms.
-  claim every i, was in old @lots { is_true_to(@lots[i], was) }
-
-  // No grower is left with an offer in a currency, a unit or a stage that it wasn't made in.
-  claim every i, was in old @lots {
-    @lots[i].offer is none
-      or (@lots[i].asking.terms.currency == was.asking.terms.currency
-        and @lots[i].asking.terms.unit == was.asking.terms.unit
-        and @lots[i].asking.terms.stage == was.asking.terms.stage)
+    @lots[i] == if was.id == lot.id { own_if_renamed(was, after_change(was, lot)) } else { was }
   }
 
   at = @lots.find_where(other => other.id == lot.id) else return
-  has_same_terms = lot.asking.terms == @lots[at].asking.terms
-  is_sample = @lots[at].is_sample and lot.farm == @lots[at].farm and lot.grower == @lots[at].grower
-  offer = if has_same_terms { lot.offer } else { none }
-  earlier_offer = if has_same_terms { earlier_offer_after(@lots[at], offer) } else { none }
-  @lots[at] = Lot { ..lot, is_sample, offer, earlier_offer }
+  @lots[at] = own_if_renamed(@lots[at], after_change(@lots[at], lot))
 }
 
-fn earlier_offer_after(was: Lot, offer: Amount?) -> Amount? {
-  if offer == was.offer { return was.earlier_offer }
-  if offer is none { none } else { was.offer }
-}
-
-// Whether the lot's earlier offer, if it has one, was already saved for it in the same terms.
-spec fn is_true_to(now: Lot, was: Lot) -> Bool {
-  now.earlier_offer is none
-    or (now.id == was.id
-      and now.asking.terms == was.asking.terms
-      and (now.earlier_offer == was.offer or now.earlier_offer == was.earlier_offer))
-}
-
-// Saves a lot whose offer the grower has agreed to. That's their price now, and the bargaining is
-// over, so the earlier offer is forgotten.
+// Saves a lot whose offer the grower has agreed to.
 pub fn Trip.agree(edit self, lot: Lot) {
   claim identical(self, Trip { ..old self, lots: @lots })
   claim @lots.size == old @lots.size
   claim every i, was in old @lots {
-    if was.id == lot.id {
-      @lots[i] == Lot {
-        ..lot,
-        asking: Price { ..lot.asking, amount: lot.offer else lot.asking.amount },
-        offer: if lot.asking.terms == was.asking.terms { lot.offer } else { none },
-        earlier_offer: none,
-        is_sample: was.is_sample and lot.farm == was.farm and lot.grower == was.grower,
-      }
-    } else {
-      @lots[i] == was
-    }
+    @lots[i] == if was.id == lot.id { own_if_renamed(was, after_agreeing(was, lot)) } else { was }
   }
 
-  @update(lot.priced_at(lot.offer else lot.asking.amount))
   at = @lots.find_where(other => other.id == lot.id) else return
-  @lots[at].earlier_offer = none
+  @lots[at] = own_if_renamed(@lots[at], after_agreeing(@lots[at], lot))
+}
+
+// A sample becomes her own lot if she changes its farm or its grower.
+fn own_if_renamed(was: Lot, now: Lot) -> Lot {
+  claim result == Lot { ..now, is_sample: result.is_sample }
+  claim result.is_sample == (was.is_sample and now.farm == was.farm and now.grower == was.grower)
+
+  is_renamed = now.farm != was.farm or now.grower != was.grower
+  Lot { ..now, is_sample: was.is_sample and not is_renamed }
 }
 
 // Only old_releases/old_trips.stet needs this.
