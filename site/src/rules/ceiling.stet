@@ -85,13 +85,6 @@ pub spec fn is_her_ceiling(yardstick: Yardstick, lots: [Lot], lot: Lot, amount: 
     and not comes_first(yardstick, lots, lot.priced_at(amount + 0.01), :middle)
 }
 
-// An offer that matches the grower's own price tells them no figure that they don't have.
-pub fn gives_ceiling_away(yardstick: Yardstick, lots: [Lot], lot: Lot, offer: Amount) -> Bool {
-  claim result == (offer != lot.asking.amount and is_her_ceiling(yardstick, lots, lot, offer))
-
-  offer != lot.asking.amount and ceiling_of(yardstick, lots, lot, :middle) == :up_to(offer)
-}
-
 fn stays_in_and_scores(yardstick: Yardstick, lot: Lot, outlook: Outlook, needed: i128) -> Bool {
   stays_in(yardstick, lot, outlook) and score_within_limits(yardstick, lot, outlook) >= needed
 }

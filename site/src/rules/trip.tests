@@ -1,6 +1,6 @@
 import ./fixtures { lot_of, plain }
 import ./converting
-import ./money { Exchange }
+import ./money { Amount, Exchange }
 import ./ranking { ranked }
 
 fn tied_trip() -> Trip {

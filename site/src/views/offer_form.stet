@@ -4,11 +4,12 @@ import calls { Edit }
 import drafts
 import editing { Draft }
 import form_state
-import ../rules/ceiling { ceiling_of, gives_ceiling_away }
+import ../rules/ceiling { ceiling_of }
 import ../rules/lot { Lot }
 import ../rules/money { Amount }
 import ../rules/purchase { purchase_of }
 import ../rules/ruling { meets_order }
+import ../rules/slip { gives_ceiling_away }
 import ../store
 import ../words
 import ./draft_names
