@@ -1,10 +1,12 @@
 // Whether anything that isn't measured yet could change which lot comes first.
 import ./ceiling { ceiling_of }
-import ./gaps { Gap, deciding_gaps, is_measured_further, prospect_of, takes }
-import ./lot { Lot, Readings }
+import ./gaps { Gap, deciding_gaps, prospect_of }
+import ./lot { Lot }
 import ./money { Amount }
+import ./proofs/measuring { are_measured_further, at_its_best, at_its_worst, is_measured_once }
+import ./proofs/ranges { both_ends_can_be_reached, falls_between_outlooks, outlooks_come_true }
 import ./ranking { comes_first, have_distinct_ids, ranked }
-import ./ruling { best_moisture, meets_order, score_within_limits, stays_in }
+import ./ruling { meets_order, score_within_limits, stays_in }
 import ./scoring { Outlook, Yardstick }
 import ./target { Measurement }
 import ./trip { Trip }
@@ -61,15 +63,10 @@ spec fn winner(yardstick: Yardstick, lots: [Lot]) -> Int? {
   if meets_order(yardstick, first) { first.id } else { none }
 }
 
-// Whether `later` is the same lots, with any number of their missing measurements taken.
-spec fn is_an_outcome(later: [Lot], lots: [Lot]) -> Bool {
-  later.size == lots.size and every i in 0..lots.size { is_measured_further(later[i], lots[i]) }
-}
-
 // She can buy on the strength of it. However the measurements turn out, the winner is the lot
 // that's first now, or else a rival that she was told of.
 pub proof fn no_winner_comes_unannounced(trip: Trip, later: [Lot]) {
-  require is_an_outcome(later, trip.lots)
+  require are_measured_further(later, trip.lots)
 
   spec now = winner(trip.yardstick, trip.lots)
   spec then = winner(trip.yardstick, later)
@@ -87,7 +84,7 @@ pub proof fn no_winner_comes_unannounced(trip: Trip, later: [Lot]) {
     ranking.the_first_is_ranked_first(trip.yardstick, trip.lots, leader)
     an_unquestioned_leader_stays_in(trip.yardstick, trip.lots, leader)
     if trip.lots.find(leader) is some(at) {
-      ruling.outlooks_come_true(trip.yardstick, trip.lots[at], later[at])
+      outlooks_come_true(trip.yardstick, trip.lots[at], later[at])
       prove meets_order(trip.yardstick, later[at]) and ranked(trip.yardstick, later).has(later[at])
     }
 
@@ -120,16 +117,16 @@ pub proof fn no_one_measurement_decides(
   trip: Trip,
   at: Size,
   measurement: Measurement,
-  readings: Readings,
+  measured: Lot,
 ) {
   require doubt_about(trip) is not :any_one_of(_)
-  require at < trip.lots.size and takes(measurement, trip.lots[at].readings, readings)
+  require at < trip.lots.size and is_measured_once(measured, trip.lots[at], measurement)
 
-  spec later = trip.lots.with_item_at(at, Lot { ..trip.lots[at], readings })
+  spec later = trip.lots.with_item_at(at, measured)
   claim winner(trip.yardstick, later) == winner(trip.yardstick, trip.lots)
 
   (yardstick, lots) = (trip.yardstick, trip.lots)
-  gaps.advice_comes_true(yardstick, lots, lots[at], measurement, readings)
+  gaps.advice_comes_true(yardstick, lots, lots[at], measurement, measured)
   only_the_changed_lot_can_upset(yardstick, lots, later, at)
 }
 
@@ -150,14 +147,9 @@ pub proof fn a_named_rival_could_win(trip: Trip, rival: Lot) {
   require trip.yardstick.scales.ends_on_the_calendar()
   require doubt_about(trip) is :only_together(rivals) and rivals.has(rival)
 
-  spec at_their_worst = trip.lots.map(lot => filled_in(lot, gaps.worst_readings()))
+  spec at_their_worst = trip.lots.map(lot => at_its_worst(lot))
   claim trip.lots.has(rival) and winner(trip.yardstick, trip.lots) != rival.id
-  claim comes_first(
-    trip.yardstick,
-    at_their_worst,
-    filled_in(rival, kindest_readings(trip.yardstick)),
-    :middle,
-  )
+  claim comes_first(trip.yardstick, at_their_worst, at_its_best(trip.yardstick, rival), :middle)
 
   prove prospect_of(trip.yardstick, trip.lots, rival) != :out_of_the_running
   prove every lot in trip.lots {
@@ -167,62 +159,23 @@ pub proof fn a_named_rival_could_win(trip: Trip, rival: Lot) {
   prove comes_first(trip.yardstick, trip.lots, rival, :best)
   both_ends_can_be_reached(trip.yardstick, rival)
   prove every lot in trip.lots {
-    trip.yardstick.score(filled_in(lot, gaps.worst_readings()), :middle)
-        == trip.yardstick.score(lot, :worst)
-      and meets_order(trip.yardstick, filled_in(lot, gaps.worst_readings()))
-        == stays_in(trip.yardstick, lot, :worst)
+    trip.yardstick.score(at_its_worst(lot), :middle) == trip.yardstick.score(lot, :worst)
+      and meets_order(trip.yardstick, at_its_worst(lot)) == stays_in(trip.yardstick, lot, :worst)
   } by {
     both_ends_can_be_reached(trip.yardstick, lot)
   }
 }
 
-proof fn both_ends_can_be_reached(yardstick: Yardstick, lot: Lot) {
-  require yardstick.scales.ends_on_the_calendar()
-  claim yardstick.score(filled_in(lot, kindest_readings(yardstick)), :middle)
-    == score_within_limits(yardstick, lot, :best)
-  claim yardstick.score(filled_in(lot, gaps.worst_readings()), :middle)
-    == yardstick.score(lot, :worst)
-  claim meets_order(yardstick, filled_in(lot, kindest_readings(yardstick)))
-    == stays_in(yardstick, lot, :best)
-  claim meets_order(yardstick, filled_in(lot, gaps.worst_readings()))
-    == stays_in(yardstick, lot, :worst)
-
-  prove yardstick.scales.taste_points(100) == yardstick.scales.full_marks()
-  prove yardstick.scales.fit_points(:ideal) == yardstick.scales.full_marks()
-  prove gaps.best_readings(yardstick).arrival is some(day)
-    and yardstick.scales.arrival_points(day) == yardstick.scales.full_marks()
-  prove (best_moisture(yardstick) < 9)
-    == (yardstick.scales.moisture_points(best_moisture(yardstick))
-      < Outlook.middle.assumed(yardstick.scales))
-}
-
-// Below 9%, a lot does better to keep the half marks of not being measured.
-spec fn kindest_readings(yardstick: Yardstick) -> Readings {
-  best = gaps.best_readings(yardstick)
-  if best_moisture(yardstick) < 9 { Readings { ..best, moisture: none } } else { best }
-}
-
-spec fn filled_in(lot: Lot, from: Readings) -> Lot {
-  readings = Readings {
-    cup: lot.readings.cup else from.cup,
-    moisture: lot.readings.moisture else from.moisture,
-    arrival: lot.readings.arrival else from.arrival,
-    fit: lot.readings.fit else from.fit,
-  }
-
-  Lot { ..lot, readings }
-}
-
 // A lot that's bought within its "Sure to win up to" price wins however the measurements turn out.
 pub proof fn a_sure_price_is_safe(trip: Trip, later: [Lot], at: Size, amount: Amount) {
-  require is_an_outcome(later, trip.lots) and at < later.size
+  require are_measured_further(later, trip.lots) and at < later.size
   require ceiling_of(trip.yardstick, trip.lots, trip.lots[at], :worst).allows(amount)
   claim comes_first(trip.yardstick, later, later[at].priced_at(amount), :middle)
 
   (yardstick, lots) = (trip.yardstick, trip.lots)
-  prove every i in 0..lots.size { ruling.falls_between_outlooks(yardstick, lots[i], later[i]) }
+  prove every i in 0..lots.size { falls_between_outlooks(yardstick, lots[i], later[i]) }
 
-  ruling.outlooks_come_true(yardstick, lots[at].priced_at(amount), later[at].priced_at(amount))
+  outlooks_come_true(yardstick, lots[at].priced_at(amount), later[at].priced_at(amount))
 }
 
 // Take two sets of lots that only differ in those that are ruled out. Any lot has the same ceilings

@@ -1,4 +1,5 @@
 import ./fixtures { lot_of, ordering, plain }
+import ./lot { Readings }
 import ./order { Order }
 
 fn doubt_with(lots: [Lot], yardstick: Yardstick = plain) -> Doubt {

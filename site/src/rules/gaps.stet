@@ -1,9 +1,14 @@
 // Which missing measurements could change the roaster's choice.
-import ./lot { Lot, Readings, max_moisture, min_cup }
+import ./lot { Lot, Readings }
+import ./proofs/measuring {
+  are_measured_further, best_readings, half_marks_moisture, is_measured_once, with_one_reading,
+  worst_readings,
+}
+import ./proofs/ranges { falls_between_outlooks, outlooks_come_true }
 import ./ranking { comes_first, have_distinct_ids, score_to_win }
-import ./ruling { best_moisture, meets_order, score_within_limits, stays_in }
-import ./scales { Points, last_day }
-import ./scoring { Outlook, Yardstick, fills_in }
+import ./ruling { meets_order, score_within_limits, stays_in }
+import ./scales { Points }
+import ./scoring { Outlook, Yardstick }
 import ./target { Measurement, Target, is_met, limit_on, target_for }
 
 // What could become of a lot, once everything about every lot has been measured.
@@ -160,43 +165,31 @@ spec fn is_missing(measurement: Measurement, readings: Readings) -> Bool {
   }
 }
 
-// Whether `after` is `before` with one missing measurement taken, and nothing else changed.
-pub spec fn takes(measurement: Measurement, before: Readings, after: Readings) -> Bool {
-  after != before
-    and before == match measurement {
-      :cup => Readings { ..after, cup: none }
-      :moisture => Readings { ..after, moisture: none }
-      :arrival => Readings { ..after, arrival: none }
-      :fit => Readings { ..after, fit: none }
-    }
-}
-
 // A gap's target is exact, and a measurement that isn't pointed out changes nothing by itself.
 pub proof fn advice_comes_true(
   yardstick: Yardstick,
   lots: [Lot],
   lot: Lot,
   measurement: Measurement,
-  readings: Readings,
+  later: Lot,
 ) {
-  require takes(measurement, lot.readings, readings)
-  claim comes_first(yardstick, lots, Lot { ..lot, readings }, :middle)
+  require is_measured_once(later, lot, measurement)
+  claim comes_first(yardstick, lots, later, :middle)
     == match deciding_gap(yardstick, lots, lot, measurement) {
-      some(gap) => is_met(gap.target, readings, yardstick.scales)
+      some(gap) => is_met(gap.target, later.readings, yardstick.scales)
       none => comes_first(yardstick, lots, lot, :middle)
     }
 
-  measured = Lot { ..lot, readings }
   goal = score_to_win(yardstick, lots, lot.id, :middle)
   prove comes_first(yardstick, lots, lot, :middle)
     == (meets_order(yardstick, lot) and yardstick.score(lot, :middle) >= goal)
-  prove comes_first(yardstick, lots, measured, :middle)
-    == (meets_order(yardstick, measured) and yardstick.score(measured, :middle) >= goal)
-  a_reading_replaces_the_assumption(yardstick, lot, measurement, readings)
+  prove comes_first(yardstick, lots, later, :middle)
+    == (meets_order(yardstick, later) and yardstick.score(later, :middle) >= goal)
+  a_reading_replaces_the_assumption(yardstick, lot, measurement, later)
 
   // A reading earns the points that it needs just when it meets the target.
   if points_to_win(yardstick, lots, lot, measurement) is some(needed) {
-    target.targets_are_exact(yardstick, measured, measurement, needed)
+    target.targets_are_exact(yardstick, later, measurement, needed)
   }
 }
 
@@ -207,12 +200,12 @@ pub proof fn no_limit_takes_her_by_surprise(
   lots: [Lot],
   lot: Lot,
   measurement: Measurement,
-  readings: Readings,
+  later: Lot,
 ) {
-  require takes(measurement, lot.readings, readings)
-  require not meets_order(yardstick, Lot { ..lot, readings })
+  require is_measured_once(later, lot, measurement)
+  require not meets_order(yardstick, later)
   claim match deciding_gap(yardstick, lots, lot, measurement) {
-    some(gap) => not is_met(gap.target, readings, yardstick.scales)
+    some(gap) => not is_met(gap.target, later.readings, yardstick.scales)
     none => not comes_first(yardstick, lots, lot, :middle)
   }
 }
@@ -221,15 +214,13 @@ proof fn a_reading_replaces_the_assumption(
   yardstick: Yardstick,
   lot: Lot,
   measurement: Measurement,
-  readings: Readings,
+  later: Lot,
 ) {
-  require takes(measurement, lot.readings, readings)
-
-  spec measured = Lot { ..lot, readings }
+  require is_measured_once(later, lot, measurement)
   claim yardstick.points(lot, measurement.criterion) is none
-  claim yardstick.points(measured, measurement.criterion) is some(points)
+  claim yardstick.points(later, measurement.criterion) is some(points)
     and 0 <= points <= yardstick.scales.full_marks()
-    and yardstick.score(measured, :middle)
+    and yardstick.score(later, :middle)
       == score_without(yardstick, lot, measurement)
         + yardstick.weights.get(measurement.criterion) * points
 }
@@ -242,16 +233,16 @@ spec fn could_go_either_way(yardstick: Yardstick, lots: [Lot], gap: Gap) -> Bool
       comes_first(yardstick, lots, gap.lot, :middle)
         and gap.measurement == :moisture
         and yardstick.order.highest_moisture is some(highest)
-        and highest < 9
+        and highest < half_marks_moisture
     } else {
       could_turn_out(yardstick, lots, gap, true)
     }
 }
 
 spec fn could_turn_out(yardstick: Yardstick, lots: [Lot], gap: Gap, is_first: Bool) -> Bool {
-  any readings: Readings {
-    takes(gap.measurement, gap.lot.readings, readings)
-      and comes_first(yardstick, lots, Lot { ..gap.lot, readings }, :middle) == is_first
+  any later: Lot {
+    is_measured_once(later, gap.lot, gap.measurement)
+      and comes_first(yardstick, lots, later, :middle) == is_first
   }
 }
 
@@ -262,56 +253,29 @@ pub proof fn no_errand_is_wasted(yardstick: Yardstick, lots: [Lot], gap: Gap) {
   claim could_go_either_way(yardstick, lots, gap)
 
   (lot, measurement) = (gap.lot, gap.measurement)
-  good = taken(measurement, lot.readings, best_readings(yardstick))
-  bad = taken(measurement, lot.readings, worst_readings())
+  good = with_one_reading(lot, measurement, best_readings(yardstick))
+  bad = with_one_reading(lot, measurement, worst_readings())
   a_reading_replaces_the_assumption(yardstick, lot, measurement, good)
   a_reading_replaces_the_assumption(yardstick, lot, measurement, bad)
   advice_comes_true(yardstick, lots, lot, measurement, good)
 
   // This is where the scale has to end on the calendar.
-  prove yardstick.points(Lot { ..lot, readings: bad }, measurement.criterion) == 0
+  prove yardstick.points(bad, measurement.criterion) == 0
 
   // So these are the two readings that the claim asks for.
-  prove gap.target == :out_of_reach or is_met(gap.target, good, yardstick.scales)
-  prove not comes_first(yardstick, lots, Lot { ..lot, readings: bad }, :middle)
-}
-
-// These score the most that any readings within her limits can.
-pub spec fn best_readings(yardstick: Yardstick) -> Readings {
-  needed_by = yardstick.scales.needed_by
-  last = yardstick.order.last_arrival else needed_by
-  arrival = if last.day_number() < needed_by.day_number() { last } else { needed_by }
-  Readings { cup: 100, moisture: best_moisture(yardstick), arrival, fit: :ideal }
-}
-
-// These score nothing, and are past her limits if any readings are.
-pub spec fn worst_readings() -> Readings {
-  Readings { cup: min_cup, moisture: max_moisture, arrival: last_day, fit: :clashing }
-}
-
-spec fn taken(measurement: Measurement, before: Readings, from: Readings) -> Readings {
-  match measurement {
-    :cup => Readings { ..before, cup: from.cup }
-    :moisture => Readings { ..before, moisture: from.moisture }
-    :arrival => Readings { ..before, arrival: from.arrival }
-    :fit => Readings { ..before, fit: from.fit }
-  }
-}
-
-pub spec fn is_measured_further(later: Lot, lot: Lot) -> Bool {
-  later == Lot { ..lot, readings: later.readings } and fills_in(later.readings, lot.readings)
+  prove gap.target == :out_of_reach or is_met(gap.target, good.readings, yardstick.scales)
+  prove not comes_first(yardstick, lots, bad, :middle)
 }
 
 // However many measurements are taken, a sure lot wins, and one that's out of the running doesn't.
 pub proof fn prospects_come_true(yardstick: Yardstick, lots: [Lot], later: [Lot], at: Size) {
-  require at < lots.size == later.size
-  require every i in 0..lots.size { is_measured_further(later[i], lots[i]) }
+  require are_measured_further(later, lots) and at < lots.size
 
   spec wins = comes_first(yardstick, later, later[at], :middle)
   claim if prospect_of(yardstick, lots, lots[at]) == :sure_to_win { wins }
   claim if prospect_of(yardstick, lots, lots[at]) == :out_of_the_running { not wins }
 
-  prove every i in 0..lots.size { ruling.falls_between_outlooks(yardstick, lots[i], later[i]) } by {
-    ruling.outlooks_come_true(yardstick, lots[i], later[i])
+  prove every i in 0..lots.size { falls_between_outlooks(yardstick, lots[i], later[i]) } by {
+    outlooks_come_true(yardstick, lots[i], later[i])
   }
 }

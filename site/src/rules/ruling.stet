@@ -90,45 +90,13 @@ pub fn score_within_limits(yardstick: Yardstick, lot: Lot, outlook: Outlook) -> 
 }
 
 // The lot can always keep its half marks, by not being measured.
-fn most_for_moisture(yardstick: Yardstick) -> Points {
+internal fn most_for_moisture(yardstick: Yardstick) -> Points {
   scales = yardstick.scales
   max(scales.moisture_points(best_moisture(yardstick)), Outlook.middle.assumed(scales))
 }
 
 pub fn best_moisture(yardstick: Yardstick) -> Moisture {
   min(driest_ideal, yardstick.order.highest_moisture else driest_ideal)
-}
-
-pub spec fn falls_between_outlooks(yardstick: Yardstick, lot: Lot, later: Lot) -> Bool {
-  if meets_order(yardstick, later) {
-    stays_in(yardstick, lot, :best)
-      and yardstick.score(lot, :worst)
-        <= yardstick.score(later, :middle)
-        <= score_within_limits(yardstick, lot, :best)
-  } else {
-    not stays_in(yardstick, lot, :worst)
-  }
-}
-
-pub proof fn outlooks_come_true(yardstick: Yardstick, lot: Lot, later: Lot) {
-  require later == Lot { ..lot, readings: later.readings }
-    and scoring.fills_in(later.readings, lot.readings)
-  claim falls_between_outlooks(yardstick, lot, later)
-
-  scoring.measuring_stays_in_range(yardstick, lot, later.readings, :middle)
-  if lot.readings.moisture is none and meets_order(yardstick, later) {
-    no_moisture_earns_more(yardstick, later)
-    spec most = most_for_moisture(yardstick)
-    spec earned = yardstick.points(later, :moisture) else Outlook.middle.assumed(yardstick.scales)
-    prove yardstick.weights.moisture * earned <= yardstick.weights.moisture * most
-  }
-}
-
-proof fn no_moisture_earns_more(yardstick: Yardstick, lot: Lot) {
-  require yardstick.order.accepts(lot.readings)
-  claim if lot.readings.moisture is some(moisture) {
-    yardstick.scales.moisture_points(moisture) <= most_for_moisture(yardstick)
-  }
 }
 
 pub proof fn an_order_changes_no_score(

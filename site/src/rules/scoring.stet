@@ -1,6 +1,6 @@
 // Weighs one lot by the roaster's priorities. Nothing here can see any other lot.
 import ./costing { Estimates }
-import ./lot { Lot, Readings }
+import ./lot { Lot }
 import ./money { Amount }
 import ./order { Order }
 import ./price { Price }
@@ -140,33 +140,4 @@ pub proof fn asking_more_never_helps(
   cheaper = yardstick.estimates.journey(lot.priced_at(low)).bag
   dearer = yardstick.estimates.journey(lot.priced_at(high)).bag
   scales.dearer_gets_no_more(yardstick.scales, cheaper, dearer)
-}
-
-// Whether `later` has all of the readings that `earlier` has, and perhaps more.
-pub spec fn fills_in(later: Readings, earlier: Readings) -> Bool {
-  (earlier.cup is none or later.cup == earlier.cup)
-    and (earlier.moisture is none or later.moisture == earlier.moisture)
-    and (earlier.arrival is none or later.arrival == earlier.arrival)
-    and (earlier.fit is none or later.fit == earlier.fit)
-}
-
-pub proof fn measuring_stays_in_range(
-  yardstick: Yardstick,
-  lot: Lot,
-  readings: Readings,
-  outlook: Outlook,
-) {
-  require fills_in(readings, lot.readings)
-  claim yardstick.score(lot, :worst)
-    <= yardstick.score(Lot { ..lot, readings }, outlook)
-    <= yardstick.score(lot, :best)
-}
-
-pub proof fn only_the_unmeasured_widens(yardstick: Yardstick, lot: Lot) {
-  spec unmeasured_weight = (if lot.readings.cup is none { yardstick.weights.taste } else { 0 })
-    + (if lot.readings.moisture is none { yardstick.weights.moisture } else { 0 })
-    + (if lot.readings.arrival is none { yardstick.weights.arrival } else { 0 })
-    + (if lot.readings.fit is none { yardstick.weights.fit } else { 0 })
-  claim yardstick.score(lot, :best) - yardstick.score(lot, :worst)
-    == unmeasured_weight * yardstick.scales.full_marks()
 }

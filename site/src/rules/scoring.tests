@@ -1,5 +1,6 @@
 import big { Integer }
 import ./fixtures { april_1, lot_of, plain }
+import ./lot { Readings }
 
 fn range_in_tenths(lot: Lot) -> List<Int> {
   Outlook.all.map(outlook => Int(plain.score(lot, outlook) * 100 / plain.scales.full_marks()))
