@@ -1,5 +1,6 @@
 import ./fixtures { april_1, lot_of, ordering, plain }
 import ./order { Order }
+import ./prospect { Prospect, prospect_of }
 import ./scales { last_day }
 import ./scoring { Weights }
 

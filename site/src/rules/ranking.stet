@@ -96,15 +96,12 @@ pub fn score_to_win(yardstick: Yardstick, lots: [Lot], id: Int, rivals_outlook: 
   needed
 }
 
-pub proof fn only_contenders_raise_the_bar(
-  yardstick: Yardstick,
-  lots: [Lot],
-  others: [Lot],
-  id: Int,
-  outlook: Outlook,
-) {
-  require every rival in lots { others.has(rival) or not meets_order(yardstick, rival) }
+pub fn is_in_front(yardstick: Yardstick, lots: [Lot], lot: Lot, outlook: Outlook) -> Bool {
+  claim never panics
+  claim terminates
+  claim result == comes_first(yardstick, lots, lot, outlook)
 
-  spec bar = score_to_win(yardstick, others, id, outlook)
-  claim score_to_win(yardstick, lots, id, outlook) <= bar
+  stays_in(yardstick, lot, outlook)
+    and score_within_limits(yardstick, lot, outlook)
+      >= score_to_win(yardstick, lots, lot.id, outlook.opposite)
 }
