@@ -62,7 +62,7 @@ test "a rival that's ruled out is no rival" {
 }
 
 test "a sure ceiling only allows for the moisture that a rival could have within her limit" {
-  // Ten points for moisture are worth 50 cents, and the first lot gets none.
+  // A tenth of full marks for moisture is worth 50 cents, and the first lot gets none.
   var dry = lot_of(1, 10, 85), untested = lot_of(2, 10, 85)
   dry.readings.moisture = 8
   untested.readings.moisture = none

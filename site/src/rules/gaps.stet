@@ -3,14 +3,14 @@
 import ./lot { Lot, Readings }
 import ./ranking { have_distinct_ids, is_in_front, score_to_win }
 import ./ruling { meets_order }
-import ./scales { Points }
+import ./scales { Marks }
 import ./scoring { Outlook, Yardstick }
 import ./target { Measurement, Target, limit_on, target_for }
 
 // A missing measurement that could change the choice by itself. The lot comes first if the reading
 // meets `target`, and not otherwise. `upset` is how much of the scale would change the choice,
 // going by the scores. One that could rule out the leader counts as the whole scale.
-pub data Gap { lot: Lot, measurement: Measurement, target: Target, upset: Points }
+pub data Gap { lot: Lot, measurement: Measurement, target: Target, upset: Marks }
 
 pub fn deciding_gap(yardstick: Yardstick, lots: [Lot], lot: Lot, measurement: Measurement) -> Gap? {
   claim never panics
@@ -21,33 +21,33 @@ pub fn deciding_gap(yardstick: Yardstick, lots: [Lot], lot: Lot, measurement: Me
 
   claim if not meets_order(yardstick, lot) { result is none }
 
-  if yardstick.points(lot, measurement.criterion) is not none { return none }
+  if yardstick.marks(lot, measurement.criterion) is not none { return none }
   if not meets_order(yardstick, lot) { return none }
 
   limit = limit_on(yardstick.order, yardstick.scales, measurement)
   threatens_leader = yardstick.order.could_refuse(lot.readings, measurement)
     and is_in_front(yardstick, lots, lot, :middle)
-  needed = points_to_win(yardstick, lots, lot, measurement)
+  needed = marks_to_win(yardstick, lots, lot, measurement)
   target = match needed {
-    some(points) => target_for(yardstick.scales, measurement, points).within(limit)
+    some(marks) => target_for(yardstick.scales, measurement, marks).within(limit)
     none => try limit
   }
 
   full_marks = yardstick.scales.full_marks()
   if threatens_leader { return Gap { lot, measurement, target, upset: full_marks } }
   if target == :out_of_reach { return none }
-  needed.map(points => Gap { lot, measurement, target, upset: min(points, full_marks - points) })
+  needed.map(marks => Gap { lot, measurement, target, upset: min(marks, full_marks - marks) })
 }
 
-internal fn points_to_win(
+internal fn marks_to_win(
   yardstick: Yardstick,
   lots: [Lot],
   lot: Lot,
   measurement: Measurement,
-) -> Points? {
+) -> Marks? {
   goal = score_to_win(yardstick, lots, lot.id, :middle)
   weight = yardstick.weights.get(measurement.criterion)
-  points_to_reach(
+  marks_to_reach(
     goal,
     score_without(yardstick, lot, measurement),
     weight,
@@ -61,17 +61,12 @@ internal fn score_without(yardstick: Yardstick, lot: Lot, measurement: Measureme
     - yardstick.weights.get(measurement.criterion) * Outlook.middle.assumed(yardstick.scales)
 }
 
-// This is none if the goal is reached with no points at all, or is missed even with full marks.
-fn points_to_reach(
-  goal: i128,
-  without: i128,
-  weight: scoring.Weight,
-  full_marks: Points,
-) -> Points? {
+// This is none if the goal is reached with no marks at all, or is missed even with full marks.
+fn marks_to_reach(goal: i128, without: i128, weight: scoring.Weight, full_marks: Marks) -> Marks? {
   claim (result is none) == (goal <= without or goal > without + weight * full_marks)
   claim if result is some(needed) {
     0 < needed <= full_marks
-      and every points: Points { (points >= needed) == (without + weight * points >= goal) }
+      and every marks: Marks { (marks >= needed) == (without + weight * marks >= goal) }
   }
 
   if goal <= without or goal > without + weight * full_marks { return none }

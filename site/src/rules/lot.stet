@@ -5,12 +5,15 @@ import ./money { Amount, Cost }
 import ./price { Price }
 
 pub type Percent = Decimal(1)
+
+// These are a cupper's points, and not those of a lot's score.
 pub type CupPoints = Decimal(2)
 
 pub const min_cup: CupPoints = 60
+pub const max_cup: CupPoints = 100
 pub const max_moisture: Percent = 70
 
-pub type Cup = CupPoints where min_cup <= it <= 100, "Enter a cupping score from 60 to 100."
+pub type Cup = CupPoints where min_cup <= it <= max_cup, "Enter a cupping score from 60 to 100."
 pub type Moisture = Percent where 0 <= it <= max_moisture, "Enter a moisture from 0 to 70%."
 pub type Yield = Percent where 5 <= it <= 100, "Enter a yield from 5 to 100%."
 pub type Count = Int where 1 <= it <= 1_000_000, "Enter a whole number from 1 to 1,000,000."

@@ -4,9 +4,10 @@ pub type Money = Decimal(2)
 
 // A carga of parchment costs a few million pesos, so this leaves room to spare.
 pub const max_amount: Money = 100_000_000
+pub const max_cost: Money = 1_000_000
 
 pub type Amount = Money where 0.01 <= it <= max_amount, "Enter a price from 0.01 to 100,000,000."
-pub type Cost = Money where 0 <= it <= 1_000_000, "Enter a cost from 0 to 1,000,000."
+pub type Cost = Money where 0 <= it <= max_cost, "Enter a cost from 0 to 1,000,000."
 
 pub type Ratio = Decimal(4)
 pub type Rate = Ratio where 0.01 <= it <= 100_000, "Enter a rate from 0.01 to 100,000."
@@ -15,8 +16,10 @@ pub type Rate = Ratio where 0.01 <= it <= 100_000, "Enter a rate from 0.01 to 10
 // score by a millionth of a point, even if a cheap and a dear bag are only a cent apart.
 pub const trillionths_per_cent = 10_000_000_000
 
-// The limit is above what the largest amount, rate and bag can come to together.
-pub type Trillionths = i128 where 0 <= it <= 1_000_000_000_000_000_000_000_000_000_000
+// This is above what the largest amount, rate and bag can come to together.
+pub const max_trillionths: i128 = 1_000_000_000_000_000_000_000_000_000_000
+
+pub type Trillionths = i128 where 0 <= it <= max_trillionths
 
 pub fn trillionths(cost: Cost) -> Trillionths { i128(cost.units) * trillionths_per_cent }
 

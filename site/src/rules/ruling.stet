@@ -3,7 +3,7 @@ import time { Date }
 import ./lot { Count, Cup, Lot, Moisture }
 import ./order { Budget, Order }
 import ./purchase { Quantity, purchase_of, quantity_for }
-import ./scales { Points, driest_ideal }
+import ./scales { Marks, driest_ideal }
 import ./scoring { Outlook, Yardstick }
 
 pub type Reason =
@@ -90,9 +90,9 @@ pub fn score_within_limits(yardstick: Yardstick, lot: Lot, outlook: Outlook) -> 
 }
 
 // The lot can always keep its half marks, by not being measured.
-internal fn most_for_moisture(yardstick: Yardstick) -> Points {
+internal fn most_for_moisture(yardstick: Yardstick) -> Marks {
   scales = yardstick.scales
-  max(scales.moisture_points(best_moisture(yardstick)), Outlook.middle.assumed(scales))
+  max(scales.moisture_marks(best_moisture(yardstick)), Outlook.middle.assumed(scales))
 }
 
 pub fn best_moisture(yardstick: Yardstick) -> Moisture {

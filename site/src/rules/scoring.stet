@@ -4,7 +4,7 @@ import ./lot { Lot }
 import ./money { Amount }
 import ./order { Order }
 import ./price { Price }
-import ./scales { Earned, Points, Scales }
+import ./scales { Earned, Marks, Scales }
 
 pub table Criterion | label: Str {
   taste             | "Taste"
@@ -59,7 +59,7 @@ pub table Outlook | opposite: Outlook {
   best            | :worst
 }
 
-pub fn Outlook.assumed(self, scales: Scales) -> Points {
+pub fn Outlook.assumed(self, scales: Scales) -> Marks {
   match self {
     :worst => 0
     :middle => scales.full_marks() / 2
@@ -76,13 +76,13 @@ pub data Yardstick {
 }
 
 // This is none if the lot hasn't been measured for the criterion.
-pub fn Yardstick.points(self, lot: Lot, criterion: Criterion) -> Earned? {
+pub fn Yardstick.marks(self, lot: Lot, criterion: Criterion) -> Earned? {
   match criterion {
-    :taste => i128(@scales.taste_points(try lot.readings.cup))
-    :cost => @scales.cost_points(@estimates.journey(lot).bag)
-    :moisture => i128(@scales.moisture_points(try lot.readings.moisture))
-    :arrival => i128(@scales.arrival_points(try lot.readings.arrival))
-    :fit => i128(@scales.fit_points(try lot.readings.fit))
+    :taste => i128(@scales.taste_marks(try lot.readings.cup))
+    :cost => @scales.cost_marks(@estimates.journey(lot).bag)
+    :moisture => i128(@scales.moisture_marks(try lot.readings.moisture))
+    :arrival => i128(@scales.arrival_marks(try lot.readings.arrival))
+    :fit => i128(@scales.fit_marks(try lot.readings.fit))
   }
 }
 
@@ -90,7 +90,7 @@ fn Yardstick.weighed(self, lot: Lot, criterion: Criterion, outlook: Outlook) -> 
   claim never panics
   claim -max_score / 5 <= result <= max_score / 5
 
-  (@points(lot, criterion) else outlook.assumed(@scales)) * @weights.get(criterion)
+  (@marks(lot, criterion) else outlook.assumed(@scales)) * @weights.get(criterion)
 }
 
 // The limit is beyond what the dearest bag can lose, and leaves room for sums on a score.
@@ -98,7 +98,7 @@ const max_score: i128 = 10_000_000_000_000_000_000_000_000_000_000_000_000
 
 pub type Score = i128 where -max_score <= it <= max_score
 
-// The weighted sum of the lot's points. It's only divided by the total weight to be shown.
+// The weighted sum of the lot's marks. It's only divided by the total weight to be shown.
 pub fn Yardstick.score(self, lot: Lot, outlook: Outlook) -> Score {
   claim never panics
   claim terminates
@@ -135,7 +135,7 @@ pub proof fn asking_more_never_helps(
   claim yardstick.score(lot.priced_at(high), outlook)
     <= yardstick.score(lot.priced_at(low), outlook)
 
-  // A higher price makes a dearer bag, and a dearer bag gets no more points.
+  // A higher price makes a dearer bag, and a dearer bag gets no more marks.
   costing.more_is_more_per_bag(yardstick.estimates, lot, low, high)
   cheaper = yardstick.estimates.journey(lot.priced_at(low)).bag
   dearer = yardstick.estimates.journey(lot.priced_at(high)).bag

@@ -1,7 +1,7 @@
-// Reads the scales backward, from a number of points to the readings that earn them.
+// Reads the scales backward, from a number of marks to the readings that earn them.
 import ./lot { Cup, CupPoints, Fit, Lot, Moisture, Percent, Readings }
 import ./order { Order }
-import ./scales { Points, Scales, driest_ideal, moisture_margin, wettest_ideal }
+import ./scales { Marks, Scales, driest_ideal, moisture_margin, wettest_ideal }
 import ./scoring { Criterion, Yardstick }
 
 // What can be missing from a lot. Its price never is.
@@ -33,22 +33,21 @@ pub spec fn is_met(target: Target, readings: Readings, scales: Scales) -> Bool {
   }
 }
 
-// The readings that earn at least `points`.
-pub fn target_for(scales: Scales, measurement: Measurement, points: Points) -> Target {
-  require 0 < points <= scales.full_marks()
+// The readings that earn at least `marks`.
+pub fn target_for(scales: Scales, measurement: Measurement, marks: Marks) -> Target {
+  require 0 < marks <= scales.full_marks()
 
   match measurement {
     :cup => {
-      above_poor = distance_for(scales, points, scales.cup_span())
+      above_poor = distance_for(scales, marks, scales.cup_span())
       :cup_at_least(scales.poor_cup + CupPoints.units(above_poor))
     }
     :moisture => {
-      slack = Percent.units(moisture_margin - distance_for(scales, points, moisture_margin))
+      slack = Percent.units(moisture_margin - distance_for(scales, marks, moisture_margin))
       :moisture_between(driest_ideal - slack, wettest_ideal + slack)
     }
-    :arrival =>
-      :days_late_at_most(scales.days_late - distance_for(scales, points, scales.days_late))
-    :fit => :fit_at_least(Fit.all[distance_for(scales, points, Int(Fit.ideal))])
+    :arrival => :days_late_at_most(scales.days_late - distance_for(scales, marks, scales.days_late))
+    :fit => :fit_at_least(Fit.all[distance_for(scales, marks, Int(Fit.ideal))])
   }
 }
 
@@ -78,33 +77,31 @@ pub fn Target.within(self, limit: Target?) -> Target {
   }
 }
 
-fn distance_for(scales: Scales, points: Points, span: Int) -> Int {
-  require 0 < points <= scales.full_marks()
-    and 0 < span <= 10_000
-    and scales.full_marks() % span == 0
+fn distance_for(scales: Scales, marks: Marks, span: Int) -> Int {
+  require 0 < marks <= scales.full_marks() and span > 0 and scales.full_marks() % span == 0
   claim 0 < result <= span
   claim every distance: Int {
-    (scales.ramp(distance, span) >= points) == (distance >= result)
+    (scales.ramp(distance, span) >= marks) == (distance >= result)
   }
 
-  points.ceil_div(scales.full_marks() / span)
+  marks.ceil_div(scales.full_marks() / span)
 }
 
 pub proof fn targets_are_exact(
   yardstick: Yardstick,
   lot: Lot,
   measurement: Measurement,
-  needed: Points,
+  needed: Marks,
 ) {
   require 0 < needed <= yardstick.scales.full_marks()
   claim is_met(target_for(yardstick.scales, measurement, needed), lot.readings, yardstick.scales)
-    == (yardstick.points(lot, measurement.criterion) is some(points) and points >= needed)
+    == (yardstick.marks(lot, measurement.criterion) is some(marks) and marks >= needed)
 
   if lot.readings.cup is some(cup) { cup_targets_are_exact(yardstick.scales, cup, needed) }
 }
 
-proof fn cup_targets_are_exact(scales: Scales, cup: Cup, needed: Points) {
+proof fn cup_targets_are_exact(scales: Scales, cup: Cup, needed: Marks) {
   require 0 < needed <= scales.full_marks()
   claim target_for(scales, :cup, needed) is :cup_at_least(least)
-    and (cup >= least) == (scales.taste_points(cup) >= needed)
+    and (cup >= least) == (scales.taste_marks(cup) >= needed)
 }

@@ -13,7 +13,7 @@ pub view Facts(lot: Lot) {
     <div class="fact">
       <span>"Roasted bag"</span>
       <b>{words.bag(lot, store.yardstick.estimates)}</b>
-      <PointsBar lot={lot} criterion={:cost}/>
+      <MarksBar lot={lot} criterion={:cost}/>
     </div>
     for measurement in Measurement.all { <Reading lot={lot} measurement={measurement}/> }
   </div>
@@ -34,7 +34,7 @@ view Reading(lot: Lot, measurement: Measurement) {
   >
     <span>{label}</span>
     <b>{reading}</b>
-    <PointsBar lot={lot} criterion={measurement.criterion}/>
+    <MarksBar lot={lot} criterion={measurement.criterion}/>
   </button>
 }
 
@@ -47,11 +47,11 @@ fn written(readings: Readings, measurement: Measurement) -> Text? {
   }
 }
 
-view PointsBar(lot: Lot, criterion: Criterion) {
+view MarksBar(lot: Lot, criterion: Criterion) {
   full_marks = store.yardstick.scales.full_marks()
 
-  if store.yardstick.points(lot, criterion) is some(points) {
-    <i class="bar"><i style.width="{points.clamp(0, full_marks) * 100 / full_marks}%"></i></i>
+  if store.yardstick.marks(lot, criterion) is some(marks) {
+    <i class="bar"><i style.width="{marks.clamp(0, full_marks) * 100 / full_marks}%"></i></i>
   } else {
     <i class="bar hatched"></i>
   }

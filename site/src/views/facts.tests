@@ -4,7 +4,7 @@ import ../rules/fixtures { april_1, lot_of }
 
 with test_tabs
 
-test "each row gives its reading, and a bar as long as the points that it earns" {
+test "each row gives its reading, and a bar as long as the marks that it earns" {
   readings = Readings { cup: 86.25, moisture: 11.4, arrival: april_1.plus_days(30), fit: :poor }
   tab = open_with([Lot { ..lot_of(1, 6, none), readings }])
   expect tab.texts(css(".fact b")) == ["$6.00", "86.25", "11.4%", "May 1, 2027", "Poor"]

@@ -1,8 +1,8 @@
 // How the proofs speak of taking measurements. In each, `later` is a lot after some were taken.
-import ../lot { Lot, Moisture, Readings, max_moisture, min_cup }
+import ../lot { Lot, Moisture, Readings, max_cup, max_moisture, min_cup }
 import ../ruling { best_moisture }
-import ../scales { last_day }
-import ../scoring { Yardstick }
+import ../scales { Scales, driest_ideal, last_day }
+import ../scoring { Outlook, Yardstick }
 import ../target { Measurement }
 
 // Whether any number of the lot's missing measurements were taken, and nothing else changed.
@@ -52,7 +52,7 @@ pub spec fn best_readings(yardstick: Yardstick) -> Readings {
   needed_by = yardstick.scales.needed_by
   last = yardstick.order.last_arrival else needed_by
   arrival = if last.day_number() < needed_by.day_number() { last } else { needed_by }
-  Readings { cup: 100, moisture: best_moisture(yardstick), arrival, fit: :ideal }
+  Readings { cup: max_cup, moisture: best_moisture(yardstick), arrival, fit: :ideal }
 }
 
 // These score nothing, and are past her limits if any readings are.
@@ -60,8 +60,14 @@ pub spec fn worst_readings() -> Readings {
   Readings { cup: min_cup, moisture: max_moisture, arrival: last_day, fit: :clashing }
 }
 
-// This is half way up the dry side of its scale. Any drier earns less than not being measured.
+// This is half way up the dry side of its scale, so it earns just what not being measured does.
 pub const half_marks_moisture: Moisture = 9
+
+pub proof fn drier_earns_under_half(scales: Scales, moisture: Moisture) {
+  require moisture <= driest_ideal
+  claim (moisture < half_marks_moisture)
+    == (scales.moisture_marks(moisture) < Outlook.middle.assumed(scales))
+}
 
 // The lot, if all that's missing goes its way. That may be by leaving its moisture unmeasured.
 pub spec fn at_its_best(yardstick: Yardstick, lot: Lot) -> Lot {

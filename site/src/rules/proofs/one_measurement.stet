@@ -1,14 +1,15 @@
 // The advice comes true when she takes any one missing measurement.
 import ../doubt { doubt_about, winner }
-import ../gaps { Gap, deciding_gap, deciding_gaps, points_to_win, score_without }
+import ../gaps { Gap, deciding_gap, deciding_gaps, marks_to_win, score_without }
 import ../lot { Lot }
 import ../ranking { comes_first, have_distinct_ids, ranked, score_to_win }
-import ../ruling { meets_order }
-import ../scoring { Yardstick }
+import ../ruling { best_moisture, meets_order }
+import ../scoring { Outlook, Yardstick }
 import ../target { Measurement, is_met }
 import ../trip { Trip }
 import ./measuring {
-  best_readings, half_marks_moisture, is_measured_once, with_one_reading, worst_readings,
+  best_readings, drier_earns_under_half, half_marks_moisture, is_measured_once, with_one_reading,
+  worst_readings,
 }
 
 // A gap's target is exact, and a measurement that isn't pointed out changes nothing by itself.
@@ -33,8 +34,8 @@ pub proof fn advice_comes_true(
     == (meets_order(yardstick, later) and yardstick.score(later, :middle) >= goal)
   a_reading_replaces_the_assumption(yardstick, lot, measurement, later)
 
-  // A reading earns the points that it needs just when it meets the target.
-  if points_to_win(yardstick, lots, lot, measurement) is some(needed) {
+  // A reading earns the marks that it needs just when it meets the target.
+  if marks_to_win(yardstick, lots, lot, measurement) is some(needed) {
     target.targets_are_exact(yardstick, later, measurement, needed)
   }
 }
@@ -63,12 +64,12 @@ proof fn a_reading_replaces_the_assumption(
   later: Lot,
 ) {
   require is_measured_once(later, lot, measurement)
-  claim yardstick.points(lot, measurement.criterion) is none
-  claim yardstick.points(later, measurement.criterion) is some(points)
-    and 0 <= points <= yardstick.scales.full_marks()
+  claim yardstick.marks(lot, measurement.criterion) is none
+  claim yardstick.marks(later, measurement.criterion) is some(marks)
+    and 0 <= marks <= yardstick.scales.full_marks()
     and yardstick.score(later, :middle)
       == score_without(yardstick, lot, measurement)
-        + yardstick.weights.get(measurement.criterion) * points
+        + yardstick.weights.get(measurement.criterion) * marks
 }
 
 // Whether one reading would put the lot first, and another wouldn't. The one exception is a leader
@@ -115,9 +116,29 @@ proof fn a_gap_could_go_either_way(yardstick: Yardstick, lots: [Lot], gap: Gap) 
   advice_comes_true(yardstick, lots, lot, measurement, good)
 
   // This is where the scale has to end on the calendar.
-  prove yardstick.points(bad, measurement.criterion) == 0
+  prove yardstick.marks(bad, measurement.criterion) == 0
+
+  // If even the best reading is out of reach, it earns less than the half marks that it replaces.
+  prove if gap.target == :out_of_reach {
+    measurement == :moisture
+      and comes_first(yardstick, lots, lot, :middle)
+      and not comes_first(yardstick, lots, good, :middle)
+  }
+
+  prove meets_order(yardstick, good)
+  prove if gap.target == :out_of_reach {
+    yardstick.score(good, :middle) < yardstick.score(lot, :middle)
+  }
+
+  prove if gap.target == :out_of_reach {
+    yardstick.scales.moisture_marks(best_moisture(yardstick))
+      < Outlook.middle.assumed(yardstick.scales)
+  }
+
+  drier_earns_under_half(yardstick.scales, best_moisture(yardstick))
 
   // So these are the two readings that the claim asks for.
+  prove is_measured_once(good, lot, measurement) and is_measured_once(bad, lot, measurement)
   prove gap.target == :out_of_reach or is_met(gap.target, good.readings, yardstick.scales)
   prove not comes_first(yardstick, lots, bad, :middle)
 }

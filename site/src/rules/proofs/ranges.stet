@@ -1,9 +1,9 @@
 // However a lot is measured, it stays within its range, and both ends of that can be reached.
-import ../lot { Lot }
+import ../lot { Lot, max_cup }
 import ../ruling { best_moisture, meets_order, most_for_moisture, score_within_limits, stays_in }
 import ../scoring { Outlook, Yardstick }
 import ./measuring {
-  at_its_best, at_its_worst, best_readings, half_marks_moisture, is_measured_further,
+  at_its_best, at_its_worst, best_readings, drier_earns_under_half, is_measured_further,
 }
 
 pub proof fn measuring_stays_in_range(
@@ -46,7 +46,7 @@ pub proof fn outlooks_come_true(yardstick: Yardstick, lot: Lot, later: Lot) {
   if lot.readings.moisture is none and meets_order(yardstick, later) {
     no_moisture_earns_more(yardstick, later)
     spec most = most_for_moisture(yardstick)
-    spec earned = yardstick.points(later, :moisture) else Outlook.middle.assumed(yardstick.scales)
+    spec earned = yardstick.marks(later, :moisture) else Outlook.middle.assumed(yardstick.scales)
     prove yardstick.weights.moisture * earned <= yardstick.weights.moisture * most
   }
 }
@@ -54,7 +54,7 @@ pub proof fn outlooks_come_true(yardstick: Yardstick, lot: Lot, later: Lot) {
 proof fn no_moisture_earns_more(yardstick: Yardstick, lot: Lot) {
   require yardstick.order.accepts(lot.readings)
   claim if lot.readings.moisture is some(moisture) {
-    yardstick.scales.moisture_points(moisture) <= most_for_moisture(yardstick)
+    yardstick.scales.moisture_marks(moisture) <= most_for_moisture(yardstick)
   }
 }
 
@@ -66,11 +66,10 @@ pub proof fn both_ends_can_be_reached(yardstick: Yardstick, lot: Lot) {
   claim meets_order(yardstick, at_its_best(yardstick, lot)) == stays_in(yardstick, lot, :best)
   claim meets_order(yardstick, at_its_worst(lot)) == stays_in(yardstick, lot, :worst)
 
-  prove yardstick.scales.taste_points(100) == yardstick.scales.full_marks()
-  prove yardstick.scales.fit_points(:ideal) == yardstick.scales.full_marks()
+  prove yardstick.scales.taste_marks(max_cup) == yardstick.scales.full_marks()
+  prove yardstick.scales.fit_marks(:ideal) == yardstick.scales.full_marks()
   prove best_readings(yardstick).arrival is some(day)
-    and yardstick.scales.arrival_points(day) == yardstick.scales.full_marks()
-  prove (best_moisture(yardstick) < half_marks_moisture)
-    == (yardstick.scales.moisture_points(best_moisture(yardstick))
-      < Outlook.middle.assumed(yardstick.scales))
+    and yardstick.scales.arrival_marks(day) == yardstick.scales.full_marks()
+
+  drier_earns_under_half(yardstick.scales, best_moisture(yardstick))
 }

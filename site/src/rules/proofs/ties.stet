@@ -32,8 +32,9 @@ spec fn half_steps(distance: Int?, span: Int) -> Int {
   if distance is some(steps) { 2 * min(max(steps, 0), span) } else { span }
 }
 
-// A mark, as a fraction of full marks over 40 × her cup span × her days late.
-spec fn mark(scales: Scales, readings: Readings, measurement: Measurement) -> Int {
+// What a reading earns, if full marks are 40 × her cup span × her days late. The 40 is the half
+// steps in the moisture's scale, and the fit's 8 divide it.
+spec fn exact_marks(scales: Scales, readings: Readings, measurement: Measurement) -> Int {
   (poor, days) = (scales.poor_cup.units, scales.days_late)
   cups = scales.great_cup.units - poor
   last = scales.needed_by.day_number() + days
@@ -47,11 +48,11 @@ spec fn mark(scales: Scales, readings: Readings, measurement: Measurement) -> In
 }
 
 // The weighted marks for all but cost.
-spec fn marks(yardstick: Yardstick, lot: Lot) -> Int {
-  yardstick.weights.taste * mark(yardstick.scales, lot.readings, :cup)
-    + yardstick.weights.moisture * mark(yardstick.scales, lot.readings, :moisture)
-    + yardstick.weights.arrival * mark(yardstick.scales, lot.readings, :arrival)
-    + yardstick.weights.fit * mark(yardstick.scales, lot.readings, :fit)
+spec fn weighted_exact_marks(yardstick: Yardstick, lot: Lot) -> Int {
+  yardstick.weights.taste * exact_marks(yardstick.scales, lot.readings, :cup)
+    + yardstick.weights.moisture * exact_marks(yardstick.scales, lot.readings, :moisture)
+    + yardstick.weights.arrival * exact_marks(yardstick.scales, lot.readings, :arrival)
+    + yardstick.weights.fit * exact_marks(yardstick.scales, lot.readings, :fit)
 }
 
 // Of two lots whose bags cost the same, the later only wins if its marks really come to more.
@@ -59,7 +60,7 @@ pub proof fn an_exact_tie_goes_to_the_first(yardstick: Yardstick, first: Lot, la
   require first.id < later.id and meets_order(yardstick, first) and meets_order(yardstick, later)
   require cost_the_same(yardstick.estimates, first, later)
 
-  spec is_better = marks(yardstick, later) > marks(yardstick, first)
+  spec is_better = weighted_exact_marks(yardstick, later) > weighted_exact_marks(yardstick, first)
   claim comes_first(yardstick, [first, later], later, :middle) == is_better
   claim comes_first(yardstick, [first, later], first, :middle) == not is_better
 
@@ -104,25 +105,25 @@ proof fn dividing_twice(over: Int, first: Int, second: Int, added: Int) {
 }
 
 proof fn only_cost_is_rounded(yardstick: Yardstick, lot: Lot) {
-  claim yardstick.points(lot, :cost) is some(cost)
+  claim yardstick.marks(lot, :cost) is some(cost)
     and 40 * (yardstick.score(lot, :middle) - cost * yardstick.weights.cost)
-      == marks(yardstick, lot) * fineness
+      == weighted_exact_marks(yardstick, lot) * fineness
 
-  a_mark_is_exact(yardstick, lot, :cup)
-  a_mark_is_exact(yardstick, lot, :moisture)
-  a_mark_is_exact(yardstick, lot, :arrival)
-  a_mark_is_exact(yardstick, lot, :fit)
+  a_readings_marks_are_exact(yardstick, lot, :cup)
+  a_readings_marks_are_exact(yardstick, lot, :moisture)
+  a_readings_marks_are_exact(yardstick, lot, :arrival)
+  a_readings_marks_are_exact(yardstick, lot, :fit)
 }
 
-proof fn a_mark_is_exact(yardstick: Yardstick, lot: Lot, measurement: Measurement) {
+proof fn a_readings_marks_are_exact(yardstick: Yardstick, lot: Lot, measurement: Measurement) {
   spec weight = yardstick.weights.get(measurement.criterion)
-  spec points =
-    yardstick.points(lot, measurement.criterion) else Outlook.middle.assumed(yardstick.scales)
-  claim 40 * (points * weight)
-    == weight * mark(yardstick.scales, lot.readings, measurement) * fineness
+  spec marks =
+    yardstick.marks(lot, measurement.criterion) else Outlook.middle.assumed(yardstick.scales)
+  claim 40 * (marks * weight)
+    == weight * exact_marks(yardstick.scales, lot.readings, measurement) * fineness
 
   scales = yardstick.scales
   prove scales.full_marks() / scales.cup_span() == scales.days_late * fineness
   prove scales.full_marks() / scales.days_late == scales.cup_span() * fineness
-  prove 40 * points == mark(scales, lot.readings, measurement) * fineness
+  prove 40 * marks == exact_marks(scales, lot.readings, measurement) * fineness
 }
