@@ -1,9 +1,10 @@
 // The most that the roaster could pay for a lot before another wins, or it's over her budget.
+import ./contending { score_within_limits, stays_in }
 import ./lot { Lot }
 import ./money { Amount, Money, max_amount }
 import ./purchase { purchase_of }
 import ./ranking { comes_first, score_to_win }
-import ./ruling { is_within_budget, meets_all_but_budget, score_within_limits, stays_in }
+import ./ruling { is_within_budget, meets_all_but_budget }
 import ./scoring { Outlook, Yardstick }
 
 // With no budget, a lot wins at any price if it has no rival, or if it's ahead and cost has no
@@ -60,7 +61,7 @@ pub fn ceiling_of(yardstick: Yardstick, lots: [Lot], lot: Lot, outlook: Outlook)
       == score_within_limits(yardstick, lot, outlook)
   }
 
-  most = highest_price_scoring(yardstick, lot, outlook, needed) else return :no_price
+  most = highest_winning_price(yardstick, lot, outlook, needed) else return :no_price
   if most < max_amount { return :up_to(most) }
 
   has_rival = lots.any(rival => rival.id != lot.id and stays_in(yardstick, rival, outlook.opposite))
@@ -89,7 +90,8 @@ fn stays_in_and_scores(yardstick: Yardstick, lot: Lot, outlook: Outlook, needed:
   stays_in(yardstick, lot, outlook) and score_within_limits(yardstick, lot, outlook) >= needed
 }
 
-fn highest_price_scoring(
+// The most at which the lot still meets her order, and scores what it needs to come first.
+fn highest_winning_price(
   yardstick: Yardstick,
   lot: Lot,
   outlook: Outlook,

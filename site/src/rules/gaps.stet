@@ -1,11 +1,12 @@
 // Which missing measurements could each change the roaster's choice by itself. What that advice
 // promises is proved in proofs/one_measurement.stet.
-import ./lot { Lot, Readings }
+import ./lot { Lot }
+import ./measurement { Measurement, is_missing }
 import ./ranking { have_distinct_ids, is_in_front, score_to_win }
 import ./ruling { meets_order }
 import ./scales { Marks }
 import ./scoring { Outlook, Yardstick }
-import ./target { Measurement, Target, limit_on, target_for }
+import ./target { Target, limit_on, target_for }
 
 // A missing measurement that could change the choice by itself. The lot comes first if the reading
 // meets `target`, and not otherwise. `upset` is how much of the scale would change the choice,
@@ -117,13 +118,4 @@ fn gaps_of(yardstick: Yardstick, lots: [Lot], lot: Lot) -> List<Gap> {
   claim result.all_distinct(gap => gap.measurement)
 
   Measurement.all.filter_map(it => deciding_gap(yardstick, lots, lot, it))
-}
-
-spec fn is_missing(measurement: Measurement, readings: Readings) -> Bool {
-  match measurement {
-    :cup => readings.cup is none
-    :moisture => readings.moisture is none
-    :arrival => readings.arrival is none
-    :fit => readings.fit is none
-  }
 }

@@ -1,4 +1,5 @@
 import ./fixtures { april_1, lot_of, ordering, plain }
+import ./lot { Readings }
 import ./order { Order }
 import ./prospect { Prospect, prospect_of }
 import ./scales { last_day }

@@ -1,9 +1,9 @@
 // What the roaster needs, and what she won't take.
 import time { Date }
 import ./lot { Count, Cup, Moisture, Readings, max_moisture, min_cup }
+import ./measurement { Measurement }
 import ./money { Money }
 import ./scales { last_day }
-import ./target { Measurement }
 
 // It has no top, since an ordinary budget in rupiah is more than the highest price.
 pub type Budget = Money where it >= 0.01, "Enter a budget of 0.01 or more."

@@ -1,6 +1,7 @@
 // Puts lots in order, and says what it takes to come first.
+import ./contending { score_within_limits, stays_in }
 import ./lot { Lot }
-import ./ruling { meets_order, score_within_limits, stays_in }
+import ./ruling { meets_order }
 import ./scoring { Outlook, Yardstick }
 
 // A tie goes to the lot that was added first, so the order of two lots depends on those two alone.

@@ -1,16 +1,9 @@
 // Reads the scales backward, from a number of marks to the readings that earn them.
 import ./lot { Cup, CupPoints, Fit, Lot, Moisture, Percent, Readings }
+import ./measurement { Measurement }
 import ./order { Order }
 import ./scales { Marks, Scales, driest_ideal, moisture_margin, wettest_ideal }
-import ./scoring { Criterion, Yardstick }
-
-// What can be missing from a lot. Its price never is.
-pub table Measurement | criterion: Criterion {
-  cup                 | :taste
-  moisture            | :moisture
-  arrival             | :arrival
-  fit                 | :fit
-}
+import ./scoring { Yardstick }
 
 // A target is out of reach if every reading that scores enough is past her limit.
 pub type Target =

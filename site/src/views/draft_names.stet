@@ -2,7 +2,7 @@
 // in, so a draft isn't brought back once they would mean something else.
 import ../old_releases/old_drafts { name_in_use }
 import ../rules/lot { Lot }
-import ../rules/target { Measurement }
+import ../rules/measurement { Measurement }
 import ../store
 import ../words
 

@@ -1,6 +1,6 @@
 // The dialog that's open, if there is one.
 import drafts
-import ../rules/target { Measurement }
+import ../rules/measurement { Measurement }
 import ../store
 import ./estimates_form { EstimatesForm }
 import ./lot_form { LotForm }

@@ -2,8 +2,8 @@
 import locale
 import ../rules/gaps { deciding_gap }
 import ../rules/lot { Lot, Readings }
+import ../rules/measurement { Measurement }
 import ../rules/scoring { Criterion }
-import ../rules/target { Measurement }
 import ../store
 import ../words
 import ./editors

@@ -5,9 +5,9 @@ import editing { Draft }
 import form_state
 import ../old_releases/old_drafts { RefillOldNewLot }
 import ../rules/lot { Lot }
+import ../rules/measurement { Measurement }
 import ../rules/money { Currency }
 import ../rules/price { Price, Stage, Unit }
-import ../rules/target { Measurement }
 import ../store
 import ./draft_names
 import ./editors

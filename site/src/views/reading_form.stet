@@ -4,7 +4,7 @@ import drafts
 import editing { Draft }
 import form_state
 import ../rules/lot { Fit, Lot, Readings }
-import ../rules/target { Measurement }
+import ../rules/measurement { Measurement }
 import ../store
 import ./draft_names
 import ./editors

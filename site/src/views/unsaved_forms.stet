@@ -1,6 +1,6 @@
 // Lists what she has typed and not saved. drafts.UnsavedDrafts can't name a form or open one.
 import drafts
-import ../rules/target { Measurement }
+import ../rules/measurement { Measurement }
 import ../store
 import ./draft_names
 import ./editors { Editor }

@@ -1,12 +1,13 @@
 // The advice and "Sure to win" come true, however many measurements she takes.
 import ../ceiling { ceiling_of }
+import ../contending { score_within_limits, stays_in }
 import ../doubt { doubt_about, rivals_in_the_running, winner }
 import ../gaps { deciding_gap, deciding_gaps }
 import ../lot { Lot }
 import ../money { Amount }
 import ../prospect { prospect_of }
 import ../ranking { comes_first, ranked }
-import ../ruling { meets_order, score_within_limits, stays_in }
+import ../ruling { meets_order }
 import ../scoring { Yardstick }
 import ../trip { Trip }
 import ./measuring { are_measured_further, at_its_best, at_its_worst }

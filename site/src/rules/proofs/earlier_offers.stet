@@ -2,12 +2,12 @@
 import ../ceiling { ceiling_of }
 import ../gaps { Gap, deciding_gap }
 import ../lot { Lot }
+import ../measurement { Measurement }
 import ../money { Amount }
 import ../prospect { prospect_of }
 import ../ranking { comes_first, ranked, score_to_win }
 import ../ruling { meets_order }
 import ../scoring { Outlook, Yardstick }
-import ../target { Measurement }
 
 spec fn are_twins(lot: Lot, twin: Lot) -> Bool {
   twin == Lot { ..lot, earlier_offer: twin.earlier_offer }

@@ -1,9 +1,9 @@
 // How the proofs speak of taking measurements. In each, `later` is a lot after some were taken.
+import ../contending { best_moisture }
 import ../lot { Lot, Moisture, Readings, max_cup, max_moisture, min_cup }
-import ../ruling { best_moisture }
+import ../measurement { Measurement }
 import ../scales { Scales, driest_ideal, last_day }
 import ../scoring { Outlook, Yardstick }
-import ../target { Measurement }
 
 // Whether any number of the lot's missing measurements were taken, and nothing else changed.
 pub spec fn is_measured_further(later: Lot, lot: Lot) -> Bool {

@@ -1,11 +1,13 @@
 // The advice comes true when she takes any one missing measurement.
+import ../contending { best_moisture }
 import ../doubt { doubt_about, winner }
 import ../gaps { Gap, deciding_gap, deciding_gaps, marks_to_win, score_without }
 import ../lot { Lot }
+import ../measurement { Measurement }
 import ../ranking { comes_first, have_distinct_ids, ranked, score_to_win }
-import ../ruling { best_moisture, meets_order }
+import ../ruling { meets_order }
 import ../scoring { Outlook, Yardstick }
-import ../target { Measurement, is_met }
+import ../target { is_met }
 import ../trip { Trip }
 import ./measuring {
   best_readings, drier_earns_under_half, half_marks_moisture, is_measured_once, with_one_reading,

@@ -1,6 +1,7 @@
 // However a lot is measured, it stays within its range, and both ends of that can be reached.
+import ../contending { best_moisture, most_for_moisture, score_within_limits, stays_in }
 import ../lot { Lot, max_cup }
-import ../ruling { best_moisture, meets_order, most_for_moisture, score_within_limits, stays_in }
+import ../ruling { meets_order }
 import ../scoring { Outlook, Yardstick }
 import ./measuring {
   at_its_best, at_its_worst, best_readings, drier_earns_under_half, is_measured_further,

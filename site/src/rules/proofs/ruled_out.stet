@@ -2,11 +2,11 @@
 import ../ceiling { ceiling_of }
 import ../gaps { deciding_gap }
 import ../lot { Lot }
+import ../measurement { Measurement }
 import ../prospect { prospect_of }
 import ../ranking { score_to_win }
 import ../ruling { meets_order }
 import ../scoring { Outlook, Yardstick }
-import ../target { Measurement }
 
 // Take two sets of lots that only differ in those that are ruled out. Any lot has the same ceilings
 // and the same advice among both.

@@ -1,13 +1,13 @@
 // A tie goes by what two lots really come to, in exact fractions, and not by any rounding.
 import ../costing { Estimates }
 import ../lot { Lot, Readings }
+import ../measurement { Measurement }
 import ../money { trillionths_per_cent }
 import ../price
 import ../ranking { comes_first }
 import ../ruling { meets_order }
 import ../scales { Scales, fineness }
 import ../scoring { Outlook, Yardstick }
-import ../target { Measurement }
 
 spec data Fraction { over: Int, under: Int }
 
