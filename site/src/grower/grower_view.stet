@@ -18,7 +18,7 @@ pub view GrowerView(slip: Slip, is_unsaved: Bool, on.leave) {
       <h1>{slip.farm}</h1>
       <p>{words.details([slip.grower, slip.coffee])}</p>
       <dl>
-        <dt>{language.our_offer}</dt>
+        <dt>{language.say(:our_offer)}</dt>
         if slip.offer is some(amount) {
           <dd class="amount">{language.amount(amount, terms.currency)}</dd>
           <dd>{language.terms(terms)}</dd>
@@ -29,7 +29,7 @@ pub view GrowerView(slip: Slip, is_unsaved: Bool, on.leave) {
             </dd>
           }
         } else {
-          <dd class="undecided">{language.to_be_agreed}</dd>
+          <dd class="undecided">{language.say(:to_be_agreed)}</dd>
         }
       </dl>
       if slip.offer is some(amount) and slip.quantity is some(quantity) {
@@ -45,7 +45,7 @@ pub view GrowerView(slip: Slip, is_unsaved: Bool, on.leave) {
         </dl>
       }
       <p>
-        "{language.your_price} "
+        "{language.say(:your_price)} "
         <b>{language.amount(slip.asking.amount, terms.currency)}</b>
         " {language.terms(terms)}"
       </p>

@@ -5,16 +5,19 @@ import ../rules/price { Stage, Terms, Unit }
 import ../words
 
 // Each case's name is its language tag.
-pub table Language | label: Str  | our_offer: Str   | to_be_agreed: Str | your_price: Str {
-  en               | "English"   | "Our offer"      | "To be agreed"    | "Your price:"
-  es               | "Español"   | "Nuestra oferta" | "Por acordar"     | "Su precio:"
-  pt               | "Português" | "Nossa oferta"   | "A combinar"      | "Seu preço:"
-  fr               | "Français"  | "Notre offre"    | "À convenir"      | "Votre prix :"
+pub table Language | label: Str {
+  en               | "English"
+  es               | "Español"
+  pt               | "Português"
+  fr               | "Français"
 }
 
 pub Language is Json
 
-pub type Word =
+pub type Phrase =
+  | our_offer
+  | to_be_agreed
+  | your_price
   | per
   | pound
   | pounds
@@ -26,7 +29,11 @@ pub type Word =
   | earlier_offer
   | coffee(Stage)
 
-table translations(word: Word) -> [Str; 4] {
+// Each row is in the order of the languages above.
+table translations(phrase: Phrase) -> [Str; 4] {
+  :our_offer          => ["Our offer", "Nuestra oferta", "Nossa oferta", "Notre offre"]
+  :to_be_agreed       => ["To be agreed", "Por acordar", "A combinar", "À convenir"]
+  :your_price         => ["Your price:", "Su precio:", "Seu preço:", "Votre prix :"]
   :per                => ["per", "por", "por", "par"]
   :pound              => ["lb", "libra", "libra", "livre"]
   :pounds             => ["lb", "libras", "libras", "livres"]
@@ -46,7 +53,7 @@ table translations(word: Word) -> [Str; 4] {
   :coffee(:green)     => ["green", "café verde", "café verde", "café vert"]
 }
 
-pub fn Language.say(self, word: Word) -> Text { translations(word)[Int(self)] }
+pub fn Language.say(self, phrase: Phrase) -> Text { translations(phrase)[Int(self)] }
 
 pub fn Language.terms(self, terms: Terms) -> Text {
   if self == :en { return words.terms(terms) }
