@@ -1,5 +1,5 @@
 import test_tabs { css, open_tab }
-import ./pages { enter, expect_four_ceilings_in_view, open_with }
+import ./helpers { enter, expect_four_ceilings_in_view, open_with }
 import ./rules/costing { Estimates }
 import ./rules/fixtures { lot_of, ordering, plain }
 import ./rules/lot { Cup, Lot, Readings }

@@ -1,6 +1,6 @@
 // The example in README.md. Keep the two alike.
 import test_tabs { BrowserTab, css, open_tab, wait }
-import ./pages { enter }
+import ./helpers { enter }
 
 with test_tabs
 

@@ -1,6 +1,6 @@
 import random
 import test_tabs { BrowserTab, css, open_tab }
-import ./pages {
+import ./helpers {
   add_green_lot, enter, fill_in_green_lot, go_back, offer_field, offers_shown, save_offers,
   saved_trip,
 }

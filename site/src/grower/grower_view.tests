@@ -1,5 +1,5 @@
 import test_tabs { BrowserTab, css, open_tab, wait }
-import ../pages { enter, go_back, offers_shown, order_2000_bags, save_offers }
+import ../helpers { enter, go_back, offers_shown, order_2000_bags, save_offers }
 
 with test_tabs
 

@@ -1,5 +1,5 @@
 import test_tabs { BrowserTab, css, open_tab }
-import ../pages { go_back, offer_field, saved_trip }
+import ../helpers { go_back, offer_field, saved_trip }
 import ../rules/fixtures { april_1 }
 import ../rules/lot { Lot, Readings }
 import ../rules/price { Price, Terms }

@@ -1,5 +1,5 @@
 import test_tabs { BrowserTab, css, open_tab }
-import ../pages { go_back, marked_as_samples, offers_shown, samples_notice, save_offers }
+import ../helpers { go_back, marked_as_samples, offers_shown, samples_notice, save_offers }
 import ./stored { open_on_storage, trip_and_forms_of_f060be0, trip_of_269de2d }
 
 with test_tabs

@@ -1,5 +1,5 @@
 import test_tabs { css, open_tab }
-import ../pages { enter, open_with, order_2000_bags }
+import ../helpers { enter, open_with, order_2000_bags }
 import ../rules/fixtures { april_1, lot_of, ordering }
 import ../rules/lot { Readings }
 import ../rules/order { Order }

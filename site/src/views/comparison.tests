@@ -1,6 +1,6 @@
 import test_tabs { css, open_tab, wait }
 import unicode
-import ../pages { add_green_lot, marked_as_samples, open_with, samples_notice, saved_trip }
+import ../helpers { add_green_lot, marked_as_samples, open_with, samples_notice, saved_trip }
 import ../rules/fixtures { lot_of }
 import ../rules/lot { Lot }
 

@@ -1,5 +1,5 @@
 import test_tabs { css, open_tab }
-import ../pages { open_with }
+import ../helpers { open_with }
 import ../rules/fixtures { april_1, lot_of }
 
 with test_tabs

@@ -1,6 +1,6 @@
 // The figures for the sample lots were worked out apart from the page, in exact fractions.
 import test_tabs { css, open_tab }
-import ../pages { enter, fill_in_green_lot, open_with, order_2000_bags, ruled_out }
+import ../helpers { enter, fill_in_green_lot, open_with, order_2000_bags, ruled_out }
 import ../rules/fixtures { lot_of }
 import ../rules/price { Terms }
 

@@ -1,6 +1,6 @@
 import random
 import test_tabs { BrowserTab, css, open_blank_tab, open_tab }
-import ../pages { enter, saved_trip }
+import ../helpers { enter, saved_trip }
 import ../rules/lot { Percent, Readings, Yield }
 import ../rules/price { Stage, Terms }
 

@@ -1,5 +1,5 @@
 import test_tabs { BrowserTab, css, open_tab }
-import ../pages {
+import ../helpers {
   enter, offer_field, offers_shown, open_offer, open_with, order_2000_bags, save_offers, saved_trip,
 }
 import ../rules/fixtures { lot_of, plain }

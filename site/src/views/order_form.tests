@@ -1,5 +1,5 @@
 import test_tabs { css, open_tab, wait }
-import ../pages { enter, order_2000_bags, saved_trip }
+import ../helpers { enter, order_2000_bags, saved_trip }
 import ../rules/fixtures { april_1 }
 
 with test_tabs

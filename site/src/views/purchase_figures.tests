@@ -1,5 +1,5 @@
 import test_tabs { css, open_tab }
-import ../pages { order_2000_bags }
+import ../helpers { order_2000_bags }
 
 with test_tabs
 

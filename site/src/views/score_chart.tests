@@ -1,5 +1,5 @@
 import test_tabs { css, open_tab }
-import ../pages { expect_four_ceilings_in_view, open_with, order_2000_bags }
+import ../helpers { expect_four_ceilings_in_view, open_with, order_2000_bags }
 import ../rules/fixtures { lot_of }
 import ../rules/money { Money }
 

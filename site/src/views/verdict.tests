@@ -1,5 +1,5 @@
 import test_tabs { BrowserTab, css, open_tab }
-import ../pages { enter, fill_in_green_lot, open_with, order_2000_bags }
+import ../helpers { enter, fill_in_green_lot, open_with, order_2000_bags }
 import ../rules/fixtures { lot_of }
 
 with test_tabs

@@ -1,4 +1,5 @@
-// Opens the page on lots that a test has chosen.
+// What the page's tests share: opening it, then the steps that she takes, then reading it back.
+// Lots and yardsticks to open it on are in rules/fixtures.tests.
 import json
 import test_tabs { BrowserTab, css, open_tab, wait }
 import ./rules/fixtures { plain }
@@ -15,8 +16,12 @@ pub fn open_with(lots: [Lot], yardstick: Yardstick = plain) -> BrowserTab {
   tab
 }
 
-pub fn saved_trip(tab: BrowserTab) -> Trip {
-  json.decode<Trip>(tab.stored(:unsent, "coffee-lots") else panic("nothing is saved"))
+// Opens a form by its button, types in each field, and saves it.
+pub fn enter(tab: BrowserTab, button: Str, entries: [(Str, Str)]) {
+  tab.click(button)
+  for (field, typed) in entries { tab.type(field, typed) }
+
+  tab.click("Save")
 }
 
 // Enters a lot of her own, with 10.5% moisture, a good fit and no arrival date.
@@ -37,16 +42,32 @@ pub fn add_green_lot(tab: BrowserTab, farm: Str, dollars_per_lb: Str, cup: Str) 
   tab.click("Save")
 }
 
-// Opens a form by its button, types in each field, and saves it.
-pub fn enter(tab: BrowserTab, button: Str, entries: [(Str, Str)]) {
-  tab.click(button)
-  for (field, typed) in entries { tab.type(field, typed) }
-
-  tab.click("Save")
-}
-
 pub fn order_2000_bags(tab: BrowserTab, budget: Str = "") {
   enter(tab, "Your order", [("Bags needed", "2000"), ("Budget, USD", budget)])
+}
+
+pub const offer_field = css("dialog input[inputmode=decimal]")
+
+pub fn open_offer(tab: BrowserTab, farm: Str) {
+  tab.click(css(`button[aria-label^="Offer to ` + farm + `:"]`))
+}
+
+pub fn save_offers(tab: BrowserTab, farm: Str, amounts: [Str]) {
+  for amount in amounts {
+    open_offer(tab, farm)
+    tab.type(offer_field, amount)
+    tab.click("Save")
+  }
+}
+
+// Holds the button that takes her from a grower's screen to the comparison.
+pub fn go_back(tab: BrowserTab) {
+  tab.fire_event("Hold to go back", "pointerdown")
+  wait(2s)
+}
+
+pub fn saved_trip(tab: BrowserTab) -> Trip {
+  json.decode<Trip>(tab.stored(:unsent, "coffee-lots") else panic("nothing is saved"))
 }
 
 pub fn ruled_out(tab: BrowserTab) -> List<Text> { tab.texts(css(".lot:has(.reasons) h2")) }
@@ -54,6 +75,15 @@ pub fn ruled_out(tab: BrowserTab) -> List<Text> { tab.texts(css(".lot:has(.reaso
 pub const samples_notice = "Made-up sample lots are counting against yours."
 
 pub fn marked_as_samples(tab: BrowserTab) -> List<Text> { tab.texts(css(".lot:has(.sample) h2")) }
+
+// The offers that the grower is shown: her present one, and then any earlier one. It goes back
+// afterward.
+pub fn offers_shown(tab: BrowserTab, farm: Str) -> List<Text> {
+  tab.click("Show grower at {farm}")
+  shown = tab.texts(css(".undecided, .amount, .earlier b"))
+  go_back(tab)
+  shown
+}
 
 // On a tablet, with no scrolling. That's the figure and every line below it, down to "Sure to win".
 pub fn expect_four_ceilings_in_view(tab: BrowserTab) {
@@ -65,33 +95,4 @@ pub fn expect_four_ceilings_in_view(tab: BrowserTab) {
   }
 
   expect tab.bounding_box(css("h1")).y > 0.0
-}
-
-// Holds the button that takes her from a grower's screen to the comparison.
-pub fn go_back(tab: BrowserTab) {
-  tab.fire_event("Hold to go back", "pointerdown")
-  wait(2s)
-}
-
-pub fn save_offers(tab: BrowserTab, farm: Str, amounts: [Str]) {
-  for amount in amounts {
-    open_offer(tab, farm)
-    tab.type(offer_field, amount)
-    tab.click("Save")
-  }
-}
-
-pub const offer_field = css("dialog input[inputmode=decimal]")
-
-pub fn open_offer(tab: BrowserTab, farm: Str) {
-  tab.click(css(`button[aria-label^="Offer to ` + farm + `:"]`))
-}
-
-// The offers that the grower is shown: her present one, and then any earlier one. It goes back
-// afterward.
-pub fn offers_shown(tab: BrowserTab, farm: Str) -> List<Text> {
-  tab.click("Show grower at {farm}")
-  shown = tab.texts(css(".undecided, .amount, .earlier b"))
-  go_back(tab)
-  shown
 }
