@@ -1,6 +1,6 @@
 // The example in README.md. Keep the two alike.
 import test_tabs { BrowserTab, css, open_tab, wait }
-import ./helpers { enter }
+import ./helpers { enter, ruled_out }
 
 with test_tabs
 
@@ -57,7 +57,7 @@ test "a budget rules out two of the three lots, and sets the ceiling of the othe
     == ["Boa Vista", "R$2,838", "La Palma", "COP 2,707,071.42", "Gatura", "KSh 150.98"]
   expect tab.texts(css(".purchase > :is(:first-child, :last-child) dd"))
     == ["10 sacks", "$5,749.10", "7 cargas", "$6,425.13", "3,530 kg", "$7,202.56"]
-  expect tab.texts(css(".lot:has(.reasons) h2")) == ["La Palma", "Gatura"]
+  expect ruled_out(tab) == ["La Palma", "Gatura"]
 }
 
 test "the three lots are scored on the widest scales, and on the narrowest" {

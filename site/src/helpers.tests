@@ -42,11 +42,17 @@ pub fn add_green_lot(tab: BrowserTab, farm: Str, dollars_per_lb: Str, cup: Str) 
   tab.click("Save")
 }
 
+pub fn remove(tab: BrowserTab, farm: Str) {
+  tab.click("Edit {farm}")
+  tab.click("Remove")
+}
+
 pub fn order_2000_bags(tab: BrowserTab, budget: Str = "") {
   enter(tab, "Your order", [("Bags needed", "2000"), ("Budget, USD", budget)])
 }
 
 pub const offer_field = css("dialog input[inputmode=decimal]")
+pub const agreed_box = "They've agreed, so make this their price"
 
 pub fn open_offer(tab: BrowserTab, farm: Str) {
   tab.click(css(`button[aria-label^="Offer to ` + farm + `:"]`))
@@ -58,6 +64,14 @@ pub fn save_offers(tab: BrowserTab, farm: Str, amounts: [Str]) {
     tab.type(offer_field, amount)
     tab.click("Save")
   }
+}
+
+// Saves an offer that the grower has agreed to.
+pub fn agree_at(tab: BrowserTab, farm: Str, amount: Str) {
+  open_offer(tab, farm)
+  tab.type(offer_field, amount)
+  tab.click(agreed_box)
+  tab.click("Save")
 }
 
 // Holds the button that takes her from a grower's screen to the comparison.

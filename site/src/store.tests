@@ -1,8 +1,7 @@
 import random
 import test_tabs { BrowserTab, css, open_tab }
 import ./helpers {
-  add_green_lot, enter, fill_in_green_lot, go_back, offer_field, offers_shown, save_offers,
-  saved_trip,
+  add_green_lot, enter, fill_in_green_lot, offers_shown, remove, save_offers, saved_trip,
 }
 
 with test_tabs
@@ -20,9 +19,7 @@ test "her first two lots set each other's ceilings" {
 
 test "only a lot that's saved removes the samples, and Undo brings them back as they were" {
   tab = open_tab("/")
-  tab.click("Taste of Los Pinos: Could decide")
-  tab.type("Cupping score", "87")
-  tab.click("Save")
+  enter(tab, "Taste of Los Pinos: Could decide", [("Cupping score", "87")])
   expect tab.is_visible("Los Pinos comes first")
   before = saved_trip(tab).lots
 
@@ -64,12 +61,7 @@ test "a new lot removes nothing if another tab has made a sample her own meanwhi
 test "an earlier offer outlasts an Undo and a new currency of her own" {
   tab = open_tab("/")
   save_offers(tab, "La Esperanza", ["480", "500"])
-  if each(true, false) {
-    tab.click("Edit La Esperanza")
-    tab.click("Remove")
-  } else {
-    tab.click("Clear samples")
-  }
+  if each(true, false) { remove(tab, "La Esperanza") } else { tab.click("Clear samples") }
 
   tab.click("Undo")
   enter(tab, "Rates", [("Your own currency", "Euros")])
@@ -122,10 +114,7 @@ test "she's warned just when the page shows something that a reload would lose" 
       3 => enter(tab, "Estimates", [("Bag size, g", "250")])
       4 => enter(tab, "Rates", [("Honduran lempiras", "27")])
       5 => enter(tab, "Your order", [("Bags needed", "2000")])
-      6 => {
-        tab.click("Edit Las Nubes")
-        tab.click("Remove")
-      }
+      6 => remove(tab, "Las Nubes")
       7 => _ = offers_shown(tab, "La Esperanza")
       else => {
         other = open_tab("/")

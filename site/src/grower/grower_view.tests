@@ -1,5 +1,5 @@
 import test_tabs { BrowserTab, css, open_tab, wait }
-import ../helpers { enter, go_back, offers_shown, order_2000_bags, save_offers }
+import ../helpers { enter, go_back, offers_shown, order_2000_bags, remove, save_offers }
 
 with test_tabs
 
@@ -7,9 +7,7 @@ const back = "Hold to go back"
 
 fn showing_an_offer() -> BrowserTab {
   tab = open_tab("/")
-  tab.click("Offer to Los Pinos: none")
-  tab.type("Your offer, HNL", "7000")
-  tab.click("Save")
+  save_offers(tab, "Los Pinos", ["7000"])
   tab.click("Show grower at Los Pinos")
   tab
 }
@@ -52,8 +50,7 @@ test "a reload or a new tab doesn't get behind the slip" {
 
 test "a toast or a half-filled form about a rival is put away in every tab" {
   other = open_tab("/")
-  other.click("Edit Las Nubes")
-  other.click("Remove")
+  remove(other, "Las Nubes")
   other.click("Edit El Mirador")
   other.type("Price", "6.2x")
   expect other.is_visible("Removed Las Nubes.")
@@ -246,8 +243,7 @@ test "an earlier offer is left off for just as long as it's her ceiling" {
   tab = open_tab("/")
   save_offers(tab, "El Mirador", ["6.05", "6"])
   expect offers_shown(tab, "El Mirador") == ["$6"]
-  tab.click("Edit La Esperanza")
-  tab.click("Remove")
+  remove(tab, "La Esperanza")
   expect offers_shown(tab, "El Mirador") == ["$6", "$6.05"]
 }
 

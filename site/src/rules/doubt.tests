@@ -1,5 +1,4 @@
-import ./fixtures { lot_of, ordering, plain }
-import ./lot { Readings }
+import ./fixtures { lot_of, only_cupped, ordering, plain }
 import ./order { Order }
 
 fn doubt_with(lots: [Lot], yardstick: Yardstick = plain) -> Doubt {
@@ -7,11 +6,6 @@ fn doubt_with(lots: [Lot], yardstick: Yardstick = plain) -> Doubt {
   for lot in lots { trip.add(lot) }
 
   doubt_about(trip)
-}
-
-// This one scores 70, in a range from 50 to 90.
-fn only_cupped(id: Int) -> Lot {
-  Lot { ..lot_of(id, 10, none), readings: Readings { cup: 90 } }
 }
 
 expect doubt_with([]) == :settled

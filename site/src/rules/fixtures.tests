@@ -32,3 +32,8 @@ pub fn lot_of(id: Int, dollars_per_kg: Amount, cup: Cup?) -> Lot {
     readings: Readings { cup, moisture: 10.5, arrival: april_1, fit: :ideal },
   }
 }
+
+// By the plain yardstick this scores 70, in a range from 50 to 90.
+pub fn only_cupped(id: Int) -> Lot {
+  Lot { ..lot_of(id, 10, none), readings: Readings { cup: 90 } }
+}

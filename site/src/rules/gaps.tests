@@ -1,4 +1,4 @@
-import ./fixtures { april_1, lot_of, ordering, plain }
+import ./fixtures { april_1, lot_of, only_cupped, ordering, plain }
 import ./lot { Readings }
 import ./order { Order }
 import ./prospect { Prospect, prospect_of }
@@ -11,8 +11,6 @@ fn advice(lots: [Lot], yardstick: Yardstick = plain) -> List<(Int, Target)> {
 
 fn prospects(lots: [Lot]) -> List<Prospect> { lots.map(lot => prospect_of(plain, lots, lot)) }
 
-fn only_cupped(lot: Lot) -> Lot { Lot { ..lot, readings: Readings { cup: lot.readings.cup } } }
-
 test "a challenger has to pass the leader, and an earlier lot only has to draw level" {
   expect advice([lot_of(1, 10, 87), lot_of(2, 10, none)]) == [(2, :cup_at_least(87.01))]
   expect advice([lot_of(1, 10, none), lot_of(2, 10, 87)]) == [(1, :cup_at_least(87))]
@@ -20,14 +18,14 @@ test "a challenger has to pass the leader, and an earlier lot only has to draw l
 
 test "the leader's own gaps count, and the likeliest upset is listed first" {
   // The first lot leads by 70 to 68.
-  lots = [only_cupped(lot_of(1, 10, 90)), lot_of(2, 10, 84.50)]
+  lots = [only_cupped(1), lot_of(2, 10, 84.50)]
   expect advice(lots)
     == [(1, :fit_at_least(:fair)), (1, :moisture_between(8.6, 12.4)), (1, :days_late_at_most(35))]
 }
 
 test "gaps that only matter together leave the choice open, with nothing singled out" {
   // The second lot is 12 behind, and could gain 10 for fit and 5 for each of the other two.
-  lots = [lot_of(1, 10, 88), only_cupped(lot_of(2, 10, 90))]
+  lots = [lot_of(1, 10, 88), only_cupped(2)]
   expect advice(lots) == []
   expect prospects(lots) == [:in_the_running, :in_the_running]
 }
@@ -52,7 +50,7 @@ test "a target stays within her limit, and is left alone by one that's looser" {
 }
 
 test "what could rule out the leader is listed first" {
-  lots = [only_cupped(lot_of(1, 10, 90)), lot_of(2, 10, 84.50)]
+  lots = [only_cupped(1), lot_of(2, 10, 84.50)]
   expect advice(lots, yardstick: ordering(Order { last_arrival: april_1.plus_days(20) }))
     == [(1, :days_late_at_most(20)), (1, :fit_at_least(:fair)), (1, :moisture_between(8.6, 12.4))]
 }

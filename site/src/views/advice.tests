@@ -1,14 +1,9 @@
 import test_tabs { css, open_tab }
-import ../helpers { enter, open_with, order_2000_bags }
-import ../rules/fixtures { april_1, lot_of, ordering }
-import ../rules/lot { Readings }
+import ../helpers { enter, open_with, order_2000_bags, remove }
+import ../rules/fixtures { april_1, lot_of, only_cupped, ordering }
 import ../rules/order { Order }
 
 with test_tabs
-
-fn only_cupped() -> Lot {
-  Lot { ..lot_of(1, 10, none), readings: Readings { cup: 90 } }
-}
 
 test "two of the samples' three gaps could decide" {
   tab = open_tab("/")
@@ -28,15 +23,13 @@ test "the advice comes true on each side of its line" {
     (2, "Moisture when dried, %", "12.4", "El Mirador"),
   ] {
     tab = open_tab("/", browser: reading)
-    tab.click(css(".errand:nth-of-type({nth})"))
-    tab.type(field, reading)
-    tab.click("Save")
+    enter(tab, css(".errand:nth-of-type({nth})"), [(field, reading)])
     expect tab.is_visible("{winner} comes first")
   }
 }
 
 test "only two gaps are listed, but every one is marked" {
-  tab = open_with([only_cupped(), lot_of(2, 10, 84.50)])
+  tab = open_with([only_cupped(1), lot_of(2, 10, 84.50)])
   expect tab.is_visible("3 measurements could change that")
   expect tab.texts(css(".errand")) == [
     "Try Farm 1 in your blend. It stays first only if the fit is fair or better.",
@@ -54,18 +47,16 @@ test "an arrival is given as a date" {
 }
 
 test "the choice is only called settled if no mix of measurements could change it" {
-  expect open_with([only_cupped(), lot_of(2, 10, 88), lot_of(3, 10, 80)]).texts(css(".advice"))
+  expect open_with([only_cupped(1), lot_of(2, 10, 88), lot_of(3, 10, 80)]).texts(css(".advice"))
     == ["No one measurement could change that, but several together could put Farm 1 first."]
-  expect open_with([only_cupped(), lot_of(2, 5, 88)]).texts(css(".advice"))
+  expect open_with([only_cupped(1), lot_of(2, 5, 88)]).texts(css(".advice"))
     == ["No missing measurement could change that."]
 }
 
 test "a settled choice is opened again as soon as a reading is cleared" {
   tab = open_with([lot_of(1, 10, 88), lot_of(2, 10, 84)])
   expect tab.texts(css(".advice")) == ["No missing measurement could change that."]
-  tab.click("Taste of Farm 2: 84.00")
-  tab.type("Cupping score", "")
-  tab.click("Save")
+  enter(tab, "Taste of Farm 2: 84.00", [("Cupping score", "")])
   expect tab.texts(css(".advice > *"))
     == ["1 measurement could change that", "Cup Farm 2. It takes first place at 88.01 or more."]
 }
@@ -92,7 +83,7 @@ test "she's told which of a farm's two lots to measure" {
 test "twelve rivals are named, and any others are counted until she asks for them" {
   set_time_limit(120s)
   (count, others) = each((12, ""), (13, " or one other"), (15, " or one of 3 others"))
-  rivals = List.filled_by(count, i => Lot { ..only_cupped(), farm: "Rival {i + 1}" })
+  rivals = List.filled_by(count, i => Lot { ..only_cupped(1), farm: "Rival {i + 1}" })
   names = rivals.map(lot => Text(lot.farm))
   tab = open_with(rivals + [lot_of(2, 10, 88)])
   expect tab.has_text(css(".advice"), "could put {names[..12].join(" or ")}{others} first.")
@@ -115,8 +106,7 @@ test "a lot that has too little is as good as removed" {
   order_2000_bags(tab)
   enter(tab, "Edit La Esperanza", [("They have", "103")])
   expect tab.texts(css(".errand")) == advice and tab.texts(css(".deciding span")) == ["Taste"]
-  tab.click("Edit La Esperanza")
-  tab.click("Remove")
+  remove(tab, "La Esperanza")
   expect tab.texts(css(".errand")) == advice
 }
 
@@ -134,8 +124,7 @@ test "a target that her limit narrows comes true on each side of its line" {
 test "what could rule out the leader is advised, even with no weight or no rival" {
   advice: List<Text> = ["Test the moisture of La Esperanza. It stays first only at 12.0% or less."]
   tab = open_tab("/")
-  tab.click("Edit Los Pinos")
-  tab.click("Remove")
+  remove(tab, "Los Pinos")
   tab.click("Moisture matters less")
   expect tab.is_visible("No missing measurement could change that.")
 
@@ -145,15 +134,14 @@ test "what could rule out the leader is advised, even with no weight or no rival
     == ["70.9", "Q619.21"]
 
   for farm in ["El Mirador", "Las Nubes"] {
-    tab.click("Edit {farm}")
-    tab.click("Remove")
+    remove(tab, farm)
     expect tab.texts(css(".errand")) == advice
   }
 }
 
 test "her last date is the target, even if it's before the date that earns full marks" {
   wanted = Order { last_arrival: april_1.plus_days(-10) }
-  expect open_with([only_cupped()], yardstick: ordering(wanted)).texts(css(".errand"))
+  expect open_with([only_cupped(1)], yardstick: ordering(wanted)).texts(css(".errand"))
     == ["Ask when Farm 1 can ship. It stays first only if it arrives by Mar 22, 2027."]
 }
 

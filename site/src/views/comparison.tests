@@ -1,6 +1,6 @@
 import test_tabs { css, open_tab, wait }
 import unicode
-import ../helpers { add_green_lot, marked_as_samples, open_with, samples_notice, saved_trip }
+import ../helpers { add_green_lot, enter, marked_as_samples, open_with, samples_notice, saved_trip }
 import ../rules/fixtures { lot_of }
 import ../rules/lot { Lot }
 
@@ -17,9 +17,7 @@ test "cleared samples stay away until they're asked for" {
 
 test "a sample that she has renamed isn't cleared with the rest" {
   tab = open_tab("/")
-  tab.click("Edit Las Nubes")
-  tab.type("Farm", "El Roble")
-  tab.click("Save")
+  enter(tab, "Edit Las Nubes", [("Farm", "El Roble")])
   tab.click("Clear samples")
   expect tab.texts(css(".lot h2")) == ["El Roble"] and not tab.is_visible("Clear samples")
   tab.click("Undo")
@@ -61,9 +59,7 @@ test "however alike two lots are, each has a name of its own wherever it's menti
 
 test "undoing Clear samples after asking for them again leaves one set, as she had it" {
   tab = open_tab("/")
-  tab.click("Taste of Los Pinos: Could decide")
-  tab.type("Cupping score", "84")
-  tab.click("Save")
+  enter(tab, "Taste of Los Pinos: Could decide", [("Cupping score", "84")])
   tab.click("Clear samples")
   tab.click("Try four sample lots")
   tab.click("Undo")
@@ -76,9 +72,7 @@ test "a sample that's put back replaces its twin, but never a lot that she has m
   tab = open_tab("/")
   tab.click("Clear samples")
   tab.click("Try four sample lots")
-  tab.click("Edit {renamed}")
-  tab.type("Farm", farm)
-  tab.click("Save")
+  enter(tab, "Edit {renamed}", [("Farm", farm)])
   tab.click("Undo")
 
   lots = saved_trip(tab).lots
@@ -121,9 +115,7 @@ test "whichever lots are samples, just those are marked, and any mix with hers h
 
 test "a sample with a new grower is her own, through adding a lot and clearing the samples" {
   tab = open_tab("/")
-  tab.click("Edit La Esperanza")
-  tab.type("Grower", "Rosa Tzoc")
-  tab.click("Save")
+  enter(tab, "Edit La Esperanza", [("Grower", "Rosa Tzoc")])
   expect marked_as_samples(tab) == ["El Mirador", "Los Pinos", "Las Nubes"]
     and tab.is_visible(samples_notice)
 
@@ -142,9 +134,7 @@ test "trying a price, a reading or an offer on a sample leaves it a sample" {
     ("Edit Los Pinos", "Process and variety", "Washed"),
     ("Offer to Los Pinos: none", "Your offer, HNL", "7000"),
   ] {
-    tab.click(button)
-    tab.type(field, typed)
-    tab.click("Save")
+    enter(tab, button, [(field, typed)])
     expect marked_as_samples(tab) == ["Los Pinos", "La Esperanza", "El Mirador", "Las Nubes"]
   }
 }

@@ -1,4 +1,5 @@
 import test_tabs { css }
+import ../helpers { enter }
 import ./half_filled { Entry, an_offer, begun, expect_only_to_read }
 
 with test_tabs
@@ -29,9 +30,7 @@ test "an amount that's typed is set aside to be read if another tab changes what
 test "an offer that was typed in other terms can be read and discarded, but not continued" {
   tab = begun(an_offer)
   tab.reload()
-  tab.click("Edit El Mirador")
-  tab.type("Per", "kg")
-  tab.click("Save")
+  enter(tab, "Edit El Mirador", [("Per", "kg")])
   tab.click(an_offer.button)
   expect tab.value(an_offer.field) == ""
   tab.click("Cancel")

@@ -1,5 +1,5 @@
 import test_tabs { BrowserTab, css, open_tab, wait }
-import ../helpers { saved_trip }
+import ../helpers { enter, go_back, saved_trip }
 import ../rules/trip { Trip }
 import ./half_filled { begun, every_form }
 
@@ -35,22 +35,17 @@ test "every form keeps it while another tab shows a slip, and the grower sees no
   wait(5s)
   expect tab.texts(css("body")) == untouched.texts(css("body"))
 
-  tab.fire_event("Hold to go back", "pointerdown")
-  wait(2s)
+  go_back(tab)
   if tab.count(css("dialog")) == 0 { tab.click(entry.button) }
   expect tab.value(entry.field) == entry.typed
 }
 
 test "a lot that has been added isn't offered again as a draft" {
   tab = open_tab("/")
-  tab.click("Add a lot")
-  for (field, typed) in [
+  enter(tab, "Add a lot", [
     ("Farm", "El Roble"), ("Price", "9"), ("In", "Euros"), ("Per", "kg"), ("Of", "green"),
-  ] {
-    tab.type(field, typed)
-  }
+  ])
 
-  tab.click("Save")
   if each(true, false) { tab.reload() }
   tab.click("Add a lot")
   expect tab.value("Farm") == "" and tab.texts(css(".lot h2")) == ["El Roble"]

@@ -1,6 +1,8 @@
 // The figures for the sample lots were worked out apart from the page, in exact fractions.
 import test_tabs { css, open_tab }
-import ../helpers { enter, fill_in_green_lot, open_with, order_2000_bags, ruled_out }
+import ../helpers {
+  agree_at, enter, fill_in_green_lot, open_with, order_2000_bags, remove, ruled_out,
+}
 import ../rules/fixtures { lot_of }
 import ../rules/price { Terms }
 
@@ -67,10 +69,7 @@ test "lots that are only over budget have ceilings to bargain toward" {
   tab = open_tab("/")
   order_2000_bags(tab, budget: "8000")
   expect tab.texts(css(".most b")) == ["Q443.86", "$3.90", "L7,317.65", "Q4,389.51"]
-  tab.click("Offer to El Mirador: none")
-  tab.type("Your offer, USD", "3.90")
-  tab.click("They've agreed, so make this their price")
-  tab.click("Save")
+  agree_at(tab, "El Mirador", "3.90")
   expect tab.is_visible("El Mirador comes first")
 }
 
@@ -84,8 +83,7 @@ test "a lot that has too little has no ceiling, and sets none" {
     == ["El Mirador", "$6.55", "Los Pinos", "L7,769.85"]
 
   others = tab.texts(css(".lot:not(:last-child) .ceiling"))
-  tab.click("Edit La Esperanza")
-  tab.click("Remove")
+  remove(tab, "La Esperanza")
   expect tab.texts(css(".ceiling")) == others
 
   tab.click("Undo")

@@ -1,6 +1,6 @@
 import random
 import test_tabs { BrowserTab, css, open_blank_tab, open_tab }
-import ../helpers { enter, saved_trip }
+import ../helpers { enter, remove, saved_trip }
 import ../rules/lot { Percent, Readings, Yield }
 import ../rules/price { Stage, Terms }
 
@@ -43,10 +43,7 @@ test "the same offer scores the same in another unit and currency" {
 
 test "a half-filled form says what it lacks, and is forgotten once it's closed" {
   tab = open_tab("/")
-  tab.click("Add a lot")
-  tab.type("Farm", " ")
-  tab.type("Price", "0")
-  tab.click("Save")
+  enter(tab, "Add a lot", [("Farm", " "), ("Price", "0")])
   expect tab.is_visible("Enter the farm's name.")
   expect tab.is_visible("Enter a price from 0.01 to 100,000,000.")
   expect tab.count(css(".field-error")) == 5
@@ -72,8 +69,7 @@ test "a lot can have its own yield and freight, and a new stage clears the yield
 
 test "removing the winner moves the others' ceilings but not their order, and can be undone" {
   tab = open_tab("/")
-  tab.click("Edit La Esperanza")
-  tab.click("Remove")
+  remove(tab, "La Esperanza")
   expect tab.texts(css(".lot h2")) == samples[1..]
   expect tab.texts(css(".most b"))[0] == "$6.55"
   tab.click("Undo")
@@ -83,8 +79,7 @@ test "removing the winner moves the others' ceilings but not their order, and ca
 test "a form closes if another tab removes its lot" {
   (editing_tab, removing_tab) = (open_tab("/"), open_tab("/"))
   editing_tab.click("Edit Las Nubes")
-  removing_tab.click("Edit Las Nubes")
-  removing_tab.click("Remove")
+  remove(removing_tab, "Las Nubes")
   expect editing_tab.count(css("dialog")) == 0
   expect editing_tab.texts(css(".lot h2")) == samples[..3]
 }

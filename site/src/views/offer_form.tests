@@ -1,6 +1,7 @@
 import test_tabs { BrowserTab, css, open_tab }
 import ../helpers {
-  enter, offer_field, offers_shown, open_offer, open_with, order_2000_bags, save_offers, saved_trip,
+  agree_at, agreed_box, enter, offer_field, offers_shown, open_offer, open_with, order_2000_bags,
+  remove, save_offers, saved_trip,
 }
 import ../rules/fixtures { lot_of, plain }
 
@@ -22,14 +23,12 @@ test "an offer starts blank, and she's told which side of her ceiling it falls" 
 
 test "an offer changes no score until the grower agrees to it" {
   tab = open_tab("/")
-  tab.click("Offer to El Mirador: none")
-  tab.type("Your offer, USD", "6.05")
-  tab.click("Save")
+  save_offers(tab, "El Mirador", ["6.05"])
   expect tab.texts(css(".offer")) == ["$6.05"]
   expect tab.texts(css(".score")) == ["69.1", "67.7", "65.5", "50.2"]
 
   tab.click("Offer to El Mirador: $6.05")
-  tab.click("They've agreed, so make this their price")
+  tab.click(agreed_box)
   tab.click("Save")
   expect tab.is_visible("El Mirador comes first")
   expect tab.texts(css(".asking"))[0] == "Asks $6.05 · $0 to spare"
@@ -37,11 +36,9 @@ test "an offer changes no score until the grower agrees to it" {
 
 test "clearing an offer withdraws it, even with the box ticked" {
   tab = open_tab("/")
-  tab.click("Offer to El Mirador: none")
-  tab.type("Your offer, USD", "5")
-  tab.click("Save")
+  save_offers(tab, "El Mirador", ["5"])
   tab.click("Offer to El Mirador: $5")
-  tab.click("They've agreed, so make this their price")
+  tab.click(agreed_box)
   tab.type("Your offer, USD", "")
   tab.click("Save")
   expect tab.is_visible("Offer to El Mirador: none") and tab.is_visible("La Esperanza comes first")
@@ -50,14 +47,10 @@ test "clearing an offer withdraws it, even with the box ticked" {
 test "a new currency, unit or stage withdraws the offer before the grower can see it" {
   (field, choice) = each(("In", "Euros"), ("Per", "kg"), ("Of", "parchment"))
   tab = open_tab("/")
-  tab.click("Offer to El Mirador: none")
-  tab.type("Your offer, USD", "5")
-  tab.click("Save")
+  save_offers(tab, "El Mirador", ["5"])
   expect tab.is_visible("Offer to El Mirador: $5")
 
-  tab.click("Edit El Mirador")
-  tab.type(field, choice)
-  tab.click("Save")
+  enter(tab, "Edit El Mirador", [(field, choice)])
   expect tab.is_visible("Offer to El Mirador: none")
   tab.click("Show grower at El Mirador")
   expect tab.texts(css("dd")) == ["To be agreed"]
@@ -67,10 +60,7 @@ test "an agreed price changes that lot's price and offer, and nothing else that'
   own = Lot { ..lot_of(1, 10, 85), grower: "Ana", milling_yield: 20, freight: 2 }
   rival = Lot { ..lot_of(2, 11, none), offer: 8 }
   tab = open_with([own, rival])
-  tab.click("Offer to Farm 1: none")
-  tab.type("Your offer, USD", "9")
-  tab.click("They've agreed, so make this their price")
-  tab.click("Save")
+  agree_at(tab, "Farm 1", "9")
 
   var agreed = Lot { ..own, offer: 9 }
   agreed.asking.amount = 9
@@ -80,11 +70,8 @@ test "an agreed price changes that lot's price and offer, and nothing else that'
 
 test "an offer that has become her ceiling isn't shown until she changes it" {
   tab = open_tab("/")
-  tab.click("Offer to El Mirador: none")
-  tab.type("Your offer, USD", "6.55")
-  tab.click("Save")
-  tab.click("Edit La Esperanza")
-  tab.click("Remove")
+  save_offers(tab, "El Mirador", ["6.55"])
+  remove(tab, "La Esperanza")
   expect tab.texts(css(".most b"))[0] == "$6.55"
 
   tab.click("Show grower at El Mirador")
@@ -98,10 +85,7 @@ test "an offer that has become her ceiling isn't shown until she changes it" {
 
 test "a price that the grower has agreed to is shown, even at her ceiling" {
   tab = open_tab("/")
-  tab.click("Offer to El Mirador: none")
-  tab.type("Your offer, USD", "6.05")
-  tab.click("They've agreed, so make this their price")
-  tab.click("Save")
+  agree_at(tab, "El Mirador", "6.05")
   expect tab.texts(css(".most b"))[0] == "$6.05"
   tab.click("Show grower at El Mirador")
   expect tab.texts(css(".amount")) == ["$6.05"]
@@ -218,10 +202,7 @@ test "emptying her offer forgets the earlier one, and so does agreeing, even to 
   expect offers_shown(tab, farm) == ["Q495", "Q490"]
 
   agreed = each("510", "495")
-  open_offer(tab, farm)
-  tab.type(offer_field, agreed)
-  tab.click("They've agreed, so make this their price")
-  tab.click("Save")
+  agree_at(tab, farm, agreed)
   expect tab.has_text(css(".first .asking"), "Asks Q{agreed} ")
   expect offers_shown(tab, farm) == ["Q{agreed}"]
 }
@@ -254,8 +235,6 @@ test "with forms open in three tabs, the earlier offer is the one that was reall
   expect offers_shown(editing, farm) == ["Q510", "Q500"]
   expect saved_trip(editing).lots[0].asking.amount == 530
 }
-
-const agreed_box = "They've agreed, so make this their price"
 
 test "a half-filled offer keeps its tick, which agrees to nothing until she saves" {
   var tab = open_tab("/")
@@ -292,18 +271,13 @@ test "a tick that's left beside an emptied offer comes back too" {
   tab.click(agreed_box)
   tab.type(offer_field, "")
   tab.reload()
-  tab.click("Continue: Your offer to La Esperanza")
-  tab.type(offer_field, "505")
-  tab.click("Save")
+  enter(tab, "Continue: Your offer to La Esperanza", [(offer_field, "505")])
   expect tab.has_text(css(".first .asking"), "Asks Q505 ")
 }
 
 test "an agreed price stays their price, and becomes the earlier offer if she offers again" {
   tab = having_offered(["480"])
-  open_offer(tab, farm)
-  tab.type(offer_field, "500")
-  tab.click(agreed_box)
-  tab.click("Save")
+  agree_at(tab, farm, "500")
   save_offers(tab, farm, ["490"])
   expect tab.texts(css(".first :is(h2, .sample, .most b)")) == [farm, "Sample", "Q544.99"]
   expect tab.texts(css(".score"))[0] == "70.3"

@@ -1,33 +1,26 @@
 import test_tabs { BrowserTab, css, open_tab }
+import ../helpers { enter, remove }
 
 with test_tabs
 
 test "a new rate moves only the lots that are priced in that currency" {
   tab = open_tab("/")
-  tab.click("Rates")
-  tab.type("Honduran lempiras", "30")
-  tab.click("Save")
+  enter(tab, "Rates", [("Honduran lempiras", "30")])
   expect tab.is_visible("Los Pinos comes first")
   expect tab.texts(css(".score")) == ["69.5", "69.1", "67.7", "50.2"]
 }
 
 test "counting in yen changes what a bag is said to cost, and not the scores" {
   tab = open_tab("/")
-  tab.click("Rates")
-  tab.type("Your own currency", "Japanese yen")
-  tab.click("Save")
+  enter(tab, "Rates", [("Your own currency", "Japanese yen")])
   expect tab.is_visible("¥915.47 a bag, and 1.4 points ahead of El Mirador.")
   expect tab.texts(css(".score")) == ["69.1", "67.7", "65.5", "50.2"]
 }
 
 test "nothing is saved if her costs can't be converted" {
   tab = open_tab("/")
-  tab.click("Estimates")
-  tab.type("A dear bag, USD", "100")
-  tab.click("Save")
-  tab.click("Rates")
-  tab.type("Your own currency", "Indonesian rupiah")
-  tab.click("Save")
+  enter(tab, "Estimates", [("A dear bag, USD", "100")])
+  enter(tab, "Rates", [("Your own currency", "Indonesian rupiah")])
   expect tab.is_visible("Your costs can't be converted at that rate. Check it, and try again.")
   tab.click("Cancel")
   expect tab.texts(css(".fact:first-child b")).has("$6.10")
@@ -35,14 +28,9 @@ test "nothing is saved if her costs can't be converted" {
 
 fn put_back_after_changing_currency(dollars_of_freight: Str, currency: Str) -> BrowserTab {
   tab = open_tab("/")
-  tab.click("Edit El Mirador")
-  tab.type("Freight, USD per kg", dollars_of_freight)
-  tab.click("Save")
-  tab.click("Edit El Mirador")
-  tab.click("Remove")
-  tab.click("Rates")
-  tab.type("Your own currency", currency)
-  tab.click("Save")
+  enter(tab, "Edit El Mirador", [("Freight, USD per kg", dollars_of_freight)])
+  remove(tab, "El Mirador")
+  enter(tab, "Rates", [("Your own currency", currency)])
   tab.click("Undo")
   tab
 }

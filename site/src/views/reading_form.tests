@@ -1,12 +1,11 @@
 import test_tabs { css, open_tab, wait }
+import ../helpers { enter }
 
 with test_tabs
 
 test "a measurement closes a lot's range, and clearing it opens the range again" {
   tab = open_tab("/")
-  tab.click("Taste of Los Pinos: Could decide")
-  tab.type("Cupping score", "88")
-  tab.click("Save")
+  enter(tab, "Taste of Los Pinos: Could decide", [("Cupping score", "88")])
   expect tab.is_visible("Los Pinos comes first")
   expect tab.texts(css(".score")) == ["75.5", "69.1", "67.7", "50.2"]
   expect tab.texts(css(".ends")) == ["65.0 to 73.3", "41.9 to 58.5"]
@@ -19,9 +18,7 @@ test "a measurement closes a lot's range, and clearing it opens the range again"
 
 test "a slip of the thumb is refused, and Cancel keeps nothing" {
   tab = open_tab("/")
-  tab.click("Taste of Los Pinos: Could decide")
-  tab.type("Cupping score", "865")
-  tab.click("Save")
+  enter(tab, "Taste of Los Pinos: Could decide", [("Cupping score", "865")])
   expect tab.is_visible("Enter a cupping score from 60 to 100.")
   tab.type("Cupping score", "86.5")
   tab.click("Cancel")
@@ -33,9 +30,7 @@ test "two tabs can measure the same lot at once" {
   (cupping, blending) = (open_tab("/"), open_tab("/"))
   cupping.click("Taste of Los Pinos: Could decide")
   cupping.type("Cupping score", "84")
-  blending.click("Blend fit of Los Pinos: Fair")
-  blending.type("Fit with your blend", "Ideal")
-  blending.click("Save")
+  enter(blending, "Blend fit of Los Pinos: Fair", [("Fit with your blend", "Ideal")])
 
   // The first press only tells her that the lot has changed.
   cupping.click("Save")
