@@ -109,7 +109,7 @@ test "the first four ceilings are in view, whatever the number of lots and the a
   expect_four_ceilings_in_view(tab)
 }
 
-test "they're still in view when the budget sets them, and lots are ruled out" {
+test "the first four ceilings are in view when the budget sets them, and lots are ruled out" {
   set_time_limit(5m)
   (count, within_budget) = each((6, 0), (6, 1), (6, 3), (7, 1), (60, 2), (60, 60))
   lots = List.filled_by(count, i => {

@@ -49,7 +49,7 @@ test "three lots in different terms are compared, whatever the date" {
     == ["La Palma", "Our offer", "COP 2,800,000", "per 125 kg carga of parchment", "COP 2,950,000"]
 }
 
-test "a budget rules out two of the three lots, and sets the ceiling of the other" {
+test "a budget rules out two of the example's lots, and sets the ceiling of the other" {
   tab = with_three_lots()
   enter(tab, "Your order", [("Bags needed", "1500"), ("Budget, USD", "6000")])
   expect tab.is_visible("Boa Vista comes first") and tab.is_visible(css(".first .capped"))
@@ -60,7 +60,7 @@ test "a budget rules out two of the three lots, and sets the ceiling of the othe
   expect ruled_out(tab) == ["La Palma", "Gatura"]
 }
 
-test "the three lots are scored on the widest scales, and on the narrowest" {
+test "the example's lots are scored on the widest scales, and on the narrowest" {
   tab = with_three_lots()
   enter(tab, "Estimates", [("A poor cup", "60"), ("A great cup", "100"), ("Days late", "365")])
   expect tab.texts(css(".farm, .score"))

@@ -33,7 +33,7 @@ test "with no offer yet, no figure stands in for one" {
   expect tab.texts(css("dd")) == ["To be agreed"]
 }
 
-test "a grower can read it in their language, which is kept for the next grower" {
+test "a grower can read the slip in their language, which is kept for the next grower" {
   tab = showing_an_offer()
   tab.click("Español")
   tab.reload()
@@ -58,7 +58,7 @@ test "a toast or a half-filled form about a rival is put away in every tab" {
   expect_only_the_offer(other)
 }
 
-test "a tap, Escape or an interrupted hold doesn't go back" {
+test "a tap, Escape or an interrupted hold doesn't leave the grower's screen" {
   tab = showing_an_offer()
   tab.double_click(back)
   tab.press("escape")
@@ -72,7 +72,7 @@ test "a tap, Escape or an interrupted hold doesn't go back" {
   }
 }
 
-test "holding the button goes back, by pointer or by key" {
+test "holding the button leaves the grower's screen, by pointer or by key" {
   tab = showing_an_offer()
   tab.point_at(back, 10.0, 10.0)
   tab.pointer_down()
@@ -247,7 +247,7 @@ test "an earlier offer is left off for just as long as it's her ceiling" {
   expect offers_shown(tab, "El Mirador") == ["$6", "$6.05"]
 }
 
-test "so is one that has become her ceiling, or that the budget sets" {
+test "an earlier offer is left off once her budget makes it her ceiling" {
   tab = open_tab("/")
   save_offers(tab, "La Esperanza", ["554.92", "500"])
   expect offers_shown(tab, "La Esperanza") == ["Q500", "Q554.92"]

@@ -14,18 +14,7 @@ test "a tie goes to the lot that was added first, wherever it's listed" {
   expect order([lot_of(7, 12, 86), lot_of(3, 10, 85)]) == [3, 7]
 }
 
-test "an absurd lot, which would stretch a relative scale, leaves the others in order" {
-  (cheap, tasty) = (lot_of(1, 6, 84), lot_of(2, 12, 86))
-  expect order([tasty, cheap]) == [1, 2]
-  expect order([tasty, lot_of(3, 90_000, 85), cheap]) == [1, 2, 3]
-}
-
-test "the lots that are ruled out stand last, by score" {
-  lots = [lot_of(1, 11, 88), lot_of(2, 10, 80), lot_of(3, 11, 90), lot_of(4, 10, 81)]
-  expect ranked(ordering(Order { bags: 1, budget: 10 }), lots).map(lot => lot.id) == [4, 2, 3, 1]
-}
-
-test "so does a tie between lots that come to the same cost from different stages" {
+test "a tie between lots that cost the same from different stages goes to the one added first" {
   var green = lot_of(1, 5, 85), parchment = Lot { ..lot_of(2, 1, 85), milling_yield: 20 }
   green.asking.terms.unit = :lb
   parchment.asking.terms = Terms { currency: :usd, unit: :lb, stage: :parchment }
@@ -36,4 +25,15 @@ test "so does a tie between lots that come to the same cost from different stage
   yardstick.scales.dear_bag = 9
   lots = [green, parchment, Lot { ..green, id: 3 }]
   expect ranked(yardstick, lots).map(lot => lot.id) == [1, 2, 3]
+}
+
+test "an absurd lot, which would stretch a relative scale, leaves the others in order" {
+  (cheap, tasty) = (lot_of(1, 6, 84), lot_of(2, 12, 86))
+  expect order([tasty, cheap]) == [1, 2]
+  expect order([tasty, lot_of(3, 90_000, 85), cheap]) == [1, 2, 3]
+}
+
+test "the lots that are ruled out stand last, by score" {
+  lots = [lot_of(1, 11, 88), lot_of(2, 10, 80), lot_of(3, 11, 90), lot_of(4, 10, 81)]
+  expect ranked(ordering(Order { bags: 1, budget: 10 }), lots).map(lot => lot.id) == [4, 2, 3, 1]
 }

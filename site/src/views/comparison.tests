@@ -98,7 +98,7 @@ test "samples are marked, and the notice is up in every tab for as long as they 
   expect not tab.is_visible(samples_notice) and not other.is_visible(samples_notice)
 }
 
-test "a grower sees neither the mark nor the notice" {
+test "a grower sees neither a sample's mark nor the notice about samples" {
   tab = open_with([lot_of(1, 10, 85), Lot { ..lot_of(2, 11, 85), is_sample: true }])
   expect marked_as_samples(tab) == ["Farm 2"] and tab.is_visible(samples_notice)
   tab.click("Show grower at Farm {each(1, 2)}")

@@ -14,7 +14,7 @@ test "every form keeps what's typed through a reload" {
   expect tab.value(entry.field) == entry.typed
 }
 
-test "every form forgets it at Cancel or Escape" {
+test "every form forgets what's typed at Cancel or Escape" {
   set_time_limit(120s)
   (_, entry) = each(every_form)
   tab = begun(entry)
@@ -24,7 +24,7 @@ test "every form forgets it at Cancel or Escape" {
   expect tab.value(entry.field) != entry.typed
 }
 
-test "every form keeps it while another tab shows a slip, and the grower sees none of it" {
+test "every form keeps what's typed while another tab shows a slip, and the grower sees none of it" {
   set_time_limit(120s)
   (_, entry) = each(every_form)
   tab = begun(entry)

@@ -144,7 +144,7 @@ test "a new lot's first stage keeps its yield" {
   expect tab.texts(css(".most b"))[1] == "L7,897.43"
 }
 
-test "another stage empties the yield and says so, and its own stage brings it back" {
+test "a change of stage empties the yield and says so, and its own stage brings it back" {
   tab = with_santa_rosa()
   tab.click("Edit Santa Rosa")
   for wrong in ["cherry", "green"] {

@@ -156,7 +156,7 @@ test "the form names her earlier offer, once there is one" {
   expect tab.value(offer_field) == "500.00"
 }
 
-test "it says if the grower won't see that offer" {
+test "the offer form says if the grower won't see her earlier offer" {
   tab = having_offered(["544.99", "500"])
   open_offer(tab, farm)
   expect tab.texts(css(".earlier-offer"))
@@ -252,7 +252,7 @@ test "a half-filled offer keeps its tick, which agrees to nothing until she save
   expect tab.texts(css(".most b"))[1] == "Q499.18"
 }
 
-test "the tick is kept even if it's her only change" {
+test "a half-filled offer keeps its tick even if that's her only change" {
   tab = having_offered(["480", "500"])
   open_offer(tab, farm)
   tab.click(agreed_box)
@@ -264,7 +264,7 @@ test "the tick is kept even if it's her only change" {
   expect tab.texts(css(".amount, .earlier, article > p b")) == ["Q500", "Q500"]
 }
 
-test "a tick that's left beside an emptied offer comes back too" {
+test "a tick that's left beside an emptied offer comes back after a reload" {
   tab = having_offered([each("500", "")])
   open_offer(tab, farm)
   tab.type(offer_field, "510")

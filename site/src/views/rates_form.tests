@@ -42,7 +42,7 @@ test "a lot that's put back has its freight in the currency that she counts in n
   expect tab.value("Freight, JPY per kg") == "300.00"
 }
 
-test "if that freight can't be converted, the lot still comes back, and she's told" {
+test "Undo puts back a lot whose freight can't be converted, and she's told" {
   tab = put_back_after_changing_currency("100", "Indonesian rupiah")
   expect tab.has_text(css(".toast"), "The freight for El Mirador couldn't be converted")
   tab.click("Edit El Mirador")

@@ -30,7 +30,7 @@ test "a card gives every reason, with its figures" {
   ]
 }
 
-test "just enough passes, and one quintal less doesn't" {
+test "a grower who has just enough meets her order, and with a quintal less doesn't" {
   tab = open_tab("/")
   order_2000_bags(tab)
   before = tab.screen()

@@ -50,7 +50,7 @@ test "six lots are charted whole" {
   expect tab.count(css(".score")) == 6 and tab.count(css("figure + button")) == 0
 }
 
-test "with more, the chart has the leaders and says how many others, and one tap shows them all" {
+test "with over six lots, the chart has the leaders and counts the rest, which one tap shows" {
   set_time_limit(120s)
   count = each(7, 12, 30)
   tab = open_with(ever_cheaper(count))

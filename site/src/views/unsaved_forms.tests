@@ -75,7 +75,7 @@ test "a form that's continued in a second tab stays there" {
   expect first.texts(css(".offer")) == ["$5.90"] and first.count(css(".draft dd")) == 0
 }
 
-test "a field that she has only cleared is continued from another tab too" {
+test "a field that she has only cleared can be continued from another tab" {
   _ = begun(Entry { button: "Taste of Las Nubes: 83.00", field: "Cupping score", typed: "" })
   tab = open_tab("/")
   tab.click("Continue: Taste of Las Nubes")

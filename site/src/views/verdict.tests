@@ -64,7 +64,7 @@ test "an exact tie goes to the lot that was added first, on scales that don't di
   expect tab.is_visible("La Ceiba comes first")
 }
 
-test "the advice asks for no more than such a tie" {
+test "the advice asks the lot that was added first for no more than an exact tie" {
   tab = with_two_level_lots()
   enter(tab, "Taste of El Roble: 85.00", [("Cupping score", "")])
   expect tab.texts(css(".errand")) == ["Cup El Roble. It stays first only at 85.00 or more."]
