@@ -2,14 +2,13 @@
 """The grower's screen fits any window from 960 by 600, or 600 by 880 upright, in each language."""
 import itertools
 import json
-import pathlib
 import random
 import sys
 import tempfile
 
 from support.browser import SITE, chromium, serving
+from support.legibility import HEADLINE_SIZE, TEXT_SIZE, THUMB_SIZE, measure
 
-MEASURE = (pathlib.Path(__file__).parent / "support/legibility.js").read_text()
 LANGUAGES = ["English", "Español", "Português", "Français"]
 WORDS = """Asociación Cooperativa Multiactiva Agroindustrial Washed Maragogype Women Mwangi Hambela
     Huehuetenango Guadalupe Montenegro Mohammed Anaerobic Wamuguma María Café de la y""".split()
@@ -80,6 +79,11 @@ def show(tab, slip):
     tab.expect(slip["farm"])
 
 
+def least_size(text):
+    """In these windows, even an offer of millions has room to be a full headline."""
+    return HEADLINE_SIZE if text["isHeadline"] else TEXT_SIZE
+
+
 def faults(tab):
     for (width, height), fonts in itertools.product(WINDOWS, ["", WIDE_FONTS]):
         tab.run(f"document.documentElement.style = {json.dumps(fonts)}")
@@ -90,10 +94,10 @@ def faults(tab):
             for misfit in tab.run(MISFITS):
                 yield f"{width} by {height}: {misfit}"
 
-        found = tab.run(MEASURE)
-        if any(text["size"] < (24 if text["isHeadline"] else 16) for text in found["texts"]):
+        found = measure(tab)
+        if any(text["size"] < least_size(text) for text in found["texts"]):
             yield f"{width} by {height}: some type is too small"
-        if any(round(control["size"]) < 48 for control in found["controls"]):
+        if any(round(control["size"]) < THUMB_SIZE for control in found["controls"]):
             yield f"{width} by {height}: a button is too small"
 
 

@@ -1,26 +1,15 @@
 #!/usr/bin/env python3
 """Every screen and form can be read in the sun, and looks just the same in dark mode."""
-import pathlib
 import sys
 import tempfile
 
 from support.browser import SITE, Tab, chromium, serving
-
-# These are WCAG's strictest contrast for text, and its contrast for icons and edges.
-TEXT_CONTRAST = 7
-MARK_CONTRAST = 3
-
-# White is 1.
-PAPER_LUMINANCE = 0.85
-
-# These are in CSS pixels. A ceiling of millions is meant to shrink, so as to stay on one line.
-TEXT_SIZE = 16
-HEADLINE_SIZE = 24
-LONG_HEADLINE_SIZE = 20
-THUMB_SIZE = 48
+from support.legibility import (
+    HEADLINE_SIZE, LONG_HEADLINE_SIZE, MARK_CONTRAST, PAPER_LUMINANCE, TEXT_CONTRAST, TEXT_SIZE,
+    THUMB_SIZE, measure,
+)
 
 DEVICES = {"tablet": (1180, 820), "upright tablet": (820, 1180), "phone": (360, 800)}
-MEASURE = (pathlib.Path(__file__).parent / "support/legibility.js").read_text()
 
 
 def tour(tab):
@@ -207,7 +196,7 @@ def least_size(text):
 
 
 def hard_to_read(tab):
-    found = tab.run(MEASURE)
+    found = measure(tab)
     assert found["texts"] and found["controls"], "Nothing was measured."
     if found["paper"] < PAPER_LUMINANCE:
         yield f"its background has a luminance of {found['paper']:.2f}"
