@@ -12,9 +12,14 @@ import ./money { Cost, Trillionths, max_cost, max_trillionths, trillionths, tril
 // rounding the marks for cost hardly moves a ceiling.
 pub const fineness = 1_000_000_000
 
-const max_cup_span = max_cup.units - min_cup.units
+// No scale has more steps than the widest for taste. A browser only does the sums in its quick
+// numbers if the compiler knows this limit, which it loses track of if it isn't written out.
+pub const max_span = 4000
+
+claim max_span == max_cup.units - min_cup.units
+
 const max_days_late = 365
-const max_full_marks = max_cup_span * max_days_late * fineness
+const max_full_marks = max_span * max_days_late * fineness
 
 pub type Marks = Int where 0 <= it <= max_full_marks
 
@@ -60,7 +65,7 @@ pub fn Scales.full_marks(self) -> Marks {
 
 // Rises in a straight line from nothing at 0 to full marks at `span`, and is level beyond them.
 pub fn Scales.ramp(self, distance: Int, span: Int) -> Marks {
-  require span > 0 and @full_marks() % span == 0
+  require 0 < span <= max_span and @full_marks() % span == 0
   claim never panics
   claim result <= @full_marks()
 

@@ -2,7 +2,7 @@
 import ./lot { Cup, CupPoints, Fit, Lot, Moisture, Percent, Readings }
 import ./measurement { Measurement }
 import ./order { Order }
-import ./scales { Marks, Scales, driest_ideal, moisture_margin, wettest_ideal }
+import ./scales { Marks, Scales, driest_ideal, max_span, moisture_margin, wettest_ideal }
 import ./scoring { Yardstick }
 
 // A target is out of reach if every reading that scores enough is past her limit.
@@ -71,7 +71,9 @@ pub fn Target.within(self, limit: Target?) -> Target {
 }
 
 fn distance_for(scales: Scales, marks: Marks, span: Int) -> Int {
-  require 0 < marks <= scales.full_marks() and span > 0 and scales.full_marks() % span == 0
+  require 0 < marks <= scales.full_marks()
+    and 0 < span <= max_span
+    and scales.full_marks() % span == 0
   claim 0 < result <= span
   claim every distance: Int {
     (scales.ramp(distance, span) >= marks) == (distance >= result)
