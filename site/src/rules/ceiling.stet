@@ -112,6 +112,7 @@ fn highest_winning_price(
       }
     }
 
+    // So the answer is between the two, and is exact once they're a cent apart.
     invariant every amount: Amount {
       if amount.units >= too_dear {
         not stays_in_and_scores(yardstick, lot.priced_at(amount), outlook, needed)

@@ -90,7 +90,6 @@ pub proof fn more_lands_at_more(
   quantity = quantity_for(estimates, lot, bags)
   home_rate = estimates.exchange.per_dollar(estimates.exchange.home).units
   own_rate = estimates.exchange.per_dollar(lot.asking.terms.currency).units
-  prove low.units * quantity * home_rate <= high.units * quantity * home_rate
   more_rounds_to_more(
     low.units * quantity * home_rate,
     high.units * quantity * home_rate,

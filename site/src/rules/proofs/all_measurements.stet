@@ -84,7 +84,6 @@ pub proof fn a_named_rival_could_win(trip: Trip, rival: Lot) {
   claim trip.lots.has(rival) and winner(trip.yardstick, trip.lots) != rival.id
   claim comes_first(trip.yardstick, at_their_worst, at_its_best(trip.yardstick, rival), :middle)
 
-  prove prospect_of(trip.yardstick, trip.lots, rival) != :out_of_the_running
   prove every lot in trip.lots {
     trip.yardstick.score(lot, :worst) <= score_within_limits(trip.yardstick, lot, :best)
   }

@@ -30,8 +30,6 @@ pub proof fn advice_comes_true(
     }
 
   goal = score_to_win(yardstick, lots, lot.id, :middle)
-  prove comes_first(yardstick, lots, lot, :middle)
-    == (meets_order(yardstick, lot) and yardstick.score(lot, :middle) >= goal)
   prove comes_first(yardstick, lots, later, :middle)
     == (meets_order(yardstick, later) and yardstick.score(later, :middle) >= goal)
   a_reading_replaces_the_assumption(yardstick, lot, measurement, later)
@@ -114,7 +112,6 @@ proof fn a_gap_could_go_either_way(yardstick: Yardstick, lots: [Lot], gap: Gap) 
   good = with_one_reading(lot, measurement, best_readings(yardstick))
   bad = with_one_reading(lot, measurement, worst_readings())
   a_reading_replaces_the_assumption(yardstick, lot, measurement, good)
-  a_reading_replaces_the_assumption(yardstick, lot, measurement, bad)
   advice_comes_true(yardstick, lots, lot, measurement, good)
 
   // This is where the scale has to end on the calendar.
@@ -129,18 +126,17 @@ proof fn a_gap_could_go_either_way(yardstick: Yardstick, lots: [Lot], gap: Gap) 
 
   prove meets_order(yardstick, good)
   prove if gap.target == :out_of_reach {
-    yardstick.score(good, :middle) < yardstick.score(lot, :middle)
-  }
-
-  prove if gap.target == :out_of_reach {
     yardstick.scales.moisture_marks(best_moisture(yardstick))
       < Outlook.middle.assumed(yardstick.scales)
   }
 
+  // That's only so of a moisture that's drier than the one for half marks.
   drier_earns_under_half(yardstick.scales, best_moisture(yardstick))
 
   // So these are the two readings that the claim asks for.
   prove is_measured_once(good, lot, measurement) and is_measured_once(bad, lot, measurement)
+
+  // The good one wins, unless it's out of reach, and the bad one doesn't.
   prove gap.target == :out_of_reach or is_met(gap.target, good.readings, yardstick.scales)
   prove not comes_first(yardstick, lots, bad, :middle)
 }
